@@ -1,0 +1,120 @@
+// A customer's rig: its devices, and the cables between their sockets.
+import unicode
+import ./devices { Device, DeviceId, Inlet, Kind, Line, Outlet }
+
+pub const max_name_length = 24
+
+pub type Refusal = blank_name | long_name | name_taken(Text) | no_such_socket | socket_taken
+
+// `cables` has, for each inlet that holds a plug, the outlet that holds the cable's other plug.
+pub type Rig {
+  pub readonly devices: Map<DeviceId, Device> = Map(),
+  pub readonly cables: Map<Inlet, Outlet> = Map(),
+}
+  // Each socket holds at most one plug. For an inlet that's so because it's a key.
+  claim every inlet, outlet in @cables {
+    every other_inlet, other_outlet in @cables { inlet == other_inlet or outlet != other_outlet }
+  }
+  // No cable hangs from a socket that isn't there, or puts power into a control socket.
+  claim every inlet, outlet in @cables { can_join(@devices, outlet, inlet) }
+
+fn can_join(devices: Map<DeviceId, Device>, outlet: Outlet, inlet: Inlet) -> Bool {
+  from = devices.get(outlet.device) else return false
+  to = devices.get(inlet.device) else return false
+  1 <= outlet.number <= from.kind.outlets
+    and from.kind.gives == inlet.line
+    and to.kind.takes(inlet.line)
+}
+
+pub fn Rig.new() -> Rig { Rig {} }
+
+pub fn Rig.name(self, id: DeviceId) -> Text { @device(id).name }
+pub fn Rig.kind(self, id: DeviceId) -> Kind { @device(id).kind }
+
+fn Rig.device(self, id: DeviceId) -> read Device {
+  @devices.get(id) else panic("no device has this id")
+}
+
+pub fn Rig.find(self, name: Str) -> DeviceId? {
+  wanted = unicode.name_key(name)
+  @devices.keys().first_where(id => unicode.name_key(@name(id)) == wanted)
+}
+
+// Devices are talked about by name on the phone, so no two may have the same one.
+fn Rig.checked_name(self, typed: Str, owner: DeviceId) -> Text {
+  name = unicode.trim(typed)
+  if name.is_empty() { fail Refusal.blank_name }
+  if name.char_count() > max_name_length { fail Refusal.long_name }
+  if @find(name) is some(other) and other != owner { fail Refusal.name_taken(@name(other)) }
+  name
+}
+
+pub fn Rig.add(edit self, kind: Kind, name: Str) -> DeviceId {
+  claim @cables == old @cables
+
+  var id = @devices.size
+  while @devices.has(id) { id += 1 }
+  @devices[id] = Device { name: @checked_name(name, id), kind }
+  id
+}
+
+pub fn Rig.rename(edit self, id: DeviceId, name: Str) {
+  claim @cables == old @cables
+
+  @devices[id] = Device { name: @checked_name(name, id), kind: @kind(id) }
+}
+
+// Removes a device, with the cables that are plugged into it.
+pub fn Rig.remove(edit self, id: DeviceId) {
+  claim not @devices.has(id)
+  claim every inlet, outlet in old @cables {
+    inlet.device == id or outlet.device == id or @cables.get(inlet) == outlet
+  }
+
+  @cables.retain((inlet, outlet) => inlet.device != id and outlet.device != id)
+  @devices.retain((other, _) => other != id)
+}
+
+// Runs a new cable between two empty sockets.
+pub fn Rig.plug(edit self, outlet: Outlet, inlet: Inlet) {
+  claim if fails { identical(self, old self) } else { @cables.get(inlet) == outlet }
+
+  // A new plug never pushes an old one out.
+  claim every to, from in old @cables { @cables.get(to) == from }
+
+  if not can_join(@devices, outlet, inlet) { fail Refusal.no_such_socket }
+  if @cables.has(inlet) or @fed_by(outlet) is not none { fail Refusal.socket_taken }
+  @cables[inlet] = outlet
+}
+
+pub fn Rig.unplug(edit self, inlet: Inlet) {
+  claim not @cables.has(inlet)
+  claim every to, from in old @cables { to == inlet or @cables.get(to) == from }
+
+  @cables.retain((other, _) => other != inlet)
+}
+
+// Returns the far end of the cable that's in this outlet.
+pub fn Rig.fed_by(self, outlet: Outlet) -> Inlet? {
+  for inlet, source in @cables {
+    if source == outlet { return inlet }
+  }
+
+  none
+}
+
+pub fn Rig.inlets(self, device: DeviceId) -> List<Inlet> {
+  Line.all.filter(line => @kind(device).takes(line)).map(line => Inlet { device, line })
+}
+
+pub fn Rig.outlets(self, device: DeviceId) -> List<Outlet> {
+  List.filled_by(@kind(device).outlets, index => Outlet { device, number: index + 1 })
+}
+
+pub fn Rig.free_outlets(self, device: DeviceId) -> List<Outlet> {
+  @outlets(device).filter(outlet => @fed_by(outlet) is none)
+}
+
+pub fn Rig.free_inlets(self) -> List<Inlet> {
+  @devices.keys().flat_map(id => @inlets(id)).filter(inlet => not @cables.has(inlet))
+}

@@ -1,0 +1,43 @@
+fn out(device: DeviceId, number: Int) -> Outlet { Outlet { device, number } }
+fn control_in(device: DeviceId) -> Inlet { Inlet { device, line: :control } }
+
+test "a socket takes a second plug only once the first is out" {
+  var rig = Rig()
+  (desk, left, right) = (rig.add(:desk, "Desk"), rig.add(:lamp, "Left"), rig.add(:lamp, "Right"))
+  rig.plug(out(desk, 1), control_in(left))
+  expect rig.plug(out(desk, 1), control_in(right)) fails :socket_taken
+  expect rig.plug(out(desk, 2), control_in(left)) fails :socket_taken
+  rig.unplug(control_in(left))
+  rig.plug(out(desk, 1), control_in(right))
+  expect rig.fed_by(out(desk, 1)) == control_in(right)
+  expect rig.free_outlets(desk).map(outlet => outlet.number) == [2, 3, 4]
+}
+
+test "a cable needs two real sockets of the same line" {
+  var rig = Rig()
+  (desk, mains, lamp) = (rig.add(:desk, "Desk"), rig.add(:mains, "Mains"), rig.add(:lamp, "Lamp"))
+  expect rig.plug(out(mains, 1), control_in(lamp)) fails :no_such_socket
+  expect rig.plug(out(desk, 0), control_in(lamp)) fails :no_such_socket
+  expect rig.plug(out(desk, 5), control_in(lamp)) fails :no_such_socket
+  expect rig.plug(out(lamp, 1), control_in(desk)) fails :no_such_socket
+}
+
+test "removing a lamp frees the sockets on both sides of it" {
+  var rig = Rig()
+  (desk, left, right) = (rig.add(:desk, "Desk"), rig.add(:lamp, "Left"), rig.add(:lamp, "Right"))
+  rig.plug(out(desk, 1), control_in(left))
+  rig.plug(out(left, 1), control_in(right))
+  rig.remove(left)
+  expect rig.cables.size == 0
+  expect rig.add(:lamp, "New") != right and rig.name(right) == "Right"
+}
+
+test "a name is trimmed, and can't be blank, long or another device's" {
+  var rig = Rig()
+  (spot, wash) = (rig.add(:lamp, " Spot "), rig.add(:lamp, "Wash"))
+  expect rig.add(:lamp, "  ") fails :blank_name
+  expect rig.add(:lamp, "x".repeat(25)) fails :long_name
+  expect rig.rename(wash, "SPOT") fails :name_taken("Spot")
+  rig.rename(spot, "SPOT")
+  expect rig.devices.values().map(device => device.name) == ["SPOT", "Wash"]
+}

@@ -4,7 +4,13 @@ import ./devices { Device, DeviceId, Inlet, Kind, Line, Outlet }
 
 pub const max_name_length = 24
 
-pub type Refusal = blank_name | long_name | name_taken(Text) | no_such_socket | socket_taken
+pub type Refusal =
+  | blank_name
+  | long_name
+  | name_taken(Text)
+  | no_such_socket
+  | socket_taken
+  | makes_loop
 
 // `cables` has, for each inlet that holds a plug, the outlet that holds the cable's other plug.
 pub type Rig {
@@ -77,6 +83,9 @@ pub fn Rig.remove(edit self, id: DeviceId) {
 
 // Runs a new cable between two empty sockets.
 pub fn Rig.plug(edit self, outlet: Outlet, inlet: Inlet) {
+  spec are_empty = every to, from in old @cables { to != inlet and from != outlet }
+  claim succeeds
+    == (are_empty and can_join(@devices, outlet, inlet) and not old @would_loop(outlet, inlet))
   claim if fails { identical(self, old self) } else { @cables.get(inlet) == outlet }
 
   // A new plug never pushes an old one out.
@@ -84,7 +93,20 @@ pub fn Rig.plug(edit self, outlet: Outlet, inlet: Inlet) {
 
   if not can_join(@devices, outlet, inlet) { fail Refusal.no_such_socket }
   if @cables.has(inlet) or @fed_by(outlet) is not none { fail Refusal.socket_taken }
+  if @would_loop(outlet, inlet) { fail Refusal.makes_loop }
   @cables[inlet] = outlet
+}
+
+// Whether the outlet's device is the inlet's own, or is already fed from it.
+pub fn Rig.would_loop(self, outlet: Outlet, inlet: Inlet) -> Bool {
+  var device = outlet.device
+  for _ in 0..@devices.size {
+    if device == inlet.device { return true }
+    source = @cables.get(Inlet { device, line: inlet.line }) else break
+    device = source.device
+  }
+
+  false
 }
 
 pub fn Rig.unplug(edit self, inlet: Inlet) {

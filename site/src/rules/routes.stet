@@ -1,0 +1,122 @@
+// How power and control travel through a rig, and so what goes dead when something breaks.
+import ./devices { DeviceId, Inlet, Line }
+import ./rig { Rig }
+
+// `cable` is the lead that comes to a device, with both its plugs. `inside` is what's behind the
+// socket, such as a fuse or a receiver.
+pub type Part = cable | inside
+
+// A place that can break, and that can be tested.
+pub data Connection { device: DeviceId, line: Line, part: Part }
+
+pub fn cable(device: DeviceId, line: Line) -> Connection {
+  Connection { device, line, part: :cable }
+}
+
+pub fn inside(device: DeviceId, line: Line) -> Connection {
+  Connection { device, line, part: :inside }
+}
+
+pub fn Connection.inlet(self) -> Inlet { Inlet { device: @device, line: @line } }
+
+// An inlet counts as having a cable even if nobody has entered where that comes from, so a rig
+// can be traced while it's only partly known.
+pub fn exists(rig: Rig, connection: Connection) -> Bool {
+  device = rig.devices.get(connection.device) else return false
+  is_source = connection.part == :inside and device.kind.gives == connection.line
+  is_source or device.kind.takes(connection.line)
+}
+
+pub fn connections(rig: Rig) -> List<Connection> {
+  claim every connection: Connection { result.has(connection) == exists(rig, connection) }
+  claim every j in 0..result.size {
+    every i in 0..j { result[i] != result[j] }
+  }
+
+  var found = List<Connection>()
+  for id, _ in rig.devices {
+    invariant every it: Connection {
+      found.has(it) == (exists(rig, it) and not _rest.has(it.device))
+    }
+
+    for connection in [
+      cable(id, :power),
+      inside(id, :power),
+      cable(id, :control),
+      inside(id, :control),
+    ] {
+      if exists(rig, connection) { found.push(connection) }
+    }
+  }
+
+  found
+}
+
+// Returns the connections just before this one, which all have to be live for it to be.
+pub fn feeds(rig: Rig, connection: Connection) -> List<Connection> {
+  Connection { device, line, part } = connection
+  if part == :inside {
+    // A device can't act on a control signal unless it has power.
+    needs: List<Connection> = match line {
+      :control => [cable(device, :control), inside(device, :power)]
+      :power => [cable(device, :power)]
+    }
+
+    return needs.filter(need => exists(rig, need))
+  }
+
+  outlet = rig.cables.get(connection.inlet()) else return []
+
+  // A lamp's Thru is wired straight to its input, so it passes the signal on even when it's dead.
+  if rig.kind(outlet.device) == :lamp {
+    [cable(outlet.device, line)]
+  } else {
+    [inside(outlet.device, line)]
+  }
+}
+
+// Returns `end` and everything that it depends on, nearest first. It's dead if any of them is
+// broken.
+pub fn route(rig: Rig, end: Connection) -> List<Connection> {
+  claim result.first() == end
+
+  // Nothing that feeds the route is left out, and nothing else is let in.
+  claim every step in result {
+    every feed in feeds(rig, step) { result.has(feed) }
+  }
+
+  claim every i in 1..result.size {
+    any j in 0..i { feeds(rig, result[j]).has(result[i]) }
+  }
+
+  var found: List<Connection> = [end]
+  var next = 0
+  while next < found.size {
+    for feed in feeds(rig, found[next]) {
+      if not found.has(feed) { found.push(feed) }
+    }
+
+    next += 1
+  }
+
+  found
+}
+
+// Returns the inlets of the chain that a device is on, from the source down. Past the device it
+// goes on for as long as there's just one way to go, which is from lamp to lamp.
+pub fn chain(rig: Rig, device: DeviceId, line: Line) -> List<Inlet> {
+  cables = route(rig, cable(device, line)).filter(step => step.part == :cable and step.line == line)
+  var inlets = cables.reversed().map(step => step.inlet())
+  var last = device
+  while line == :control and thru(rig, last) is some(next) {
+    inlets.push(next)
+    last = next.device
+  }
+
+  inlets
+}
+
+// Returns what's plugged into a lamp's Thru.
+pub fn thru(rig: Rig, device: DeviceId) -> Inlet? {
+  if rig.kind(device) == :lamp { rig.fed_by(devices.Outlet { device, number: 1 }) } else { none }
+}

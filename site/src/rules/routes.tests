@@ -1,0 +1,45 @@
+import ./small_rig { a, b, c, desk, distro, join, mains, splitter }
+
+test "a signal depends on the splitter's power, but not on that of the lamps before it" {
+  expect route(small_rig.build(), cable(b, :control)) == [
+    cable(b, :control),
+    cable(a, :control),
+    inside(splitter, :control),
+    cable(splitter, :control),
+    inside(splitter, :power),
+    inside(desk, :control),
+    cable(splitter, :power),
+    inside(mains, :power),
+  ]
+}
+
+test "a lamp's power comes by a route of its own" {
+  expect route(small_rig.build(), inside(b, :power)) == [
+    inside(b, :power),
+    cable(b, :power),
+    inside(distro, :power),
+    cable(distro, :power),
+    inside(mains, :power),
+  ]
+}
+
+test "a chain runs from the source, and on through the lamps that follow" {
+  rig = small_rig.build()
+  expect chain(rig, b, :control).map(inlet => inlet.device) == [splitter, a, b, c]
+  expect chain(rig, b, :power).map(inlet => inlet.device) == [distro, b]
+  expect chain(rig, splitter, :control).map(inlet => inlet.device) == [splitter]
+}
+
+test "a route stops at a cable whose source isn't known" {
+  var rig = small_rig.build()
+  rig.unplug(Inlet { device: b, line: :control })
+  expect route(rig, cable(c, :control)) == [cable(c, :control), cable(b, :control)]
+}
+
+test "a chain can't be plugged back into itself" {
+  var rig = small_rig.build()
+  rig.unplug(Inlet { device: splitter, line: :control })
+  expect join(edit rig, c, splitter) fails :makes_loop
+  rig.unplug(Inlet { device: distro, line: :power })
+  expect join(edit rig, distro, distro) fails :makes_loop
+}

@@ -1,0 +1,33 @@
+// The rig that the rules' tests share.
+//
+//     Desk ─ Splitter ─ A ─ B ─ C     Mains ─ Splitter
+//                     └ D                   └ Distro ─ A, B, C and D
+import ./devices { DeviceId, Inlet, Outlet }
+import ./rig { Rig }
+
+pub const desk = 0
+pub const splitter = 1
+pub const mains = 2
+pub const distro = 3
+pub const a = 4
+pub const b = 5
+pub const c = 6
+pub const d = 7
+
+pub fn build() -> Rig {
+  var rig = Rig()
+  for kind in [devices.Kind.desk, :splitter, :mains, :distro] { _ = rig.add(kind, kind.label) }
+  for name in ["A", "B", "C", "D"] { _ = rig.add(:lamp, name) }
+  for (from, to) in [(desk, splitter), (splitter, a), (a, b), (b, c), (splitter, d)] {
+    join(edit rig, from, to)
+  }
+
+  for to in [splitter, distro] { join(edit rig, mains, to) }
+  for to in [a, b, c, d] { join(edit rig, distro, to) }
+  rig
+}
+
+// Runs a cable from the first free outlet of `from`.
+pub fn join(edit rig: Rig, from: DeviceId, to: DeviceId) {
+  rig.plug(rig.free_outlets(from)[0], Inlet { device: to, line: rig.kind(from).gives })
+}

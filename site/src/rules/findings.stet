@@ -1,0 +1,64 @@
+// What a caller can report, and what it means for some faults to explain a report.
+import ./devices { DeviceId }
+import ./rig { Rig }
+import ./routes { Connection, inside, route }
+
+pub table Status | label: Str     | meaning: Str {
+  working        | "Working"      | "It follows the desk."
+  unresponsive   | "Unresponsive" | "Its display is lit, but it ignores the desk."
+  unpowered      | "Unpowered"    | "Its display is dark."
+}
+
+// The result of testing one connection.
+pub data Reading { at: Connection, is_live: Bool }
+
+pub type Finding = mark(DeviceId, Status) | tested(Reading)
+
+// These three functions say how a rig behaves when the connections in `broken` have failed. They
+// are what the diagnosis is proved against, and the page never runs them.
+pub spec fn is_dead(rig: Rig, broken: [Connection], connection: Connection) -> Bool {
+  any fault in broken { route(rig, connection).has(fault) }
+}
+
+pub spec fn status_of(rig: Rig, broken: [Connection], device: DeviceId) -> Status {
+  if is_dead(rig, broken, inside(device, :power)) { return :unpowered }
+  if is_dead(rig, broken, inside(device, :control)) { :unresponsive } else { :working }
+}
+
+pub spec fn explains(rig: Rig, broken: [Connection], finding: Finding) -> Bool {
+  match finding {
+    :mark(device, status) => status_of(rig, broken, device) == status
+    :tested(reading) => is_dead(rig, broken, reading.at) != reading.is_live
+  }
+}
+
+// What one finding shows. Everything in `sound` is good. If it found something dead, then at least
+// one of the `blamed` is broken.
+pub data Evidence { sound: List<Connection> = [], blamed: List<Connection>? = none }
+
+pub fn Finding.evidence(self, rig: Rig) -> Evidence {
+  match self {
+    :mark(device, status) => {
+      (power, control) = (route(rig, inside(device, :power)), route(rig, inside(device, :control)))
+      match status {
+        :working => Evidence { sound: power + control }
+        :unresponsive => Evidence { sound: power, blamed: control }
+        :unpowered => Evidence { blamed: power }
+      }
+    }
+    :tested(reading) if reading.is_live => Evidence { sound: route(rig, reading.at) }
+    :tested(reading) => Evidence { blamed: route(rig, reading.at) }
+  }
+}
+
+// Whether this could be the only fault.
+pub fn Evidence.allows(self, fault: Connection) -> Bool {
+  not @sound.has(fault) and (@blamed?.has(fault) else true)
+}
+
+pub fn Finding.is_trouble(self) -> Bool {
+  match self {
+    :mark(_, status) => status != :working
+    :tested(reading) => not reading.is_live
+  }
+}

@@ -1,0 +1,57 @@
+// Picks the connection to test next.
+import ./rig { Rig }
+import ./routes { Connection, route }
+
+// A connection to test, with the suspects that each answer would leave.
+pub data Split { at: Connection, if_dead: List<Connection>, if_live: List<Connection> }
+
+// How many suspects a test leaves, if its answer is the unlucky one. The fewer, the more even.
+spec fn worst_case(rig: Rig, suspects: [Connection], at: Connection) -> Int {
+  upstream = suspects.count(suspect => route(rig, at).has(suspect))
+  max(upstream, suspects.size - upstream)
+}
+
+fn split(rig: Rig, suspects: [Connection], at: Connection) -> Split {
+  claim result.at == at and result.larger_side() == worst_case(rig, suspects, at)
+
+  upstream = route(rig, at)
+  Split {
+    at,
+    if_dead: suspects.filter(suspect => upstream.has(suspect)),
+    if_live: suspects.filter(suspect => not upstream.has(suspect)),
+  }
+}
+
+fn Split.larger_side(self) -> Int { max(@if_dead.size, @if_live.size) }
+
+// Returns the test that splits the suspects most evenly, or the earliest of those that tie. It's
+// none if no available test would tell any of them apart.
+pub fn most_even(rig: Rig, suspects: [Connection], available: [Connection]) -> Split? {
+  claim if result is some(best) {
+    available.has(best.at) and every other in available {
+      worst_case(rig, suspects, best.at) <= worst_case(rig, suspects, other)
+    }
+  }
+
+  // Nobody is sent up a ladder for a test that might rule nothing out, or left without a test that
+  // would help.
+  claim if result is some(best) { worst_case(rig, suspects, best.at) < suspects.size }
+  claim if result is none {
+    every other in available { worst_case(rig, suspects, other) == suspects.size }
+  }
+
+  var chosen: Split? = none
+  var to_beat = suspects.size
+  for done, at in available {
+    invariant to_beat == (chosen?.larger_side() else suspects.size)
+    invariant every other in available[..done] { to_beat <= worst_case(rig, suspects, other) }
+
+    candidate = split(rig, suspects, at)
+    if candidate.larger_side() < to_beat {
+      to_beat = candidate.larger_side()
+      chosen = candidate
+    }
+  }
+
+  chosen
+}

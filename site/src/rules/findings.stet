@@ -62,3 +62,13 @@ pub fn Finding.is_trouble(self) -> Bool {
     :tested(reading) => not reading.is_live
   }
 }
+
+pub fn Finding.device(self) -> DeviceId {
+  match self {
+    :mark(device, _) => device
+    :tested(reading) => reading.at.device
+  }
+}
+
+pub fn live_at(at: Connection) -> Finding { :tested(Reading { at, is_live: true }) }
+pub fn dead_at(at: Connection) -> Finding { :tested(Reading { at, is_live: false }) }

@@ -6,7 +6,7 @@ import ./routes { Connection, route }
 pub data Split { at: Connection, if_dead: List<Connection>, if_live: List<Connection> }
 
 // How many suspects a test leaves, if its answer is the unlucky one. The fewer, the more even.
-spec fn worst_case(rig: Rig, suspects: [Connection], at: Connection) -> Int {
+pub spec fn worst_case(rig: Rig, suspects: [Connection], at: Connection) -> Int {
   upstream = suspects.count(suspect => route(rig, at).has(suspect))
   max(upstream, suspects.size - upstream)
 }

@@ -1,0 +1,70 @@
+// What the page tells support staff about a call.
+import ./calls { Call }
+import ./diagnosis { Verdict, diagnose }
+import ./leads { Lead }
+import ./next_test { Split, most_even, worst_case }
+import ./routes { Connection, connections, exists }
+
+// There are leads only if several faults are needed.
+pub data Advice { verdict: Verdict, leads: List<Lead> = [], next: Split? = none }
+
+spec fn is_available(call: Call, connection: Connection) -> Bool {
+  exists(call.rig, connection) and not call.out_of_reach.has(connection)
+}
+
+pub fn advise(call: Call) -> Advice {
+  claim result.verdict == diagnose(call.rig, call.findings)
+
+  // The suggested test can be made, and is as even as any other in the rig that can.
+  claim if result.verdict is :one_fault(_) and result.next is some(best) {
+    is_available(call, best.at)
+  }
+
+  claim if result.verdict is :one_fault(suspects) {
+    left = if result.next is some(best) {
+      worst_case(call.rig, suspects, best.at)
+    } else {
+      suspects.size
+    }
+
+    every other: Connection {
+      if is_available(call, other) { left <= worst_case(call.rig, suspects, other) }
+    }
+  }
+
+  verdict = diagnose(call.rig, call.findings)
+  match verdict {
+    :no_fault => Advice { verdict }
+    :one_fault(suspects) => Advice {
+      verdict,
+      next: most_even(call.rig, suspects, tests_for(call, suspects)),
+    }
+    :several_faults => {
+      found = leads.find(call.rig, call.findings)
+      Advice { verdict, leads: found, next: follow_up(call, found) }
+    }
+  }
+}
+
+// Returns the available tests in the order that settles a tie: suspects first, and cables first.
+fn tests_for(call: Call, suspects: [Connection]) -> List<Connection> {
+  claim every it: Connection { result.has(it) == is_available(call, it) }
+
+  reachable = connections(call.rig).filter(it => not call.out_of_reach.has(it))
+  reachable.sorted_by(it => (not suspects.has(it), it.part != :cable))
+}
+
+// Narrows one lead at a time. Only its own suspects are tested, since anywhere else a dead reading
+// could be another fault's doing.
+fn follow_up(call: Call, found: [Lead]) -> Split? {
+  for lead in found {
+    untested = tests_for(call, []).filter(it => lead.suspects.has(it) and call.was_live(it) is none)
+    if most_even(call.rig, lead.suspects, untested) is some(best) { return best }
+  }
+
+  none
+}
+
+pub fn Advice.suspects(self) -> List<Connection> {
+  if @verdict is :one_fault(suspects) { suspects } else { @leads.flat_map(lead => lead.suspects) }
+}

@@ -1,0 +1,138 @@
+// These tests play whole calls on generated rigs. The caller is a model of its own, which pushes
+// power and signal forward from the sources, and shares no code with routes.stet.
+import ./devices { DeviceId, Inlet, Kind, Line }
+import ./findings { Finding, Reading, Status }
+import ./rig { Rig }
+import ./routes { cable, inside }
+import ./small_rig
+
+// A device to add, and which of the free outlets feed it. One choice leaves an inlet empty.
+data Addition { kind: Kind, control: u8, power: u8 }
+type Additions = List<Addition> where it.size <= 8
+
+fn grow_rig(additions: [Addition]) -> Rig {
+  var rig = small_rig.build()
+  for index, addition in additions {
+    device = rig.add(addition.kind, "Device {index}")
+    for inlet in rig.inlets(device) {
+      sources = rig.devices.keys().filter(id => id != device and rig.kind(id).gives == inlet.line)
+      free = sources.flat_map(id => rig.free_outlets(id).chunks(1).first() else [])
+      choice = if inlet.line == :control { addition.control } else { addition.power }
+      if free.get(Int(choice) % (free.size + 1)) is some(outlet) { rig.plug(outlet, inlet) }
+    }
+  }
+
+  rig
+}
+
+// Returns the connections that are live.
+fn switch_on(rig: Rig, broken: [Connection]) -> Set<Connection> {
+  var on = Set<Connection>(), giving = Set<DeviceId>()
+  for _ in 0..2 {
+    for id, device in rig.devices {
+      var has_needs = true
+      for line in [Line.power, :control] {
+        if device.kind.takes(line) {
+          is_fed = rig.cables.get(Inlet { device: id, line }).map(from => giving.has(from.device))
+            else true
+          if is_fed and not broken.has(cable(id, line)) {
+            on.add(cable(id, line))
+          } else {
+            has_needs = false
+          }
+        }
+
+        if broken.has(inside(id, line)) { has_needs = false }
+        if has_needs { on.add(inside(id, line)) }
+      }
+
+      passes_on = if device.kind == :lamp { on.has(cable(id, :control)) } else { has_needs }
+      if passes_on { giving.add(id) }
+    }
+  }
+
+  on
+}
+
+fn look_at(on: Set<Connection>, device: DeviceId) -> Status {
+  if on.has(inside(device, :control)) { return :working }
+  if on.has(inside(device, :power)) { :unresponsive } else { :unpowered }
+}
+
+fn fits(call: Call, broken: [Connection]) -> Bool {
+  on = switch_on(call.rig, broken)
+  call.findings.all(finding => match finding {
+    :mark(device, status) => look_at(on, device) == status
+    :tested(reading) => on.has(reading.at) == reading.is_live
+  })
+}
+
+fn pick<T: Copy>(items: [T], choice: u8) -> T { items[Int(choice) % items.size] }
+
+fn fixtures(rig: Rig) -> List<DeviceId> {
+  rig.devices.keys().filter(id => rig.kind(id).takes(:control))
+}
+
+// Answers each suggested test truthfully, until there are no more.
+fn follow_advice(edit call: Call, on: Set<Connection>) -> Advice {
+  while advise(call).next is some(next) {
+    expect call.was_live(next.at) is none
+    call.record(:tested(Reading { at: next.at, is_live: on.has(next.at) }))
+  }
+
+  advise(call)
+}
+
+test "the suspects and the test are those that trying everything finds" (
+  additions: Additions,
+  marks: [(u8, Status); 2],
+  blocked: List<u8>,
+) {
+  var call = Call { rig: grow_rig(additions) }
+  all = connections(call.rig)
+  for (choice, status) in marks { call.record(:mark(pick(fixtures(call.rig), choice), status)) }
+  for choice in blocked { call.set_reachable(pick(all, choice), false) }
+
+  advice = advise(call)
+  suspects = all.filter(fault => fits(call, [fault]))
+  if fits(call, []) {
+    expect advice == Advice { verdict: :no_fault }
+  } else if suspects.is_empty() {
+    expect advice.verdict == :several_faults
+  } else {
+    expect advice.verdict == :one_fault(suspects)
+    worlds = suspects.map(fault => switch_on(call.rig, [fault]))
+    gaps = all
+      .filter(at => not call.out_of_reach.has(at))
+      .map(at => (2 * worlds.count(on => on.has(at)) - suspects.size).abs())
+    gap = advice.next.map(next => (next.if_live.size - next.if_dead.size).abs()) else suspects.size
+    expect gap == (gaps.min() else suspects.size)
+    if advice.next is some(next) {
+      expect next.if_live == suspects.filter(fault => switch_on(call.rig, [fault]).has(next.at))
+    }
+  }
+}
+
+test "from one dead fixture, the advice leads to the hidden fault" (
+  additions: Additions,
+  choice: u8,
+) {
+  var call = Call { rig: grow_rig(additions) }
+  fault = pick(connections(call.rig), choice)
+  on = switch_on(call.rig, [fault])
+  noticed = fixtures(call.rig).last_where(id => look_at(on, id) != :working) else return
+  call.record(:mark(noticed, look_at(on, noticed)))
+  expect follow_advice(edit call, on).verdict == :one_fault([fault])
+}
+
+test "with up to three faults, the advice ends at some that explain everything" (
+  additions: Additions,
+  choices: [u8; 3],
+) {
+  var call = Call { rig: grow_rig(additions) }
+  on = switch_on(call.rig, choices.map(choice => pick(connections(call.rig), choice)))
+  for id in fixtures(call.rig) { call.record(:mark(id, look_at(on, id))) }
+  advice = follow_advice(edit call, on)
+  expect advice.leads.all(lead => lead.suspects.size == 1)
+  expect fits(call, advice.suspects())
+}

@@ -1,0 +1,6 @@
+import ./rules/advice { advise }
+
+test "each sample leaves something to test" {
+  advice = advise(Sample.all[each(0..4)].call())
+  expect advice.next is not none
+}

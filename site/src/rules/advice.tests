@@ -4,26 +4,7 @@ import ./devices { DeviceId, Inlet, Kind, Line }
 import ./findings { Finding, Reading, Status }
 import ./rig { Rig }
 import ./routes { cable, inside }
-import ./small_rig
-
-// A device to add, and which of the free outlets feed it. One choice leaves an inlet empty.
-data Addition { kind: Kind, control: u8, power: u8 }
-type Additions = List<Addition> where it.size <= 8
-
-fn grow_rig(additions: [Addition]) -> Rig {
-  var rig = small_rig.build()
-  for index, addition in additions {
-    device = rig.add(addition.kind, "Device {index}")
-    for inlet in rig.inlets(device) {
-      sources = rig.devices.keys().filter(id => id != device and rig.kind(id).gives == inlet.line)
-      free = sources.flat_map(id => rig.free_outlets(id).chunks(1).first() else [])
-      choice = if inlet.line == :control { addition.control } else { addition.power }
-      if free.get(Int(choice) % (free.size + 1)) is some(outlet) { rig.plug(outlet, inlet) }
-    }
-  }
-
-  rig
-}
+import ./small_rig { Additions, grow }
 
 // Returns the connections that are live.
 fn switch_on(rig: Rig, broken: [Connection]) -> Set<Connection> {
@@ -88,7 +69,7 @@ test "the suspects and the test are those that trying everything finds" (
   marks: [(u8, Status); 2],
   blocked: List<u8>,
 ) {
-  var call = Call { rig: grow_rig(additions) }
+  var call = Call { rig: grow(additions) }
   all = connections(call.rig)
   for (choice, status) in marks { call.record(:mark(pick(fixtures(call.rig), choice), status)) }
   for choice in blocked { call.set_reachable(pick(all, choice), false) }
@@ -117,7 +98,7 @@ test "from one dead fixture, the advice leads to the hidden fault" (
   additions: Additions,
   choice: u8,
 ) {
-  var call = Call { rig: grow_rig(additions) }
+  var call = Call { rig: grow(additions) }
   fault = pick(connections(call.rig), choice)
   on = switch_on(call.rig, [fault])
   noticed = fixtures(call.rig).last_where(id => look_at(on, id) != :working) else return
@@ -129,7 +110,7 @@ test "with up to three faults, the advice ends at some that explain everything" 
   additions: Additions,
   choices: [u8; 3],
 ) {
-  var call = Call { rig: grow_rig(additions) }
+  var call = Call { rig: grow(additions) }
   on = switch_on(call.rig, choices.map(choice => pick(connections(call.rig), choice)))
   for id in fixtures(call.rig) { call.record(:mark(id, look_at(on, id))) }
   advice = follow_advice(edit call, on)

@@ -2,7 +2,7 @@
 //
 //     Desk ─ Splitter ─ A ─ B ─ C     Mains ─ Splitter
 //                     └ D                   └ Distro ─ A, B, C and D
-import ./devices { DeviceId, Inlet, Outlet }
+import ./devices { DeviceId, Inlet, Kind }
 import ./rig { Rig }
 
 pub const desk = 0
@@ -16,7 +16,7 @@ pub const d = 7
 
 pub fn build() -> Rig {
   var rig = Rig()
-  for kind in [devices.Kind.desk, :splitter, :mains, :distro] { _ = rig.add(kind, kind.label) }
+  for kind in [Kind.desk, :splitter, :mains, :distro] { _ = rig.add(kind, kind.label) }
   for name in ["A", "B", "C", "D"] { _ = rig.add(:lamp, name) }
   for (from, to) in [(desk, splitter), (splitter, a), (a, b), (b, c), (splitter, d)] {
     join(edit rig, from, to)
@@ -30,4 +30,23 @@ pub fn build() -> Rig {
 // Runs a cable from the first free outlet of `from`.
 pub fn join(edit rig: Rig, from: DeviceId, to: DeviceId) {
   rig.plug(rig.free_outlets(from)[0], Inlet { device: to, line: rig.kind(from).gives })
+}
+
+// A device to add, and which of the free outlets feed it. One choice leaves an inlet empty.
+pub data Addition { kind: Kind, control: u8, power: u8 }
+pub type Additions = List<Addition> where it.size <= 8
+
+pub fn grow(additions: [Addition]) -> Rig {
+  var rig = build()
+  for index, addition in additions {
+    device = rig.add(addition.kind, "Device {index}")
+    for inlet in rig.inlets(device) {
+      sources = rig.devices.keys().filter(id => id != device and rig.kind(id).gives == inlet.line)
+      free = sources.flat_map(id => rig.free_outlets(id).chunks(1).first() else [])
+      choice = if inlet.line == :control { addition.control } else { addition.power }
+      if free.get(Int(choice) % (free.size + 1)) is some(outlet) { rig.plug(outlet, inlet) }
+    }
+  }
+
+  rig
 }

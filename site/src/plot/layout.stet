@@ -1,0 +1,115 @@
+// Where each device goes on the plot. Control comes in from the left and power from the right, and
+// each chain of lamps hangs on a row between them. Nobody has to arrange anything during a call.
+import ../rules/devices { DeviceId, Inlet, Kind }
+import ../rules/rig { Rig }
+import ../rules/routes
+
+pub const box_width = 104
+pub const box_height = 72
+pub const lamp_reach = 20
+pub const lane_gap = 5
+
+const lamps_per_row = 8
+const lamp_pitch = 90
+const column_pitch = 148
+const margin = 24
+const below_row = 96
+
+pub data Point { x: Int, y: Int }
+
+// A lamp's place is its middle, and a box's is its top left corner. `lamps_end` is the x at which
+// the rows stop, and `rows` has the y of each.
+pub data Layout {
+  places: Map<DeviceId, Point>,
+  rows: List<Int>,
+  lamps_end: Int,
+  width: Int,
+  height: Int,
+}
+
+// Lamps and boxes have separate columns.
+data Cell { row: Int, column: Int }
+data Grid { lamps: Map<DeviceId, Cell> = Map(), boxes: Map<DeviceId, Cell> = Map(), rows: Int = 0 }
+
+pub fn arrange(rig: Rig) -> Layout {
+  grid = control_grid(rig)
+  (box_columns, lamp_columns) = (columns(grid.boxes), max(5, columns(grid.lamps)))
+  lamps_start = margin + box_columns * column_pitch
+  lamps_end = lamps_start + lamp_columns * lamp_pitch
+
+  // Above each row there's a lane for the power cable of every device that it could hold.
+  above_row = 40 + (box_columns + lamp_columns) * lane_gap
+  rows = List.filled_by(grid.rows, row => above_row + row * (above_row + below_row))
+
+  var places = Map<DeviceId, Point>()
+  for id, cell in grid.boxes {
+    places[id] = Point { x: margin + cell.column * column_pitch, y: rows[cell.row] - lamp_reach }
+  }
+
+  for id, cell in grid.lamps {
+    places[id] = Point { x: lamps_start + 36 + cell.column * lamp_pitch, y: rows[cell.row] }
+  }
+
+  supplies = power_column(rig, places)
+  height = max(max(grid.rows, 3) * (above_row + below_row), supplies.size * (box_height + 20))
+  for index, id in supplies {
+    middle = height * (2 * index + 1) / (2 * supplies.size)
+    places[id] = Point { x: lamps_end + 56, y: middle - box_height / 2 }
+  }
+
+  width = lamps_end + 56 + box_width + supplies.size * 2 * lane_gap + margin
+  Layout { places, rows, lamps_end, width, height }
+}
+
+fn columns(cells: Map<DeviceId, Cell>) -> Int {
+  cells.values().map(cell => cell.column + 1).max() else 0
+}
+
+fn control_grid(rig: Rig) -> Grid {
+  var grid = Grid {}
+  roots = rig.devices.keys().filter(
+    device => rig.kind(device).gives == :control
+      and not rig.cables.has(Inlet { device, line: :control })
+  )
+
+  // Each device that's waiting comes with the column that the next box goes in.
+  var waiting = roots.reversed().map(id => (id, 0))
+  while waiting.pop() is some((id, column)) {
+    if rig.kind(id) == :lamp {
+      if grid.hang_lamps(rig, id) is some(splitter) { waiting.push((splitter, column)) }
+      continue
+    }
+
+    grid.boxes[id] = Cell { row: grid.rows, column }
+    branches = fed_devices(rig, id)
+    if branches.is_empty() { grid.rows += 1 }
+    for branch in branches.reversed() { waiting.push((branch, column + 1)) }
+  }
+
+  grid
+}
+
+// Puts a chain of lamps on as many rows as it needs, and returns the splitter at its end, if any.
+fn Grid.hang_lamps(edit self, rig: Rig, first: DeviceId) -> DeviceId? {
+  var next: DeviceId? = first, hung = 0
+  while next is some(id) and rig.kind(id) == :lamp {
+    @lamps[id] = Cell { row: @rows + hung / lamps_per_row, column: hung % lamps_per_row }
+    hung += 1
+    next = routes.thru(rig, id)?.device
+  }
+
+  @rows += hung.ceil_div(lamps_per_row)
+  next
+}
+
+// Orders the mains and the distros by how far down their lamps are, so that few cables cross.
+fn power_column(rig: Rig, places: Map<DeviceId, Point>) -> List<DeviceId> {
+  rig.devices.keys().filter(id => rig.kind(id).gives == :power).sorted_by(id => {
+    heights = fed_devices(rig, id).filter_map(fed => places.get(fed)?.y)
+    if heights.is_empty() { 0 } else { heights.sum() / heights.size }
+  })
+}
+
+fn fed_devices(rig: Rig, id: DeviceId) -> List<DeviceId> {
+  rig.outlets(id).filter_map(outlet => rig.fed_by(outlet)?.device)
+}

@@ -1,0 +1,49 @@
+.plot {
+  height: clamp(320px, 100vh - 470px, 720px);
+  background: radial-gradient(ellipse at 55% 120%, #1d2140, var(--stage) 70%);
+}
+
+svg { display: block; width: 100%; height: 100%; }
+text { text-anchor: middle; user-select: none; }
+
+.wire { fill: none; stroke: var(--line); stroke-linecap: round; }
+.wire .core { stroke-width: 1.5; opacity: 0.45; }
+.wire .halo { stroke: transparent; stroke-width: 11; }
+.wire.traced .core { stroke-width: 3; opacity: 1; }
+.wire.suspect .core { opacity: 1; }
+.wire.suspect .halo { stroke: var(--suspect); opacity: 0.6; }
+.wire.loose circle { fill: var(--stage); stroke-width: 1.5; }
+
+.device { cursor: pointer; outline: none; }
+.target { fill: transparent; stroke-width: 1.5; }
+.device:hover .target { fill: #ffffff0d; }
+.device.centered .target { fill: #ffffff12; stroke: #ffffffa0; }
+.device:focus-visible .target { stroke: white; stroke-width: 3; }
+
+.body { fill: #232839; stroke: #566080; stroke-width: 1.5; }
+.device.suspect .body { stroke: var(--suspect); stroke-width: 3.5; }
+.yoke { fill: none; stroke: #6f799b; stroke-width: 3; stroke-linecap: round; }
+.socket { fill: var(--stage); stroke: var(--line); stroke-width: 1.2; }
+.display, .lens { fill: #444c68; transition: fill 0.3s; }
+.beam { opacity: 0; pointer-events: none; transition: opacity 0.5s; }
+.name { fill: #f1f3fb; font-size: 14px; font-weight: 600; }
+.state { fill: var(--status, #939bb8); font-size: 11.5px; }
+
+.working .beam { opacity: 1; }
+.working .lens { fill: #fffbe8; }
+.working .display, .unresponsive .display { fill: var(--status); }
+.unresponsive .lens, .unpowered .lens, .unpowered .display { fill: #05060a; stroke: #444c68; }
+.unpowered .body { fill: #0e1019; }
+
+.pin { fill: white; pointer-events: none; }
+.pin path { stroke: white; stroke-width: 1.5; }
+.pin text { fill: var(--stage); font-size: 12px; font-weight: 700; }
+.ripple { fill: none; stroke: white; }
+
+@media (prefers-reduced-motion: no-preference) {
+  .ripple { animation: ripple 1.8s ease-out infinite; }
+}
+
+@keyframes ripple {
+  to { transform: scale(2.6); opacity: 0; }
+}

@@ -1,0 +1,134 @@
+// The whole rig, drawn as it hangs over the stage.
+import extra/zoomable { Zoomable }
+import ../rules/routes { cable, inside }
+import ../rules/devices { DeviceId, Line }
+import ../session
+import ../wording
+import ./layout { Point, box_height, box_width }
+import ./wires { Wire }
+
+live plan = layout.arrange(session.rig)
+live laid = wires.lay(session.rig, @plan)
+
+live traced = Set.of(
+  if session.centered is some(id) {
+    session.rig.inlets(id).flat_map(inlet => routes.chain(session.rig, id, inlet.line))
+  } else {
+    []
+  }
+)
+
+pub view Plot() {
+  <div class="plot">
+    <Zoomable label="Stage plot" fills={true}>
+      <svg viewBox="0 0 {@plan.width} {@plan.height}" role="group" aria-label="The rig">
+        <defs>
+          <linearGradient id="beam" x1="0" y1="0" x2="0" y2="1">
+            <stop offset="0" stop-color="#fff3c9" stop-opacity="0.75"/>
+            <stop offset="0.35" stop-color="#ffe9a8" stop-opacity="0.2"/>
+            <stop offset="1" stop-color="#ffe9a8" stop-opacity="0"/>
+          </linearGradient>
+        </defs>
+        for wire in @laid { <Cable wire={wire}/> }
+        for id, place in @plan.places key id {
+          <Device id={id} place={place}/>
+        }
+        <TestPin/>
+      </svg>
+    </Zoomable>
+  </div>
+}
+
+view Cable(wire: Wire) {
+  connection = cable(wire.inlet.device, wire.inlet.line)
+  path = wire.path()
+
+  <g
+    class="wire {wire.inlet.line.name}"
+    class.traced={@traced.has(wire.inlet)}
+    class.suspect={session.suspects.has(connection)}
+    class.loose={wire.is_loose}
+  >
+    <title>{wording.connection(session.rig, connection)}</title>
+    <path class="halo" d={path}/>
+    <path class="core" d={path}/>
+    if wire.is_loose {
+      <circle cx={wire.points[0].x} cy={wire.points[0].y} r="4"/>
+    }
+  </g>
+}
+
+view Device(id: DeviceId, place: Point) {
+  device = session.rig.devices.get(id) else return
+  status = session.call.status(id)
+
+  <g
+    class="device {status?.name else "unmarked"}"
+    class.centered={session.centered == id}
+    class.suspect={Line.all.any(line => session.suspects.has(inside(id, line)))}
+    transform="translate({place.x} {place.y})"
+    role="button"
+    tabindex="0"
+    aria-label="{device.name} on the plot"
+    on.click={session.center(id)}
+    on.keydown.enter={session.center(id)}
+    on.keydown.space.prevent={session.center(id)}
+  >
+    <title>{device.name}</title>
+    if device.kind == :lamp {
+      <Lamp name={device.name} state={status?.label else "Not checked"}/>
+    } else {
+      <Rack
+        name={device.name}
+        state={status?.label else device.kind.label}
+        line={device.kind.gives}
+      />
+    }
+  </g>
+}
+
+view Lamp(name: Str, state: Str) {
+  <rect class="target" x="-42" y="-30" width="84" height="108" rx="12"/>
+  <path class="beam" d="M-11 18 L11 18 L42 92 L-42 92 Z" fill="url(#beam)"/>
+  <path class="yoke" d="M-20 4 V-14 Q-20 -20 -14 -20 H14 Q20 -20 20 -14 V4"/>
+  <path
+    class="body"
+    d="M-11 -14 H11 Q15 -14 15 -10 V10 L12 18 H-12 L-15 10 V-10 Q-15 -14 -11 -14 Z"
+  />
+  <rect class="display" x="-7" y="-7" width="14" height="7" rx="1.5"/>
+  <ellipse class="lens" cx="0" cy="18" rx="12" ry="4.5"/>
+  <text class="name" y="52">{wording.shortened(name, 12)}</text>
+  <text class="state" y="68">{state}</text>
+}
+
+view Rack(name: Str, state: Str, line: Line) {
+  <rect class="target" x="-6" y="-6" width={box_width + 12} height={box_height + 12} rx="13"/>
+  <rect class="body" width={box_width} height={box_height} rx="8"/>
+  for index in 0..5 {
+    <circle class="socket {line.name}" cx={24 + index * 14} cy="16" r="3.5"/>
+  }
+  <text class="name" x={box_width / 2} y="42">{wording.shortened(name, 13)}</text>
+  if state != name {
+    <text class="state" x={box_width / 2} y="59">{state}</text>
+  }
+}
+
+view TestPin() {
+  at = session.outlook.next?.at else return
+  place = @plan.places.get(at.device) else return
+  point = if at.part == :cable {
+    wires.approach(session.rig, @plan, at.inlet())
+  } else if session.rig.kind(at.device) == :lamp {
+    place
+  } else {
+    Point { x: place.x + box_width - 10, y: place.y + 10 }
+  }
+
+  <g class="pin" transform="translate({point.x} {point.y})">
+    <circle class="ripple" r="7"/>
+    <circle r="5"/>
+    <path d="M0 -5 V-30"/>
+    <rect x="-36" y="-50" width="72" height="21" rx="10.5"/>
+    <text y="-35">"Test here"</text>
+  </g>
+}

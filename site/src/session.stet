@@ -1,0 +1,21 @@
+// The call that's open, and the device that's centered in it.
+import ./rules/advice { advise }
+import ./rules/devices { DeviceId }
+import ./samples { Sample }
+
+pub var call = Sample.washes_out.call()
+var chosen: DeviceId? = none
+
+pub live rig = @call.rig
+pub live outlook = advise(@call)
+pub live suspects = Set.of(@outlook.suspects())
+
+// Until someone chooses, it's the first device that was reported in trouble.
+pub live centered: DeviceId? = if @chosen is some(id) and @rig.devices.has(id) {
+  id
+} else {
+  @call.findings.first_where(finding => finding.is_trouble())?.device()
+    else @rig.devices.keys().first()
+}
+
+pub fn center(device: DeviceId) { @chosen = device }

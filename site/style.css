@@ -31,3 +31,19 @@ html, body { background: var(--stage); }
 }
 
 .top h1 { display: flex; align-items: center; gap: 0.6rem; margin: 0 auto 0 0; font-size: 1.1rem; }
+
+h3 { color: var(--muted-foreground); font-size: 0.72rem; letter-spacing: 0.09em; text-transform: uppercase; }
+
+main { display: grid; grid-template: "plot" "trace" "verdict" / minmax(0, 1fr); }
+
+/* On a wide screen everything is in sight at once, and the panels scroll by themselves. */
+@media (min-width: 960px) {
+  .app { display: grid; grid-template-rows: auto minmax(0, 1fr); height: 100dvh; }
+
+  main {
+    grid-template:
+      "plot verdict" minmax(50%, 1fr)
+      "trace verdict" minmax(0, 21rem)
+      / minmax(0, 1fr) 24rem;
+  }
+}

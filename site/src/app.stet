@@ -1,5 +1,6 @@
 import icons { Icon }
 import ./plot/plot { Plot }
+import ./views/verdict { VerdictPanel }
 
 view Page() {
   <div class="app dark">
@@ -8,6 +9,7 @@ view Page() {
     </header>
     <main>
       <Plot/>
+      <VerdictPanel/>
     </main>
   </div>
 }

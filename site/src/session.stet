@@ -1,5 +1,6 @@
 // The call that's open, and the device that's centered in it.
 import ./rules/advice { advise }
+import ./rules/calls { Call }
 import ./rules/devices { DeviceId }
 import ./samples { Sample }
 
@@ -19,3 +20,13 @@ pub live centered: DeviceId? = if @chosen is some(id) and @rig.devices.has(id) {
 }
 
 pub fn center(device: DeviceId) { @chosen = device }
+
+// If the change fails, the call stays as it was.
+pub fn change<E>(make_change: fn(edit Call) fails E) fails E {
+  var changed = @call
+  make_change(edit changed)
+
+  // A new finding mustn't move the center while someone is working there.
+  @chosen = @centered
+  @call = changed
+}

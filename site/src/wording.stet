@@ -1,5 +1,7 @@
 // The words that support staff read, and say to a caller.
 import ./rules/devices { Kind, Line }
+import ./rules/diagnosis { Verdict }
+import ./rules/findings { Finding }
 import ./rules/rig { Rig }
 import ./rules/routes { Connection }
 
@@ -17,6 +19,53 @@ table inner_part(kind: Kind, line: Line) -> Str {
   _         | :power   => "Fuse in"
   :lamp     | :control => "Address or receiver of"
   :splitter | :control => "Receiver in"
+}
+
+pub fn finding(rig: Rig, found: Finding) -> Text {
+  match found {
+    :mark(device, status) => "{rig.name(device)} is {status.name}"
+    :tested(reading) =>
+      "{connection(rig, reading.at)} tested {if reading.is_live { "live" } else { "dead" }}"
+  }
+}
+
+pub fn headline(verdict: Verdict) -> Text {
+  match verdict {
+    :no_fault => "Nothing is reported dead"
+    :one_fault([_]) => "One suspect left"
+    :one_fault(suspects) => "{suspects.size} suspects"
+    :several_faults => "Several faults are needed"
+  }
+}
+
+// What to ask the caller. The answer is yes if the connection is live.
+pub fn question(rig: Rig, at: Connection) -> Text {
+  name = rig.name(at.device)
+  match (at.part, at.line, rig.kind(at.device)) {
+    (:cable, :control, _) =>
+      "Put a tester on the control plug going into {name}. Is there a signal?"
+    (:cable, :power, _) => "Put a tester on the power plug going into {name}. Is there power?"
+    (:inside, :control, :desk) => "Does {name} show that it's sending, with blackout off?"
+    (:inside, :control, :lamp) => "Does {name} follow the desk?"
+    (:inside, :control, _) => "Is the signal light on {name} lit?"
+    (:inside, :power, :lamp) => "Is the display on {name} lit?"
+    (:inside, :power, _) => "Is the power light on {name} lit?"
+  }
+}
+
+pub fn remedy(rig: Rig, at: Connection) -> Str {
+  match (at.part, at.line, rig.kind(at.device)) {
+    (:cable, _, _) if rig.cables.has(at.inlet()) =>
+      "Push both plugs home. If that doesn't help, swap the cable."
+    (:cable, _, _) =>
+      "No cable has been entered here. Ask whether it's plugged in, and what it comes from."
+    (:inside, _, :desk) => "Check the blackout key, the grand master and the output settings."
+    (:inside, _, :mains | :distro) => "Have the venue's electrician find out why it's off."
+    (:inside, :power, _) => "Check its switch. Then unplug it, and check its fuse."
+    (:inside, :control, :lamp) =>
+      "Check its address and its mode. If they're right, it needs service."
+    (:inside, :control, _) => "Switch it off and on again. If that doesn't help, swap it."
+  }
 }
 
 // Cuts from the middle, since the number at the end of a name is what tells it from its neighbors.

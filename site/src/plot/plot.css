@@ -1,5 +1,6 @@
 .plot {
-  height: clamp(320px, 100vh - 470px, 720px);
+  grid-area: plot;
+  min-height: 0;
   background: radial-gradient(ellipse at 55% 120%, #1d2140, var(--stage) 70%);
 }
 

@@ -1,0 +1,8 @@
+// Steps and questions that the page tests share.
+import test_tabs { BrowserTab, css }
+
+pub fn answer(tab: BrowserTab, word: Str) { tab.click(css(".answer strong", text: word)) }
+pub fn headline(tab: BrowserTab) -> Text { tab.texts(css("aside h2"))[0] }
+pub fn question(tab: BrowserTab) -> Text { tab.texts(css(".question"))[0] }
+pub fn suspects(tab: BrowserTab) -> List<Text> { tab.texts(css(".suspects li, .culprit strong")) }
+pub fn findings(tab: BrowserTab) -> List<Text> { tab.texts(css(".findings span")) }

@@ -1,0 +1,48 @@
+// The next test, as a question for the caller.
+import ../rules/findings { Reading }
+import ../rules/routes { Connection }
+import ../session
+import ../wording
+
+pub view Suggestion() {
+  <section class="suggestion" aria-label="Next test">
+    <h3>"Test next"</h3>
+    if session.outlook.next is some(next) {
+      <p class="question" aria-live="polite">{wording.question(session.rig, next.at)}</p>
+      <div class="answers">
+        <Answer reading={Reading { at: next.at, is_live: true }} left={next.if_live}/>
+        <Answer reading={Reading { at: next.at, is_live: false }} left={next.if_dead}/>
+      </div>
+      <div class="others">
+        <button class="link" on.click={session.center(next.at.device)}>"Trace it"</button>
+        <button class="link" on.click={session.change(call => call.set_reachable(next.at, false))}>
+          "They can't test that"
+        </button>
+      </div>
+    } else {
+      <p>
+        "No test that they can make would narrow this down. Mark more lamps, or take something off the list of what can't be tested."
+      </p>
+    }
+  </section>
+}
+
+// There's a dot for each suspect, which is lit if this answer would leave it.
+view Answer(reading: Reading, left: [Connection]) {
+  next = session.outlook.next else return
+  word = if reading.is_live { "Yes" } else { "No" }
+
+  // The second click of a double click would answer a question that nobody has asked.
+  <button
+    class="answer"
+    on.click={if event.click_count < 2 { session.change(call => call.record(:tested(reading))) }}
+  >
+    <strong>{word}</strong>
+    <span class="dots" aria-hidden="true">
+      for suspect in next.if_dead + next.if_live key suspect {
+        <i class.left={left.has(suspect)}></i>
+      }
+    </span>
+    <small>"leaves {left.size.with_noun("suspect", "suspects")}"</small>
+  </button>
+}

@@ -1,0 +1,31 @@
+aside {
+  grid-area: verdict;
+  padding: 1.25rem;
+  overflow-y: auto;
+  overflow-wrap: anywhere;
+  border-left: 1px solid var(--edge);
+  outline: none;
+  background: var(--panel);
+}
+
+h2 { margin: 0; color: var(--suspect-text); font-size: 1.6rem; }
+h2.calm { color: inherit; }
+h3 { margin: 1.4rem 0 0.4rem; }
+ul { margin: 0; padding: 0; list-style: none; }
+.heading { display: flex; align-items: baseline; justify-content: space-between; font-size: 0.85rem; }
+.summary, .symptoms { margin: 0.2rem 0 0.4rem; color: var(--muted-foreground); }
+
+.suspects button { display: flex; align-items: center; gap: 0.6rem; width: 100%; padding: 0.3rem 0.4rem; border-radius: 6px; text-align: start; }
+.suspects button:hover { background: #ffffff10; }
+.suspects :global(svg) { flex: none; color: var(--line); }
+
+.culprit { margin-top: 0.8rem; padding: 1rem; border: 1px solid var(--suspect); border-radius: 12px; background: #ff4d791c; }
+.culprit strong { font-size: 1.1rem; line-height: 1.3; }
+.culprit p { margin: 0.4rem 0 0.8rem; }
+.culprit .row { flex-wrap: nowrap; }
+.culprit button { flex: none; }
+
+.log li { display: flex; align-items: center; gap: 0.6rem; padding-left: 0.6rem; font-size: 0.875rem; }
+.log span { flex: 1; }
+.findings li::before { content: ""; flex: none; width: 7px; height: 7px; border-radius: 50%; background: #7be6a4; }
+.findings .trouble::before { background: var(--suspect); }

@@ -1,0 +1,127 @@
+// The side panel: who the suspects are, what to test next, and what's been found.
+import icons { Icon }
+import ../rules/leads { Lead }
+import ../rules/routes { Connection }
+import ../session
+import ../wording
+import ./suggestion { Suggestion }
+
+pub view VerdictPanel() {
+  verdict = session.outlook.verdict
+
+  <aside aria-label="Diagnosis" tabindex="-1">
+    <h2 role="status" class.calm={verdict is :no_fault}>{wording.headline(verdict)}</h2>
+    match verdict {
+      :no_fault => <p class="summary">
+        "Enter the rig, and mark the lamps as the caller describes them."
+      </p>
+      :one_fault([culprit]) => {
+        <p class="summary">"It's the only single fault that explains every finding."</p>
+        <Culprit at={culprit}/>
+      }
+      :one_fault(suspects) => {
+        <p class="summary">"Any one of them would explain every finding."</p>
+        <Suggestion/>
+        <h3>"Suspects"</h3>
+        <Suspects suspects={suspects}/>
+      }
+      :several_faults => {
+        <p class="summary">"No single connection explains every finding."</p>
+        if session.outlook.leads.any(lead => lead.suspects.size > 1) { <Suggestion/> }
+        for index, lead in session.outlook.leads key index {
+          <LeadSection number={index + 1} lead={lead}/>
+        }
+      }
+    }
+    <OutOfReach/>
+    <Findings/>
+  </aside>
+}
+
+view LeadSection(number: Int, lead: Lead) {
+  symptoms = lead.symptoms.map(symptom => wording.finding(session.rig, symptom))
+
+  <h3>"Lead {number}"</h3>
+  <p class="symptoms">
+    "{symptoms[..min(3, symptoms.size)].join(". ")}."
+    if symptoms.size > 3 { " And {symptoms.size - 3} more." }
+  </p>
+  match lead.suspects {
+    [] => <p class="alert warning">
+      "Other findings show that everything this depends on is sound. Either a fault comes and goes, or a finding or a cable was entered wrongly."
+    </p>
+    [culprit] => <Culprit at={culprit}/>
+    else => <Suspects suspects={lead.suspects}/>
+  }
+}
+
+view Culprit(at: Connection) {
+  name = wording.connection(session.rig, at)
+
+  <div class="culprit">
+    <strong>{name}</strong>
+    <p>{wording.remedy(session.rig, at)}</p>
+    <div class="row">
+      <button aria-label="Mended: {name}" on.click={session.change(call => call.mend(at))}>
+        <Icon name={icons.wrench}/>"Mended"
+      </button>
+      <small>"Clears the trouble it explains, so you can look again."</small>
+    </div>
+  </div>
+}
+
+view Suspects(suspects: [Connection]) {
+  <ul class="suspects">
+    for suspect in suspects key suspect {
+      <li class="{suspect.line.name}">
+        <button class="plain" on.click={session.center(suspect.device)}>
+          <Icon name={if suspect.line == :power { icons.zap } else { icons.activity }}/>
+          {wording.connection(session.rig, suspect)}
+        </button>
+      </li>
+    }
+  </ul>
+}
+
+view OutOfReach() {
+  if session.call.out_of_reach.is_empty() { return }
+
+  <h3>"Can't be tested"</h3>
+  <ul class="log out-of-reach">
+    for at in session.call.out_of_reach key at {
+      <Entry
+        text={wording.connection(session.rig, at)}
+        on.remove={session.change(call => call.set_reachable(at, true))}
+      />
+    }
+  </ul>
+}
+
+view Findings() {
+  if session.call.findings.is_empty() { return }
+
+  <div class="heading">
+    <h3>"Findings, newest first"</h3>
+    <button class="link" on.click={session.change(call => call.findings.clear())}>
+      "Clear all"
+    </button>
+  </div>
+  <ul class="log findings">
+    for finding in session.call.findings.reversed() key finding {
+      <Entry
+        class.trouble={finding.is_trouble()}
+        text={wording.finding(session.rig, finding)}
+        on.remove={session.change(call => call.forget(finding))}
+      />
+    }
+  </ul>
+}
+
+view Entry(text: Str, on.remove, ...li) {
+  <li ...>
+    <span>{text}</span>
+    <button class="ghost icon small" aria-label="Take back: {text}" on.click={on.remove()}>
+      <Icon name={icons.x}/>
+    </button>
+  </li>
+}

@@ -1,0 +1,63 @@
+import test_tabs { css, open_tab }
+import ../steps { answer, findings, headline, question, suspects }
+
+with test_tabs
+
+test "three answers take eight suspects down to one, which is then mended" {
+  tab = open_tab("/")
+  expect headline(tab) == "8 suspects"
+  expect question(tab) == "Is the signal light on Splitter lit?"
+  answer(tab, "Yes")
+  expect suspects(tab) == [
+    "Control cable from Splitter to Wash 1", "Control cable from Wash 1 to Wash 2",
+    "Control cable from Wash 2 to Wash 3", "Control cable from Wash 3 to Wash 4",
+  ]
+  expect question(tab) == "Put a tester on the control plug going into Wash 2. Is there a signal?"
+  answer(tab, "No")
+  answer(tab, "Yes")
+  expect headline(tab) == "One suspect left"
+  expect suspects(tab) == ["Control cable from Wash 1 to Wash 2"]
+  tab.click("Mended: Control cable from Wash 1 to Wash 2")
+  expect headline(tab) == "Nothing is reported dead"
+  expect findings(tab).size == 8
+}
+
+test "a test that can't be made gives way to the next most even" {
+  tab = open_tab("/")
+  tab.click("They can't test that")
+
+  // Back 1 hangs off the splitter too, so it tells just as much.
+  expect question(tab) == "Put a tester on the control plug going into Back 1. Is there a signal?"
+  answer(tab, "Yes")
+  tab.click("They can't test that")
+  expect question(tab) == "Does Wash 2 follow the desk?"
+  tab.click("They can't test that")
+  expect question(tab) == "Put a tester on the control plug going into Wash 1. Is there a signal?"
+  expect tab.texts(css(".answer small")) == ["leaves 3 suspects", "leaves 1 suspect"]
+  expect tab.count(css(".answer:first-child .left")) == 3
+  tab.click("Take back: Control cable from Wash 1 to Wash 2")
+  expect tab.texts(css(".answer small")) == ["leaves 2 suspects", "leaves 2 suspects"]
+}
+
+test "the page says so when no test that can be made would help" {
+  tab = open_tab("/")
+  for _ in 0..2 { answer(tab, "Yes") }
+  for _ in 0..2 { tab.click("They can't test that") }
+  expect headline(tab) == "2 suspects"
+  expect tab.has_text(css(".suggestion"), "No test that they can make")
+}
+
+test "a wrong answer can be taken back" {
+  tab = open_tab("/")
+  answer(tab, "No")
+  tab.click("Take back: Receiver in Splitter tested dead")
+  expect headline(tab) == "8 suspects"
+  tab.click("Clear all")
+  expect findings(tab).is_empty() and suspects(tab).is_empty()
+}
+
+test "a double click answers one question, and not two" {
+  tab = open_tab("/")
+  tab.double_click(css(".answer strong", text: "Yes"))
+  expect headline(tab) == "4 suspects"
+}

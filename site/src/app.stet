@@ -1,5 +1,7 @@
 import icons { Icon }
+import widgets/tooltips
 import ./plot/plot { Plot }
+import ./views/centered { CenteredPanel }
 import ./views/verdict { VerdictPanel }
 
 view Page() {
@@ -9,7 +11,9 @@ view Page() {
     </header>
     <main>
       <Plot/>
+      <CenteredPanel/>
       <VerdictPanel/>
     </main>
+    <tooltips.Tooltips/>
   </div>
 }

@@ -2,6 +2,7 @@
 import ./rules/advice { advise }
 import ./rules/calls { Call }
 import ./rules/devices { DeviceId }
+import ./rules/findings { Finding, Status }
 import ./samples { Sample }
 
 pub var call = Sample.washes_out.call()
@@ -29,4 +30,10 @@ pub fn change<E>(make_change: fn(edit Call) fails E) fails E {
   // A new finding mustn't move the center while someone is working there.
   @chosen = @centered
   @call = changed
+}
+
+// Giving a device the mark that it already has takes that mark off.
+pub fn toggle_mark(device: DeviceId, status: Status) {
+  mark = Finding.mark(device, status)
+  change(it => if it.findings.has(mark) { it.forget(mark) } else { it.record(mark) })
 }

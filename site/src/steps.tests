@@ -6,3 +6,15 @@ pub fn headline(tab: BrowserTab) -> Text { tab.texts(css("aside h2"))[0] }
 pub fn question(tab: BrowserTab) -> Text { tab.texts(css(".question"))[0] }
 pub fn suspects(tab: BrowserTab) -> List<Text> { tab.texts(css(".suspects li, .culprit strong")) }
 pub fn findings(tab: BrowserTab) -> List<Text> { tab.texts(css(".findings span")) }
+
+pub fn center(tab: BrowserTab, name: Str) { tab.click("{name} on the plot") }
+
+pub fn mark(tab: BrowserTab, name: Str, status: Str) {
+  center(tab, name)
+  tab.click(css(".marks button", text: status))
+}
+
+// The devices and sockets of the "control" or the "power" chain, in order.
+pub fn chain(tab: BrowserTab, line: Str) -> Text {
+  tab.texts(css(".chain.{line} .stop, .chain.{line} .plug")).join(", ")
+}

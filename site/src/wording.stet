@@ -1,5 +1,5 @@
 // The words that support staff read, and say to a caller.
-import ./rules/devices { Kind, Line }
+import ./rules/devices { Kind, Line, Outlet }
 import ./rules/diagnosis { Verdict }
 import ./rules/findings { Finding }
 import ./rules/rig { Rig }
@@ -8,8 +8,8 @@ import ./rules/routes { Connection }
 pub fn connection(rig: Rig, at: Connection) -> Text {
   name = rig.name(at.device)
   if at.part == :inside { return "{inner_part(rig.kind(at.device), at.line)} {name}" }
-  outlet = rig.cables.get(at.inlet()) else return "{at.line.label} feed to {name}"
-  "{at.line.label} cable from {rig.name(outlet.device)} to {name}"
+  source = rig.cables.get(at.inlet()) else return "{at.line.label} feed to {name}"
+  "{at.line.label} cable from {rig.name(source.device)} to {name}"
 }
 
 table inner_part(kind: Kind, line: Line) -> Str {
@@ -19,6 +19,10 @@ table inner_part(kind: Kind, line: Line) -> Str {
   _         | :power   => "Fuse in"
   :lamp     | :control => "Address or receiver of"
   :splitter | :control => "Receiver in"
+}
+
+pub fn outlet(rig: Rig, socket: Outlet) -> Text {
+  if rig.kind(socket.device) == :lamp { "Thru" } else { "Out {socket.number}" }
 }
 
 pub fn finding(rig: Rig, found: Finding) -> Text {

@@ -111,5 +111,5 @@ fn power_column(rig: Rig, places: Map<DeviceId, Point>) -> List<DeviceId> {
 }
 
 fn fed_devices(rig: Rig, id: DeviceId) -> List<DeviceId> {
-  rig.outlets(id).filter_map(outlet => rig.fed_by(outlet)?.device)
+  rig.fed_inlets(id).map(inlet => inlet.device)
 }

@@ -5,8 +5,8 @@ import ./routes { Connection, inside, route }
 
 pub table Status | label: Str     | meaning: Str {
   working        | "Working"      | "It follows the desk."
-  unresponsive   | "Unresponsive" | "Its display is lit, but it ignores the desk."
-  unpowered      | "Unpowered"    | "Its display is dark."
+  unresponsive   | "Unresponsive" | "It has power, but it ignores the desk."
+  unpowered      | "Unpowered"    | "Its display or power light is dark."
 }
 
 // The result of testing one connection.

@@ -125,6 +125,10 @@ pub fn Rig.fed_by(self, outlet: Outlet) -> Inlet? {
   none
 }
 
+pub fn Rig.fed_inlets(self, device: DeviceId) -> List<Inlet> {
+  @outlets(device).filter_map(outlet => @fed_by(outlet))
+}
+
 pub fn Rig.inlets(self, device: DeviceId) -> List<Inlet> {
   Line.all.filter(line => @kind(device).takes(line)).map(line => Inlet { device, line })
 }

@@ -15,7 +15,7 @@ ul { margin: 0; padding: 0; list-style: none; }
 .heading { display: flex; align-items: baseline; justify-content: space-between; font-size: 0.85rem; }
 .summary, .symptoms { margin: 0.2rem 0 0.4rem; color: var(--muted-foreground); }
 
-.suspects button { display: flex; align-items: center; gap: 0.6rem; width: 100%; padding: 0.3rem 0.4rem; border-radius: 6px; text-align: start; }
+.suspects button { display: flex; justify-content: start; align-items: center; gap: 0.6rem; width: 100%; padding: 0.3rem 0.4rem; border-radius: 6px; text-align: start; }
 .suspects button:hover { background: #ffffff10; }
 .suspects :global(svg) { flex: none; color: var(--line); }
 

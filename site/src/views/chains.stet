@@ -1,0 +1,100 @@
+// A device's two chains, to follow plug by plug.
+import icons { Icon }
+import widgets/menus
+import ../rules/devices { DeviceId, Inlet, Line }
+import ../rules/findings { dead_at, live_at }
+import ../rules/leads
+import ../rules/routes { Connection, cable, inside }
+import ../session
+import ../wording
+
+table Standing | label: Str {
+  suspect      | "Suspect"
+  dead         | "Dead"
+  sound        | "Live"
+  unknown      | "Untested"
+}
+
+live sound = leads.known_sound(session.rig, session.call.findings)
+
+fn standing(connection: Connection) -> Standing {
+  if session.suspects.has(connection) { return :suspect }
+  if session.call.was_live(connection) == false { return :dead }
+  if @sound.has(connection) { :sound } else { :unknown }
+}
+
+pub view Chains(device: DeviceId) {
+  for line in Line.all {
+    if routes.exists(session.rig, inside(device, line)) { <Chain device={device} line={line}/> }
+  }
+}
+
+view Chain(device: DeviceId, line: Line) {
+  kind = session.rig.kind(device)
+  inlets = if kind.takes(line) { routes.chain(session.rig, device, line) } else { [] }
+  branches = if kind != :lamp and kind.gives == line { session.rig.fed_inlets(device) } else { [] }
+
+  <section class="chain {line.name}" aria-label="{line.label} chain">
+    <h3>
+      <Icon name={if line == :power { icons.zap } else { icons.activity }}/>{line.label}
+    </h3>
+    <ol>
+      <li>
+        match inlets.first() {
+          none => <Stop device={device} line={line}/>
+          some(first) => if session.rig.cables.get(first) is some(source) {
+            <Stop device={source.device} line={line}/>
+          } else {
+            <span class="stop missing">"Not entered"</span>
+          }
+        }
+      </li>
+      for inlet in inlets key inlet { <Hop inlet={inlet}/> }
+    </ol>
+    if not branches.is_empty() {
+      <h3 class="onward">"Out to"</h3>
+      <ul>
+        for inlet in branches key inlet { <Hop inlet={inlet}/> }
+      </ul>
+    }
+  </section>
+}
+
+// A cable with the socket at each of its ends, and then the device that it goes to.
+view Hop(inlet: Inlet) {
+  link = cable(inlet.device, inlet.line)
+  state = standing(link)
+  outlet = session.rig.cables.get(inlet).map(source => wording.outlet(session.rig, source)) else "?"
+
+  <li>
+    <menus.Menu
+      class="plain cable {state.name}"
+      aria-label="Record a test: {wording.connection(session.rig, link)}"
+    >
+      view label() {
+        <span class="plug">{outlet}</span>
+        <span class="plug">"In"</span>
+        <span class="cord"></span>
+        <span class="standing">{state.label}</span>
+      }
+      <menus.MenuItem on.click={session.change(call => call.record(live_at(link)))}>
+        "Tested live at the far end"
+      </menus.MenuItem>
+      <menus.MenuItem on.click={session.change(call => call.record(dead_at(link)))}>
+        "Tested dead at the far end"
+      </menus.MenuItem>
+    </menus.Menu>
+    <Stop device={inlet.device} line={inlet.line}/>
+  </li>
+}
+
+view Stop(device: DeviceId, line: Line) {
+  <button
+    class="plain stop {session.call.status(device)?.name else "unmarked"}"
+    class.suspect={session.suspects.has(inside(device, line))}
+    aria-pressed={session.centered == device}
+    on.click={session.center(device)}
+  >
+    {session.rig.name(device)}
+  </button>
+}

@@ -1,4 +1,5 @@
 import icons { Icon }
+import widgets/toasts
 import widgets/tooltips
 import ./plot/plot { Plot }
 import ./views/centered { CenteredPanel }
@@ -14,6 +15,7 @@ view Page() {
       <CenteredPanel/>
       <VerdictPanel/>
     </main>
+    <toasts.ToastList/>
     <tooltips.Tooltips/>
   </div>
 }

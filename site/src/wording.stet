@@ -2,7 +2,7 @@
 import ./rules/devices { Kind, Line, Outlet }
 import ./rules/diagnosis { Verdict }
 import ./rules/findings { Finding }
-import ./rules/rig { Rig }
+import ./rules/rig { Refusal, Rig, max_name_length }
 import ./rules/routes { Connection }
 
 pub fn connection(rig: Rig, at: Connection) -> Text {
@@ -69,6 +69,17 @@ pub fn remedy(rig: Rig, at: Connection) -> Str {
     (:inside, :control, :lamp) =>
       "Check its address and its mode. If they're right, it needs service."
     (:inside, :control, _) => "Switch it off and on again. If that doesn't help, swap it."
+  }
+}
+
+pub fn refusal(reason: Refusal) -> Text {
+  match reason {
+    :blank_name => "A device needs a name."
+    :long_name => "A name can have up to {max_name_length} characters, with its number."
+    :name_taken(name) => "There's already a device called {name}."
+    :no_such_socket => "Those two sockets don't go together."
+    :socket_taken => "That socket already holds a plug."
+    :makes_loop => "That would feed the chain back into itself."
   }
 }
 

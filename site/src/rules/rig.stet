@@ -141,6 +141,20 @@ pub fn Rig.free_outlets(self, device: DeviceId) -> List<Outlet> {
   @outlets(device).filter(outlet => @fed_by(outlet) is none)
 }
 
-pub fn Rig.free_inlets(self) -> List<Inlet> {
-  @devices.keys().flat_map(id => @inlets(id)).filter(inlet => not @cables.has(inlet))
+// Returns the outlets that this inlet could be fed from, including the one that it is.
+pub fn Rig.possible_sources(self, inlet: Inlet) -> List<Outlet> {
+  @devices.keys().flat_map(id => @outlets(id)).filter(outlet => {
+    (@fed_by(outlet) else inlet) == inlet and @fits(outlet, inlet)
+  })
+}
+
+// Returns the inlets that this outlet could feed, including the one that it does.
+pub fn Rig.possible_targets(self, outlet: Outlet) -> List<Inlet> {
+  @devices.keys().flat_map(id => @inlets(id)).filter(inlet => {
+    (@cables.get(inlet) else outlet) == outlet and @fits(outlet, inlet)
+  })
+}
+
+fn Rig.fits(self, outlet: Outlet, inlet: Inlet) -> Bool {
+  can_join(@devices, outlet, inlet) and not @would_loop(outlet, inlet)
 }

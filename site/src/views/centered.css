@@ -14,3 +14,5 @@ h2 { min-width: 4.75rem; margin: 0; font-size: 1.3rem; }
 .marks button::before { content: ""; width: 8px; height: 8px; border-radius: 50%; background: var(--status); }
 .marks [aria-pressed="true"] { border-color: var(--status); background: var(--status); color: var(--stage); }
 .marks [aria-pressed="true"]::before { background: var(--stage); }
+.sides { margin: 0 0 0 auto; }
+.shown-side { margin: 0; padding: 0; }

@@ -1,17 +1,41 @@
 // The panel under the plot, about the device that's centered.
+import widgets/tabs
 import ../rules/devices { DeviceId }
 import ../rules/findings { Status }
 import ../session
 import ./chains { Chains }
+import ./sockets { Sockets }
+
+table Side | label: Str {
+  chains   | "Follow the chains"
+  sockets  | "Edit its sockets"
+}
 
 pub view CenteredPanel() {
+  var side = Side.chains
+
   <section class="centered-panel" aria-label="Centered device" tabindex="-1">
     if session.centered is some(device) {
       <header>
         <h2>{session.rig.name(device)}</h2>
         if session.rig.kind(device).takes(:control) { <Marks device={device}/> }
+        <tabs.Tabs
+          id="sides"
+          class="sides"
+          aria-label="View"
+          items={Side.all}
+          selected={@side}
+          on.select={@side = value}
+        >
+          view label(tab) { {tab.label} }
+        </tabs.Tabs>
       </header>
-      <Chains device={device}/>
+      <tabs.Panel id="sides" class="shown-side">
+        match @side {
+          :chains => <Chains device={device}/>
+          :sockets => <Sockets key={device} device={device}/>
+        }
+      </tabs.Panel>
     } else {
       <p class="muted">"The rig is empty. Add a device to begin."</p>
     }

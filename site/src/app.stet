@@ -1,20 +1,20 @@
-import icons { Icon }
+import widgets/dialog
 import widgets/toasts
 import widgets/tooltips
 import ./plot/plot { Plot }
 import ./views/centered { CenteredPanel }
+import ./views/toolbar { Toolbar }
 import ./views/verdict { VerdictPanel }
 
 view Page() {
   <div class="app dark">
-    <header class="top">
-      <h1><Icon name={icons.cable}/>"Trace the Lighting Cable"</h1>
-    </header>
+    <Toolbar/>
     <main>
       <Plot/>
       <CenteredPanel/>
       <VerdictPanel/>
     </main>
+    <dialog.ConfirmDialog/>
     <toasts.ToastList/>
     <tooltips.Tooltips/>
   </div>

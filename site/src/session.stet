@@ -1,13 +1,27 @@
 // The call that's open, and the device that's centered in it.
+import storage
+import extra/undo
+import widgets/dialog
 import ./rules/advice { advise }
+import ./rules/call_file
 import ./rules/calls { Call }
 import ./rules/devices { DeviceId }
 import ./rules/findings { Finding, Status }
 import ./samples { Sample }
 
-pub var call = Sample.washes_out.call()
+live saved = storage.slot(
+  "call",
+  Sample.washes_out.call(),
+  from_text: call_file.read,
+  on.outside_change: @history.clear(),
+)
+
+var history = undo.History<Call>.new(max_steps: 200)
 var chosen: DeviceId? = none
 
+pub live can_undo = @history.can_undo()
+pub live can_redo = @history.can_redo()
+pub live call = @saved.value
 pub live rig = @call.rig
 pub live outlook = advise(@call)
 pub live suspects = Set.of(@outlook.suspects())
@@ -24,12 +38,39 @@ pub fn center(device: DeviceId) { @chosen = device }
 
 // If the change fails, the call stays as it was.
 pub fn change<E>(make_change: fn(edit Call) fails E) fails E {
-  var changed = @call
-  make_change(edit changed)
+  var changed = copy @call
+  @history.change(edit changed, make_change)
+  keep(changed)
+}
 
+pub fn go_back() {
+  var earlier = copy @call
+  if @history.undo(edit earlier) { keep(earlier) }
+}
+
+pub fn go_forward() {
+  var later = copy @call
+  if @history.redo(edit later) { keep(later) }
+}
+
+fn keep(changed: Call) {
   // A new finding mustn't move the center while someone is working there.
   @chosen = @centered
-  @call = changed
+  @saved.set(changed)
+}
+
+// Replaces the whole call, after asking if that would throw away someone's work.
+pub action open(next: Call) {
+  skip if running
+
+  is_untouched = @call == samples.blank() or Sample.all.any(sample => sample.call() == @call)
+  if not is_untouched {
+    detail = "Its rig and its findings will go. Undo can bring them back until you leave the page."
+    if not await dialog.confirm("Replace this call?", detail: detail, accept: "Replace") { return }
+  }
+
+  change(it => it = copy next)
+  @chosen = none
 }
 
 // Giving a device the mark that it already has takes that mark off.

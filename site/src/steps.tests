@@ -18,3 +18,8 @@ pub fn mark(tab: BrowserTab, name: Str, status: Str) {
 pub fn chain(tab: BrowserTab, line: Str) -> Text {
   tab.texts(css(".chain.{line} .stop, .chain.{line} .plug")).join(", ")
 }
+
+pub fn open_sample(tab: BrowserTab, title: Str) {
+  tab.click("Sample calls")
+  tab.click(title)
+}

@@ -1,4 +1,5 @@
 // Everything that's known about one support call.
+import json { Json }
 import ./devices { DeviceId }
 import ./findings { Finding, Status }
 import ./rig { Rig }
@@ -10,6 +11,8 @@ pub data Call {
   findings: List<Finding> = [],
   out_of_reach: List<Connection> = [],
 }
+
+pub Call is Json
 
 // Adds a finding, in place of any that it corrects.
 pub fn Call.record(edit self, finding: Finding) {

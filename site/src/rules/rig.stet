@@ -1,4 +1,5 @@
 // A customer's rig: its devices, and the cables between their sockets.
+import json { Json }
 import unicode
 import ./devices { Device, DeviceId, Inlet, Kind, Line, Outlet }
 
@@ -23,6 +24,8 @@ pub type Rig {
   }
   // No cable hangs from a socket that isn't there, or puts power into a control socket.
   claim every inlet, outlet in @cables { can_join(@devices, outlet, inlet) }
+
+pub Rig is Json
 
 fn can_join(devices: Map<DeviceId, Device>, outlet: Outlet, inlet: Inlet) -> Bool {
   from = devices.get(outlet.device) else return false
@@ -157,4 +160,13 @@ pub fn Rig.possible_targets(self, outlet: Outlet) -> List<Inlet> {
 
 fn Rig.fits(self, outlet: Outlet, inlet: Inlet) -> Bool {
   can_join(@devices, outlet, inlet) and not @would_loop(outlet, inlet)
+}
+
+// Whether a rig that came from outside has good names and no loops, as one that's built here does.
+pub fn Rig.is_well_formed(self) -> Bool {
+  for id, device in @devices {
+    _ = @checked_name(device.name, id) catch _ { return false }
+  }
+
+  @cables.all((inlet, outlet) => not @would_loop(outlet, inlet))
 }

@@ -1,0 +1,32 @@
+// A call as text, for the browser's storage and for files.
+import json
+import ./calls { Call }
+import ./routes { exists }
+
+pub fn write(call: Call) -> Text { json.encode(call) }
+
+// The text may have been edited by hand, so it's none unless the page could have made this call.
+// Decoding checks the claims on Rig.
+pub fn read(text: Str) -> Call? {
+  call = try json.try_decode<Call>(text)
+  if call.rig.is_well_formed() and has_sound_notes(call) { call } else { none }
+}
+
+fn has_sound_notes(call: Call) -> Bool {
+  var replayed = Call { rig: call.rig }
+  for finding in call.findings {
+    subject = match finding {
+      // Only lamps and splitters are marked, and only they have a control cable.
+      :mark(device, _) => routes.cable(device, :control)
+      :tested(reading) => reading.at
+    }
+
+    if exists(call.rig, subject) { replayed.record(finding) }
+  }
+
+  for connection in call.out_of_reach {
+    if exists(call.rig, connection) { replayed.set_reachable(connection, false) }
+  }
+
+  replayed == call
+}

@@ -1,0 +1,45 @@
+import ./findings { dead_at }
+import ./small_rig { Additions, a, b }
+
+test "a call reads back as it was written" (additions: Additions) {
+  var call = Call { rig: small_rig.grow(additions) }
+  call.record(:mark(a, :unresponsive))
+  call.record(dead_at(routes.inside(a, :control)))
+  call.set_reachable(routes.cable(b, :power), false)
+  expect read(write(call)) == call
+}
+
+// Three lamps, numbered from 1, with a control cable for each pair in `cables`.
+fn by_hand(cables: [(Int, Int)], found: Str = "", last_name: Str = "C") -> Text {
+  names = ["A", "B", last_name]
+  lamps = List.filled_by(3, i => json.fill(`[?, {"name": ?, "kind": "lamp"}]`, i + 1, names[i]))
+  links = cables.map(
+    ((from, to)) => json.fill(
+      `[{"device": ?, "line": "control"}, {"device": ?, "number": 1}]`,
+      to,
+      from,
+    )
+  )
+  `{"rig": {"devices": [`
+    + lamps.join(",")
+    + `], "cables": [`
+    + links.join(",")
+    + `]}, "findings": [`
+    + found
+    + "]}"
+}
+
+test "a file with two plugs in one socket is refused" {
+  expect read(by_hand([(1, 2), (2, 3)])) is not none
+  expect read(by_hand([(1, 2), (1, 3)])) is none
+  expect read(by_hand([(1, 3), (2, 3)])) is none
+}
+
+test "so is one with a loop, a missing device, a repeated name or two marks on a lamp" {
+  expect read(by_hand([(1, 2), (2, 1)])) is none
+  expect read(by_hand([(1, 4)])) is none
+  expect read(by_hand([], last_name: "a")) is none
+  expect read(by_hand([], found: `{"mark": [1, "working"]}`)) is not none
+  expect read(by_hand([], found: `{"mark": [4, "working"]}`)) is none
+  expect read(by_hand([], found: `{"mark": [1, "working"]}, {"mark": [1, "unpowered"]}`)) is none
+}

@@ -1,0 +1,49 @@
+import test_tabs { css, open_tab }
+import ./steps { answer, headline, open_sample }
+
+with test_tabs
+
+test "a call outlasts a reload" {
+  tab = open_tab("/")
+  answer(tab, "No")
+  tab.reload()
+  expect headline(tab) == "4 suspects"
+}
+
+test "a new call asks before it replaces any work, and can be undone" {
+  tab = open_tab("/")
+  expect tab.is_disabled("Undo")
+  answer(tab, "No")
+  tab.click("New call")
+  tab.click("Cancel")
+  expect headline(tab) == "4 suspects"
+  tab.click("New call")
+  tab.click("Replace")
+  expect tab.texts(css(".device .name")) == ["Desk", "Mains"]
+  tab.click("Undo")
+  expect headline(tab) == "4 suspects"
+  tab.click("Redo")
+  expect headline(tab) == "Nothing is reported dead"
+}
+
+test "Undo can't erase what another tab has done" {
+  (tab, other) = (open_tab("/"), open_tab("/"))
+  answer(tab, "No")
+  answer(other, "No")
+  expect headline(tab) == "2 suspects" and tab.is_disabled("Undo")
+}
+
+test "each sample is what its title says" {
+  tab = open_tab("/")
+  open_sample(tab, "Half the stage is dark")
+  expect steps.suspects(tab) == [
+    "Power cable from Mains to Splitter",
+    "Fuse in Splitter",
+    "Control cable from Desk to Splitter",
+    "Receiver in Splitter",
+  ]
+  open_sample(tab, "The back truss has no power")
+  expect steps.suspects(tab) == ["Power cable from Mains to Back distro", "Breaker in Back distro"]
+  open_sample(tab, "Two things at once")
+  expect headline(tab) == "Several faults are needed"
+}

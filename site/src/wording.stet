@@ -72,12 +72,20 @@ pub fn remedy(rig: Rig, at: Connection) -> Str {
   }
 }
 
+pub table purpose(kind: Kind) -> Str {
+  :lamp     => "Lamps are chained for control, and each has its own power cable."
+  :splitter => "It copies one control signal to several chains, and needs power."
+  :desk     => "It's where the control signal starts."
+  :distro   => "It shares one power feed among several sockets."
+  :mains    => "It's the venue's supply, where the power starts."
+}
+
 pub fn refusal(reason: Refusal) -> Text {
   match reason {
     :blank_name => "A device needs a name."
     :long_name => "A name can have up to {max_name_length} characters, with its number."
     :name_taken(name) => "There's already a device called {name}."
-    :no_such_socket => "Those two sockets don't go together."
+    :no_such_socket => "That socket isn't in the rig any more."
     :socket_taken => "That socket already holds a plug."
     :makes_loop => "That would feed the chain back into itself."
   }

@@ -5,7 +5,7 @@ import ./devices { DeviceId, Kind }
 import ./rig { Refusal, Rig }
 
 // DMX allows 32 devices on one chain.
-pub type Count = Int where 1 <= it <= 32
+pub type Count = Int where 1 <= it <= 32, "Enter a number from 1 to 32."
 
 // Lamps are chained one after another from `control_from`, and each has its own power cable.
 pub data Batch {
@@ -33,6 +33,7 @@ pub fn add(edit rig: Rig, batch: Batch) -> DeviceId {
       }
 
       source = wanted else continue
+      if not draft.devices.has(source) { fail Refusal.no_such_socket }
       outlet = draft.free_outlets(source).first()
         else fail TooFewOutlets { name: rig.name(source), free: rig.free_outlets(source).size }
 

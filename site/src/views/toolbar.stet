@@ -3,8 +3,11 @@ import icons { Icon }
 import widgets/menus
 import ../samples { Sample }
 import ../session
+import ./add_dialog { AddDialog }
 
 pub view Toolbar() {
+  var is_adding = false
+
   <header class="top">
     <h1><Icon name={icons.cable}/>"Trace the Lighting Cable"</h1>
     <button
@@ -34,5 +37,9 @@ pub view Toolbar() {
     <button on.click={session.open(samples.blank())}>
       <Icon name={icons.phone_incoming}/>"New call"
     </button>
+    <button class="primary" on.click={@is_adding = true}>
+      <Icon name={icons.plus}/>"Add to the rig"
+    </button>
   </header>
+  if @is_adding { <AddDialog on.close={@is_adding = false}/> }
 }

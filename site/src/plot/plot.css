@@ -1,8 +1,17 @@
 .plot {
   grid-area: plot;
+  display: grid;
+  grid-template: auto minmax(0, 1fr) / minmax(0, 1fr);
   min-height: 0;
   background: radial-gradient(ellipse at 55% 120%, #1d2140, var(--stage) 70%);
 }
+
+@media (max-width: 959px) {
+  .plot { grid-template-rows: auto 66vw; }
+}
+
+/* The zoom buttons go in the left corner, since the distros fill the right one. */
+.frame :global(div:has(> button)) { inset: auto auto 0.6rem 1.25rem; }
 
 svg { display: block; width: 100%; height: 100%; }
 text { text-anchor: middle; user-select: none; }

@@ -4,6 +4,7 @@ import ../rules/routes { cable, inside }
 import ../rules/devices { DeviceId, Line }
 import ../session
 import ../wording
+import ./brush { BrushBar }
 import ./layout { Point, box_height, box_width }
 import ./wires { Wire }
 
@@ -20,7 +21,8 @@ live traced = Set.of(
 
 pub view Plot() {
   <div class="plot">
-    <Zoomable label="Stage plot" fills={true}>
+    <BrushBar/>
+    <Zoomable class="frame" label="Stage plot" fills={true}>
       <svg viewBox="0 0 {@plan.width} {@plan.height}" role="group" aria-label="The rig">
         <defs>
           <linearGradient id="beam" x1="0" y1="0" x2="0" y2="1">
@@ -70,9 +72,9 @@ view Device(id: DeviceId, place: Point) {
     role="button"
     tabindex="0"
     aria-label="{device.name} on the plot"
-    on.click={session.center(id)}
-    on.keydown.enter={session.center(id)}
-    on.keydown.space.prevent={session.center(id)}
+    on.click={brush.apply(id)}
+    on.keydown.enter={brush.apply(id)}
+    on.keydown.space.prevent={brush.apply(id)}
   >
     <title>{device.name}</title>
     if device.kind == :lamp {

@@ -1,4 +1,5 @@
 import test_tabs { css, open_tab }
+import ../steps
 
 with test_tabs
 
@@ -15,4 +16,14 @@ test "centering a lamp lights up both its chains" {
   tab.click("Back 2 on the plot")
   expect tab.texts(css(".device.centered .name")) == ["Back 2"]
   expect tab.count(css(".wire.traced.control")) == 6 and tab.count(css(".wire.traced.power")) == 2
+}
+
+test "with a mark in hand, each click marks a lamp, but not a distro" {
+  tab = open_tab("/")
+  tab.click("Mark working")
+  for name in ["Wash 1", "Back 2", "Front 1", "Mains"] { steps.center(tab, name) }
+  tab.click("Trace")
+  steps.center(tab, "Wash 2")
+  expect tab.count(css(".device.working")) == 8
+  expect steps.headline(tab) == "3 suspects"
 }

@@ -19,6 +19,7 @@ pub type Rig {
   pub readonly cables: Map<Inlet, Outlet> = Map(),
 }
   // Each socket holds at most one plug. For an inlet that's so because it's a key.
+  // allow(slow-guard): Loading checks every pair, and a rig has only hundreds of cables.
   claim every inlet, outlet in @cables {
     every other_inlet, other_outlet in @cables { inlet == other_inlet or outlet != other_outlet }
   }

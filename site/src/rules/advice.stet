@@ -9,6 +9,7 @@ import ./routes { Connection, connections, exists }
 pub data Advice { verdict: Verdict, leads: List<Lead> = [], next: Split? = none }
 
 spec fn is_available(call: Call, connection: Connection) -> Bool {
+  if connection.part == :cable and not call.has_tester { return false }
   exists(call.rig, connection) and not call.out_of_reach.has(connection)
 }
 
@@ -51,7 +52,8 @@ fn tests_for(call: Call, suspects: [Connection]) -> List<Connection> {
   claim every it: Connection { result.has(it) == is_available(call, it) }
 
   reachable = connections(call.rig).filter(it => not call.out_of_reach.has(it))
-  reachable.sorted_by(it => (not suspects.has(it), it.part != :cable))
+  possible = reachable.filter(it => call.has_tester or it.part == :inside)
+  possible.sorted_by(it => (not suspects.has(it), it.part != :cable))
 }
 
 // Narrows one lead at a time. Only its own suspects are tested, since anywhere else a dead reading

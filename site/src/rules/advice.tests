@@ -68,8 +68,9 @@ test "the suspects and the test are those that trying everything finds" (
   additions: Additions,
   marks: [(u8, Status); 2],
   blocked: List<u8>,
+  has_tester: Bool,
 ) {
-  var call = Call { rig: grow(additions) }
+  var call = Call { rig: grow(additions), has_tester }
   all = connections(call.rig)
   for (choice, status) in marks { call.record(:mark(pick(fixtures(call.rig), choice), status)) }
   for choice in blocked { call.set_reachable(pick(all, choice), false) }
@@ -83,7 +84,8 @@ test "the suspects and the test are those that trying everything finds" (
   } else {
     expect advice.verdict == :one_fault(suspects)
     worlds = suspects.map(fault => switch_on(call.rig, [fault]))
-    gaps = all
+    testable = all.filter(at => has_tester or at.part != :cable)
+    gaps = testable
       .filter(at => not call.out_of_reach.has(at))
       .map(at => (2 * worlds.count(on => on.has(at)) - suspects.size).abs())
     gap = advice.next.map(next => (next.if_live.size - next.if_dead.size).abs()) else suspects.size

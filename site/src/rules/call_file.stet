@@ -13,7 +13,7 @@ pub fn read(text: Str) -> Call? {
 }
 
 fn has_sound_notes(call: Call) -> Bool {
-  var replayed = Call { rig: call.rig }
+  var replayed = Call { ..call, findings: [], out_of_reach: [] }
   for finding in call.findings {
     subject = match finding {
       // Only lamps and splitters are marked, and only they have a control cable.

@@ -5,11 +5,13 @@ import ./findings { Finding, Status }
 import ./rig { Rig }
 import ./routes { Connection }
 
-// The findings are oldest first. The caller can't test the connections in `out_of_reach`.
+// The findings are oldest first. The caller can't test the connections in `out_of_reach`, and
+// without a tester they can only look at the devices.
 pub data Call {
   rig: Rig = Rig(),
   findings: List<Finding> = [],
   out_of_reach: List<Connection> = [],
+  has_tester: Bool = true,
 }
 
 pub Call is Json

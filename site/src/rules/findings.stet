@@ -70,5 +70,16 @@ pub fn Finding.device(self) -> DeviceId {
   }
 }
 
+// Some readings settle the status of a lamp or a splitter, and are kept as its mark.
+pub fn Reading.as_finding(self, rig: Rig) -> Finding {
+  device = @at.device
+  if rig.kind(device).takes(:control) {
+    if @is_live and @at == inside(device, :control) { return :mark(device, :working) }
+    if not @is_live and @at == inside(device, :power) { return :mark(device, :unpowered) }
+  }
+
+  :tested(self)
+}
+
 pub fn live_at(at: Connection) -> Finding { :tested(Reading { at, is_live: true }) }
 pub fn dead_at(at: Connection) -> Finding { :tested(Reading { at, is_live: false }) }

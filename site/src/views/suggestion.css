@@ -19,3 +19,4 @@ h3 { color: white; }
 .dots i { width: 8px; height: 8px; border-radius: 50%; background: #3a4060; }
 .dots .left { background: var(--suspect); }
 .others { display: flex; justify-content: space-between; font-size: 0.85rem; }
+label { margin: 0; color: var(--muted-foreground); font-size: 0.85rem; }

@@ -21,9 +21,18 @@ pub view Suggestion() {
       </div>
     } else {
       <p>
-        "No test that they can make would narrow this down. Mark more lamps, or take something off the list of what can't be tested."
+        "No test that they can make would narrow this down. Mark more lamps, or try swapping the suspects one at a time."
       </p>
     }
+    <label>
+      <input
+        type="checkbox"
+        role="switch"
+        checked={session.call.has_tester}
+        on.change={session.change(call => call.has_tester = checked)}
+      />
+      "The caller has a cable tester"
+    </label>
   </section>
 }
 
@@ -35,7 +44,11 @@ view Answer(reading: Reading, left: [Connection]) {
   // The second click of a double click would answer a question that nobody has asked.
   <button
     class="answer"
-    on.click={if event.click_count < 2 { session.change(call => call.record(:tested(reading))) }}
+    on.click={
+      if event.click_count < 2 {
+        session.change(call => call.record(reading.as_finding(call.rig)))
+      }
+    }
   >
     <strong>{word}</strong>
     <span class="dots" aria-hidden="true">

@@ -61,3 +61,22 @@ test "a double click answers one question, and not two" {
   tab.double_click(css(".answer strong", text: "Yes"))
   expect headline(tab) == "4 suspects"
 }
+
+test "a caller with no tester is only asked to look, and what they see is marked" {
+  tab = open_tab("/")
+  tab.click("The caller has a cable tester")
+  answer(tab, "Yes")
+  expect question(tab) == "Does Wash 2 follow the desk?"
+  answer(tab, "Yes")
+  expect findings(tab)[..2] == ["Wash 2 is working", "Splitter is working"]
+  answer(tab, "No")
+  expect suspects(tab) == ["Control cable from Wash 2 to Wash 3"]
+}
+
+test "a dark power light marks a splitter unpowered" {
+  tab = open_tab("/")
+  answer(tab, "No")
+  expect question(tab) == "Is the power light on Splitter lit?"
+  answer(tab, "No")
+  expect findings(tab)[0] == "Splitter is unpowered"
+}

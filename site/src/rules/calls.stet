@@ -8,7 +8,7 @@ import ./routes { Connection }
 // The findings are oldest first. The caller can't test the connections in `out_of_reach`, and
 // without a tester they can only look at the devices.
 pub data Call {
-  rig: Rig = Rig(),
+  rig: Rig,
   findings: List<Finding> = [],
   out_of_reach: List<Connection> = [],
   has_tester: Bool = true,

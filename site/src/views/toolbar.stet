@@ -4,6 +4,7 @@ import widgets/menus
 import ../samples { Sample }
 import ../session
 import ./add_dialog { AddDialog }
+import ./handover { HandoverButtons }
 
 pub view Toolbar() {
   var is_adding = false
@@ -28,6 +29,7 @@ pub view Toolbar() {
     >
       <Icon name={icons.redo_2}/>
     </button>
+    <HandoverButtons/>
     <menus.Menu class="ghost">
       view label() { "Sample calls" <Icon name={icons.chevron_down}/> }
       for sample in Sample.all {

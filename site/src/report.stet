@@ -1,0 +1,32 @@
+// A call as plain text, to paste into a ticket.
+import ./rules/advice { advise }
+import ./rules/calls { Call }
+import ./wording
+
+pub fn write(call: Call) -> Text {
+  (rig, outlook) = (call.rig, advise(call))
+  var text = "{wording.headline(outlook.verdict)}\n"
+  if outlook.verdict is :one_fault(suspects) {
+    text.add(section("Suspects", suspects.map(it => wording.connection(rig, it))))
+  }
+
+  for index, lead in outlook.leads {
+    text.add(
+      if lead.suspects.is_empty() {
+        section("Contradicted by other findings", lead.symptoms.map(it => wording.finding(rig, it)))
+      } else {
+        section("Lead {index + 1}", lead.suspects.map(it => wording.connection(rig, it)))
+      }
+    )
+  }
+
+  if outlook.next is some(next) {
+    text.add(section("Test next", [wording.question(rig, next.at)]))
+  }
+
+  text + section("Findings", call.findings.map(it => wording.finding(rig, it)))
+}
+
+fn section(title: Str, items: [Text]) -> Text {
+  if items.is_empty() { "" } else { "\n{title}:\n- {items.join("\n- ")}\n" }
+}

@@ -1,0 +1,41 @@
+import test_tabs { css, open_tab }
+import ../steps { headline, mark }
+
+with test_tabs
+
+test "the notes have the verdict, the suspects, the next test and the findings" {
+  tab = open_tab("/")
+  tab.click("Clear all")
+  mark(tab, "Back 1", "Working")
+  mark(tab, "Back 2", "Unpowered")
+  tab.click("Copy notes for a ticket")
+  expect tab.copied() == """
+    2 suspects
+
+    Suspects:
+    - Power cable from Back distro to Back 2
+    - Fuse in Back 2
+
+    Test next:
+    - Put a tester on the power plug going into Back 2. Is there power?
+
+    Findings:
+    - Back 1 is working
+    - Back 2 is unpowered
+
+    """
+}
+
+test "a saved call opens in another browser, and a damaged file changes nothing" {
+  tab = open_tab("/")
+  steps.answer(tab, "No")
+  tab.click("Save as a file")
+
+  other = open_tab("/", browser: "colleague")
+  other.add_file("damaged.json", "application/json", `{"name": "package"}`.bytes)
+  other.type(css("input[type=file]"), "damaged.json")
+  expect other.has_text(css(".toast"), "isn't a saved call") and headline(other) == "8 suspects"
+  other.add_file("call.json", "application/json", tab.downloads()[0].body)
+  other.type(css("input[type=file]"), "call.json")
+  expect headline(other) == "4 suspects"
+}

@@ -6,7 +6,7 @@ import ./rules/advice { advise }
 import ./rules/call_file
 import ./rules/calls { Call }
 import ./rules/devices { DeviceId }
-import ./rules/findings { Finding, Status }
+import ./rules/findings { Finding, Reading, Status }
 import ./samples { Sample }
 
 live saved = storage.slot(
@@ -77,4 +77,11 @@ pub action open(next: Call) {
 pub fn toggle_mark(device: DeviceId, status: Status) {
   mark = Finding.mark(device, status)
   change(it => if it.findings.has(mark) { it.forget(mark) } else { it.record(mark) })
+}
+
+// Records the result of the suggested test.
+pub fn answer_test(is_live: Bool) {
+  at = @outlook.next?.at else return
+  finding = Reading { at, is_live }.as_finding(@rig)
+  change(it => it.record(finding))
 }

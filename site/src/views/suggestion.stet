@@ -1,5 +1,4 @@
 // The next test, as a question for the caller.
-import ../rules/findings { Reading }
 import ../rules/routes { Connection }
 import ../session
 import ../wording
@@ -10,8 +9,8 @@ pub view Suggestion() {
     if session.outlook.next is some(next) {
       <p class="question" aria-live="polite">{wording.question(session.rig, next.at)}</p>
       <div class="answers">
-        <Answer reading={Reading { at: next.at, is_live: true }} left={next.if_live}/>
-        <Answer reading={Reading { at: next.at, is_live: false }} left={next.if_dead}/>
+        <Answer is_live={true} left={next.if_live}/>
+        <Answer is_live={false} left={next.if_dead}/>
       </div>
       <div class="others">
         <button class="link" on.click={session.center(next.at.device)}>"Trace it"</button>
@@ -37,19 +36,12 @@ pub view Suggestion() {
 }
 
 // There's a dot for each suspect, which is lit if this answer would leave it.
-view Answer(reading: Reading, left: [Connection]) {
+view Answer(is_live: Bool, left: [Connection]) {
   next = session.outlook.next else return
-  word = if reading.is_live { "Yes" } else { "No" }
+  word = if is_live { "Yes" } else { "No" }
 
   // The second click of a double click would answer a question that nobody has asked.
-  <button
-    class="answer"
-    on.click={
-      if event.click_count < 2 {
-        session.change(call => call.record(reading.as_finding(call.rig)))
-      }
-    }
-  >
+  <button class="answer" on.click={if event.click_count < 2 { session.answer_test(is_live) }}>
     <strong>{word}</strong>
     <span class="dots" aria-hidden="true">
       for suspect in next.if_dead + next.if_live key suspect {

@@ -5,6 +5,7 @@ import ../samples { Sample }
 import ../session
 import ./add_dialog { AddDialog }
 import ./handover { HandoverButtons }
+import ./keys { Finder }
 
 pub view Toolbar() {
   var is_adding = false
@@ -29,6 +30,7 @@ pub view Toolbar() {
     >
       <Icon name={icons.redo_2}/>
     </button>
+    <Finder/>
     <HandoverButtons/>
     <menus.Menu class="ghost">
       view label() { "Sample calls" <Icon name={icons.chevron_down}/> }

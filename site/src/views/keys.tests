@@ -1,0 +1,31 @@
+import test_tabs { css, open_tab }
+import ../steps { findings, headline }
+
+with test_tabs
+
+test "a call can be worked from the keyboard" {
+  tab = open_tab("/")
+  for key in ["[", "[", "[", "]", "1", "y"] { tab.press(key) }
+  expect findings(tab)[..2]
+    == ["Control cable from Wash 2 to Wash 3 tested live", "Wash 2 is working"]
+  tab.press("ctrl+z")
+  expect headline(tab) == "2 suspects"
+  tab.press("p")
+  expect tab.texts(css(".centered-panel h2")) == ["Wash distro"]
+}
+
+test "a device is found by its name" {
+  tab = open_tab("/")
+  tab.press("/")
+  tab.type(css("dialog input"), "back 3")
+  tab.press("enter")
+  expect tab.texts(css(".centered-panel h2")) == ["Back 3"]
+}
+
+test "keys that are typed in a field or a select answer nothing" {
+  tab = open_tab("/")
+  tab.click("Edit its sockets")
+  tab.press_in("Name", "n")
+  tab.press_in("Thru to", "y")
+  expect findings(tab).size == 9
+}

@@ -1,6 +1,6 @@
 @import "stet/look";
 
-@palette { color: #7c8cff; gray: cool; buttons: ink }
+@palette { color: #7c8cff; buttons: ink }
 
 /* Each color means one thing, wherever it's used. */
 :root {
@@ -43,7 +43,13 @@ main { display: grid; grid-template: "plot" "trace" "verdict" / minmax(0, 1fr); 
   main {
     grid-template:
       "plot verdict" minmax(50%, 1fr)
-      "trace verdict" minmax(0, 21rem)
+      "trace verdict" minmax(0, min(19rem, 38%))
       / minmax(0, 1fr) 24rem;
   }
+}
+
+@media (max-width: 600px) {
+  .top { justify-content: space-between; gap: 0.4rem; padding-inline: 0.75rem; }
+  .top h1 { width: 100%; }
+  .top > button:not(.icon) { flex: 1 1 auto; }
 }

@@ -9,7 +9,7 @@ pub const box_height = 72
 pub const lamp_reach = 20
 pub const lane_gap = 5
 
-const lamps_per_row = 8
+const lamps_per_row = 16
 const lamp_pitch = 90
 const column_pitch = 148
 const margin = 24

@@ -50,9 +50,9 @@ test "every wire stays on the plot, and joins the two devices that its cable doe
   }
 }
 
-test "a chain of more than eight lamps goes on in the next row" {
+test "a chain of more than sixteen lamps goes on in the next row" {
   var rig = small_rig.build()
-  ninth = batches.add(edit rig, Batch { kind: :lamp, name: "Cyc", count: 6, control_from: c })
+  last = batches.add(edit rig, Batch { kind: :lamp, name: "Cyc", count: 14, control_from: c })
   layout = arrange(rig)
-  expect layout.places[ninth] == Point { x: layout.places[small_rig.a].x, y: layout.rows[1] }
+  expect layout.places[last] == Point { x: layout.places[small_rig.a].x, y: layout.rows[1] }
 }

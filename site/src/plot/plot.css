@@ -37,6 +37,7 @@ text { text-anchor: middle; user-select: none; }
 .display, .lens { fill: #444c68; transition: fill 0.3s; }
 .beam { opacity: 0; pointer-events: none; transition: opacity 0.5s; }
 .name { fill: #f1f3fb; font-size: 14px; font-weight: 600; }
+.name.long { font-size: 12px; }
 .state { fill: var(--status, #939bb8); font-size: 11.5px; }
 
 .working .beam { opacity: 1; }

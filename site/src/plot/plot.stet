@@ -1,7 +1,7 @@
 // The whole rig, drawn as it hangs over the stage.
 import extra/zoomable { Zoomable }
 import ../rules/routes { cable, inside }
-import ../rules/devices { DeviceId, Line }
+import ../rules/devices { DeviceId, Inlet, Line }
 import ../session
 import ../wording
 import ./brush { BrushBar }
@@ -11,13 +11,12 @@ import ./wires { Wire }
 live plan = layout.arrange(session.rig)
 live laid = wires.lay(session.rig, @plan)
 
-live traced = Set.of(
-  if session.centered is some(id) {
-    session.rig.inlets(id).flat_map(inlet => routes.chain(session.rig, id, inlet.line))
-  } else {
-    []
-  }
-)
+live traced = Set.of(session.centered.map(id => cables_through(id)) else [])
+
+fn cables_through(id: DeviceId) -> List<Inlet> {
+  chains = session.rig.inlets(id).flat_map(inlet => routes.chain(session.rig, id, inlet.line))
+  chains + session.rig.fed_inlets(id)
+}
 
 pub view Plot() {
   <div class="plot">
@@ -78,7 +77,7 @@ view Device(id: DeviceId, place: Point) {
   >
     <title>{device.name}</title>
     if device.kind == :lamp {
-      <Lamp name={device.name} state={status?.label else "Not checked"}/>
+      <Lamp name={device.name} state={status?.label else "Not marked"}/>
     } else {
       <Rack
         name={device.name}
@@ -99,7 +98,7 @@ view Lamp(name: Str, state: Str) {
   />
   <rect class="display" x="-7" y="-7" width="14" height="7" rx="1.5"/>
   <ellipse class="lens" cx="0" cy="18" rx="12" ry="4.5"/>
-  <text class="name" y="52">{wording.shortened(name, 12)}</text>
+  <text class="name" class.long={name.char_count() > 10} y="52">{wording.shortened(name, 12)}</text>
   <text class="state" y="68">{state}</text>
 }
 
@@ -109,7 +108,7 @@ view Rack(name: Str, state: Str, line: Line) {
   for index in 0..5 {
     <circle class="socket {line.name}" cx={24 + index * 14} cy="16" r="3.5"/>
   }
-  <text class="name" x={box_width / 2} y="42">{wording.shortened(name, 13)}</text>
+  <text class="name" x={box_width / 2} y="42">{wording.shortened(name, 12)}</text>
   if state != name {
     <text class="state" x={box_width / 2} y="59">{state}</text>
   }

@@ -27,3 +27,17 @@ test "with a mark in hand, each click marks a lamp, but not a distro" {
   expect tab.count(css(".device.working")) == 8
   expect steps.headline(tab) == "3 suspects"
 }
+
+test "the pin stands on the connection that's to be tested" {
+  tab = open_tab("/")
+  steps.answer(tab, "Yes")
+
+  // The cable comes in from the left of the lamp.
+  expect tab.attribute("Wash 2 on the plot", "transform") == "translate(446 256)"
+  expect tab.attribute(css(".pin"), "transform") == "translate(412 256)"
+  for _ in 0..2 { steps.answer(tab, "Yes") }
+  expect tab.count(css(".pin")) == 0
+
+  // What's left is the cable between the next two lamps, which are 90 apart.
+  expect tab.attribute(css(".wire.suspect .core"), "d") == "M556 256 L606 256"
+}

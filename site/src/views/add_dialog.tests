@@ -38,6 +38,7 @@ test "a run that doesn't fit adds nothing, and the form keeps what was typed" {
   tab.type("Power from", "Not known yet")
   tab.click("Add")
   expect tab.count(css(".device")) == 9 and tab.count(css(".wire.loose")) == 7
+  expect tab.has_text(css(".loose-ends"), "for 7 inputs.")
 }
 
 test "a form that's left half filled adds nothing" {

@@ -47,6 +47,7 @@ test "an unrelated dark lamp needs a second fault, and both are followed up" {
   expect question(tab) == "Put a tester on the power plug going into Front 3. Is there power?"
   answer(tab, "Yes")
   expect question(tab) == "Is the signal light on Splitter lit?"
+  expect tab.texts(css(".suggestion h3")) == ["Test next, for lead 2"]
   tab.click("Mended: Fuse in Front 3")
   expect headline(tab) == "8 suspects"
 }
@@ -62,4 +63,17 @@ test "a dead cable that feeds working lamps is called out" {
   tab.click("Record a test: Control cable from Desk to Front 1")
   tab.click("Tested live at the far end")
   expect headline(tab) == "8 suspects"
+}
+
+test "a long chain shows the stretch around the center, and can be followed further" {
+  tab = open_tab("/")
+  tab.click("New call")
+  tab.click("Add to the rig")
+  tab.type("How many", "20")
+  tab.type("Power from", "Not known yet")
+  tab.click("Add")
+  expect chain(tab, "control").starts_with("Lamp 11, Thru, In, Lamp 12,")
+  tab.click("11 more")
+  expect chain(tab, "control").starts_with("Lamp 6,") and chain(tab, "control").ends_with("Lamp 15")
+  expect tab.texts(css(".more")) == ["6 more", "5 more"]
 }

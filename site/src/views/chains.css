@@ -4,6 +4,7 @@ h3.onward { color: var(--muted-foreground); }
 ol, ul { display: flex; flex-wrap: wrap; gap: 0.2rem 0; margin: 0; padding: 0; list-style: none; }
 ul { column-gap: 1.2rem; }
 li { display: flex; align-items: center; height: 3rem; margin: 0; }
+.more { margin: 0 0.6rem; font-size: 0.8rem; }
 
 .stop {
   display: flex;

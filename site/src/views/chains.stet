@@ -8,6 +8,8 @@ import ../rules/routes { Connection, cable, inside }
 import ../session
 import ../wording
 
+const max_hops = 9
+
 table Standing | label: Str {
   suspect      | "Suspect"
   dead         | "Dead"
@@ -27,11 +29,11 @@ pub view Chains(device: DeviceId) {
   for line in Line.all {
     if routes.exists(session.rig, inside(device, line)) { <Chain device={device} line={line}/> }
   }
+  <small class="muted">"Click a device to center it, or a cable to record a test of it."</small>
 }
 
 view Chain(device: DeviceId, line: Line) {
   kind = session.rig.kind(device)
-  inlets = if kind.takes(line) { routes.chain(session.rig, device, line) } else { [] }
   branches = if kind != :lamp and kind.gives == line { session.rig.fed_inlets(device) } else { [] }
 
   <section class="chain {line.name}" aria-label="{line.label} chain">
@@ -39,17 +41,11 @@ view Chain(device: DeviceId, line: Line) {
       <Icon name={if line == :power { icons.zap } else { icons.activity }}/>{line.label}
     </h3>
     <ol>
-      <li>
-        match inlets.first() {
-          none => <Stop device={device} line={line}/>
-          some(first) => if session.rig.cables.get(first) is some(source) {
-            <Stop device={source.device} line={line}/>
-          } else {
-            <span class="stop missing">"Not entered"</span>
-          }
-        }
-      </li>
-      for inlet in inlets key inlet { <Hop inlet={inlet}/> }
+      if kind.takes(line) {
+        <Stretch device={device} line={line}/>
+      } else {
+        <li><Stop device={device} line={line}/></li>
+      }
     </ol>
     if not branches.is_empty() {
       <h3 class="onward">"Out to"</h3>
@@ -58,6 +54,31 @@ view Chain(device: DeviceId, line: Line) {
       </ul>
     }
   </section>
+}
+
+// The part of the chain that's around the device, so that a long one leaves room for the other.
+view Stretch(device: DeviceId, line: Line) {
+  inlets = routes.chain(session.rig, device, line)
+  position = inlets.find(Inlet { device, line }) else panic("a device is on its own chain")
+  start = (position - max_hops / 2).clamp(0, max(0, inlets.size - max_hops))
+  end = min(inlets.size, start + max_hops)
+
+  if start > 0 { <More count={start} device={inlets[start - 1].device}/> }
+  <li>
+    if session.rig.cables.get(inlets[start]) is some(source) {
+      <Stop device={source.device} line={line}/>
+    } else {
+      <span class="stop missing">"Not entered"</span>
+    }
+  </li>
+  for inlet in inlets[start..end] key inlet { <Hop inlet={inlet}/> }
+  if end < inlets.size {
+    <More count={inlets.size - end} device={inlets[end].device}/>
+  }
+}
+
+view More(count: Int, device: DeviceId) {
+  <li><button class="link more" on.click={session.center(device)}>"{count} more"</button></li>
 }
 
 // A cable with the socket at each of its ends, and then the device that it goes to.

@@ -4,8 +4,14 @@ import ../session
 import ../wording
 
 pub view Suggestion() {
+  lead = session.outlook.leads.find_where(
+    it => it.suspects.any(suspect => suspect == session.outlook.next?.at)
+  )
+
   <section class="suggestion" aria-label="Next test">
-    <h3>"Test next"</h3>
+    <h3>
+      "Test next" if lead is some(index) { ", for lead {index + 1}" }
+    </h3>
     if session.outlook.next is some(next) {
       <p class="question" aria-live="polite">{wording.question(session.rig, next.at)}</p>
       <div class="answers">

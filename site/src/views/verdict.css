@@ -14,6 +14,9 @@ h3 { margin: 1.4rem 0 0.4rem; }
 ul { margin: 0; padding: 0; list-style: none; }
 .heading { display: flex; align-items: baseline; justify-content: space-between; font-size: 0.85rem; }
 .summary, .symptoms { margin: 0.2rem 0 0.4rem; color: var(--muted-foreground); }
+.steps { display: grid; gap: 0.8rem; padding-left: 1.2rem; color: var(--muted-foreground); }
+.steps strong { color: var(--foreground); }
+.loose-ends { margin-top: 1.2rem; }
 
 .suspects button { display: flex; justify-content: start; align-items: center; gap: 0.6rem; width: 100%; padding: 0.3rem 0.4rem; border-radius: 6px; text-align: start; }
 .suspects button:hover { background: #ffffff10; }

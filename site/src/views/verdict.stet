@@ -12,9 +12,7 @@ pub view VerdictPanel() {
   <aside aria-label="Diagnosis" tabindex="-1">
     <h2 role="status" class.calm={verdict is :no_fault}>{wording.headline(verdict)}</h2>
     match verdict {
-      :no_fault => <p class="summary">
-        "Enter the rig, and mark the lamps as the caller describes them."
-      </p>
+      :no_fault => <HowItWorks/>
       :one_fault([culprit]) => {
         <p class="summary">"It's the only single fault that explains every finding."</p>
         <Culprit at={culprit}/>
@@ -26,16 +24,43 @@ pub view VerdictPanel() {
         <Suspects suspects={suspects}/>
       }
       :several_faults => {
-        <p class="summary">"No single connection explains every finding."</p>
+        <p class="summary">
+          "No single connection explains every finding, so they're sorted into leads."
+        </p>
         if session.outlook.leads.any(lead => lead.suspects.size > 1) { <Suggestion/> }
         for index, lead in session.outlook.leads key index {
           <LeadSection number={index + 1} lead={lead}/>
         }
       }
     }
+    <LooseEnds/>
     <OutOfReach/>
     <Findings/>
   </aside>
+}
+
+view HowItWorks() {
+  <ol class="steps">
+    <li>
+      <strong>"Enter the rig."</strong>" Add its splitters and distros, and then each run of lamps."
+    </li>
+    <li>
+      <strong>"Mark what the caller sees."</strong>
+      " Working lamps tell as much as dead ones. After a repair, look again."
+    </li>
+    <li><strong>"Ask the questions that appear here,"</strong>" until one suspect is left."</li>
+  </ol>
+}
+
+view LooseEnds() {
+  inlets = session.rig.devices.keys().sum(id => session.rig.inlets(id).size)
+  count = inlets - session.rig.cables.size
+
+  if count == 0 { return }
+
+  <p class="alert loose-ends">
+    "No cable is entered for {count.with_noun("input", "inputs")}. Until one is, an input is taken to have a feed of its own, so a shared cause could be missed."
+  </p>
 }
 
 view LeadSection(number: Int, lead: Lead) {

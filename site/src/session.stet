@@ -23,6 +23,7 @@ pub live can_undo = @history.can_undo()
 pub live can_redo = @history.can_redo()
 pub live call = @saved.value
 pub live rig = @call.rig
+pub live sample = Sample.all.first_where(it => it.call() == @call)
 pub live outlook = advise(@call)
 pub live suspects = Set.of(@outlook.suspects())
 
@@ -63,7 +64,7 @@ fn keep(changed: Call) {
 pub action open(next: Call) {
   skip if running
 
-  is_untouched = @call == samples.blank() or Sample.all.any(sample => sample.call() == @call)
+  is_untouched = @call == samples.blank() or @sample is not none
   if not is_untouched {
     detail = "Its rig and its findings will go. Undo can bring them back until you leave the page."
     if not await dialog.confirm("Replace this call?", detail: detail, accept: "Replace") { return }

@@ -12,7 +12,7 @@ test "a call outlasts a reload" {
 
 test "a new call asks before it replaces any work, and can be undone" {
   tab = open_tab("/")
-  expect tab.is_disabled("Undo")
+  expect tab.is_disabled("Undo") and tab.has_text(css(".sample"), "The washes have stopped")
   answer(tab, "No")
   tab.click("New call")
   tab.click("Cancel")

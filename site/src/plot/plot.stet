@@ -1,6 +1,6 @@
 // The whole rig, drawn as it hangs over the stage.
 import extra/zoomable { Zoomable }
-import ../rules/routes { cable, inside }
+import ../rules/routes { Connection, cable, inside }
 import ../rules/devices { DeviceId, Inlet, Line }
 import ../session
 import ../wording
@@ -34,7 +34,10 @@ pub view Plot() {
         for id, place in @plan.places key id {
           <Device id={id} place={place}/>
         }
-        <TestPin/>
+        for culprit in session.outlook.culprits() key culprit {
+          <Pin at={culprit} is_fault={true}/>
+        }
+        if session.outlook.next is some(next) { <Pin at={next.at} is_fault={false}/> }
       </svg>
     </Zoomable>
   </div>
@@ -114,8 +117,7 @@ view Rack(name: Str, state: Str, line: Line) {
   }
 }
 
-view TestPin() {
-  at = session.outlook.next?.at else return
+view Pin(at: Connection, is_fault: Bool) {
   place = @plan.places.get(at.device) else return
   point = if at.part == :cable {
     wires.approach(session.rig, @plan, at.inlet())
@@ -125,11 +127,13 @@ view TestPin() {
     Point { x: place.x + box_width - 10, y: place.y + 10 }
   }
 
-  <g class="pin" transform="translate({point.x} {point.y})">
+  <g class="pin" class.fault={is_fault} transform="translate({point.x} {point.y})">
     <circle class="ripple" r="7"/>
     <circle r="5"/>
     <path d="M0 -5 V-30"/>
     <rect x="-36" y="-50" width="72" height="21" rx="10.5"/>
-    <text y="-35">"Test here"</text>
+    <text y="-35">
+      if is_fault { "Fix this" } else { "Test here" }
+    </text>
   </g>
 }

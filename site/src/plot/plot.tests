@@ -36,7 +36,8 @@ test "the pin stands on the connection that's to be tested" {
   expect tab.attribute("Wash 2 on the plot", "transform") == "translate(446 256)"
   expect tab.attribute(css(".pin"), "transform") == "translate(412 256)"
   for _ in 0..2 { steps.answer(tab, "Yes") }
-  expect tab.count(css(".pin")) == 0
+  expect tab.texts(css(".pin")) == ["Fix this"]
+  expect tab.attribute(css(".pin"), "transform") == "translate(592 256)"
 
   // What's left is the cable between the next two lamps, which are 90 apart.
   expect tab.attribute(css(".wire.suspect .core"), "d") == "M556 256 L606 256"

@@ -70,3 +70,9 @@ fn follow_up(call: Call, found: [Lead]) -> Split? {
 pub fn Advice.suspects(self) -> List<Connection> {
   if @verdict is :one_fault(suspects) { suspects } else { @leads.flat_map(lead => lead.suspects) }
 }
+
+// Returns the suspects that have no rivals left.
+pub fn Advice.culprits(self) -> List<Connection> {
+  if @verdict is :one_fault([culprit]) { return [culprit] }
+  @leads.filter(lead => lead.suspects.size == 1).map(lead => lead.suspects[0])
+}

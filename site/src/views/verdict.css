@@ -14,7 +14,9 @@ h3 { margin: 1.4rem 0 0.4rem; }
 ul { margin: 0; padding: 0; list-style: none; }
 .heading { display: flex; align-items: baseline; justify-content: space-between; font-size: 0.85rem; }
 .summary, .symptoms { margin: 0.2rem 0 0.4rem; color: var(--muted-foreground); }
-.steps { display: grid; gap: 0.8rem; padding-left: 1.2rem; color: var(--muted-foreground); }
+.sample { margin: -0.6rem 0 0; height: 1.2rem; color: var(--muted-foreground); font-size: 0.8rem; }
+h2:first-child { margin-top: 0.6rem; }
+.steps { display: grid; gap: 0.8rem; margin-top: 1rem; padding-left: 1.2rem; color: var(--muted-foreground); }
 .steps strong { color: var(--foreground); }
 .loose-ends { margin-top: 1.2rem; }
 
@@ -23,12 +25,12 @@ ul { margin: 0; padding: 0; list-style: none; }
 .suspects :global(svg) { flex: none; color: var(--line); }
 
 .culprit { margin-top: 0.8rem; padding: 1rem; border: 1px solid var(--suspect); border-radius: 12px; background: #ff4d791c; }
-.culprit strong { font-size: 1.1rem; line-height: 1.3; }
+.culprit strong { display: block; text-wrap: balance; font-size: 1.1rem; line-height: 1.3; }
 .culprit p { margin: 0.4rem 0 0.8rem; }
 .culprit .row { flex-wrap: nowrap; }
 .culprit button { flex: none; }
 
 .log li { display: flex; align-items: center; gap: 0.6rem; padding-left: 0.6rem; font-size: 0.875rem; }
-.log span { flex: 1; }
+.log span { flex: 1; padding: 0.25rem 0; line-height: 1.25; }
 .findings li::before { content: ""; flex: none; width: 7px; height: 7px; border-radius: 50%; background: #7be6a4; }
 .findings .trouble::before { background: var(--suspect); }

@@ -10,6 +10,7 @@ pub view VerdictPanel() {
   verdict = session.outlook.verdict
 
   <aside aria-label="Diagnosis" tabindex="-1">
+    if session.sample is some(sample) { <p class="sample">"Sample call: “{sample.title}.”"</p> }
     <h2 role="status" class.calm={verdict is :no_fault}>{wording.headline(verdict)}</h2>
     match verdict {
       :no_fault => <HowItWorks/>

@@ -3,7 +3,7 @@ import ./calls { Call }
 import ./diagnosis { Verdict, diagnose }
 import ./leads { Lead }
 import ./next_test { Split, most_even, worst_case }
-import ./routes { Connection, connections, exists }
+import ./routes { Connection, connections, exists, route }
 
 // There are leads only if several faults are needed.
 pub data Advice { verdict: Verdict, leads: List<Lead> = [], next: Split? = none }
@@ -56,12 +56,13 @@ fn tests_for(call: Call, suspects: [Connection]) -> List<Connection> {
   possible.sorted_by(it => (not suspects.has(it), it.part != :cable))
 }
 
-// Narrows one lead at a time. Only its own suspects are tested, since anywhere else a dead reading
-// could be another fault's doing.
+// Narrows one lead at a time. A test that another lead's fault could spoil is no use to it.
 fn follow_up(call: Call, found: [Lead]) -> Split? {
-  for lead in found {
-    untested = tests_for(call, []).filter(it => lead.suspects.has(it) and call.was_live(it) is none)
-    if most_even(call.rig, lead.suspects, untested) is some(best) { return best }
+  for lead in found.filter(it => it.suspects.size > 1) {
+    others = Set.of(found.filter(other => other != lead).flat_map(other => other.suspects))
+    usable = tests_for(call, lead.suspects)
+      .filter(at => not route(call.rig, at).any(step => others.has(step)))
+    if most_even(call.rig, lead.suspects, usable) is some(best) { return best }
   }
 
   none

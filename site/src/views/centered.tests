@@ -77,3 +77,12 @@ test "a long chain shows the stretch around the center, and can be followed furt
   expect chain(tab, "control").starts_with("Lamp 6,") and chain(tab, "control").ends_with("Lamp 15")
   expect tab.texts(css(".more")) == ["6 more", "5 more"]
 }
+
+test "with no tester, a lead is narrowed by looking at a lamp that no other fault has put out" {
+  tab = open_tab("/")
+  tab.click("The caller has a cable tester")
+  answer(tab, "Yes")
+  mark(tab, "Wash 2", "Unpowered")
+  expect headline(tab) == "Several faults are needed"
+  expect question(tab) == "Does Wash 1 follow the desk?"
+}

@@ -9,10 +9,10 @@
   --edge: #282d44;
   --suspect: #ff4d79;
   --suspect-text: #ff9db5;
-  --popover: #1b1f33;
-  --card: #1b1f33;
-  --secondary: #262b42;
-  --muted: #20253a;
+  --popover: light-dark(#f6f7fc, #1b1f33);
+  --card: light-dark(#f6f7fc, #1b1f33);
+  --secondary: light-dark(#f6f7fc, #262b42);
+  --muted: light-dark(#f6f7fc, #20253a);
 }
 
 .control { --line: #4fd2f4; }

@@ -18,14 +18,8 @@ const below_row = 96
 pub data Point { x: Int, y: Int }
 
 // A lamp's place is its middle, and a box's is its top left corner. `lamps_end` is the x at which
-// the rows stop, and `rows` has the y of each.
-pub data Layout {
-  places: Map<DeviceId, Point>,
-  rows: List<Int>,
-  lamps_end: Int,
-  width: Int,
-  height: Int,
-}
+// the rows stop.
+pub data Layout { places: Map<DeviceId, Point>, lamps_end: Int, width: Int, height: Int }
 
 // Lamps and boxes have separate columns.
 data Cell { row: Int, column: Int }
@@ -58,7 +52,7 @@ pub fn arrange(rig: Rig) -> Layout {
   }
 
   width = lamps_end + 56 + box_width + supplies.size * 2 * lane_gap + margin
-  Layout { places, rows, lamps_end, width, height }
+  Layout { places, lamps_end, width, height }
 }
 
 fn columns(cells: Map<DeviceId, Cell>) -> Int {

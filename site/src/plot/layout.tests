@@ -54,5 +54,6 @@ test "a chain of more than sixteen lamps goes on in the next row" {
   var rig = small_rig.build()
   last = batches.add(edit rig, Batch { kind: :lamp, name: "Cyc", count: 14, control_from: c })
   layout = arrange(rig)
-  expect layout.places[last] == Point { x: layout.places[small_rig.a].x, y: layout.rows[1] }
+  expect layout.places[last] == Point { x: 356, y: 356 }
+  expect layout.places[small_rig.a] == Point { x: 356, y: 130 }
 }

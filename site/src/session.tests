@@ -47,3 +47,10 @@ test "each sample is what its title says" {
   open_sample(tab, "Two things at once")
   expect headline(tab) == "Several faults are needed"
 }
+
+test "a call goes on when the browser can't save it" {
+  tab = open_tab("/")
+  tab.set_storage_full(true)
+  for _ in 0..2 { answer(tab, "Yes") }
+  expect headline(tab) == "2 suspects"
+}

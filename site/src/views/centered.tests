@@ -86,3 +86,16 @@ test "with no tester, a lead is narrowed by looking at a lamp that no other faul
   expect headline(tab) == "Several faults are needed"
   expect question(tab) == "Does Wash 1 follow the desk?"
 }
+
+test "the panel shows the centered lamp's mark, and which devices on its chains are suspects" {
+  tab = open_tab("/")
+  expect tab.texts(css(".marks [aria-pressed=true]")) == ["Unresponsive"]
+  expect tab.texts(css(".stop.suspect")) == ["Splitter"]
+}
+
+test "a lead names three of its symptoms, and counts the rest" {
+  tab = open_tab("/")
+  mark(tab, "Wash 3", "Unresponsive")
+  mark(tab, "Front 3", "Unpowered")
+  expect tab.texts(css(".symptoms"))[1].ends_with("Wash 5 is unresponsive. And 1 more.")
+}

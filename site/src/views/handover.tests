@@ -39,3 +39,21 @@ test "a saved call opens in another browser, and a damaged file changes nothing"
   other.type(css("input[type=file]"), "call.json")
   expect headline(other) == "4 suspects"
 }
+
+test "with several faults, the notes list each lead" {
+  tab = open_tab("/")
+  mark(tab, "Wash 3", "Working")
+  mark(tab, "Front 3", "Unresponsive")
+  tab.click("Copy notes for a ticket")
+  expect (tab.copied() else "").starts_with("""
+    Several faults are needed
+
+    Lead 1:
+    - Address or receiver of Front 3
+
+    Lead 2:
+    - Control cable from Wash 3 to Wash 4
+
+    Findings:
+    """)
+}

@@ -10,6 +10,8 @@ test "a call can be worked from the keyboard" {
     == ["Control cable from Wash 2 to Wash 3 tested live", "Wash 2 is working"]
   tab.press("ctrl+z")
   expect headline(tab) == "2 suspects"
+  tab.press("n")
+  expect findings(tab)[0] == "Control cable from Wash 2 to Wash 3 tested dead"
   tab.press("p")
   expect tab.texts(css(".centered-panel h2")) == ["Wash distro"]
 }

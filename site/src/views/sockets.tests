@@ -21,6 +21,9 @@ test "moving a cable changes the chain and the suspects" {
   tab = open_sockets("Wash 4")
   tab.type("Control in from", "Front 6, Thru")
   expect suspects(tab) == ["Control cable from Front 6 to Wash 4"]
+
+  // It's offered after the desk's two free outlets.
+  expect tab.value("Control in from") == "2"
   tab.type("Control in from", "Nothing")
   expect suspects(tab) == ["Control feed to Wash 4"]
   center(tab, "Desk")

@@ -44,6 +44,8 @@ pub fn most_even(rig: Rig, suspects: [Connection], available: [Connection]) -> S
   var to_beat = suspects.size
   for done, at in available {
     invariant to_beat == (chosen?.larger_side() else suspects.size)
+
+    // No test so far is better than the chosen one.
     invariant every other in available[..done] { to_beat <= worst_case(rig, suspects, other) }
 
     candidate = split(rig, suspects, at)

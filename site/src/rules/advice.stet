@@ -5,8 +5,14 @@ import ./leads { Lead }
 import ./next_test { Split, most_even, worst_case }
 import ./routes { Connection, connections, exists, route }
 
-// There are leads only if several faults are needed.
-pub data Advice { verdict: Verdict, leads: List<Lead> = [], next: Split? = none }
+// There are leads only if several faults are needed, and then `next_lead` is the index of the one
+// that the next test narrows.
+pub data Advice {
+  verdict: Verdict,
+  leads: List<Lead> = [],
+  next: Split? = none,
+  next_lead: Size? = none,
+}
 
 spec fn is_available(call: Call, connection: Connection) -> Bool {
   if connection.part == :cable and not call.has_tester { return false }
@@ -40,10 +46,7 @@ pub fn advise(call: Call) -> Advice {
       verdict,
       next: most_even(call.rig, suspects, tests_for(call, suspects)),
     }
-    :several_faults => {
-      found = leads.find(call.rig, call.findings)
-      Advice { verdict, leads: found, next: follow_up(call, found) }
-    }
+    :several_faults => follow_up(call, leads.find(call.rig, call.findings))
   }
 }
 
@@ -57,15 +60,18 @@ fn tests_for(call: Call, suspects: [Connection]) -> List<Connection> {
 }
 
 // Narrows one lead at a time. A test that another lead's fault could spoil is no use to it.
-fn follow_up(call: Call, found: [Lead]) -> Split? {
-  for lead in found.filter(it => it.suspects.size > 1) {
+fn follow_up(call: Call, found: [Lead]) -> Advice {
+  for index, lead in found {
+    if lead.suspects.size <= 1 { continue }
     others = Set.of(found.filter(other => other != lead).flat_map(other => other.suspects))
     usable = tests_for(call, lead.suspects)
       .filter(at => not route(call.rig, at).any(step => others.has(step)))
-    if most_even(call.rig, lead.suspects, usable) is some(best) { return best }
+    if most_even(call.rig, lead.suspects, usable) is some(next) {
+      return Advice { verdict: :several_faults, leads: found, next, next_lead: index }
+    }
   }
 
-  none
+  Advice { verdict: :several_faults, leads: found }
 }
 
 pub fn Advice.suspects(self) -> List<Connection> {

@@ -4,13 +4,9 @@ import ../session
 import ../wording
 
 pub view Suggestion() {
-  lead = session.outlook.leads.find_where(
-    it => it.suspects.any(suspect => suspect == session.outlook.next?.at)
-  )
-
   <section class="suggestion" aria-label="Next test">
     <h3>
-      "Test next" if lead is some(index) { ", for lead {index + 1}" }
+      "Test next" if session.outlook.next_lead is some(index) { ", for lead {index + 1}" }
     </h3>
     if session.outlook.next is some(next) {
       <p class="question" aria-live="polite">{wording.question(session.rig, next.at)}</p>

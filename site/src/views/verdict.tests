@@ -80,3 +80,13 @@ test "a dark power light marks a splitter unpowered" {
   answer(tab, "No")
   expect findings(tab)[0] == "Splitter is unpowered"
 }
+
+test "the heading names the lead, even when its test isn't one of the suspects" {
+  tab = open_tab("/")
+  expect tab.texts(css(".suggestion h3")) == ["Test next"]
+  steps.open_sample(tab, "Two things at once")
+  tab.click("The caller has a cable tester")
+  for _ in 0..2 { answer(tab, "Yes") }
+  expect question(tab) == "Does Wash 2 follow the desk?"
+  expect tab.texts(css(".suggestion h3")) == ["Test next, for lead 2"]
+}

@@ -9,7 +9,7 @@ pub fn write(call: Call) -> Text { json.encode(call) }
 // Decoding checks the claims on Rig.
 pub fn read(text: Str) -> Call? {
   call = try json.try_decode<Call>(text)
-  if call.rig.is_well_formed() and has_sound_notes(call) { call } else { none }
+  if call.rig.has_good_names() and has_sound_notes(call) { call } else { none }
 }
 
 fn has_sound_notes(call: Call) -> Bool {

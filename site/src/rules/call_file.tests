@@ -37,6 +37,8 @@ test "a file with two plugs in one socket is refused" {
 
 test "so is one with a loop, a missing device, a repeated name or two marks on a lamp" {
   expect read(by_hand([(1, 2), (2, 1)])) is none
+  expect read(by_hand([(1, 2), (2, 3), (3, 1)])) is none
+  expect read(by_hand([(3, 3)])) is none
   expect read(by_hand([(1, 4)])) is none
   expect read(by_hand([], last_name: "a")) is none
   expect read(by_hand([], found: `{"mark": [1, "working"]}`)) is not none

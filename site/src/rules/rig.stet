@@ -2,6 +2,9 @@
 import json { Json }
 import unicode
 import ./devices { Device, DeviceId, Inlet, Kind, Line, Outlet }
+import ./loops { above, hops, reaches_top }
+
+part rig_proofs
 
 pub const max_name_length = 24
 
@@ -25,8 +28,38 @@ pub type Rig {
   }
   // No cable hangs from a socket that isn't there, or puts power into a control socket.
   claim every inlet, outlet in @cables { can_join(@devices, outlet, inlet) }
+  // No chain is plugged back into itself.
+  claim every inlet, _ in @cables { reaches_top(@cables, inlet, @devices.size) }
 
 pub Rig is Json
+
+// How many cables there are between an inlet and the top of its chain.
+pub spec fn Rig.depth(self, inlet: Inlet) -> Int { hops(@cables, inlet, @devices.size) }
+
+// Whether `upper` is on the way up from `lower`, or is that same inlet.
+pub spec fn Rig.hangs_from(self, lower: Inlet, upper: Inlet) -> Bool {
+  decreases @depth(lower)
+
+  if lower == upper { return true }
+  next = above(@cables, lower) else return false
+  proof cables_lead_down(self)
+  @hangs_from(next, upper)
+}
+
+// Each cable leads one step further from the source, so no way along them comes back to its start.
+pub proof fn cables_lead_down(rig: Rig) {
+  claim every to, from in rig.cables {
+    rig.depth(to) == rig.depth(Inlet { device: from.device, line: to.line }) + 1
+  } by {
+    limit = rig.devices.size
+    loops.limit_is_ignored(
+      rig.cables,
+      Inlet { device: from.device, line: to.line },
+      limit - 1,
+      limit,
+    )
+  }
+}
 
 fn can_join(devices: Map<DeviceId, Device>, outlet: Outlet, inlet: Inlet) -> Bool {
   from = devices.get(outlet.device) else return false
@@ -65,6 +98,7 @@ pub fn Rig.add(edit self, kind: Kind, name: Str) -> DeviceId {
   var id = @devices.size
   while @devices.has(id) { id += 1 }
   @devices[id] = Device { name: @checked_name(name, id), kind }
+  proof old_cables_make_no_loop(old self, @devices, @cables)
   id
 }
 
@@ -83,13 +117,14 @@ pub fn Rig.remove(edit self, id: DeviceId) {
 
   @cables.retain((inlet, outlet) => inlet.device != id and outlet.device != id)
   @devices.retain((other, _) => other != id)
+  proof old_cables_make_no_loop(old self, @devices, @cables)
 }
 
 // Runs a new cable between two empty sockets.
 pub fn Rig.plug(edit self, outlet: Outlet, inlet: Inlet) {
   spec are_empty = every to, from in old @cables { to != inlet and from != outlet }
-  claim succeeds
-    == (are_empty and can_join(@devices, outlet, inlet) and not old @would_loop(outlet, inlet))
+  spec closes_loop = (old self).hangs_from(Inlet { device: outlet.device, line: inlet.line }, inlet)
+  claim succeeds == (are_empty and can_join(@devices, outlet, inlet) and not closes_loop)
   claim if fails { identical(self, old self) } else { @cables.get(inlet) == outlet }
 
   // A new plug never pushes an old one out.
@@ -99,12 +134,22 @@ pub fn Rig.plug(edit self, outlet: Outlet, inlet: Inlet) {
   if @cables.has(inlet) or @fed_by(outlet) is not none { fail Refusal.socket_taken }
   if @would_loop(outlet, inlet) { fail Refusal.makes_loop }
   @cables[inlet] = outlet
+  proof new_cable_makes_no_loop(old self, outlet, inlet, @cables)
 }
 
 // Whether the outlet's device is the inlet's own, or is already fed from it.
 pub fn Rig.would_loop(self, outlet: Outlet, inlet: Inlet) -> Bool {
+  spec start = Inlet { device: outlet.device, line: inlet.line }
+  claim if @devices.has(outlet.device) { result == @hangs_from(start, inlet) }
+
+  proof cables_lead_down(self)
   var device = outlet.device
-  for _ in 0..@devices.size {
+  for done in 0..@devices.size {
+    spec here = Inlet { device, line: inlet.line }
+
+    invariant @hangs_from(start, inlet) == @hangs_from(here, inlet)
+    invariant @depth(start) == done + @depth(here)
+
     if device == inlet.device { return true }
     source = @cables.get(Inlet { device, line: inlet.line }) else break
     device = source.device
@@ -118,6 +163,7 @@ pub fn Rig.unplug(edit self, inlet: Inlet) {
   claim every to, from in old @cables { to == inlet or @cables.get(to) == from }
 
   @cables.retain((other, _) => other != inlet)
+  proof old_cables_make_no_loop(old self, @devices, @cables)
 }
 
 // Returns the far end of the cable that's in this outlet.
@@ -163,11 +209,11 @@ fn Rig.fits(self, outlet: Outlet, inlet: Inlet) -> Bool {
   can_join(@devices, outlet, inlet) and not @would_loop(outlet, inlet)
 }
 
-// Whether a rig that came from outside has good names and no loops, as one that's built here does.
-pub fn Rig.is_well_formed(self) -> Bool {
+// Whether a rig that came from outside has good names, as one that's built here does.
+pub fn Rig.has_good_names(self) -> Bool {
   for id, device in @devices {
     _ = @checked_name(device.name, id) catch _ { return false }
   }
 
-  @cables.all((inlet, outlet) => not @would_loop(outlet, inlet))
+  true
 }

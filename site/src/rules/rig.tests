@@ -41,3 +41,19 @@ test "a name is trimmed, and can't be blank, long or another device's" {
   rig.rename(spot, "SPOT")
   expect rig.devices.values().map(device => device.name) == ["SPOT", "Wash"]
 }
+
+test "a chain can run through every device, in any order, but can't be closed" {
+  size = each(1..=5)
+  var rig = Rig()
+  for number in 0..size { _ = rig.add(:lamp, "Lamp {number}") }
+
+  // Of the cables that would make a ring, this one is left until last.
+  last = each(0..size)
+  for from in 0..size {
+    if from != last { rig.plug(out(from, 1), control_in((from + 1) % size)) }
+  }
+
+  closing = control_in((last + 1) % size)
+  expect rig.possible_sources(closing).is_empty() and rig.possible_targets(out(last, 1)).is_empty()
+  expect rig.plug(out(last, 1), closing) fails :makes_loop
+}

@@ -168,6 +168,8 @@ pub fn Rig.unplug(edit self, inlet: Inlet) {
 
 // Returns the far end of the cable that's in this outlet.
 pub fn Rig.fed_by(self, outlet: Outlet) -> Inlet? {
+  claim every inlet: Inlet { (result == inlet) == (@cables.get(inlet) == outlet) }
+
   for inlet, source in @cables {
     if source == outlet { return inlet }
   }

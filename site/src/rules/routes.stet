@@ -1,6 +1,7 @@
 // How power and control travel through a rig, and so what goes dead when something breaks.
 import ./devices { DeviceId, Inlet, Line }
-import ./rig { Rig }
+import ./loops { above }
+import ./rig { Rig, cables_lead_down }
 
 // `cable` is the lead that comes to a device, with both its plugs. `inside` is what's behind the
 // socket, such as a fuse or a receiver.
@@ -105,18 +106,82 @@ pub fn route(rig: Rig, end: Connection) -> List<Connection> {
 // Returns the inlets of the chain that a device is on, from the source down. Past the device it
 // goes on for as long as there's just one way to go, which is from lamp to lamp.
 pub fn chain(rig: Rig, device: DeviceId, line: Line) -> List<Inlet> {
-  cables = route(rig, cable(device, line)).filter(step => step.part == :cable and step.line == line)
-  var inlets = cables.reversed().map(step => step.inlet())
-  var last = device
-  while line == :control and thru(rig, last) is some(next) {
+  spec own = Inlet { device, line }
+  claim terminates
+  claim result.has(own) and result.all_distinct(inlet => inlet)
+  claim is_cabled(rig, result)
+
+  // It starts at a desk, the mains or a cable that nobody has entered.
+  claim if rig.cables.get(result[0]) is some(source) { rig.kind(source.device) is :desk | :mains }
+
+  // Past the device it goes only through lamps, and it doesn't stop at one that feeds anything.
+  claim every i in 1..result.size {
+    rig.depth(result[i]) <= rig.depth(own) or rig.kind(result[i - 1].device) == :lamp
+  }
+
+  claim line == :power or thru(rig, result[result.size - 1].device) is none
+
+  proof cables_lead_down(rig)
+  var last = Inlet { device, line }
+  var inlets = way_to(rig, last)
+  while line == :control and thru(rig, last.device) is some(next) {
+    invariant inlets.last() == last and last.line == line and inlets.has(own)
+    invariant inlet_before(rig, inlets[0]) is none
+    invariant is_cabled(rig, inlets) and inlets.all_distinct(inlet => inlet)
+    invariant every inlet in inlets { rig.depth(inlet) <= rig.depth(last) }
+    invariant every i in 1..inlets.size {
+      rig.depth(inlets[i]) <= rig.depth(own) or rig.kind(inlets[i - 1].device) == :lamp
+    }
+
+    decreases rig.devices.size - rig.depth(last)
+
+    prove above(rig.cables, next) == last
+    prove rig.depth(next) == rig.depth(last) + 1
     inlets.push(next)
-    last = next.device
+    last = next
   }
 
   inlets
 }
 
+// Returns the part of a chain that ends at this inlet.
+fn way_to(rig: Rig, end: Inlet) -> List<Inlet> {
+  claim terminates
+  claim result.last() == end and inlet_before(rig, result[0]) is none
+  claim is_cabled(rig, result) and result.all_distinct(inlet => inlet)
+  claim every inlet in result { rig.depth(inlet) <= rig.depth(end) }
+
+  proof cables_lead_down(rig)
+  var inlets: List<Inlet> = [end]
+  while inlet_before(rig, inlets[0]) is some(before) {
+    invariant inlets.last() == end and is_cabled(rig, inlets)
+    invariant every i, inlet in inlets { rig.depth(inlet) == rig.depth(end) - inlets.size + 1 + i }
+    decreases rig.depth(inlets[0])
+
+    inlets.insert(0, before)
+  }
+
+  inlets
+}
+
+// Whether each inlet holds a cable from the device before it, all on one line.
+spec fn is_cabled(rig: Rig, inlets: [Inlet]) -> Bool {
+  every i in 1..inlets.size {
+    inlets[i].line == inlets[i - 1].line
+      and rig.cables.get(inlets[i])?.device == inlets[i - 1].device
+  }
+}
+
+fn inlet_before(rig: Rig, inlet: Inlet) -> Inlet? {
+  before = try above(rig.cables, inlet)
+  if rig.kind(before.device).takes(inlet.line) { before } else { none }
+}
+
 // Returns what's plugged into a lamp's Thru.
 pub fn thru(rig: Rig, device: DeviceId) -> Inlet? {
+  claim every inlet: Inlet {
+    (result == inlet) == (rig.kind(device) == :lamp and rig.cables.get(inlet)?.device == device)
+  }
+
   if rig.kind(device) == :lamp { rig.fed_by(devices.Outlet { device, number: 1 }) } else { none }
 }

@@ -43,3 +43,15 @@ test "a chain can't be plugged back into itself" {
   rig.unplug(Inlet { device: distro, line: :power })
   expect join(edit rig, distro, distro) fails :makes_loop
 }
+
+test "the cables that are shown before a device are those that the diagnosis follows" (
+  additions: small_rig.Additions,
+) {
+  rig = small_rig.grow(additions)
+  for own in rig.devices.keys().flat_map(id => rig.inlets(id)) {
+    followed = route(rig, cable(own.device, own.line))
+      .filter(step => step.part == :cable and step.line == own.line)
+    expect chain(rig, own.device, own.line)[..followed.size]
+      == followed.reversed().map(step => step.inlet())
+  }
+}

@@ -23,6 +23,14 @@ pub fn Connection.inlet(self) -> Inlet { Inlet { device: @device, line: @line } 
 // An inlet counts as having a cable even if nobody has entered where that comes from, so a rig
 // can be traced while it's only partly known.
 pub fn exists(rig: Rig, connection: Connection) -> Bool {
+  claim result == match rig.devices.get(connection.device)?.kind {
+    none => false
+    some(:lamp | :splitter) => true
+    some(:distro) => connection.line == :power
+    some(:desk) => connection.line == :control and connection.part == :inside
+    some(:mains) => connection.line == :power and connection.part == :inside
+  }
+
   device = rig.devices.get(connection.device) else return false
   is_source = connection.part == :inside and device.kind.gives == connection.line
   is_source or device.kind.takes(connection.line)
@@ -55,6 +63,9 @@ pub fn connections(rig: Rig) -> List<Connection> {
 
 // Returns the connections just before this one, which all have to be live for it to be.
 pub fn feeds(rig: Rig, connection: Connection) -> List<Connection> {
+  claim never panics
+  claim result.size <= 2 and every feed in result { exists(rig, feed) }
+
   Connection { device, line, part } = connection
   if part == :inside {
     // A device can't act on a control signal unless it has power.
@@ -79,7 +90,10 @@ pub fn feeds(rig: Rig, connection: Connection) -> List<Connection> {
 // Returns `end` and everything that it depends on, nearest first. It's dead if any of them is
 // broken.
 pub fn route(rig: Rig, end: Connection) -> List<Connection> {
-  claim result.first() == end
+  claim terminates
+  claim never panics
+  claim result.first() == end and result.all_distinct(step => step)
+  claim every step in result { step == end or exists(rig, step) }
 
   // Nothing that feeds the route is left out, and nothing else is let in.
   claim every step in result {
@@ -93,7 +107,18 @@ pub fn route(rig: Rig, end: Connection) -> List<Connection> {
   var found: List<Connection> = [end]
   var next = 0
   while next < found.size {
+    invariant found.all_distinct(step => step)
+    invariant every step in found { step == end or exists(rig, step) }
+
+    // No connection is found twice, so they run out.
+    decreases 4 * rig.devices.size + 1 - next
+
+    proof four_to_a_device(rig, end, found)
     for feed in feeds(rig, found[next]) {
+      invariant found.all_distinct(step => step)
+      invariant every step in found { step == end or exists(rig, step) }
+
+      proof four_to_a_device(rig, end, found)
       if not found.has(feed) { found.push(feed) }
     }
 
@@ -101,6 +126,17 @@ pub fn route(rig: Rig, end: Connection) -> List<Connection> {
   }
 
   found
+}
+
+proof fn four_to_a_device(rig: Rig, end: Connection, found: [Connection]) {
+  require found.all_distinct(step => step)
+  require every step in found { step == end or exists(rig, step) }
+  claim found.size <= 4 * rig.devices.size + 1
+
+  ids = rig.devices.keys()
+  cables = ids.map(id => cable(id, :power)) + ids.map(id => cable(id, :control))
+  insides = ids.map(id => inside(id, :power)) + ids.map(id => inside(id, :control))
+  pigeonhole(found, step => step, [end] + cables + insides)
 }
 
 // Returns the inlets of the chain that a device is on, from the source down. Past the device it

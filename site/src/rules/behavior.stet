@@ -1,0 +1,95 @@
+// How a rig behaves, in the words of README.md. The diagnosis is proved against `is_dead`, which
+// shares `route`, `feeds` and `exists` with the code. These claims say what it must come to without
+// using any of those, so a slip in one of them can't hide. Nothing here runs.
+import ./devices { DeviceId, Inlet, Line }
+import ./findings { is_dead, status_of }
+import ./rig { Rig }
+import ./routes { Connection, cable, feeds, inside, route }
+
+part behavior_proofs
+
+// These first two leave nothing open. Each connection's state follows from those before it, and a
+// rig has no loop.
+pub proof fn when_a_cable_is_dead(rig: Rig, broken: [Connection], device: DeviceId, line: Line) {
+  spec has_dead_source = match rig.cables.get(Inlet { device, line }) {
+    // An input with no cable entered has a feed of its own.
+    none => false
+    // A lamp passes on whatever comes to it.
+    some(from) if rig.devices.get(from.device)?.kind == :lamp =>
+      is_dead(rig, broken, cable(from.device, :control))
+    some(from) => is_dead(rig, broken, inside(from.device, line))
+  }
+
+  claim is_dead(rig, broken, cable(device, line))
+    == (broken.has(cable(device, line)) or has_dead_source)
+
+  dead_by_feeds(rig, broken, cable(device, line))
+}
+
+pub proof fn when_a_device_is_dead(rig: Rig, broken: [Connection], device: DeviceId) {
+  require rig.devices.has(device)
+
+  spec power = inside(device, :power)
+  spec control = inside(device, :control)
+  spec is_dark = broken.has(power) or is_dead(rig, broken, cable(device, :power))
+  spec is_deaf = broken.has(control) or is_dead(rig, broken, cable(device, :control))
+  claim match rig.devices[device].kind {
+    :mains => is_dead(rig, broken, power) == broken.has(power)
+    :desk => is_dead(rig, broken, control) == broken.has(control)
+    :distro => is_dead(rig, broken, power) == is_dark
+    :lamp | :splitter => is_dead(rig, broken, power) == is_dark
+      and is_dead(rig, broken, control) == (is_dark or is_deaf)
+  }
+
+  dead_by_feeds(rig, broken, power)
+  dead_by_feeds(rig, broken, control)
+}
+
+// Nobody is sent along the control chain to find out why a lamp has no power.
+pub proof fn control_faults_cut_no_power(rig: Rig, broken: [Connection], device: DeviceId) {
+  require every fault in broken { fault.line == :control }
+  claim status_of(rig, broken, device) != :unpowered
+
+  holds_along_route(rig, inside(device, :power), step => step.line == :power)
+}
+
+// A lamp's lost power, or its own receiver, never silences the next lamp or anything else.
+pub proof fn a_dead_lamp_affects_nothing_else(rig: Rig, fault: Connection, other: Connection) {
+  require rig.devices.get(fault.device)?.kind == :lamp and fault != cable(fault.device, :control)
+  require other.device != fault.device
+  claim not is_dead(rig, [fault], other)
+
+  holds_along_route(
+    rig,
+    other,
+    step => step.device != fault.device or step == cable(fault.device, :control),
+  )
+}
+
+// A splitter's lost power silences every chain that it feeds.
+pub proof fn an_unpowered_splitter_sends_nothing(
+  rig: Rig,
+  broken: [Connection],
+  splitter: DeviceId,
+) {
+  require rig.devices.get(splitter)?.kind == :splitter
+  require status_of(rig, broken, splitter) == :unpowered
+  claim every to, from in rig.cables {
+    if from.device == splitter { status_of(rig, broken, to.device) != :working }
+  } by {
+    when_a_device_is_dead(rig, broken, splitter)
+    when_a_cable_is_dead(rig, broken, to.device, :control)
+    when_a_device_is_dead(rig, broken, to.device)
+  }
+}
+
+// No cable puts power into a control socket, or runs into a desk or the mains.
+pub proof fn power_and_control_are_cabled_apart(rig: Rig) {
+  claim every to, from in rig.cables {
+    (source, target) = (rig.devices[from.device].kind, rig.devices[to.device].kind)
+    match to.line {
+      :power => source is :mains | :distro and target is :distro | :splitter | :lamp
+      :control => source is :desk | :splitter | :lamp and target is :splitter | :lamp
+    }
+  }
+}

@@ -23,8 +23,8 @@ pub fn advise(call: Call) -> Advice {
   claim result.verdict == diagnose(call.rig, call.findings)
 
   // The suggested test can be made, and is as even as any other in the rig that can.
-  claim if result.verdict is :one_fault(_) and result.next is some(best) {
-    is_available(call, best.at)
+  claim if result.verdict is :one_fault(suspects) and result.next is some(best) {
+    is_available(call, best.at) and best.divides(call.rig, suspects)
   }
 
   claim if result.verdict is :one_fault(suspects) {

@@ -19,6 +19,9 @@ pub fn diagnose(rig: Rig, found: [Finding]) -> Verdict {
       and every fault: Connection { suspects.has(fault) == explains_all(rig, fault, found) }
   }
 
+  // None is listed twice, since the headline and the evenness of a test both count them.
+  claim if result is :one_fault(suspects) { suspects.all_distinct(suspect => suspect) }
+
   // Nobody is sent looking for several faults when there could be just one.
   claim if result is :several_faults {
     every fault: Connection { not explains_all(rig, fault, found) }
@@ -31,6 +34,7 @@ pub fn diagnose(rig: Rig, found: [Finding]) -> Verdict {
 
 fn narrow(rig: Rig, found: [Finding]) -> List<Connection> {
   claim every fault: Connection { result.has(fault) == explains_all(rig, fault, found) }
+  claim result.all_distinct(suspect => suspect)
 
   var suspects = connections(rig)
   for done, finding in found {

@@ -1,4 +1,5 @@
 // Picks the connection to test next.
+import ./findings { is_dead }
 import ./rig { Rig }
 import ./routes { Connection, route }
 
@@ -11,8 +12,15 @@ pub spec fn worst_case(rig: Rig, suspects: [Connection], at: Connection) -> Int 
   max(upstream, suspects.size - upstream)
 }
 
+// Whether each answer has just the suspects that would give it, in the order that they came.
+pub spec fn Split.divides(self, rig: Rig, suspects: [Connection]) -> Bool {
+  @if_dead == suspects.filter(suspect => is_dead(rig, [suspect], @at))
+    and @if_live == suspects.filter(suspect => not is_dead(rig, [suspect], @at))
+}
+
 fn split(rig: Rig, suspects: [Connection], at: Connection) -> Split {
   claim result.at == at and result.larger_side() == worst_case(rig, suspects, at)
+  claim result.divides(rig, suspects)
 
   upstream = route(rig, at)
   Split {
@@ -27,6 +35,7 @@ fn Split.larger_side(self) -> Int { max(@if_dead.size, @if_live.size) }
 // Returns the test that splits the suspects most evenly, or the earliest of those that tie. It's
 // none if no available test would tell any of them apart.
 pub fn most_even(rig: Rig, suspects: [Connection], available: [Connection]) -> Split? {
+  claim if result is some(best) { best.divides(rig, suspects) }
   claim if result is some(best) {
     available.has(best.at) and every other in available {
       worst_case(rig, suspects, best.at) <= worst_case(rig, suspects, other)

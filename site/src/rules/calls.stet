@@ -1,9 +1,9 @@
 // Everything that's known about one support call.
 import json { Json }
 import ./devices { DeviceId }
-import ./findings { Finding, Status }
+import ./findings { Finding, Reading, Status, explains, is_dead }
 import ./rig { Rig }
-import ./routes { Connection }
+import ./routes { Connection, inside }
 
 // The findings are oldest first. The caller can't test the connections in `out_of_reach`, and
 // without a tester they can only look at the devices.
@@ -18,9 +18,23 @@ pub Call is Json
 
 // Adds a finding, in place of any that it corrects.
 pub fn Call.record(edit self, finding: Finding) {
-  claim @findings.has(finding)
+  claim identical(self, Call { ..old self, findings: @findings })
+  claim @findings
+    == if (old @findings).has(finding) {
+      old @findings
+    } else {
+      (old @findings).filter(earlier => not looks_again(finding, earlier)) + [finding]
+    }
+
+  // Nothing about another device is lost, and nobody has to climb up to test a cable again.
   claim every earlier in old @findings {
     earlier.device() == finding.device() or @findings.has(earlier)
+  }
+
+  claim every earlier in old @findings {
+    if earlier is :tested(first) and first.at.part == :cable and not @findings.has(earlier) {
+      finding == :tested(Reading { at: first.at, is_live: not first.is_live })
+    }
   }
 
   if @findings.has(finding) { return }
@@ -28,7 +42,21 @@ pub fn Call.record(edit self, finding: Finding) {
   @findings.push(finding)
 }
 
+// Whether the newer finding tells the state of every connection that the earlier one did.
+pub spec fn looks_again(newer: Finding, earlier: Finding) -> Bool {
+  every connection in looked_at(earlier) { looked_at(newer).has(connection) }
+}
+
+spec fn looked_at(finding: Finding) -> [Connection] {
+  match finding {
+    :mark(device, _) => [inside(device, :power), inside(device, :control)]
+    :tested(reading) => [reading.at]
+  }
+}
+
 fn corrects(newer: Finding, earlier: Finding) -> Bool {
+  claim result == looks_again(newer, earlier)
+
   match (newer, earlier) {
     (:mark(device, _), :mark(other, _)) => device == other
     // The inside of a device is tested by looking at it, which is what a mark records too.
@@ -39,20 +67,55 @@ fn corrects(newer: Finding, earlier: Finding) -> Bool {
   }
 }
 
-pub fn Call.forget(edit self, finding: Finding) { @findings.retain(other => other != finding) }
+pub fn Call.forget(edit self, finding: Finding) {
+  claim identical(self, Call { ..old self, findings: @findings })
+  claim @findings == (old @findings).filter(other => other != finding)
+
+  @findings.retain(other => other != finding)
+}
 
 // Forgets the trouble that this fault explained, since those things have to be looked at again.
 pub fn Call.mend(edit self, fault: Connection) {
+  claim identical(self, Call { ..old self, findings: @findings })
+  claim @findings == (old @findings).filter(finding => not puts_out(@rig, fault, finding))
+
+  // What was found working stays, and no trouble that the fault explains does.
+  claim every finding in old @findings { finding.is_trouble() or @findings.has(finding) }
+  claim every finding in @findings {
+    not (finding.is_trouble() and explains(@rig, [fault], finding))
+  }
+
   @findings =
     @findings.filter(finding => not (finding.evidence(@rig).blamed?.has(fault) else false))
 }
 
+// Whether this fault is enough to put out what the finding says is dead.
+spec fn puts_out(rig: Rig, fault: Connection, finding: Finding) -> Bool {
+  match finding {
+    :mark(_, :working) => false
+    :mark(device, :unresponsive) => is_dead(rig, [fault], inside(device, :control))
+    :mark(device, :unpowered) => is_dead(rig, [fault], inside(device, :power))
+    :tested(reading) => not reading.is_live and is_dead(rig, [fault], reading.at)
+  }
+}
+
 pub fn Call.set_reachable(edit self, connection: Connection, is_reachable: Bool) {
+  claim identical(self, Call { ..old self, out_of_reach: @out_of_reach })
+  claim every it: Connection {
+    @out_of_reach.has(it)
+      == if it == connection { not is_reachable } else { (old @out_of_reach).has(it) }
+  }
+
   @out_of_reach.retain(other => other != connection)
   if not is_reachable { @out_of_reach.push(connection) }
 }
 
+// Removes a device, with its cables and what's known about it. All else stays.
 pub fn Call.remove_device(edit self, device: DeviceId) {
+  claim @rig.is_without(old @rig, device) and @has_tester == old @has_tester
+  claim @findings == (old @findings).filter(finding => looked_at(finding)[0].device != device)
+  claim @out_of_reach == (old @out_of_reach).filter(connection => connection.device != device)
+
   @rig.remove(device)
   @findings.retain(finding => finding.device() != device)
   @out_of_reach.retain(connection => connection.device != device)

@@ -34,3 +34,23 @@ test "a removed device takes its findings with it" {
   call.remove_device(b)
   expect call.findings == [:mark(a, :working)] and call.out_of_reach.is_empty()
 }
+
+test "marking a lamp keeps the tests of its cables, and testing it keeps its mark" {
+  found: List<Finding> = [
+    live_at(cable(a, :power)),
+    dead_at(cable(a, :control)),
+    :mark(a, :unresponsive),
+    live_at(inside(a, :power)),
+  ]
+  expect call_with(found).findings == found
+}
+
+test "mending the mains forgets all that it fed, through the splitter too" {
+  var call = call_with([
+    :mark(a, :unpowered),
+    :mark(b, :unresponsive),
+    dead_at(inside(small_rig.desk, :control)),
+  ])
+  call.mend(inside(small_rig.mains, :power))
+  expect call.findings == [dead_at(inside(small_rig.desk, :control))]
+}

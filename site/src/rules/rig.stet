@@ -94,6 +94,12 @@ fn Rig.checked_name(self, typed: Str, owner: DeviceId) -> Text {
 
 pub fn Rig.add(edit self, kind: Kind, name: Str) -> DeviceId {
   claim @cables == old @cables
+  claim every other, device in old @devices { @devices.get(other) == device }
+  claim if fails {
+    identical(self, old self)
+  } else {
+    not (old @devices).has(result) and @devices.get(result)?.kind == kind
+  }
 
   var id = @devices.size
   while @devices.has(id) { id += 1 }
@@ -104,20 +110,32 @@ pub fn Rig.add(edit self, kind: Kind, name: Str) -> DeviceId {
 
 pub fn Rig.rename(edit self, id: DeviceId, name: Str) {
   claim @cables == old @cables
+  claim every other: DeviceId { @devices.get(other)?.kind == (old @devices).get(other)?.kind }
 
   @devices[id] = Device { name: @checked_name(name, id), kind: @kind(id) }
 }
 
 // Removes a device, with the cables that are plugged into it.
 pub fn Rig.remove(edit self, id: DeviceId) {
-  claim not @devices.has(id)
-  claim every inlet, outlet in old @cables {
-    inlet.device == id or outlet.device == id or @cables.get(inlet) == outlet
-  }
+  claim @is_without(old self, id)
 
   @cables.retain((inlet, outlet) => inlet.device != id and outlet.device != id)
   @devices.retain((other, _) => other != id)
   proof old_cables_make_no_loop(old self, @devices, @cables)
+}
+
+pub spec fn Rig.is_without(self, was: Rig, id: DeviceId) -> Bool {
+  has_other_devices = every other: DeviceId {
+    @devices.get(other) == if other == id { none } else { was.devices.get(other) }
+  }
+
+  has_other_cables = every inlet, outlet in was.cables {
+    inlet.device == id or outlet.device == id or @cables.get(inlet) == outlet
+  }
+
+  has_other_devices
+    and has_other_cables
+    and every inlet, outlet in @cables { was.cables.get(inlet) == outlet }
 }
 
 // Runs a new cable between two empty sockets.
@@ -127,8 +145,10 @@ pub fn Rig.plug(edit self, outlet: Outlet, inlet: Inlet) {
   claim succeeds == (are_empty and can_join(@devices, outlet, inlet) and not closes_loop)
   claim if fails { identical(self, old self) } else { @cables.get(inlet) == outlet }
 
-  // A new plug never pushes an old one out.
+  // A new plug never pushes an old one out, and nothing else changes.
   claim every to, from in old @cables { @cables.get(to) == from }
+  claim every to, _ in @cables { to == inlet or (old @cables).has(to) }
+  claim identical(@devices, old @devices)
 
   if not can_join(@devices, outlet, inlet) { fail Refusal.no_such_socket }
   if @cables.has(inlet) or @fed_by(outlet) is not none { fail Refusal.socket_taken }
@@ -161,6 +181,8 @@ pub fn Rig.would_loop(self, outlet: Outlet, inlet: Inlet) -> Bool {
 pub fn Rig.unplug(edit self, inlet: Inlet) {
   claim not @cables.has(inlet)
   claim every to, from in old @cables { to == inlet or @cables.get(to) == from }
+  claim every to, _ in @cables { (old @cables).has(to) }
+  claim identical(@devices, old @devices)
 
   @cables.retain((other, _) => other != inlet)
   proof old_cables_make_no_loop(old self, @devices, @cables)

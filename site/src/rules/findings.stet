@@ -32,11 +32,29 @@ pub spec fn explains(rig: Rig, broken: [Connection], finding: Finding) -> Bool {
   }
 }
 
+// Whether a fault here would put out something that the finding says is live.
+pub spec fn clears(rig: Rig, finding: Finding, fault: Connection) -> Bool {
+  match finding {
+    :mark(device, :working) => status_of(rig, [fault], device) != :working
+    :mark(device, :unresponsive) => status_of(rig, [fault], device) == :unpowered
+    :mark(_, :unpowered) => false
+    :tested(reading) => reading.is_live and is_dead(rig, [fault], reading.at)
+  }
+}
+
 // What one finding shows. Everything in `sound` is good. If it found something dead, then at least
 // one of the `blamed` is broken.
 pub data Evidence { sound: List<Connection> = [], blamed: List<Connection>? = none }
 
 pub fn Finding.evidence(self, rig: Rig) -> Evidence {
+  claim every it: Connection { result.sound.has(it) == clears(rig, self, it) }
+  claim (result.blamed is not none) == @is_trouble()
+  claim if result.blamed is some(blamed) {
+    blamed.all_distinct(it => it) and every it: Connection {
+      explains(rig, [it], self) == (blamed.has(it) and not clears(rig, self, it))
+    }
+  }
+
   match self {
     :mark(device, status) => {
       (power, control) = (route(rig, inside(device, :power)), route(rig, inside(device, :control)))

@@ -1,6 +1,7 @@
 // What the page tells support staff about a call.
 import ./calls { Call }
 import ./diagnosis { Verdict, diagnose }
+import ./findings { is_dead }
 import ./leads { Lead }
 import ./next_test { Split, most_even, worst_case }
 import ./routes { Connection, connections, exists, route }
@@ -17,6 +18,41 @@ pub data Advice {
 spec fn is_available(call: Call, connection: Connection) -> Bool {
   if connection.part == :cable and not call.has_tester { return false }
   exists(call.rig, connection) and not call.out_of_reach.has(connection)
+}
+
+// Whether a test can be made, and would come out the same whatever is broken in the other leads.
+spec fn suits_lead(call: Call, found: [Lead], index: Int, at: Connection) -> Bool {
+  is_available(call, at) and every other_index, other in found {
+    other_index == index or not is_dead(call.rig, other.suspects, at)
+  }
+}
+
+// The test is the most even of those that suit its lead. There's none only if no lead has a test
+// that would rule anything out.
+spec fn follows_a_lead(call: Call, advice: Advice) -> Bool {
+  best = advice.next
+    else return advice.next_lead is none and every index in 0..advice.leads.size {
+      none_beats(call, advice.leads, index, advice.leads[index].suspects.size)
+    }
+
+  index = advice.next_lead else return false
+  lead = advice.leads.get(index) else return false
+  left = worst_case(call.rig, lead.suspects, best.at)
+  suits_lead(call, advice.leads, index, best.at)
+    and best.divides(call.rig, lead.suspects)
+    and left < lead.suspects.size
+    and none_beats(call, advice.leads, index, left)
+}
+
+// Whether each test that suits a lead could leave at least this many of its suspects.
+spec fn none_beats(call: Call, found: [Lead], index: Int, left: Int) -> Bool {
+  require 0 <= index < found.size
+
+  every at: Connection {
+    if suits_lead(call, found, index, at) {
+      left <= worst_case(call.rig, found[index].suspects, at)
+    }
+  }
 }
 
 pub fn advise(call: Call) -> Advice {
@@ -37,6 +73,13 @@ pub fn advise(call: Call) -> Advice {
     every other: Connection {
       if is_available(call, other) { left <= worst_case(call.rig, suspects, other) }
     }
+  }
+
+  claim if result.verdict is :no_fault { result.next is none }
+  claim if result.verdict is :several_faults {
+    result.leads == leads.find(call.rig, call.findings) and follows_a_lead(call, result)
+  } else {
+    result.leads.is_empty() and result.next_lead is none
   }
 
   verdict = diagnose(call.rig, call.findings)
@@ -61,17 +104,41 @@ fn tests_for(call: Call, suspects: [Connection]) -> List<Connection> {
 
 // Narrows one lead at a time. A test that another lead's fault could spoil is no use to it.
 fn follow_up(call: Call, found: [Lead]) -> Advice {
+  claim result.verdict == :several_faults and result.leads == found
+  claim follows_a_lead(call, result)
+
   for index, lead in found {
+    invariant every passed in 0..index {
+      none_beats(call, found, passed, found[passed].suspects.size)
+    }
+
     if lead.suspects.size <= 1 { continue }
-    others = Set.of(found.filter(other => other != lead).flat_map(other => other.suspects))
-    usable = tests_for(call, lead.suspects)
-      .filter(at => not route(call.rig, at).any(step => others.has(step)))
+    usable = tests_for_lead(call, found, index)
     if most_even(call.rig, lead.suspects, usable) is some(next) {
       return Advice { verdict: :several_faults, leads: found, next, next_lead: index }
     }
   }
 
   Advice { verdict: :several_faults, leads: found }
+}
+
+fn tests_for_lead(call: Call, found: [Lead], index: Size) -> List<Connection> {
+  require index < found.size
+  claim every at: Connection { result.has(at) == suits_lead(call, found, index, at) }
+
+  var others = Set<Connection>()
+  for other_index, other in found {
+    invariant every it: Connection {
+      others.has(it)
+        == any done in 0..other_index { done != index and found[done].suspects.has(it) }
+    }
+
+    if other_index == index { continue }
+    for suspect in other.suspects { others.add(suspect) }
+  }
+
+  tests_for(call, found[index].suspects)
+    .filter(at => not route(call.rig, at).any(step => others.has(step)))
 }
 
 pub fn Advice.suspects(self) -> List<Connection> {

@@ -83,6 +83,5 @@ pub fn toggle_mark(device: DeviceId, status: Status) {
 // Records the result of the suggested test.
 pub fn answer_test(is_live: Bool) {
   at = @outlook.next?.at else return
-  finding = Reading { at, is_live }.as_finding(@rig)
-  change(it => it.record(finding))
+  change(it => it = it.answered(Reading { at, is_live }))
 }

@@ -75,6 +75,8 @@ pub fn advise(call: Call) -> Advice {
     }
   }
 
+  // Either answer rules something out.
+  claim if result.next is some(best) { best.if_dead.size > 0 and best.if_live.size > 0 }
   claim if result.verdict is :no_fault { result.next is none }
   claim if result.verdict is :several_faults {
     result.leads == leads.find(call.rig, call.findings) and follows_a_lead(call, result)
@@ -106,6 +108,7 @@ fn tests_for(call: Call, suspects: [Connection]) -> List<Connection> {
 fn follow_up(call: Call, found: [Lead]) -> Advice {
   claim result.verdict == :several_faults and result.leads == found
   claim follows_a_lead(call, result)
+  claim if result.next is some(best) { best.if_dead.size > 0 and best.if_live.size > 0 }
 
   for index, lead in found {
     invariant every passed in 0..index {

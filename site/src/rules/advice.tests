@@ -56,12 +56,17 @@ fn fixtures(rig: Rig) -> List<DeviceId> {
 
 // Answers each suggested test truthfully, until there are no more.
 fn follow_advice(edit call: Call, on: Set<Connection>) -> Advice {
-  while advise(call).next is some(next) {
+  var advice = advise(call)
+  while advice.next is some(next) {
     expect call.was_live(next.at) is none
-    call.record(:tested(Reading { at: next.at, is_live: on.has(next.at) }))
+    is_live = on.has(next.at)
+    call = call.answered(Reading { at: next.at, is_live })
+    after = advise(call)
+    if advice.verdict is :one_fault(_) { expect after.verdict == :one_fault(next.left_by(is_live)) }
+    advice = after
   }
 
-  advise(call)
+  advice
 }
 
 test "the suspects and the test are those that trying everything finds" (

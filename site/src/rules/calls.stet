@@ -67,6 +67,13 @@ fn corrects(newer: Finding, earlier: Finding) -> Bool {
   }
 }
 
+// Returns the call as it is once the caller has answered a question.
+pub fn Call.answered(self, reading: Reading) -> Call {
+  var after = copy self
+  after.record(reading.as_finding(@rig))
+  after
+}
+
 pub fn Call.forget(edit self, finding: Finding) {
   claim identical(self, Call { ..old self, findings: @findings })
   claim @findings == (old @findings).filter(other => other != finding)

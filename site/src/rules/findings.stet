@@ -1,4 +1,5 @@
 // What a caller can report, and what it means for some faults to explain a report.
+import ./behavior
 import ./devices { DeviceId }
 import ./rig { Rig }
 import ./routes { Connection, inside, route }
@@ -90,6 +91,13 @@ pub fn Finding.device(self) -> DeviceId {
 
 // Some readings settle the status of a lamp or a splitter, and are kept as its mark.
 pub fn Reading.as_finding(self, rig: Rig) -> Finding {
+  // Whatever is broken, the finding says no more and no less than the reading.
+  claim every broken: List<Connection> {
+    explains(rig, broken, result) == (is_dead(rig, broken, @at) != @is_live)
+  } by {
+    behavior.when_a_device_is_dead(rig, broken, @at.device)
+  }
+
   device = @at.device
   if rig.kind(device).takes(:control) {
     if @is_live and @at == inside(device, :control) { return :mark(device, :working) }

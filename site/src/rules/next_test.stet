@@ -21,6 +21,7 @@ pub spec fn Split.divides(self, rig: Rig, suspects: [Connection]) -> Bool {
 fn split(rig: Rig, suspects: [Connection], at: Connection) -> Split {
   claim result.at == at and result.larger_side() == worst_case(rig, suspects, at)
   claim result.divides(rig, suspects)
+  claim result.if_dead.size + result.if_live.size == suspects.size
 
   upstream = route(rig, at)
   Split {
@@ -28,6 +29,11 @@ fn split(rig: Rig, suspects: [Connection], at: Connection) -> Split {
     if_dead: suspects.filter(suspect => upstream.has(suspect)),
     if_live: suspects.filter(suspect => not upstream.has(suspect)),
   }
+}
+
+// Returns the suspects that this answer would leave.
+pub fn Split.left_by(self, is_live: Bool) -> List<Connection> {
+  if is_live { @if_live } else { @if_dead }
 }
 
 fn Split.larger_side(self) -> Int { max(@if_dead.size, @if_live.size) }
@@ -45,6 +51,7 @@ pub fn most_even(rig: Rig, suspects: [Connection], available: [Connection]) -> S
   // Nobody is sent up a ladder for a test that might rule nothing out, or left without a test that
   // would help.
   claim if result is some(best) { worst_case(rig, suspects, best.at) < suspects.size }
+  claim if result is some(best) { best.if_dead.size > 0 and best.if_live.size > 0 }
   claim if result is none {
     every other in available { worst_case(rig, suspects, other) == suspects.size }
   }

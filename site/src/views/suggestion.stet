@@ -11,8 +11,8 @@ pub view Suggestion() {
     if session.outlook.next is some(next) {
       <p class="question" aria-live="polite">{wording.question(session.rig, next.at)}</p>
       <div class="answers">
-        <Answer is_live={true} left={next.if_live}/>
-        <Answer is_live={false} left={next.if_dead}/>
+        <Answer is_live={true}/>
+        <Answer is_live={false}/>
       </div>
       <div class="others">
         <button class="link" on.click={session.center(next.at.device)}>"Trace it"</button>
@@ -38,8 +38,9 @@ pub view Suggestion() {
 }
 
 // There's a dot for each suspect, which is lit if this answer would leave it.
-view Answer(is_live: Bool, left: [Connection]) {
+view Answer(is_live: Bool) {
   next = session.outlook.next else return
+  left = next.left_by(is_live)
   word = if is_live { "Yes" } else { "No" }
 
   // The second click of a double click would answer a question that nobody has asked.

@@ -1,0 +1,84 @@
+// What's proved of the step from an answer to the next screen. Nothing here runs.
+import ./advice { advise }
+import ./behavior
+import ./calls { Call, looks_again }
+import ./diagnosis { explains_all }
+import ./findings { Finding, Reading, explains, is_dead }
+import ./rig { Rig }
+import ./routes { Connection }
+
+// While one fault is enough, Yes or No leaves exactly the suspects that its button counted. They're
+// fewer each time, so the questions come to an end.
+pub proof fn an_answer_leaves_what_it_counted(call: Call, is_live: Bool) {
+  claim if advise(call) returns asked
+      and asked.verdict is :one_fault(suspects)
+      and asked.next is some(next) {
+    if call.answered(Reading { at: next.at, is_live }) returns after
+        and advise(after) returns told {
+      told.verdict is :one_fault(left)
+        and are_same(left, next.left_by(is_live))
+        and left.size < suspects.size
+    }
+  }
+
+  if advise(call) returns asked
+      and asked.verdict is :one_fault(suspects)
+      and asked.next is some(next) {
+    reading = Reading { at: next.at, is_live }
+    counted = next.left_by(is_live)
+    prove suspects.all_distinct(fault => fault)
+    prove next.divides(call.rig, suspects)
+    prove counted.all_distinct(fault => fault)
+    prove 0 < counted.size < suspects.size
+    if call.answered(reading) returns after and advise(after) returns told {
+      prove every fault: Connection {
+        explains_all(call.rig, fault, after.findings) == counted.has(fault)
+      } by {
+        an_answer_loses_nothing(call, reading, [counted[0]], [fault])
+      }
+
+      an_answer_loses_nothing(call, reading, [counted[0]], [])
+      prove explains_all(call.rig, counted[0], after.findings)
+      if told.verdict is :one_fault(left) {
+        pigeonhole(left, fault => fault, counted)
+        pigeonhole(counted, fault => fault, left)
+      }
+    }
+  }
+}
+
+spec fn are_same(left: [Connection], counted: [Connection]) -> Bool {
+  left.size == counted.size and every it: Connection { left.has(it) == counted.has(it) }
+}
+
+// An answer may be kept as a mark, which replaces other findings. But if the caller is right, and
+// the faults in `truth` explain all that they've said, it replaces only findings that it implies.
+pub proof fn an_answer_loses_nothing(
+  call: Call,
+  reading: Reading,
+  truth: List<Connection>,
+  broken: List<Connection>,
+) {
+  require fits(call.rig, truth, call.findings) and explains(call.rig, truth, :tested(reading))
+  claim if call.answered(reading) returns after {
+    fits(call.rig, broken, after.findings)
+      == (fits(call.rig, broken, call.findings) and explains(call.rig, broken, :tested(reading)))
+  }
+
+  if reading.as_finding(call.rig) returns newer {
+    prove explains(call.rig, truth, newer)
+    prove explains(call.rig, broken, newer) == explains(call.rig, broken, :tested(reading))
+    prove every earlier in call.findings {
+      if looks_again(newer, earlier) and explains(call.rig, broken, newer) {
+        explains(call.rig, broken, earlier)
+      }
+    } by {
+      behavior.when_a_device_is_dead(call.rig, truth, reading.at.device)
+      behavior.when_a_device_is_dead(call.rig, broken, reading.at.device)
+    }
+  }
+}
+
+spec fn fits(rig: Rig, broken: [Connection], found: [Finding]) -> Bool {
+  every finding in found { explains(rig, broken, finding) }
+}

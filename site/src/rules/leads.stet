@@ -26,7 +26,7 @@ pub fn find(rig: Rig, found: [Finding]) -> List<Lead> {
 
     prove holds_up(rig, found, next)
     spec before = leads
-    if leads.find_where(lead => not lead.joined(next).suspects.is_empty()) is some(index) {
+    if lead_to_join(leads, next) is some(index) {
       leads[index] = leads[index].joined(next)
       prove holds_up(rig, found, leads[index])
     } else {
@@ -93,6 +93,27 @@ pub proof fn a_fault_in_each_lead_explains_all(rig: Rig, found: [Finding], broke
       every finding in found { explains(rig, broken, finding) }
     }
   }
+}
+
+// A symptom that one lead explains as it stands mustn't rule out the suspects of another.
+fn lead_to_join(leads: [Lead], next: Lead) -> Size? {
+  claim match result {
+    some(index) => index < leads.size and leads[index].overlaps(next)
+    none => every lead in leads { not lead.overlaps(next) }
+  }
+
+  claim every lead in leads {
+    if lead.accounts_for(next) { result is some(index) and leads[index].accounts_for(next) }
+  }
+
+  leads.find_where(lead => lead.accounts_for(next))
+    else leads.find_where(lead => lead.overlaps(next))
+}
+
+fn Lead.overlaps(self, other: Lead) -> Bool { @suspects.any(it => other.suspects.has(it)) }
+
+fn Lead.accounts_for(self, other: Lead) -> Bool {
+  not @suspects.is_empty() and @suspects.all(it => other.suspects.has(it))
 }
 
 fn Lead.joined(self, other: Lead) -> Lead {

@@ -1,7 +1,7 @@
 // What the page tells support staff about a call.
 import ./calls { Call }
 import ./diagnosis { Verdict, diagnose }
-import ./findings { is_dead }
+import ./findings { Reading, is_dead }
 import ./leads { Lead }
 import ./next_test { Split, most_even, worst_case }
 import ./routes { Connection, connections, exists, route }
@@ -142,6 +142,32 @@ fn tests_for_lead(call: Call, found: [Lead], index: Size) -> List<Connection> {
 
   tests_for(call, found[index].suspects)
     .filter(at => not route(call.rig, at).any(step => others.has(step)))
+}
+
+// Returns the suspects for an answer's button to count. It's none if the answer would regroup the
+// leads, so that those aren't what is left. That can happen when a symptom could be from two leads.
+pub fn Advice.counted(self, call: Call, is_live: Bool) -> List<Connection>? {
+  claim if result is not none or @verdict is :one_fault(_) { result == @next?.left_by(is_live) }
+  claim if @verdict is :several_faults and @next is some(asked) and result is some(kept) {
+    any lead in leads_after(call, Reading { at: asked.at, is_live }) {
+      every it: Connection { lead.suspects.has(it) == kept.has(it) }
+    }
+  }
+
+  next = try @next
+  left = next.left_by(is_live)
+  if @verdict is not :several_faults { return left }
+  for lead in leads_after(call, Reading { at: next.at, is_live }) {
+    if left.all(it => lead.suspects.has(it)) and lead.suspects.all(it => left.has(it)) {
+      return left
+    }
+  }
+
+  none
+}
+
+fn leads_after(call: Call, reading: Reading) -> List<Lead> {
+  leads.find(call.rig, call.answered(reading).findings)
 }
 
 pub fn Advice.suspects(self) -> List<Connection> {

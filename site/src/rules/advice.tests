@@ -60,9 +60,19 @@ fn follow_advice(edit call: Call, on: Set<Connection>) -> Advice {
   while advice.next is some(next) {
     expect call.was_live(next.at) is none
     is_live = on.has(next.at)
+    counted = advice.counted(call, is_live)
     call = call.answered(Reading { at: next.at, is_live })
     after = advise(call)
-    if advice.verdict is :one_fault(_) { expect after.verdict == :one_fault(next.left_by(is_live)) }
+    if advice.verdict is :one_fault(_) {
+      expect after.verdict == :one_fault(next.left_by(is_live))
+      expect counted == after.suspects()
+    } else {
+      expect after.verdict == :several_faults
+      if counted is some(left) {
+        expect after.leads.any(lead => Set.of(lead.suspects) == Set.of(left))
+      }
+    }
+
     advice = after
   }
 

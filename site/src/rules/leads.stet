@@ -138,7 +138,9 @@ fn for_each_symptom(rig: Rig, found: [Finding]) -> List<Lead> {
     invariant every lead in leads { holds_up(rig, found, lead) }
     invariant cover(leads, found[..done])
 
-    blamed = symptom.evidence(rig).blamed else continue
+    // Most findings aren't symptoms, and routes are slow to work out.
+    if not symptom.is_trouble() { continue }
+    blamed = symptom.evidence(rig).blamed else panic("trouble always blames something")
     lead = Lead { symptoms: [symptom], suspects: blamed.filter(suspect => not sound.has(suspect)) }
     prove every it: Connection {
       if clears(rig, symptom, it) { is_cleared(rig, found, it) }

@@ -1,6 +1,6 @@
 import ./findings { Reading, dead_at }
 import ./routes { cable, inside }
-import ./small_rig { a, b, c, d, desk, join, mains, splitter }
+import ./small_rig { a, b, c, d, desk, far, mains, near, splitter }
 
 test "symptoms that could have one cause share a lead" {
   found: List<Finding> = [
@@ -25,12 +25,6 @@ test "a dead cable that feeds a working lamp has no suspects" {
 }
 
 test "a symptom that one lead explains doesn't narrow another" {
-  var rig = small_rig.build()
-
-  // Both lamps have power of their own, so they outlast the mains.
-  (near, far) = (rig.add(:lamp, "Near"), rig.add(:lamp, "Far"))
-  join(edit rig, desk, near)
-  join(edit rig, splitter, far)
   no_signal = dead_at(cable(near, :control))
   blackout: List<Finding> = [
     :mark(splitter, :unpowered),
@@ -39,7 +33,7 @@ test "a symptom that one lead explains doesn't narrow another" {
   ]
 
   // A dead desk would silence Far too, but with the splitter out that says nothing against it.
-  expect find(rig, blackout + [no_signal]) == [
+  expect find(small_rig.with_near_and_far(), blackout + [no_signal]) == [
     Lead { symptoms: [no_signal], suspects: [cable(near, :control), inside(desk, :control)] },
     Lead { symptoms: blackout, suspects: [inside(mains, :power)] },
   ]

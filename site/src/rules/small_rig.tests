@@ -27,6 +27,19 @@ pub fn build() -> Rig {
   rig
 }
 
+pub const near = 8
+pub const far = 9
+
+// Adds a lamp on the desk and one on the splitter. Both have power of their own, so they outlast
+// the mains.
+pub fn with_near_and_far() -> Rig {
+  var rig = build()
+  for name in ["Near", "Far"] { _ = rig.add(:lamp, name) }
+  join(edit rig, desk, near)
+  join(edit rig, splitter, far)
+  rig
+}
+
 // Runs a cable from the first free outlet of `from`.
 pub fn join(edit rig: Rig, from: DeviceId, to: DeviceId) {
   rig.plug(rig.free_outlets(from)[0], Inlet { device: to, line: rig.kind(from).gives })

@@ -40,7 +40,7 @@ pub view Suggestion() {
 // There's a dot for each suspect, which is lit if this answer would leave it.
 view Answer(is_live: Bool) {
   next = session.outlook.next else return
-  left = next.left_by(is_live)
+  left = session.outlook.counted(session.call, is_live)
   word = if is_live { "Yes" } else { "No" }
 
   // The second click of a double click would answer a question that nobody has asked.
@@ -48,9 +48,15 @@ view Answer(is_live: Bool) {
     <strong>{word}</strong>
     <span class="dots" aria-hidden="true">
       for suspect in next.if_dead + next.if_live key suspect {
-        <i class.left={left.has(suspect)}></i>
+        <i class.left={left?.has(suspect) else false}></i>
       }
     </span>
-    <small>"leaves {left.size.with_noun("suspect", "suspects")}"</small>
+    <small>
+      if left is some(suspects) {
+        "leaves {suspects.size.with_noun("suspect", "suspects")}"
+      } else {
+        "regroups the leads"
+      }
+    </small>
   </button>
 }

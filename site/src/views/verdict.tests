@@ -1,4 +1,7 @@
 import test_tabs { css, open_tab }
+import ../rules/call_file
+import ../rules/calls { Call }
+import ../rules/small_rig { a, far, near }
 import ../steps { answer, findings, headline, question, suspects }
 
 with test_tabs
@@ -89,4 +92,30 @@ test "the heading names the lead, even when its test isn't one of the suspects" 
   for _ in 0..2 { answer(tab, "Yes") }
   expect question(tab) == "Does Wash 2 follow the desk?"
   expect tab.texts(css(".suggestion h3")) == ["Test next, for lead 2"]
+}
+
+test "with several faults, an answer leaves what its button counted in that lead" {
+  tab = open_tab("/")
+  steps.open_sample(tab, "Two things at once")
+  for _ in 0..2 { answer(tab, "Yes") }
+  expect tab.texts(css(".answer small")) == ["leaves 4 suspects", "leaves 5 suspects"]
+  (word, left) = each(("Yes", 4), ("No", 5))
+  answer(tab, word)
+  expect tab.count(css(".suspects li")) == left
+}
+
+// Far could be out because of the desk or the mains, and No would move it to the mains' lead.
+test "a button doesn't count suspects if its answer would regroup the leads" {
+  call = Call {
+    rig: small_rig.with_near_and_far(),
+    findings: [:mark(near, :unresponsive), :mark(far, :unresponsive), :mark(a, :unpowered)],
+  }
+
+  tab = open_tab("/")
+  tab.add_file("call.json", "application/json", call_file.write(call).bytes)
+  tab.type(css("input[type=file]"), "call.json")
+  expect question(tab) == "Put a tester on the power plug going into Distro. Is there power?"
+  expect tab.texts(css(".answer small")) == ["leaves 3 suspects", "regroups the leads"]
+  answer(tab, "No")
+  expect tab.texts(css(".culprit strong")) == ["Supply at Mains"]
 }

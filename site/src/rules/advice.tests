@@ -134,3 +134,24 @@ test "with up to three faults, the advice ends at some that explain everything" 
   expect advice.leads.all(lead => lead.suspects.size == 1)
   expect fits(call, advice.suspects())
 }
+
+test "so it does when only some lamps are marked, whether or not there's a tester" (
+  additions: Additions,
+  choices: [u8; 3],
+  seen: [u8; 5],
+  has_tester: Bool,
+) {
+  var call = Call { rig: grow(additions), has_tester }
+  on = switch_on(call.rig, choices.map(choice => pick(connections(call.rig), choice)))
+  for id in seen.map(choice => pick(fixtures(call.rig), choice)) {
+    call.record(:mark(id, look_at(on, id)))
+  }
+
+  advice = follow_advice(edit call, on)
+  if has_tester { expect fits(call, advice.culprits()) }
+
+  // Without one, a lead may keep several suspects, and any of them will do.
+  if advice.verdict is :several_faults {
+    expect fits(call, advice.leads.map(lead => pick(lead.suspects, choices[0])))
+  }
+}

@@ -1,0 +1,81 @@
+// This test makes the changes that the page can, in any order. Its caller may be wrong about
+// anything.
+import ./rules/call_file
+import ./rules/devices { Kind }
+import ./rules/findings { Reading, Status }
+import ./rules/routes { connections }
+import ./rules/small_rig { Additions }
+
+// Each u8 chooses among the things that the step could apply to.
+type Step =
+  | mark(u8, Status)
+  | test_cable(u8, Bool)
+  | answer(Bool)
+  | set_aside
+  | switch_tester
+  | take_back(u8)
+  | mend(u8)
+  | move_cable(u8, u8)
+  | add(Kind)
+  | remove(u8)
+
+fn choose<T: Copy>(items: [T], choice: u8) -> T? {
+  if items.is_empty() { none } else { items[Int(choice) % items.size] }
+}
+
+fn take_step(edit call: Call, step: Step, new_name: Str) {
+  cables = connections(call.rig).filter(it => it.part == :cable)
+  match step {
+    :mark(choice, status) => if choose(cables.filter(it => it.line == :control), choice)
+        is some(at) {
+      call.record(:mark(at.device, status))
+    }
+    :test_cable(choice, is_live) => if choose(cables, choice) is some(at) {
+      call.record(:tested(Reading { at, is_live }))
+    }
+    :answer(is_live) => if advise(call).next is some(next) {
+      call = call.answered(Reading { at: next.at, is_live })
+      expect advise(call).next?.at != next.at
+    }
+    :set_aside => if advise(call).next is some(next) { call.set_reachable(next.at, false) }
+    :switch_tester => call.has_tester = not call.has_tester
+    :take_back(choice) => if choose(call.findings, choice) is some(finding) { call.forget(finding) }
+    :mend(choice) => if choose(advise(call).culprits(), choice) is some(fault) {
+      call.mend(fault)
+      expect not advise(call).suspects().has(fault)
+    }
+    :move_cable(to, from) => if choose(cables, to) is some(at) {
+      call.rig.unplug(at.inlet())
+      if choose(call.rig.possible_sources(at.inlet()), from) is some(outlet) {
+        call.rig.plug(outlet, at.inlet())
+      }
+    }
+    :add(kind) => _ = call.rig.add(kind, new_name)
+    :remove(choice) => if choose(call.rig.devices.keys(), choice) is some(id) {
+      call.remove_device(id)
+    }
+  }
+}
+
+test "after any changes, a call can be reloaded and written up, and its questions end" (
+  additions: Additions,
+  steps: [Step; 20],
+  answers: u8,
+) {
+  var call = Call { rig: small_rig.grow(additions) }
+  for index, step in steps {
+    take_step(edit call, step, "New {index}")
+    expect call_file.read(call_file.write(call)) == call
+    notes = write(call)
+    expect advise(call)
+      .suspects()
+      .all(it => notes.contains("- {wording.connection(call.rig, it)}\n"))
+  }
+
+  var asked = List<routes.Connection>()
+  while advise(call).next is some(next) {
+    expect not asked.has(next.at)
+    call = call.answered(Reading { at: next.at, is_live: ((answers >> (asked.size % 8)) & 1) == 1 })
+    asked.push(next.at)
+  }
+}

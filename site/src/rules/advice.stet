@@ -176,6 +176,12 @@ pub fn Advice.suspects(self) -> List<Connection> {
 
 // Returns the suspects that have no rivals left.
 pub fn Advice.culprits(self) -> List<Connection> {
+  // Nobody is told to fix something while it's only one of several suspects.
+  claim every culprit in result {
+    (@verdict is :one_fault([only]) and only == culprit)
+      or any lead in @leads { lead.suspects == [culprit] }
+  }
+
   if @verdict is :one_fault([culprit]) { return [culprit] }
   @leads.filter(lead => lead.suspects.size == 1).map(lead => lead.suspects[0])
 }

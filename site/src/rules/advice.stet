@@ -77,6 +77,8 @@ pub fn advise(call: Call) -> Advice {
 
   // Either answer rules something out.
   claim if result.next is some(best) { best.if_dead.size > 0 and best.if_live.size > 0 }
+
+  // There's no test until something is wrong, and with several faults it's for one lead.
   claim if result.verdict is :no_fault { result.next is none }
   claim if result.verdict is :several_faults {
     result.leads == leads.find(call.rig, call.findings) and follows_a_lead(call, result)
@@ -111,6 +113,7 @@ fn follow_up(call: Call, found: [Lead]) -> Advice {
   claim if result.next is some(best) { best.if_dead.size > 0 and best.if_live.size > 0 }
 
   for index, lead in found {
+    // A lead is passed over only if no test would narrow it.
     invariant every passed in 0..index {
       none_beats(call, found, passed, found[passed].suspects.size)
     }

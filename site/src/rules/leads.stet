@@ -159,9 +159,7 @@ pub fn known_sound(rig: Rig, found: [Finding]) -> Set<Connection> {
   claim every it: Connection { result.has(it) == is_cleared(rig, found, it) }
 
   var sound = Set<Connection>()
-  for done, finding in found {
-    invariant every it: Connection { sound.has(it) == is_cleared(rig, found[..done], it) }
-
+  for finding in found {
     for connection in finding.evidence(rig).sound { sound.add(connection) }
   }
 

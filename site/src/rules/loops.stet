@@ -61,7 +61,6 @@ pub proof fn ranked_cables_end(
   claim hops(cables, inlet, devices.size - passed.size) < devices.size - passed.size
   decreases max(0, devices.size - passed.size)
 
-  distinct_push(passed, inlet.device, id => id)
   pigeonhole(passed + [inlet.device], id => id, devices.keys())
   if above(cables, inlet) is some(next) {
     ranked_cables_end(devices, cables, rank, next, passed + [inlet.device])

@@ -167,6 +167,7 @@ pub fn Rig.would_loop(self, outlet: Outlet, inlet: Inlet) -> Bool {
   for done in 0..@devices.size {
     spec here = Inlet { device, line: inlet.line }
 
+    // The inlet hasn't been passed, and the top comes before the devices run out.
     invariant @hangs_from(start, inlet) == @hangs_from(here, inlet)
     invariant @depth(start) == done + @depth(here)
 

@@ -108,17 +108,12 @@ pub fn route(rig: Rig, end: Connection) -> List<Connection> {
   var next = 0
   while next < found.size {
     invariant found.all_distinct(step => step)
-    invariant every step in found { step == end or exists(rig, step) }
 
     // No connection is found twice, so they run out.
     decreases 4 * rig.devices.size + 1 - next
 
     proof four_to_a_device(rig, end, found)
     for feed in feeds(rig, found[next]) {
-      invariant found.all_distinct(step => step)
-      invariant every step in found { step == end or exists(rig, step) }
-
-      proof four_to_a_device(rig, end, found)
       if not found.has(feed) { found.push(feed) }
     }
 
@@ -190,7 +185,6 @@ fn way_to(rig: Rig, end: Inlet) -> List<Inlet> {
   proof cables_lead_down(rig)
   var inlets: List<Inlet> = [end]
   while inlet_before(rig, inlets[0]) is some(before) {
-    invariant inlets.last() == end and is_cabled(rig, inlets)
     invariant every i, inlet in inlets { rig.depth(inlet) == rig.depth(end) - inlets.size + 1 + i }
     decreases rig.depth(inlets[0])
 

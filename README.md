@@ -26,6 +26,7 @@ The brief leaves these open, so they're choices.
 - A lamp passes the control signal on even when it has no power. A splitter doesn't, so a power fault can show up as unresponsive lamps. Lamps don't pass power on.
 - An input with no cable entered is taken to have a feed of its own, and the page warns of that.
 - When several faults are needed, the symptoms are sorted into *leads* that could each have one cause. These are one way to explain the findings, and not always the one with the fewest faults. The test then splits one lead's suspects, and is chosen among those that the other leads' faults couldn't spoil.
+- A symptom that could be from either of two leads joins one that already explains it, if there is one so far, and otherwise the first that could. So an answer can move it. If that would change what's left of the lead being tested, the button says "regroups the leads" in place of a count.
 - If findings contradict each other, as when a dead cable feeds a working lamp, the page says that several faults are needed, and adds that one comes and goes or something was entered wrongly.
 
 ## The rules, and what's proved
@@ -33,18 +34,28 @@ The brief leaves these open, so they're choices.
 The rules are in site/src/rules. These are proved, for any rig and any findings:
 
 - **Each socket holds at most one plug.** A cable joins two real sockets of the same line, and a new plug never pushes out an old one (rig.stet).
-- **A single suspect explains every observation, or several faults are needed.** Once something is reported dead, the suspects are exactly the connections that would explain every finding alone, and the verdict is "several faults" only when there's none (diagnosis.stet).
+- **No rig has a loop.** A cable between two empty sockets that fit is refused only if it would close one (rig.stet, loops.stet).
+- **A chain follows the cables.** It starts at the desk, the mains or a cable that isn't entered, passes through the device, lists no plug twice, and goes on from lamp to lamp as far as it can. Following it always ends (routes.stet).
+- **A rig behaves as described above.** Each kind of connection has a claim that says exactly when it's dead, given those just before it. A control fault never leaves anything unpowered, a lamp's lost power never affects another device, and an unpowered splitter silences what it feeds (behavior.stet).
+- **A single suspect explains every observation, or several faults are needed.** Once something is reported dead, the suspects are exactly the connections that would explain every finding alone, each listed once, and the verdict is "several faults" only when there's none (diagnosis.stet).
+- **Findings are kept.** A new mark replaces only what was seen by looking at that device, never a test of its cables, and a new test only a test of the same connection. Taking one back removes just that one, Mended just the reports of things that the fault would put out, and removing a device just its own findings and cables (calls.stet).
 - **The suggested test splits the suspects as evenly as any available test,** while one fault is enough. It's itself available, and there's no suggestion only when no available test would rule anything out (advice.stet, next_test.stet).
-- Each suspect in a lead explains all of that lead's symptoms (leads.stet).
+- **Yes or No leaves exactly the suspects that its button counted,** while one fault is enough, and they're fewer than before (answers.stet).
+- **Every symptom is in a lead.** A lead's suspects are exactly the connections that would explain all its symptoms and put out nothing that was found live. None is listed twice, or in two leads. Any one suspect from each lead would together explain every finding (leads.stet).
+- **The test for a lead is available, and no suspect of another lead could spoil it.** It splits its own lead as evenly as any such test, and there's none only when no lead has one that would help. Nothing is named as the fault while its lead has other suspects (advice.stet).
 
-Those proofs take it from `feeds` and `exists` in routes.stet which connections there are and what directly feeds each. It's proved that a route follows those feeds exactly, but the two functions are only tested: on generated rigs, against a separate model that pushes power and signal forward from the sources. Nor do the proofs say that a call ends, or never panics.
+The proofs stop at the values that these functions return, so none says what a view draws or which function a button calls. They take the kinds of device and their sockets from devices.stet. They don't say that the leads are the fewest, or the true ones. Only finding a route is proved never to panic.
 
-These are only tested too:
+These are checked as the page runs:
 
-- Following the questions ends at a hidden fault. With up to three, it ends at faults that explain every finding.
-- The choice of test when several faults are needed, and that every symptom is in a lead.
-- A chain can't be plugged into itself, and a file with a loop or two plugs in one socket is refused.
-- Turning an answer into a finding, and all that the page draws, words and saves.
+- A saved call or a file is refused if it has a loop, two plugs in one socket, a bad name or a finding about something that isn't there.
+- With several faults, each answer is tried before its button is drawn. The button counts suspects only if a lead would be left with exactly those.
+
+These are only tested, the first two on generated rigs:
+
+- Following the questions ends at a hidden fault. With up to three, it ends at faults that explain every finding, and an answer never turns several faults into one. The caller is a separate model that pushes power and signal forward from the sources.
+- After any mix of marks, wrong answers, repairs and recabling, a call reads back as it was saved, and its questions end without one being asked twice.
+- Adding a run of lamps, which sockets are offered, and all that the page draws, words and saves.
 
 ## The code
 

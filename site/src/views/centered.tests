@@ -30,6 +30,12 @@ test "marking lamps narrows the suspects, and a mark can be changed or taken off
   expect headline(tab) == "8 suspects"
 }
 
+test "a double click gives a lamp its mark, and doesn't take it off again" {
+  tab = open_tab("/")
+  tab.double_click(css(".marks button", text: "Working"))
+  expect steps.findings(tab)[0] == "Wash 4 is working"
+}
+
 test "an unpowered splitter moves the search to its power chain" {
   tab = open_tab("/")
   mark(tab, "Splitter", "Unpowered")

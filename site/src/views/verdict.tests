@@ -65,6 +65,21 @@ test "a double click answers one question, and not two" {
   expect headline(tab) == "4 suspects"
 }
 
+test "a double click sets one test aside, and not two" {
+  tab = open_tab("/")
+  tab.click("The caller has a cable tester")
+  tab.double_click("They can't test that")
+  expect tab.texts(css(".out-of-reach span")) == ["Receiver in Splitter"]
+}
+
+test "a double click mends one fault, and not the next lead's too" {
+  tab = open_tab("/")
+  steps.mark(tab, "Wash 3", "Working")
+  for name in ["Front 2", "Front 3"] { steps.mark(tab, name, "Unresponsive") }
+  tab.double_click("Mended: Address or receiver of Front 2")
+  expect suspects(tab) == ["Address or receiver of Front 3", "Control cable from Wash 3 to Wash 4"]
+}
+
 test "a caller with no tester is only asked to look, and what they see is marked" {
   tab = open_tab("/")
   tab.click("The caller has a cable tester")

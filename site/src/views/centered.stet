@@ -4,6 +4,7 @@ import ../rules/devices { DeviceId }
 import ../rules/findings { Status }
 import ../session
 import ./chains { Chains }
+import ./clicks
 import ./sockets { Sockets }
 
 table Side | label: Str {
@@ -49,7 +50,7 @@ view Marks(device: DeviceId) {
         class="small {status.name}"
         aria-pressed={session.call.status(device) == status}
         data-tip={status.meaning}
-        on.click={session.toggle_mark(device, status)}
+        on.click={if clicks.is_first(event) { session.toggle_mark(device, status) }}
       >
         {status.label}
       </button>

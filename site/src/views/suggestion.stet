@@ -2,6 +2,7 @@
 import ../rules/routes { Connection }
 import ../session
 import ../wording
+import ./clicks
 
 pub view Suggestion() {
   <section class="suggestion" aria-label="Next test">
@@ -16,7 +17,12 @@ pub view Suggestion() {
       </div>
       <div class="others">
         <button class="link" on.click={session.center(next.at.device)}>"Trace it"</button>
-        <button class="link" on.click={session.change(call => call.set_reachable(next.at, false))}>
+        <button
+          class="link"
+          on.click={
+            if clicks.is_first(event) { session.change(call => call.set_reachable(next.at, false)) }
+          }
+        >
           "They can't test that"
         </button>
       </div>
@@ -43,8 +49,7 @@ view Answer(is_live: Bool) {
   left = session.outlook.counted(session.call, is_live)
   word = if is_live { "Yes" } else { "No" }
 
-  // The second click of a double click would answer a question that nobody has asked.
-  <button class="answer" on.click={if event.click_count < 2 { session.answer_test(is_live) }}>
+  <button class="answer" on.click={if clicks.is_first(event) { session.answer_test(is_live) }}>
     <strong>{word}</strong>
     <span class="dots" aria-hidden="true">
       for suspect in next.if_dead + next.if_live key suspect {

@@ -4,6 +4,7 @@ import ../rules/leads { Lead }
 import ../rules/routes { Connection }
 import ../session
 import ../wording
+import ./clicks
 import ./suggestion { Suggestion }
 
 pub view VerdictPanel() {
@@ -88,7 +89,10 @@ view Culprit(at: Connection) {
     <strong>{name}</strong>
     <p>{wording.remedy(session.rig, at)}</p>
     <div class="row">
-      <button aria-label="Mended: {name}" on.click={session.change(call => call.mend(at))}>
+      <button
+        aria-label="Mended: {name}"
+        on.click={if clicks.is_first(event) { session.change(call => call.mend(at)) }}
+      >
         <Icon name={icons.wrench}/>"Mended"
       </button>
       <small>"Clears the trouble it explains, so you can look again."</small>

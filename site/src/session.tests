@@ -33,6 +33,14 @@ test "Undo can't erase what another tab has done" {
   expect headline(tab) == "2 suspects" and tab.is_disabled("Undo")
 }
 
+test "a tab that has missed another's work doesn't save over it" {
+  tab = open_tab("/")
+  tab.store(:local, "call", call_file.write(Sample.two_faults.call()), is_heard: false)
+  answer(tab, "No")
+  tab.reload()
+  expect steps.findings(tab)[0] == "Back 2 is unpowered"
+}
+
 test "each sample is what its title says" {
   tab = open_tab("/")
   open_sample(tab, "Half the stage is dark")

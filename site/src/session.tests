@@ -41,6 +41,29 @@ test "a tab that has missed another's work doesn't save over it" {
   expect steps.findings(tab)[0] == "Back 2 is unpowered"
 }
 
+test "whatever such a tab is asked to change, it shows the newer call instead, and says so" {
+  tab = open_tab("/")
+  for _ in 0..2 { answer(tab, "Yes") }
+  tab.click("Undo")
+  newer = call_file.write(Sample.two_faults.call())
+  tab.store(:local, "call", newer, is_heard: false)
+  buttons = each(
+    "Undo",
+    "Redo",
+    "Clear all",
+    "They can't test that",
+    "Mark unpowered,Wash 1 on the plot",
+    "Edit its sockets,Remove Wash 4",
+    "Add to the rig,Add",
+    "New call,Replace",
+  )
+
+  for button in buttons.split(',') { tab.click(button) }
+  expect tab.stored(:local, "call") == newer
+  expect headline(tab) == "Several faults are needed"
+  expect tab.has_text(css(".toast"), "Another tab has changed this call")
+}
+
 test "each sample is what its title says" {
   tab = open_tab("/")
   open_sample(tab, "Half the stage is dark")

@@ -2,6 +2,7 @@
 import storage
 import extra/undo
 import widgets/dialog
+import widgets/toasts
 import ./rules/advice { advise }
 import ./rules/call_file
 import ./rules/calls { Call }
@@ -37,8 +38,8 @@ pub live centered: DeviceId? = if @chosen is some(id) and @rig.devices.has(id) {
 
 pub fn center(device: DeviceId) { @chosen = device }
 
-// If the change fails, the call stays as it was.
-pub fn change<E>(make_change: fn(edit Call) fails E) fails E {
+// If the change fails, the call stays as it was. Returns false if another tab changed it first.
+pub fn change<E>(make_change: fn(edit Call) fails E) -> ignorable Bool fails E {
   var changed = copy @call
   @history.change(edit changed, make_change)
   keep(changed)
@@ -54,10 +55,20 @@ pub fn go_forward() {
   if @history.redo(edit later) { keep(later) }
 }
 
-fn keep(changed: Call) {
+fn keep(changed: Call) -> ignorable Bool {
+  // A tab that has been frozen may not have heard of another's saves. Its change can't be made to
+  // the newer call instead, since that may be about another rig.
+  shown = copy @call
+  @saved.read_again()
+  if @call != shown {
+    toasts.show("Another tab has changed this call, so that wasn't done.", kind: :warning)
+    return false
+  }
+
   // A new finding mustn't move the center while someone is working there.
   @chosen = @centered
   @saved.set(changed)
+  true
 }
 
 // Replaces the whole call, after asking if that would throw away someone's work.

@@ -62,6 +62,10 @@ test "whatever such a tab is asked to change, it shows the newer call instead, a
   expect tab.stored(:local, "call") == newer
   expect headline(tab) == "Several faults are needed"
   expect tab.has_text(css(".toast"), "Another tab has changed this call")
+
+  // The form stays open with what was typed, and the old call can't come back by Undo.
+  if buttons.ends_with(",Add") { tab.click("Cancel") }
+  expect tab.is_disabled("Undo") and tab.is_disabled("Redo")
 }
 
 test "each sample is what its title says" {
@@ -81,6 +85,9 @@ test "each sample is what its title says" {
 
 test "a call goes on when the browser can't save it" {
   tab = open_tab("/")
+
+  // An older call may be in the storage, and mustn't be taken for another tab's.
+  if each(false, true) { steps.mark(tab, "Front 1", "Working") }
   tab.set_storage_full(true)
   for _ in 0..2 { answer(tab, "Yes") }
   expect headline(tab) == "2 suspects"

@@ -91,11 +91,15 @@ fn likely_source(line: Line) -> DeviceId? {
 // Returns what's wrong, if the batch can't be added.
 fn add(batch: Batch) -> Text? {
   var last: DeviceId = 0
-  session.change(call => last = batches.add(edit call.rig, batch)) catch failure {
+  is_added = session.change(call => last = batches.add(edit call.rig, batch)) catch failure {
     return match failure {
       Refusal(reason) => wording.refusal(reason)
       TooFewOutlets(source) => "{source.name} has only {source.free.with_noun("free socket", "free sockets")}, and a socket holds one plug."
     }
+  }
+
+  if not is_added {
+    return "The rig has changed. Check where these are fed from, and try again."
   }
 
   session.center(last)

@@ -92,3 +92,10 @@ test "a call goes on when the browser can't save it" {
   for _ in 0..2 { answer(tab, "Yes") }
   expect headline(tab) == "2 suspects"
 }
+
+test "a sample doesn't quietly take the place of a call that can't be read" {
+  tab = open_tab("/")
+  tab.store(:local, "call", `{"rig": {"devices": [[0, {"name": "Haze", "kind": "hazer"}]]}}`)
+  tab.reload()
+  expect tab.has_text(css("aside"), "couldn't be read")
+}

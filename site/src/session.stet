@@ -23,6 +23,7 @@ var chosen: DeviceId? = none
 pub live can_undo = @history.can_undo()
 pub live can_redo = @history.can_redo()
 pub live call = @saved.value
+pub live is_unreadable = @saved.is_unreadable
 pub live rig = @call.rig
 pub live sample = Sample.all.first_where(it => it.call() == @call)
 pub live outlook = advise(@call)

@@ -98,4 +98,6 @@ test "a sample doesn't quietly take the place of a call that can't be read" {
   tab.store(:local, "call", `{"rig": {"devices": [[0, {"name": "Haze", "kind": "hazer"}]]}}`)
   tab.reload()
   expect tab.has_text(css("aside"), "couldn't be read")
+  answer(tab, "No")
+  expect headline(tab) == "4 suspects" and not tab.has_text(css("aside"), "couldn't be read")
 }

@@ -11,7 +11,13 @@ pub view VerdictPanel() {
   verdict = session.outlook.verdict
 
   <aside aria-label="Diagnosis" tabindex="-1">
-    if session.sample is some(sample) { <p class="sample">"Sample call: “{sample.title}.”"</p> }
+    if session.is_unreadable {
+      <p class="alert danger" role="alert">
+        "The call that was kept in this browser couldn't be read, so this is a sample. Any change will replace that call."
+      </p>
+    } else if session.sample is some(sample) {
+      <p class="sample">"Sample call: “{sample.title}.”"</p>
+    }
     <h2 role="status" class.calm={verdict is :no_fault}>{wording.headline(verdict)}</h2>
     match verdict {
       :no_fault => <HowItWorks/>

@@ -1,10 +1,11 @@
 // These tests play whole calls on generated rigs. The caller is a model of its own, which pushes
 // power and signal forward from the sources, and shares no code with routes.stet.
+import ./batches { Batch }
 import ./devices { DeviceId, Inlet, Kind, Line }
 import ./findings { Finding, Reading, Status }
 import ./rig { Rig }
 import ./routes { cable, inside }
-import ./small_rig { Additions, grow }
+import ./small_rig { Additions, a, desk, far, grow, near }
 
 // Returns the connections that are live.
 fn switch_on(rig: Rig, broken: [Connection]) -> Set<Connection> {
@@ -154,4 +155,27 @@ test "so it does when only some lamps are marked, whether or not there's a teste
   if advice.verdict is :several_faults {
     expect fits(call, advice.leads.map(lead => pick(lead.suspects, choices[0])))
   }
+}
+
+// Far could be out because of the desk or the mains, so it's no evidence against either.
+test "a symptom that another lead could explain doesn't get a suspect named as the fault" {
+  found: List<Finding> = [
+    :mark(near, :unresponsive),
+    :mark(far, :unresponsive),
+    :mark(a, :unpowered),
+  ]
+  expect advise(Call { rig: small_rig.with_near_and_far(), findings: found }).culprits() == []
+}
+
+test "nor do the questions stop at such a suspect" {
+  var call = Call { rig: small_rig.with_near_and_far() }
+  var seen: List<DeviceId> = [a, far]
+  for name in ["Left", "Right"] {
+    seen.push(batches.add(edit call.rig, Batch { kind: :lamp, name, count: 8, control_from: desk }))
+  }
+
+  broken = [inside(a, :power), inside(desk, :control)]
+  on = switch_on(call.rig, broken)
+  for id in seen { call.record(:mark(id, look_at(on, id))) }
+  expect Set.of(follow_advice(edit call, on).culprits()) == Set.of(broken)
 }

@@ -1,4 +1,4 @@
-// What's proved of the step from an answer to the next screen. Nothing here runs.
+// What's proved of the questions: where an answer leads, and what they end at. Nothing here runs.
 import ./advice { advise }
 import ./behavior
 import ./calls { Call, looks_again }
@@ -75,6 +75,24 @@ pub proof fn an_answer_loses_nothing(
     } by {
       behavior.when_a_device_is_dead(call.rig, truth, reading.at.device)
       behavior.when_a_device_is_dead(call.rig, broken, reading.at.device)
+    }
+  }
+}
+
+// With several faults, nobody is told to fix something if another connection could take its place,
+// even with the help of every suspect in the other leads.
+pub proof fn nothing_can_replace_a_culprit(
+  call: Call,
+  stand_in: Connection,
+  broken: List<Connection>,
+) {
+  claim if advise(call) returns told and told.verdict is :several_faults {
+    has_one_stand_in = every fault in broken {
+      fault == stand_in or any lead in told.leads { lead.suspects.has(fault) }
+    }
+
+    if has_one_stand_in and fits(call.rig, broken, call.findings) {
+      every culprit in told.culprits() { broken.has(culprit) }
     }
   }
 }

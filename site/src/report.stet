@@ -18,6 +18,9 @@ pub fn write(call: Call) -> Text {
         section("Lead {index + 1}", lead.suspects.map(it => wording.connection(rig, it)))
       }
     )
+
+    rivals = lead.rivals.map(it => wording.connection(rig, it))
+    text.add(section("Or, if another lead is behind some of lead {index + 1}", rivals))
   }
 
   if outlook.next is some(next) {

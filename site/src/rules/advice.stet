@@ -32,15 +32,15 @@ spec fn suits_lead(call: Call, found: [Lead], index: Int, at: Connection) -> Boo
 spec fn follows_a_lead(call: Call, advice: Advice) -> Bool {
   best = advice.next
     else return advice.next_lead is none and every index in 0..advice.leads.size {
-      none_beats(call, advice.leads, index, advice.leads[index].suspects.size)
+      none_beats(call, advice.leads, index, advice.leads[index].candidates().size)
     }
 
   index = advice.next_lead else return false
   lead = advice.leads.get(index) else return false
-  left = worst_case(call.rig, lead.suspects, best.at)
+  left = worst_case(call.rig, lead.candidates(), best.at)
   suits_lead(call, advice.leads, index, best.at)
-    and best.divides(call.rig, lead.suspects)
-    and left < lead.suspects.size
+    and best.divides(call.rig, lead.candidates())
+    and left < lead.candidates().size
     and none_beats(call, advice.leads, index, left)
 }
 
@@ -50,7 +50,7 @@ spec fn none_beats(call: Call, found: [Lead], index: Int, left: Int) -> Bool {
 
   every at: Connection {
     if suits_lead(call, found, index, at) {
-      left <= worst_case(call.rig, found[index].suspects, at)
+      left <= worst_case(call.rig, found[index].candidates(), at)
     }
   }
 }
@@ -115,12 +115,12 @@ fn follow_up(call: Call, found: [Lead]) -> Advice {
   for index, lead in found {
     // A lead is passed over only if no test would narrow it.
     invariant every passed in 0..index {
-      none_beats(call, found, passed, found[passed].suspects.size)
+      none_beats(call, found, passed, found[passed].candidates().size)
     }
 
-    if lead.suspects.size <= 1 { continue }
+    if lead.candidates().size <= 1 { continue }
     usable = tests_for_lead(call, found, index)
-    if most_even(call.rig, lead.suspects, usable) is some(next) {
+    if most_even(call.rig, lead.candidates(), usable) is some(next) {
       return Advice { verdict: :several_faults, leads: found, next, next_lead: index }
     }
   }
@@ -143,7 +143,7 @@ fn tests_for_lead(call: Call, found: [Lead], index: Size) -> List<Connection> {
     for suspect in other.suspects { others.add(suspect) }
   }
 
-  tests_for(call, found[index].suspects)
+  tests_for(call, found[index].candidates())
     .filter(at => not route(call.rig, at).any(step => others.has(step)))
 }
 
@@ -153,7 +153,7 @@ pub fn Advice.counted(self, call: Call, is_live: Bool) -> List<Connection>? {
   claim if result is not none or @verdict is :one_fault(_) { result == @next?.left_by(is_live) }
   claim if @verdict is :several_faults and @next is some(asked) and result is some(kept) {
     any lead in leads_after(call, Reading { at: asked.at, is_live }) {
-      every it: Connection { lead.suspects.has(it) == kept.has(it) }
+      every it: Connection { lead.candidates().has(it) == kept.has(it) }
     }
   }
 
@@ -161,9 +161,8 @@ pub fn Advice.counted(self, call: Call, is_live: Bool) -> List<Connection>? {
   left = next.left_by(is_live)
   if @verdict is not :several_faults { return left }
   for lead in leads_after(call, Reading { at: next.at, is_live }) {
-    if left.all(it => lead.suspects.has(it)) and lead.suspects.all(it => left.has(it)) {
-      return left
-    }
+    listed = lead.candidates()
+    if left.all(it => listed.has(it)) and listed.all(it => left.has(it)) { return left }
   }
 
   none
@@ -174,7 +173,11 @@ fn leads_after(call: Call, reading: Reading) -> List<Lead> {
 }
 
 pub fn Advice.suspects(self) -> List<Connection> {
-  if @verdict is :one_fault(suspects) { suspects } else { @leads.flat_map(lead => lead.suspects) }
+  if @verdict is :one_fault(suspects) {
+    suspects
+  } else {
+    @leads.flat_map(lead => lead.candidates())
+  }
 }
 
 // Returns the suspects that have no rivals left.
@@ -182,9 +185,11 @@ pub fn Advice.culprits(self) -> List<Connection> {
   // Nobody is told to fix something while it's only one of several suspects.
   claim every culprit in result {
     (@verdict is :one_fault([only]) and only == culprit)
-      or any lead in @leads { lead.suspects == [culprit] }
+      or any lead in @leads { lead.suspects == [culprit] and lead.rivals.is_empty() }
   }
 
   if @verdict is :one_fault([culprit]) { return [culprit] }
-  @leads.filter(lead => lead.suspects.size == 1).map(lead => lead.suspects[0])
+  @leads
+    .filter(lead => lead.suspects.size == 1 and lead.rivals.is_empty())
+    .map(lead => lead.suspects[0])
 }

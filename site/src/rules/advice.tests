@@ -70,7 +70,7 @@ fn follow_advice(edit call: Call, on: Set<Connection>) -> Advice {
     } else {
       expect after.verdict == :several_faults
       if counted is some(left) {
-        expect after.leads.any(lead => Set.of(lead.suspects) == Set.of(left))
+        expect after.leads.any(lead => Set.of(lead.candidates()) == Set.of(left))
       }
     }
 

@@ -4,6 +4,7 @@ import ./behavior
 import ./calls { Call, looks_again }
 import ./diagnosis { explains_all }
 import ./findings { Finding, Reading, explains, is_dead }
+import ./leads { Lead }
 import ./rig { Rig }
 import ./routes { Connection }
 
@@ -87,13 +88,26 @@ pub proof fn nothing_can_replace_a_culprit(
   broken: List<Connection>,
 ) {
   claim if advise(call) returns told and told.verdict is :several_faults {
-    has_one_stand_in = every fault in broken {
-      fault == stand_in or any lead in told.leads { lead.suspects.has(fault) }
-    }
-
-    if has_one_stand_in and fits(call.rig, broken, call.findings) {
+    if has_one_stand_in(told.leads, stand_in, broken) and fits(call.rig, broken, call.findings) {
       every culprit in told.culprits() { broken.has(culprit) }
     }
+  }
+
+  if advise(call) returns told
+      and told.verdict is :several_faults
+      and fits(call.rig, broken, call.findings)
+      and has_one_stand_in(told.leads, stand_in, broken) {
+    prove every lead in told.leads {
+      if lead.suspects is [only] and lead.rivals.is_empty() { broken.has(only) }
+    } by {
+      leads.a_lone_suspect_is_needed(call.rig, call.findings, told.leads, lead, stand_in, broken)
+    }
+  }
+}
+
+spec fn has_one_stand_in(found: [Lead], stand_in: Connection, broken: [Connection]) -> Bool {
+  every fault in broken {
+    fault == stand_in or any lead in found { lead.suspects.has(fault) }
   }
 }
 

@@ -4,13 +4,42 @@ import ./rig { Rig }
 import ./routes { Connection }
 
 // Symptoms that any one of the suspects would cause. If there are no suspects, the other findings
-// contradict the symptom.
-pub data Lead { symptoms: List<Finding>, suspects: List<Connection> }
+// contradict the symptom. Each of the `rivals` would cause only some of them, but another lead
+// could be behind the rest.
+pub data Lead { symptoms: List<Finding>, suspects: List<Connection>, rivals: List<Connection> = [] }
+
+// Returns what the questions have to choose among, before the lead's fault can be named.
+pub fn Lead.candidates(self) -> List<Connection> { @suspects + @rivals }
+
+pub fn find(rig: Rig, found: [Finding]) -> List<Lead> {
+  claim every lead in result { holds_up(rig, found, lead) }
+  claim cover(result, found)
+  claim are_separate(result)
+  claim every lead in result { has_its_rivals(rig, found, result, lead) }
+
+  (leads, sound) = (group(rig, found), known_sound(rig, found))
+  completed = leads.map(lead => Lead { ..lead, rivals: rivals_of(rig, sound, leads, lead) })
+
+  // Filling in the rivals doesn't change which symptoms are shared.
+  prove every i, lead in completed {
+    every symptom: Finding {
+      is_shared(rig, completed, lead, symptom) == is_shared(rig, leads, leads[i], symptom)
+    }
+  }
+
+  prove every i, lead in completed {
+    every it: Connection {
+      can_stand_in(rig, completed, lead, it) == can_stand_in(rig, leads, leads[i], it)
+    }
+  }
+
+  completed
+}
 
 // Sorts the symptoms into groups that could each have one cause. The narrowest go first, so that a
 // vague symptom joins a lead where it might have started another. That keeps the leads few, though
 // it doesn't promise the fewest.
-pub fn find(rig: Rig, found: [Finding]) -> List<Lead> {
+fn group(rig: Rig, found: [Finding]) -> List<Lead> {
   claim every lead in result { holds_up(rig, found, lead) }
   claim cover(result, found)
   claim are_separate(result)
@@ -54,6 +83,27 @@ pub spec fn holds_up(rig: Rig, found: [Finding], lead: Lead) -> Bool {
   lead.symptoms.size > 0 and are_reported and are_exact and lead.suspects.all_distinct(it => it)
 }
 
+// They're just the stand-ins that no finding clears, each listed once.
+pub spec fn has_its_rivals(rig: Rig, found: [Finding], leads: [Lead], lead: Lead) -> Bool {
+  lead.rivals.all_distinct(it => it) and every it: Connection {
+    lead.rivals.has(it) == (can_stand_in(rig, leads, lead, it) and not is_cleared(rig, found, it))
+  }
+}
+
+spec fn can_stand_in(rig: Rig, leads: [Lead], lead: Lead, fault: Connection) -> Bool {
+  explains_some = any symptom in lead.symptoms { explains(rig, [fault], symptom) }
+  explains_some and not lead.suspects.has(fault) and every symptom in lead.symptoms {
+    explains(rig, [fault], symptom) or is_shared(rig, leads, lead, symptom)
+  }
+}
+
+// Whether a suspect of another lead would explain it.
+spec fn is_shared(rig: Rig, leads: [Lead], lead: Lead, symptom: Finding) -> Bool {
+  any other in leads {
+    any it in other.suspects { not lead.suspects.has(it) and explains(rig, [it], symptom) }
+  }
+}
+
 pub spec fn is_cleared(rig: Rig, found: [Finding], fault: Connection) -> Bool {
   any finding in found { clears(rig, finding, fault) }
 }
@@ -95,6 +145,40 @@ pub proof fn a_fault_in_each_lead_explains_all(rig: Rig, found: [Finding], broke
   }
 }
 
+// If the findings could be explained without a lead's only suspect, that would have a rival.
+pub proof fn a_lone_suspect_is_needed(
+  rig: Rig,
+  found: [Finding],
+  leads: [Lead],
+  lead: Lead,
+  stand_in: Connection,
+  broken: [Connection],
+) {
+  require holds_up(rig, found, lead) and has_its_rivals(rig, found, leads, lead)
+  require every finding in found { explains(rig, broken, finding) }
+  require every fault in broken {
+    fault == stand_in or any other in leads { other.suspects.has(fault) }
+  }
+
+  claim if lead.suspects is [only] and lead.rivals.is_empty() { broken.has(only) }
+
+  if lead.suspects is [only] and lead.rivals.is_empty() and not broken.has(only) {
+    prove every fault in broken { not is_cleared(rig, found, fault) }
+    prove every fault in broken { not can_stand_in(rig, leads, lead, fault) }
+    prove every symptom in lead.symptoms {
+      any fault in broken { explains(rig, [fault], symptom) }
+    }
+
+    prove every symptom in lead.symptoms {
+      (broken.has(stand_in) and explains(rig, [stand_in], symptom))
+        or is_shared(rig, leads, lead, symptom)
+    }
+
+    prove every symptom in lead.symptoms { is_shared(rig, leads, lead, symptom) }
+    prove any fault in broken { explains(rig, [fault], lead.symptoms[0]) }
+  }
+}
+
 // A symptom that one lead explains as it stands mustn't rule out the suspects of another.
 fn lead_to_join(leads: [Lead], next: Lead) -> Size? {
   claim match result {
@@ -128,6 +212,55 @@ fn Lead.joined(self, other: Lead) -> Lead {
   }
 }
 
+// Starts with whatever would cause any of the symptoms. Only those that no other lead shares can
+// then rule anything out.
+fn rivals_of(rig: Rig, sound: Set<Connection>, leads: [Lead], lead: Lead) -> List<Connection> {
+  claim every it: Connection {
+    result.has(it) == (can_stand_in(rig, leads, lead, it) and not sound.has(it))
+  }
+
+  claim result.all_distinct(it => it)
+
+  var left = List<Connection>()
+  for done, symptom in lead.symptoms {
+    invariant left.all_distinct(it => it)
+    invariant every it: Connection {
+      left.has(it) == any earlier in lead.symptoms[..done] { explains(rig, [it], earlier) }
+    }
+
+    left += causes_of(rig, symptom).filter(it => not left.has(it))
+  }
+
+  spec all_causes = left
+  for done, symptom in lead.symptoms {
+    invariant left.all_distinct(it => it)
+    invariant every it: Connection {
+      left.has(it)
+        == (all_causes.has(it) and every earlier in lead.symptoms[..done] {
+          explains(rig, [it], earlier) or is_shared(rig, leads, lead, earlier)
+        })
+    }
+
+    causes = causes_of(rig, symptom)
+    has_other_cause =
+      leads.any(other => other.suspects.any(it => causes.has(it) and not lead.suspects.has(it)))
+    prove has_other_cause == is_shared(rig, leads, lead, symptom)
+    if not has_other_cause { left.retain(it => causes.has(it)) }
+  }
+
+  left.filter(it => not lead.suspects.has(it) and not sound.has(it))
+}
+
+// Returns the connections that would each explain this symptom alone.
+fn causes_of(rig: Rig, symptom: Finding) -> List<Connection> {
+  claim every it: Connection { result.has(it) == explains(rig, [it], symptom) }
+  claim result.all_distinct(it => it)
+
+  evidence = symptom.evidence(rig)
+  blamed = evidence.blamed else panic("trouble always blames something")
+  blamed.filter(it => not evidence.sound.has(it))
+}
+
 fn for_each_symptom(rig: Rig, found: [Finding]) -> List<Lead> {
   claim every lead in result { holds_up(rig, found, lead) }
   claim cover(result, found)
@@ -140,8 +273,8 @@ fn for_each_symptom(rig: Rig, found: [Finding]) -> List<Lead> {
 
     // Most findings aren't symptoms, and routes are slow to work out.
     if not symptom.is_trouble() { continue }
-    blamed = symptom.evidence(rig).blamed else panic("trouble always blames something")
-    lead = Lead { symptoms: [symptom], suspects: blamed.filter(suspect => not sound.has(suspect)) }
+    suspects = causes_of(rig, symptom).filter(suspect => not sound.has(suspect))
+    lead = Lead { symptoms: [symptom], suspects }
     prove every it: Connection {
       if clears(rig, symptom, it) { is_cleared(rig, found, it) }
     }

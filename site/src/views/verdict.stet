@@ -35,7 +35,7 @@ pub view VerdictPanel() {
         <p class="summary">
           "No single connection explains every finding, so they're sorted into leads."
         </p>
-        if session.outlook.leads.any(lead => lead.suspects.size > 1) { <Suggestion/> }
+        if session.outlook.leads.any(lead => lead.candidates().size > 1) { <Suggestion/> }
         for index, lead in session.outlook.leads key index {
           <LeadSection number={index + 1} lead={lead}/>
         }
@@ -83,8 +83,12 @@ view LeadSection(number: Int, lead: Lead) {
     [] => <p class="alert warning">
       "Other findings show that everything this depends on is sound. Either a fault comes and goes, or a finding or a cable was entered wrongly."
     </p>
-    [culprit] => <Culprit at={culprit}/>
+    [only] if session.outlook.culprits().has(only) => <Culprit at={only}/>
     else => <Suspects suspects={lead.suspects}/>
+  }
+  if not lead.rivals.is_empty() {
+    <p class="summary">"Or, if another lead is behind some of that:"</p>
+    <Suspects suspects={lead.rivals}/>
   }
 }
 

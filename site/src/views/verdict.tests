@@ -1,7 +1,8 @@
-import test_tabs { css, open_tab }
+import test_tabs { BrowserTab, css, open_tab }
+import ../rules/batches { Batch, add }
 import ../rules/call_file
 import ../rules/calls { Call }
-import ../rules/small_rig { a, far, near }
+import ../rules/small_rig { a, desk, far, mains, near }
 import ../steps { answer, findings, headline, question, suspects }
 
 with test_tabs
@@ -119,18 +120,51 @@ test "with several faults, an answer leaves what its button counted in that lead
   expect tab.count(css(".suspects li")) == left
 }
 
-// Far could be out because of the desk or the mains, and No would move it to the mains' lead.
-test "a button doesn't count suspects if its answer would regroup the leads" {
-  call = Call {
-    rig: small_rig.with_near_and_far(),
-    findings: [:mark(near, :unresponsive), :mark(far, :unresponsive), :mark(a, :unpowered)],
-  }
-
+fn open_call(call: Call) -> BrowserTab {
   tab = open_tab("/")
   tab.add_file("call.json", "application/json", call_file.write(call).bytes)
   tab.type(css("input[type=file]"), "call.json")
-  expect question(tab) == "Put a tester on the power plug going into Distro. Is there power?"
-  expect tab.texts(css(".answer small")) == ["leaves 3 suspects", "regroups the leads"]
-  answer(tab, "No")
-  expect tab.texts(css(".culprit strong")) == ["Supply at Mains"]
+  tab
+}
+
+// Far could be out because of the desk, as Near could, or because of the mains, as A could.
+test "a lead's only suspect is tested against its rivals before it's named" {
+  tab = open_call(Call {
+    rig: small_rig.with_near_and_far(),
+    findings: [:mark(near, :unresponsive), :mark(far, :unresponsive), :mark(a, :unpowered)],
+  })
+
+  expect suspects(tab)[..3]
+    == ["Output of Desk", "Address or receiver of Near", "Control cable from Desk to Near"]
+  expect tab.texts(css(".pin")) == ["Test here"] and tab.count(css(".culprit")) == 0
+  tab.click("Copy notes for a ticket")
+  expect (tab.copied() else "").contains("some of lead 1:\n- Address or receiver of Near\n")
+  expect tab.texts(css(".answer small")) == ["leaves 1 suspect", "leaves 2 suspects"]
+  answer(tab, "Yes")
+  expect tab.texts(css(".culprit strong")) == ["Address or receiver of Near", "Supply at Mains"]
+}
+
+// Far and Other share the mains, which makes a lead. But the two desks could be behind all of it.
+test "a button doesn't count suspects if its answer would regroup the leads" {
+  var rig = small_rig.with_near_and_far()
+  second_desk = rig.add(:desk, "Desk 2")
+  second_splitter = add(edit rig, Batch {
+    kind: :splitter,
+    name: "Splitter 2",
+    control_from: second_desk,
+    power_from: mains,
+  })
+
+  silent = [
+    far,
+    add(edit rig, Batch { kind: :lamp, name: "Other", control_from: second_splitter }),
+    add(edit rig, Batch { kind: :lamp, name: "Left", count: 8, control_from: desk }),
+    add(edit rig, Batch { kind: :lamp, name: "Right", count: 8, control_from: second_desk }),
+  ]
+
+  tab = open_call(Call { rig, findings: silent.map(id => :mark(id, :unresponsive)) })
+  expect question(tab) == "Is the power light on Splitter lit?"
+  expect tab.texts(css(".answer small")) == ["regroups the leads", "leaves 3 suspects"]
+  answer(tab, "Yes")
+  expect suspects(tab) == ["Output of Desk", "Output of Desk 2"]
 }

@@ -57,3 +57,11 @@ test "with several faults, the notes list each lead" {
     Findings:
     """)
 }
+
+test "the notes don't call a receiver dead just because no signal reaches it" {
+  tab = open_tab("/")
+  for word in ["No", "Yes", "No"] { steps.answer(tab, word) }
+  expect steps.suspects(tab) == ["Control cable from Desk to Splitter"]
+  tab.click("Copy notes for a ticket")
+  expect tab.copied() is some(notes) and not notes.contains("Receiver in Splitter")
+}

@@ -67,9 +67,13 @@ test "after any changes, a call can be reloaded and written up, and its question
     take_step(edit call, step, "New {index}")
     expect call_file.read(call_file.write(call)) == call
     notes = write(call)
-    expect advise(call)
-      .suspects()
-      .all(it => notes.contains("- {wording.connection(call.rig, it)}\n"))
+    suspects = advise(call).suspects()
+    expect suspects.all(it => notes.contains("- {wording.connection(call.rig, it)}\n"))
+
+    // A reader would take any other connection that's named for a broken one.
+    for it in connections(call.rig).filter(it => not suspects.has(it)) {
+      expect not notes.replace("\n", " ").contains("{wording.connection(call.rig, it)} ")
+    }
   }
 
   var asked = List<routes.Connection>()

@@ -1,7 +1,7 @@
 // The words that support staff read, and say to a caller.
 import ./rules/devices { Kind, Line, Outlet }
 import ./rules/diagnosis { Verdict }
-import ./rules/findings { Finding }
+import ./rules/findings { Finding, Reading }
 import ./rules/rig { Refusal, Rig, max_name_length }
 import ./rules/routes { Connection }
 
@@ -28,8 +28,7 @@ pub fn outlet(rig: Rig, socket: Outlet) -> Text {
 pub fn finding(rig: Rig, found: Finding) -> Text {
   match found {
     :mark(device, status) => "{rig.name(device)} is {status.name}"
-    :tested(reading) =>
-      "{connection(rig, reading.at)} tested {if reading.is_live { "live" } else { "dead" }}"
+    :tested(reading) => answer(rig, reading)
   }
 }
 
@@ -54,6 +53,23 @@ pub fn question(rig: Rig, at: Connection) -> Text {
     (:inside, :control, _) => "Is the signal light on {name} lit?"
     (:inside, :power, :lamp) => "Is the display on {name} lit?"
     (:inside, :power, _) => "Is the power light on {name} lit?"
+  }
+}
+
+// What the caller saw. It doesn't name the connection, which may be dead without being broken.
+fn answer(rig: Rig, reading: Reading) -> Text {
+  (at, name) = (reading.at, rig.name(reading.at.device))
+  (has, light) = if reading.is_live { ("has", "lit") } else { ("has no", "dark") }
+  match (at.part, at.line, rig.kind(at.device)) {
+    (:cable, :control, _) => "The control plug going into {name} {has} signal"
+    (:cable, :power, _) => "The power plug going into {name} {has} power"
+    (:inside, :control, :desk) if reading.is_live => "{name} is sending"
+    (:inside, :control, :desk) => "{name} isn't sending"
+    (:inside, :control, :lamp) if reading.is_live => "{name} follows the desk"
+    (:inside, :control, :lamp) => "{name} doesn't follow the desk"
+    (:inside, :control, _) => "The signal light on {name} is {light}"
+    (:inside, :power, :lamp) => "The display on {name} is {light}"
+    (:inside, :power, _) => "The power light on {name} is {light}"
   }
 }
 

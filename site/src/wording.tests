@@ -15,3 +15,17 @@ test ask {
   inside(distro, :power)     => "Is the power light on Distro lit?"
   inside(mains, :power)      => "Is the power light on Mains lit?"
 }
+
+fn yes_and_no(at: Connection) -> Text {
+  [true, false].map(is_live => answer(small_rig.build(), Reading { at, is_live })).join(" / ")
+}
+
+test yes_and_no {
+  cable(a, :control)         => "The control plug going into A has signal / The control plug going into A has no signal"
+  cable(a, :power)           => "The power plug going into A has power / The power plug going into A has no power"
+  inside(a, :control)        => "A follows the desk / A doesn't follow the desk"
+  inside(a, :power)          => "The display on A is lit / The display on A is dark"
+  inside(splitter, :control) => "The signal light on Splitter is lit / The signal light on Splitter is dark"
+  inside(desk, :control)     => "Desk is sending / Desk isn't sending"
+  inside(distro, :power)     => "The power light on Distro is lit / The power light on Distro is dark"
+}

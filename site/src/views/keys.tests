@@ -7,11 +7,11 @@ test "a call can be worked from the keyboard" {
   tab = open_tab("/")
   for key in ["[", "[", "[", "]", "1", "y"] { tab.press(key) }
   expect findings(tab)[..2]
-    == ["Control cable from Wash 2 to Wash 3 tested live", "Wash 2 is working"]
+    == ["The control plug going into Wash 3 has signal", "Wash 2 is working"]
   tab.press("ctrl+z")
   expect headline(tab) == "2 suspects"
   tab.press("n")
-  expect findings(tab)[0] == "Control cable from Wash 2 to Wash 3 tested dead"
+  expect findings(tab)[0] == "The control plug going into Wash 3 has no signal"
   tab.press("p")
   expect tab.texts(css(".centered-panel h2")) == ["Wash distro"]
 }

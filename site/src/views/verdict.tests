@@ -54,7 +54,7 @@ test "the page says so when no test that can be made would help" {
 test "a wrong answer can be taken back" {
   tab = open_tab("/")
   answer(tab, "No")
-  tab.click("Take back: Receiver in Splitter tested dead")
+  tab.click("Take back: The signal light on Splitter is dark")
   expect headline(tab) == "8 suspects"
   tab.click("Clear all")
   expect findings(tab).is_empty() and suspects(tab).is_empty()

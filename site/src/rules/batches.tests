@@ -1,5 +1,5 @@
 import ./routes { chain }
-import ./small_rig { c, distro, mains }
+import ./small_rig { c, d, distro, mains }
 
 test "lamps are chained for control, and fed separately for power" {
   var rig = small_rig.build()
@@ -22,4 +22,14 @@ test "a batch that runs out of outlets adds nothing" {
 
   expect add(edit rig, Batch { kind: :lamp, name: " ", count: 2 }) fails Refusal.blank_name
   expect rig == small_rig.build()
+}
+
+test "a source that's gone isn't taken for the new device that gets its id" {
+  var rig = small_rig.build()
+  rig.remove(d)
+  expect add(edit rig, Batch {
+    kind: :lamp,
+    name: "Cyc",
+    control_from: d,
+  }) fails Refusal.no_such_socket
 }

@@ -53,6 +53,7 @@ test "a source that another tab has removed meanwhile is refused" {
   (tab, other) = (open_tab("/"), open_tab("/"))
   tab.click("Add to the rig")
   other.click("New call")
+  expect tab.value("Control from") == "9" and tab.value("Power from") == "17"
   tab.click("Add")
   expect tab.is_visible("That socket isn't in the rig any more.")
 }

@@ -33,3 +33,12 @@ test "a source that's gone isn't taken for the new device that gets its id" {
     control_from: d,
   }) fails Refusal.no_such_socket
 }
+
+test "whichever device has gone, a batch that's fed from it is refused for that" (count: Count) {
+  var rig = small_rig.build()
+  gone = each(0..8)
+  rig.remove(gone)
+  var batch = Batch { kind: each(Kind.lamp, :splitter), name: "New", count }
+  if each(true, false) { batch.control_from = gone } else { batch.power_from = gone }
+  expect add(edit rig, batch) fails Refusal.no_such_socket
+}

@@ -33,7 +33,7 @@ pub fn add(edit rig: Rig, batch: Batch) -> DeviceId {
       }
 
       source = wanted else continue
-      if not draft.devices.has(source) { fail Refusal.no_such_socket }
+      if not (rig.devices.has(source) or added.has(source)) { fail Refusal.no_such_socket }
       outlet = draft.free_outlets(source).first()
         else fail TooFewOutlets { name: rig.name(source), free: rig.free_outlets(source).size }
 

@@ -68,6 +68,10 @@ view SourceField(line: Line, edit source: DeviceId?) {
     "{line.label} from"
     <select value={edit @source}>
       <option value="">"Not known yet"</option>
+      // Another tab may remove or fill the chosen one.
+      if @source is some(id) and not sources(line).has(id) {
+        <option value={id}>"No longer available"</option>
+      }
       for id in sources(line) {
         <option value={id}>
           "{session.rig.name(id)} ({session.rig.free_outlets(id).size} free)"

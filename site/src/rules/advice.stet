@@ -188,6 +188,15 @@ pub fn Advice.culprits(self) -> List<Connection> {
       or any lead in @leads { lead.suspects == [culprit] and lead.rivals.is_empty() }
   }
 
+  // And the last suspect is always named.
+  claim if @verdict is :one_fault([only]) {
+    result == [only]
+  } else {
+    every lead in @leads {
+      if lead.suspects is [only] and lead.rivals.is_empty() { result.has(only) }
+    }
+  }
+
   if @verdict is :one_fault([culprit]) { return [culprit] }
   @leads
     .filter(lead => lead.suspects.size == 1 and lead.rivals.is_empty())

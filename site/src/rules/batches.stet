@@ -22,6 +22,10 @@ pub data TooFewOutlets { name: Text, free: Int }
 pub fn add(edit rig: Rig, batch: Batch) -> DeviceId {
   claim if fails { identical(rig, old rig) }
 
+  // Nothing that has been entered is lost, renamed or unplugged.
+  claim every id, device in old rig.devices { rig.devices.get(id) == device }
+  claim every inlet, outlet in old rig.cables { rig.cables.get(inlet) == outlet }
+
   var draft = rig, added = List<DeviceId>()
   for name in names(rig, batch) {
     device = draft.add(batch.kind, name)

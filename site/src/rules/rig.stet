@@ -111,6 +111,8 @@ pub fn Rig.add(edit self, kind: Kind, name: Str) -> DeviceId {
 pub fn Rig.rename(edit self, id: DeviceId, name: Str) {
   claim @cables == old @cables
   claim every other: DeviceId { @devices.get(other)?.kind == (old @devices).get(other)?.kind }
+  claim every other, device in old @devices { other == id or @devices.get(other) == device }
+  claim if fails { identical(self, old self) } else { @devices.get(id)?.name == unicode.trim(name) }
 
   @devices[id] = Device { name: @checked_name(name, id), kind: @kind(id) }
 }

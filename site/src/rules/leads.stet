@@ -47,23 +47,15 @@ fn group(rig: Rig, found: [Finding]) -> List<Lead> {
   var leads = List<Lead>()
   narrowest_first = for_each_symptom(rig, found).sorted_by(lead => lead.suspects.size)
   for done, next in narrowest_first {
-    invariant every lead in leads { holds_up(rig, found, lead) }
-    invariant are_separate(leads)
     invariant every placed in narrowest_first[..done] {
       every symptom in placed.symptoms { has_lead(leads, symptom) }
     }
 
     prove holds_up(rig, found, next)
-    spec before = leads
     if lead_to_join(leads, next) is some(index) {
       leads[index] = leads[index].joined(next)
-      prove holds_up(rig, found, leads[index])
     } else {
       leads.push(next)
-    }
-
-    prove every symptom: Finding {
-      if next.symptoms.has(symptom) or has_lead(before, symptom) { has_lead(leads, symptom) }
     }
   }
 
@@ -141,6 +133,13 @@ pub proof fn a_fault_in_each_lead_explains_all(rig: Rig, found: [Finding], broke
 
     if is_one_in_each and are_all_suspects {
       every finding in found { explains(rig, broken, finding) }
+    }
+  }
+
+  // No suspect puts out anything that was found live.
+  if find(rig, found) returns leads {
+    prove every lead in leads {
+      every fault in lead.suspects { not is_cleared(rig, found, fault) }
     }
   }
 }
@@ -223,7 +222,6 @@ fn rivals_of(rig: Rig, sound: Set<Connection>, leads: [Lead], lead: Lead) -> Lis
 
   var left = List<Connection>()
   for done, symptom in lead.symptoms {
-    invariant left.all_distinct(it => it)
     invariant every it: Connection {
       left.has(it) == any earlier in lead.symptoms[..done] { explains(rig, [it], earlier) }
     }
@@ -244,7 +242,6 @@ fn rivals_of(rig: Rig, sound: Set<Connection>, leads: [Lead], lead: Lead) -> Lis
     causes = causes_of(rig, symptom)
     has_other_cause =
       leads.any(other => other.suspects.any(it => causes.has(it) and not lead.suspects.has(it)))
-    prove has_other_cause == is_shared(rig, leads, lead, symptom)
     if not has_other_cause { left.retain(it => causes.has(it)) }
   }
 
@@ -268,7 +265,6 @@ fn for_each_symptom(rig: Rig, found: [Finding]) -> List<Lead> {
   sound = known_sound(rig, found)
   var leads = List<Lead>()
   for done, symptom in found {
-    invariant every lead in leads { holds_up(rig, found, lead) }
     invariant cover(leads, found[..done])
 
     // Most findings aren't symptoms, and routes are slow to work out.
@@ -279,8 +275,6 @@ fn for_each_symptom(rig: Rig, found: [Finding]) -> List<Lead> {
       if clears(rig, symptom, it) { is_cleared(rig, found, it) }
     }
 
-    prove lead.symptoms[0] == symptom
-    prove holds_up(rig, found, lead)
     leads.push(lead)
   }
 

@@ -6,6 +6,14 @@ A page for support staff whose calls begin with half the stage going dark. It fo
     stet test
     stet prove
 
+## Open questions
+
+- **Should a fault be confirmed before it's named?** The page takes one fault over two, so two blown fuses on one distro can show as its breaker. Testing the last suspect would catch that, for one more question.
+- **Should each socket be a suspect?** A device's outputs fail together, so one dead port or circuit is blamed on the cable in it.
+- **Does moving a cable correct the entry, or change the real rig?** It's taken as a correction, so earlier findings stay, and are read against the new cabling.
+- **Should each tab have its own call?** All share one, so New call replaces it in every tab, and a change in one empties the others' Undo.
+- **Must a call outlast a crash?** A browser that's killed can lose its last minute of saves. The storage area `:unsent` wouldn't, but saved calls would have to move there, where an older build can't find them.
+
 ## Using it
 
 It opens on a sample call. Answer three questions with Yes or No, and eight suspects become one.
@@ -26,7 +34,8 @@ The brief leaves these open, so they're choices.
 - A lamp passes the control signal on even when it has no power. A splitter doesn't, so a power fault can show up as unresponsive lamps. Lamps don't pass power on.
 - An input with no cable entered is taken to have a feed of its own, and the page warns of that.
 - When several faults are needed, the symptoms are sorted into *leads* that could each have one cause. These are one way to explain the findings, and not always the one with the fewest faults. The test then splits one lead's suspects, and is chosen among those that the other leads' faults couldn't spoil.
-- A symptom that could be from either of two leads joins one that already explains it, if there is one so far, and otherwise the first that could. So an answer can move it. If that would change what's left of the lead being tested, the button says "regroups the leads" in place of a count.
+- A symptom that could be from either of two leads joins one that already explains it, if there is one so far, and otherwise the first that could. It's no evidence against either, so the connections that only such symptoms rule out are listed under the lead as *rivals*. They're split and counted along with its suspects, and no fault is named in a lead that has any.
+- An answer can move a symptom to another lead. If that would change what's left of the lead being tested, the button says "regroups the leads" in place of a count.
 - If findings contradict each other, as when a dead cable feeds a working lamp, the page says that several faults are needed, and adds that one comes and goes or something was entered wrongly.
 
 ## The rules, and what's proved
@@ -39,16 +48,19 @@ The rules are in site/src/rules. These are proved, for any rig and any findings:
 - **A rig behaves as described above.** Each kind of connection has a claim that says exactly when it's dead, given those just before it. A control fault never leaves anything unpowered, a lamp's lost power never affects another device, and an unpowered splitter silences what it feeds (behavior.stet).
 - **A single suspect explains every observation, or several faults are needed.** Once something is reported dead, the suspects are exactly the connections that would explain every finding alone, each listed once, and the verdict is "several faults" only when there's none (diagnosis.stet).
 - **Findings are kept.** A new mark replaces only what was seen by looking at that device, never a test of its cables, and a new test only a test of the same connection. Taking one back removes just that one, Mended just the reports of things that the fault would put out, and removing a device just its own findings and cables (calls.stet).
+- **Adding or renaming devices leaves the other devices and their cables in place** (batches.stet, rig.stet).
 - **The suggested test splits the suspects as evenly as any available test,** while one fault is enough. It's itself available, and there's no suggestion only when no available test would rule anything out (advice.stet, next_test.stet).
 - **Yes or No leaves exactly the suspects that its button counted,** while one fault is enough, and they're fewer than before (answers.stet).
 - **Every symptom is in a lead.** A lead's suspects are exactly the connections that would explain all its symptoms and put out nothing that was found live. None is listed twice, or in two leads. Any one suspect from each lead would together explain every finding (leads.stet).
-- **The test for a lead is available, and no suspect of another lead could spoil it.** It splits its own lead as evenly as any such test, and there's none only when no lead has one that would help. Nothing is named as the fault while its lead has other suspects (advice.stet).
+- **The test for a lead is available, and no suspect of another lead could spoil it.** It splits its own lead's suspects and rivals as evenly as any such test, and there's none only when no lead has one that would help (advice.stet).
+- **A lead's fault is named just when it has one suspect and no rivals.** No other single connection could then take its place, even with every suspect of the other leads broken (advice.stet, answers.stet).
 
 The proofs stop at the values that these functions return, so none says what a view draws or which function a button calls. They take the kinds of device and their sockets from devices.stet. They don't say that the leads are the fewest, or the true ones. Only finding a route is proved never to panic.
 
 These are checked as the page runs:
 
-- A saved call or a file is refused if it has a loop, two plugs in one socket, a bad name or a finding about something that isn't there.
+- A saved call or a file is refused if it has a loop, two plugs in one socket, a bad name or a finding about something that isn't there. The page says that it couldn't be read.
+- Before each save, the page reads what's saved. If another tab has changed that unnoticed, it shows the newer call, and says that the change wasn't made.
 - With several faults, each answer is tried before its button is drawn. The button counts suspects only if a lead would be left with exactly those.
 
 These are only tested, the first two on generated rigs:

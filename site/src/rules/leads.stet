@@ -136,11 +136,11 @@ pub proof fn a_fault_in_each_lead_explains_all(rig: Rig, found: [Finding], broke
     }
   }
 
-  // No suspect puts out anything that was found live.
-  if find(rig, found) returns leads {
-    prove every lead in leads {
-      every fault in lead.suspects { not is_cleared(rig, found, fault) }
-    }
+  // Faults that a finding doesn't clear explain it together, if any one of them does alone.
+  prove every finding in found {
+    are_uncleared = every fault in broken { not clears(rig, finding, fault) }
+    has_cause = any fault in broken { explains(rig, [fault], finding) }
+    if are_uncleared and (has_cause or not finding.is_trouble()) { explains(rig, broken, finding) }
   }
 }
 

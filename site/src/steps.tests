@@ -23,3 +23,17 @@ pub fn open_sample(tab: BrowserTab, title: Str) {
   tab.click("Sample calls")
   tab.click(title)
 }
+
+pub fn add_distro(tab: BrowserTab, name: Str) {
+  tab.click("Add to the rig")
+  tab.click(css(".segmented button", text: "Distro"))
+  tab.type("Called", name)
+  tab.click("Add")
+}
+
+pub fn add_lamps(tab: BrowserTab, name: Str, count: Int) {
+  tab.click("Add to the rig")
+  tab.type("Called", name)
+  tab.type("How many", "{count}")
+  tab.click("Add")
+}

@@ -168,3 +168,22 @@ test "a button doesn't count suspects if its answer would regroup the leads" {
   answer(tab, "Yes")
   expect suspects(tab) == ["Output of Desk", "Output of Desk 2"]
 }
+
+// Two lamps on one distro are dark, and power reaches the distro.
+fn open_two_dark_pars() -> BrowserTab {
+  tab = open_tab("/")
+  tab.click("New call")
+  steps.add_distro(tab, "Distro")
+  steps.add_lamps(tab, "Par", 4)
+  for name in ["Par 1", "Par 2"] { steps.mark(tab, name, "Unpowered") }
+  expect question(tab) == "Put a tester on the power plug going into Distro. Is there power?"
+  answer(tab, "Yes")
+  tab
+}
+
+test "a breaker isn't named until someone has looked at the distro" {
+  tab = open_two_dark_pars()
+  expect headline(tab) == "One suspect left" and suspects(tab) == ["Breaker in Distro"]
+  expect tab.texts(css(".pin")) == ["Test here"] and tab.count(css(".culprit")) == 0
+  expect question(tab) == "Is the power light on Distro lit?"
+}

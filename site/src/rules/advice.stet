@@ -15,7 +15,7 @@ pub data Advice {
   next_lead: Size? = none,
 }
 
-spec fn is_available(call: Call, connection: Connection) -> Bool {
+pub spec fn is_available(call: Call, connection: Connection) -> Bool {
   if connection.part == :cable and not call.has_tester { return false }
   exists(call.rig, connection) and not call.out_of_reach.has(connection)
 }

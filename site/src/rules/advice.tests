@@ -157,6 +157,22 @@ test "so it does when only some lamps are marked, whether or not there's a teste
   }
 }
 
+test "however many things are broken, the questions end at faults that really are" (
+  additions: Additions,
+  choices: List<u8>,
+  seen: [u8; 3],
+) {
+  var call = Call { rig: grow(additions) }
+  broken = choices.map(choice => pick(connections(call.rig), choice))
+  on = switch_on(call.rig, broken)
+  for id in seen.map(choice => pick(fixtures(call.rig), choice)) {
+    call.record(:mark(id, look_at(on, id)))
+  }
+
+  named = follow_advice(edit call, on).culprits()
+  expect named.all(fault => broken.has(fault)) and fits(call, named)
+}
+
 // Far could be out because of the desk or the mains, so it's no evidence against either.
 test "a symptom that another lead could explain doesn't get a suspect named as the fault" {
   found: List<Finding> = [

@@ -1,5 +1,5 @@
 // What's proved of the questions: where an answer leads, and what they end at. Nothing here runs.
-import ./advice { advise }
+import ./advice { advise, is_available }
 import ./behavior
 import ./calls { Call, looks_again }
 import ./diagnosis { explains_all }
@@ -77,6 +77,14 @@ pub proof fn an_answer_loses_nothing(
       behavior.when_a_device_is_dead(call.rig, truth, reading.at.device)
       behavior.when_a_device_is_dead(call.rig, broken, reading.at.device)
     }
+  }
+}
+
+// If the caller is right, a fault that they could test is named only if it really is broken, whatever
+// else is.
+pub proof fn a_named_fault_is_broken(call: Call, broken: List<Connection>) {
+  claim if advise(call) returns told and fits(call.rig, broken, call.findings) {
+    every culprit in told.culprits() { broken.has(culprit) or not is_available(call, culprit) }
   }
 }
 

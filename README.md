@@ -8,7 +8,6 @@ A page for support staff whose calls begin with half the stage going dark. It fo
 
 ## Open questions
 
-- **Should a fault be confirmed before it's named?** The page takes one fault over two, so two blown fuses on one distro can show as its breaker. Testing the last suspect would catch that, for one more question.
 - **Should each socket be a suspect?** A device's outputs fail together, so one dead port or circuit is blamed on the cable in it.
 - **Does moving a cable correct the entry, or change the real rig?** It's taken as a correction, so earlier findings stay, and are read against the new cabling.
 - **Should each tab have its own call?** All share one, so New call replaces it in every tab, and a change in one empties the others' Undo.
@@ -21,7 +20,7 @@ It opens on a sample call. Answer three questions with Yes or No, and eight susp
 1. **Enter the rig.** Press New call, and then Add to the rig for each splitter, distro and run of lamps. They take the first free sockets, and the plot lays itself out. Edit its sockets moves a cable, or renames or removes a device.
 2. **Trace.** Click a device to center it, and its chains appear under the plot, plug by plug. Click along them to follow them, or on a cable to record a test.
 3. **Mark** lamps and splitters as working, unresponsive or unpowered.
-4. **Ask the suggested question.** If the caller has no cable tester, or can't reach something, say so and the page picks another. When one suspect is left, fix it, press Mended, and look again.
+4. **Ask the suggested question.** If the caller has no cable tester, or can't reach something, say so and the page picks another. When one suspect is left, the page may ask one more question to confirm it. Then fix it, press Mended, and look again.
 
 The call is kept in the browser, and Undo goes back up to 200 changes. It can be saved as a file, or copied as notes for a ticket. `/` finds a device by name, and lists the keys.
 
@@ -36,6 +35,9 @@ The brief leaves these open, so they're choices.
 - When several faults are needed, the symptoms are sorted into *leads* that could each have one cause. These are one way to explain the findings, and not always the one with the fewest faults. The test then splits one lead's suspects, and is chosen among those that the other leads' faults couldn't spoil.
 - A symptom that could be from either of two leads joins one that already explains it, if there is one so far, and otherwise the first that could. It's no evidence against either, so the connections that only such symptoms rule out are listed under the lead as *rivals*. They're split and counted along with its suspects, and no fault is named in a lead that has any.
 - An answer can move a symptom to another lead. If that would change what's left of the lead being tested, the button says "regroups the leads" in place of a count.
+- A *last suspect* is alone, or alone in a lead with no rivals. It's *confirmed* when a finding says that this very connection is dead: a test of it, or its own device marked unpowered (for a fuse) or unresponsive (for a receiver). It's then *named*, with "Fix this", a remedy and Mended.
+- Until then it's only a suspect, and its question is asked under "Confirm it". If that test isn't available, it's named with "Not confirmed" beside it, in the panel, on the plot and in the notes.
+- Questions that split suspects come first, and then the leads are confirmed in their order. They're numbered afresh after each finding, with the narrowest symptom first, so a lead's number can change.
 - If findings contradict each other, as when a dead cable feeds a working lamp, the page says that several faults are needed, and adds that one comes and goes or something was entered wrongly.
 
 ## The rules, and what's proved

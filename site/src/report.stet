@@ -1,13 +1,15 @@
 // A call as plain text, to paste into a ticket.
-import ./rules/advice { advise }
+import ./rules/advice { Advice, advise }
 import ./rules/calls { Call }
+import ./rules/rig { Rig }
+import ./rules/routes { Connection }
 import ./wording
 
 pub fn write(call: Call) -> Text {
   (rig, outlook) = (call.rig, advise(call))
   var text = "{wording.headline(outlook.verdict)}\n"
   if outlook.verdict is :one_fault(suspects) {
-    text.add(section("Suspects", suspects.map(it => wording.connection(rig, it))))
+    text.add(section("Suspects", suspects.map(it => suspect(rig, outlook, it))))
   }
 
   for index, lead in outlook.leads {
@@ -15,7 +17,7 @@ pub fn write(call: Call) -> Text {
       if lead.suspects.is_empty() {
         section("Contradicted by other findings", lead.symptoms.map(it => wording.finding(rig, it)))
       } else {
-        section("Lead {index + 1}", lead.suspects.map(it => wording.connection(rig, it)))
+        section("Lead {index + 1}", lead.suspects.map(it => suspect(rig, outlook, it)))
       }
     )
 
@@ -28,6 +30,11 @@ pub fn write(call: Call) -> Text {
   }
 
   text + section("Findings", call.findings.map(it => wording.finding(rig, it)))
+}
+
+fn suspect(rig: Rig, outlook: Advice, at: Connection) -> Text {
+  name = wording.connection(rig, at)
+  if outlook.unconfirmed.has(at) { "{name} ({wording.not_confirmed})" } else { name }
 }
 
 fn section(title: Str, items: [Text]) -> Text {

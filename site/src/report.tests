@@ -67,8 +67,12 @@ test "after any changes, a call can be reloaded and written up, and its question
     take_step(edit call, step, "New {index}")
     expect call_file.read(call_file.write(call)) == call
     notes = write(call)
-    suspects = advise(call).suspects()
-    expect suspects.all(it => notes.contains("- {wording.connection(call.rig, it)}\n"))
+    advice = advise(call)
+    suspects = advice.suspects()
+    for it in suspects {
+      caveat = if advice.unconfirmed.has(it) { " (Not confirmed)" } else { "" }
+      expect notes.contains("- {wording.connection(call.rig, it)}{caveat}\n")
+    }
 
     // A reader would take any other connection that's named for a broken one.
     for it in connections(call.rig).filter(it => not suspects.has(it)) {

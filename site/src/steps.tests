@@ -6,6 +6,12 @@ pub fn headline(tab: BrowserTab) -> Text { tab.texts(css("aside h2"))[0] }
 pub fn question(tab: BrowserTab) -> Text { tab.texts(css(".question"))[0] }
 pub fn suspects(tab: BrowserTab) -> List<Text> { tab.texts(css(".suspects li, .culprit strong")) }
 pub fn findings(tab: BrowserTab) -> List<Text> { tab.texts(css(".findings span")) }
+pub fn named(tab: BrowserTab) -> List<Text> { tab.texts(css(".culprit strong, .culprit .doubt")) }
+
+pub fn notes(tab: BrowserTab) -> Text {
+  tab.click("Copy notes for a ticket")
+  tab.copied() else panic("nothing was copied")
+}
 
 pub fn center(tab: BrowserTab, name: Str) { tab.click("{name} on the plot") }
 

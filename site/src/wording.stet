@@ -5,6 +5,8 @@ import ./rules/findings { Finding, Reading }
 import ./rules/rig { Refusal, Rig, max_name_length }
 import ./rules/routes { Connection }
 
+pub const not_confirmed = "Not confirmed"
+
 pub fn connection(rig: Rig, at: Connection) -> Text {
   name = rig.name(at.device)
   if at.part == :inside { return "{inner_part(rig.kind(at.device), at.line)} {name}" }

@@ -49,6 +49,7 @@ text { text-anchor: middle; user-select: none; }
 .pin { fill: white; pointer-events: none; }
 .pin path { stroke: white; stroke-width: 1.5; }
 .pin text { fill: var(--stage); font-size: 12px; font-weight: 700; }
+.pin .doubt { font-size: 9.5px; font-weight: 400; }
 .pin.fault { fill: var(--suspect-text); }
 .ripple { fill: none; stroke: white; }
 

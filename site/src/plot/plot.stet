@@ -127,13 +127,16 @@ view Pin(at: Connection, is_fault: Bool) {
     Point { x: place.x + box_width - 10, y: place.y + 10 }
   }
 
+  is_unconfirmed = is_fault and session.outlook.unconfirmed.has(at)
+
   <g class="pin" class.fault={is_fault} transform="translate({point.x} {point.y})">
     <circle class="ripple" r="7"/>
     <circle r="5"/>
     <path d="M0 -5 V-30"/>
-    <rect x="-36" y="-50" width="72" height="21" rx="10.5"/>
+    <rect x="-36" y="-50" width="72" height={if is_unconfirmed { 33 } else { 21 }} rx="10.5"/>
     <text y="-35">
       if is_fault { "Fix this" } else { "Test here" }
     </text>
+    if is_unconfirmed { <text class="doubt" y="-23">{wording.not_confirmed}</text> }
   </g>
 }

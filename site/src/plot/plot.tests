@@ -36,6 +36,9 @@ test "the pin stands on the connection that's to be tested" {
   expect tab.attribute("Wash 2 on the plot", "transform") == "translate(446 256)"
   expect tab.attribute(css(".pin"), "transform") == "translate(412 256)"
   for _ in 0..2 { steps.answer(tab, "Yes") }
+  expect tab.texts(css(".pin")) == ["Test here"]
+  expect tab.attribute(css(".pin"), "transform") == "translate(592 256)"
+  steps.answer(tab, "No")
   expect tab.texts(css(".pin")) == ["Fix this"]
   expect tab.attribute(css(".pin"), "transform") == "translate(592 256)"
 

@@ -1,23 +1,45 @@
 // What the page tells support staff about a call.
 import ./calls { Call }
 import ./diagnosis { Verdict, diagnose }
-import ./findings { Reading, is_dead }
+import ./findings { Reading, dead_at, is_dead }
 import ./leads { Lead }
 import ./next_test { Split, most_even, worst_case }
 import ./routes { Connection, connections, exists, route }
 
 // There are leads only if several faults are needed, and then `next_lead` is the index of the one
-// that the next test narrows.
+// that the next test is for. The faults to fix are `confirmed` by a finding, or else `unconfirmed`
+// because the caller can't test them.
 pub data Advice {
   verdict: Verdict,
   leads: List<Lead> = [],
   next: Split? = none,
   next_lead: Size? = none,
+  confirmed: List<Connection> = [],
+  unconfirmed: List<Connection> = [],
 }
 
 pub spec fn is_available(call: Call, connection: Connection) -> Bool {
   if connection.part == :cable and not call.has_tester { return false }
   exists(call.rig, connection) and not call.out_of_reach.has(connection)
+}
+
+// Whether it's alone, or in a lead with no rivals.
+pub spec fn is_last_suspect(advice: Advice, suspect: Connection) -> Bool {
+  if advice.verdict is :one_fault(suspects) { return suspects == [suspect] }
+  any lead in advice.leads { lead.suspects == [suspect] and lead.rivals.is_empty() }
+}
+
+// Whether a finding says that this very connection is dead.
+pub spec fn was_found_dead(call: Call, at: Connection) -> Bool {
+  call.findings.has(dead_at(at)) or match (at.part, at.line) {
+    (:inside, :power) => call.findings.has(:mark(at.device, :unpowered))
+    (:inside, :control) => call.findings.has(:mark(at.device, :unresponsive))
+    (:cable, _) => false
+  }
+}
+
+spec fn awaits_confirming(call: Call, advice: Advice, at: Connection) -> Bool {
+  is_last_suspect(advice, at) and not was_found_dead(call, at) and is_available(call, at)
 }
 
 // Whether a test can be made, and would come out the same whatever is broken in the other leads.
@@ -27,16 +49,24 @@ spec fn suits_lead(call: Call, found: [Lead], index: Int, at: Connection) -> Boo
   }
 }
 
-// The test is the most even of those that suit its lead. There's none only if no lead has a test
-// that would rule anything out.
+// The test is the most even of those that suit its lead. Only if no lead has one that would split
+// its suspects are the leads confirmed, in their order.
 spec fn follows_a_lead(call: Call, advice: Advice) -> Bool {
-  best = advice.next
-    else return advice.next_lead is none and every index in 0..advice.leads.size {
-      none_beats(call, advice.leads, index, advice.leads[index].candidates().size)
-    }
+  none_can_be_split = every i in 0..advice.leads.size {
+    none_beats(call, advice.leads, i, advice.leads[i].candidates().size)
+  }
 
+  best = advice.next else return advice.next_lead is none and none_can_be_split
   index = advice.next_lead else return false
   lead = advice.leads.get(index) else return false
+  if best.is_confirming() {
+    return none_can_be_split and lead.last_suspect() == best.at and every i in 0..index {
+      if advice.leads[i].last_suspect() is some(earlier) {
+        not awaits_confirming(call, advice, earlier)
+      }
+    }
+  }
+
   left = worst_case(call.rig, lead.candidates(), best.at)
   suits_lead(call, advice.leads, index, best.at)
     and best.divides(call.rig, lead.candidates())
@@ -75,8 +105,26 @@ pub fn advise(call: Call) -> Advice {
     }
   }
 
-  // Either answer rules something out.
-  claim if result.next is some(best) { best.if_dead.size > 0 and best.if_live.size > 0 }
+  // Either answer rules something out, unless the test is to confirm a last suspect.
+  claim if result.next is some(best) {
+    best.if_dead.size > 0 and (best.if_live.size > 0 or awaits_confirming(call, result, best.at))
+  }
+
+  // Only a last suspect is named, and each is named or else there's still a question to ask.
+  claim every it: Connection {
+    result.confirmed.has(it) == (is_last_suspect(result, it) and was_found_dead(call, it))
+  }
+
+  claim every it: Connection {
+    result.unconfirmed.has(it)
+      == (is_last_suspect(result, it)
+        and not was_found_dead(call, it)
+        and not is_available(call, it))
+  }
+
+  claim if result.next is none {
+    every it: Connection { not awaits_confirming(call, result, it) }
+  }
 
   // There's no test until something is wrong, and with several faults it's for one lead.
   claim if result.verdict is :no_fault { result.next is none }
@@ -87,7 +135,7 @@ pub fn advise(call: Call) -> Advice {
   }
 
   verdict = diagnose(call.rig, call.findings)
-  match verdict {
+  narrowed = match verdict {
     :no_fault => Advice { verdict }
     :one_fault(suspects) => Advice {
       verdict,
@@ -95,14 +143,41 @@ pub fn advise(call: Call) -> Advice {
     }
     :several_faults => follow_up(call, leads.find(call.rig, call.findings))
   }
+
+  conclude(call, narrowed)
+}
+
+// Names each last suspect that needs no test or can have none. The others are tested one at a time,
+// once there's nothing left to split.
+fn conclude(call: Call, take advice: Advice) -> Advice {
+  last = advice.last_suspects()
+  found_dead = call.findings.filter_map(finding => finding.found_dead())
+  doubtful = last.filter(it => not found_dead.has(it))
+  advice.confirmed = last.filter(it => found_dead.has(it))
+  advice.unconfirmed = doubtful.filter(it => not can_test(call, it))
+  if advice.next is none and doubtful.first_where(it => can_test(call, it)) is some(at) {
+    advice.next = Split { at, if_dead: [at], if_live: [] }
+    advice.next_lead = advice.leads.find_where(lead => lead.last_suspect() == at)
+  }
+
+  advice
+}
+
+fn Advice.last_suspects(self) -> List<Connection> {
+  if @verdict is :one_fault([only]) { return [only] }
+  @leads.filter_map(lead => lead.last_suspect())
+}
+
+fn can_test(call: Call, at: Connection) -> Bool {
+  has_means = call.has_tester or at.part == :inside
+  has_means and exists(call.rig, at) and not call.out_of_reach.has(at)
 }
 
 // Returns the available tests in the order that settles a tie: suspects first, and cables first.
 fn tests_for(call: Call, suspects: [Connection]) -> List<Connection> {
   claim every it: Connection { result.has(it) == is_available(call, it) }
 
-  reachable = connections(call.rig).filter(it => not call.out_of_reach.has(it))
-  possible = reachable.filter(it => call.has_tester or it.part == :inside)
+  possible = connections(call.rig).filter(it => can_test(call, it))
   possible.sorted_by(it => (not suspects.has(it), it.part != :cable))
 }
 
@@ -180,25 +255,5 @@ pub fn Advice.suspects(self) -> List<Connection> {
   }
 }
 
-// Returns the suspects that have no rivals left.
-pub fn Advice.culprits(self) -> List<Connection> {
-  // Nobody is told to fix something while it's only one of several suspects.
-  claim every culprit in result {
-    (@verdict is :one_fault([only]) and only == culprit)
-      or any lead in @leads { lead.suspects == [culprit] and lead.rivals.is_empty() }
-  }
-
-  // And the last suspect is always named.
-  claim if @verdict is :one_fault([only]) {
-    result == [only]
-  } else {
-    every lead in @leads {
-      if lead.suspects is [only] and lead.rivals.is_empty() { result.has(only) }
-    }
-  }
-
-  if @verdict is :one_fault([culprit]) { return [culprit] }
-  @leads
-    .filter(lead => lead.suspects.size == 1 and lead.rivals.is_empty())
-    .map(lead => lead.suspects[0])
-}
+// Returns the faults that are named, for someone to fix.
+pub fn Advice.culprits(self) -> List<Connection> { @confirmed + @unconfirmed }

@@ -64,7 +64,10 @@ fn follow_advice(edit call: Call, on: Set<Connection>) -> Advice {
     counted = advice.counted(call, is_live)
     call = call.answered(Reading { at: next.at, is_live })
     after = advise(call)
-    if advice.verdict is :one_fault(_) {
+    if next.is_confirming() {
+      expect if is_live { not after.suspects().has(next.at) } else { after.confirmed.has(next.at) }
+      expect after.verdict == if is_live { :several_faults } else { advice.verdict }
+    } else if advice.verdict is :one_fault(_) {
       expect after.verdict == :one_fault(next.left_by(is_live))
       expect counted == after.suspects()
     } else {

@@ -9,10 +9,11 @@ import ./rig { Rig }
 import ./routes { Connection }
 
 // While one fault is enough, Yes or No leaves exactly the suspects that its button counted. They're
-// fewer each time, so the questions come to an end.
+// fewer each time, until only one is left.
 pub proof fn an_answer_leaves_what_it_counted(call: Call, is_live: Bool) {
   claim if advise(call) returns asked
       and asked.verdict is :one_fault(suspects)
+      and suspects.size > 1
       and asked.next is some(next) {
     if call.answered(Reading { at: next.at, is_live }) returns after
         and advise(after) returns told {
@@ -24,6 +25,7 @@ pub proof fn an_answer_leaves_what_it_counted(call: Call, is_live: Bool) {
 
   if advise(call) returns asked
       and asked.verdict is :one_fault(suspects)
+      and suspects.size > 1
       and asked.next is some(next) {
     reading = Reading { at: next.at, is_live }
     counted = next.left_by(is_live)
@@ -80,8 +82,8 @@ pub proof fn an_answer_loses_nothing(
   }
 }
 
-// If the caller is right, a fault that they could test is named only if it really is broken, whatever
-// else is.
+// If the caller is right, a fault that they could test is named only if it really is broken,
+// whatever else is.
 pub proof fn a_named_fault_is_broken(call: Call, broken: List<Connection>) {
   claim if advise(call) returns told and fits(call.rig, broken, call.findings) {
     every culprit in told.culprits() { broken.has(culprit) or not is_available(call, culprit) }

@@ -82,6 +82,16 @@ pub fn Finding.is_trouble(self) -> Bool {
   }
 }
 
+// Returns the very connection that this says is dead, though the fault may be anywhere before it.
+pub fn Finding.found_dead(self) -> Connection? {
+  match self {
+    :mark(_, :working) => none
+    :mark(device, :unresponsive) => inside(device, :control)
+    :mark(device, :unpowered) => inside(device, :power)
+    :tested(reading) => if reading.is_live { none } else { reading.at }
+  }
+}
+
 pub fn Finding.device(self) -> DeviceId {
   match self {
     :mark(device, _) => device

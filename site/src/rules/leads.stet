@@ -11,6 +11,11 @@ pub data Lead { symptoms: List<Finding>, suspects: List<Connection>, rivals: Lis
 // Returns what the questions have to choose among, before the lead's fault can be named.
 pub fn Lead.candidates(self) -> List<Connection> { @suspects + @rivals }
 
+// Returns its only suspect, if that has no rivals.
+pub fn Lead.last_suspect(self) -> Connection? {
+  if @suspects is [only] and @rivals.is_empty() { only } else { none }
+}
+
 pub fn find(rig: Rig, found: [Finding]) -> List<Lead> {
   claim every lead in result { holds_up(rig, found, lead) }
   claim cover(result, found)

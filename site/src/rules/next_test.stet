@@ -36,6 +36,9 @@ pub fn Split.left_by(self, is_live: Bool) -> List<Connection> {
   if is_live { @if_live } else { @if_dead }
 }
 
+// Whether it's a test of the last suspect, which No confirms and Yes rules out.
+pub fn Split.is_confirming(self) -> Bool { @if_live.is_empty() }
+
 fn Split.larger_side(self) -> Int { max(@if_dead.size, @if_live.size) }
 
 // Returns the test that splits the suspects most evenly, or the earliest of those that tie. It's

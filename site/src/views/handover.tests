@@ -54,6 +54,9 @@ test "with several faults, the notes list each lead" {
     Lead 2:
     - Control cable from Wash 3 to Wash 4
 
+    Test next:
+    - Put a tester on the control plug going into Wash 4. Is there a signal?
+
     Findings:
     """)
 }

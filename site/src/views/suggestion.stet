@@ -5,11 +5,16 @@ import ../wording
 import ./clicks
 
 pub view Suggestion() {
+  are_all_named = session.outlook.culprits().size == session.outlook.suspects().size
+
+  if are_all_named and session.outlook.unconfirmed.is_empty() { return }
+
   <section class="suggestion" aria-label="Next test">
-    <h3>
-      "Test next" if session.outlook.next_lead is some(index) { ", for lead {index + 1}" }
-    </h3>
     if session.outlook.next is some(next) {
+      <h3>
+        if next.is_confirming() { "Confirm it" } else { "Test next" }
+        if session.outlook.next_lead is some(index) { ", for lead {index + 1}" }
+      </h3>
       <p class="question" aria-live="polite">{wording.question(session.rig, next.at)}</p>
       <div class="answers">
         <Answer is_live={true}/>
@@ -26,7 +31,10 @@ pub view Suggestion() {
           "They can't test that"
         </button>
       </div>
+    } else if are_all_named {
+      <p>"They can't make the test that would settle this."</p>
     } else {
+      <h3>"Test next"</h3>
       <p>
         "No test that they can make would narrow this down. Mark more lamps, or try swapping the suspects one at a time."
       </p>
@@ -57,7 +65,9 @@ view Answer(is_live: Bool) {
       }
     </span>
     <small>
-      if left is some(suspects) {
+      if next.is_confirming() {
+        if is_live { "rules it out" } else { "confirms it" }
+      } else if left is some(suspects) {
         "leaves {suspects.size.with_noun("suspect", "suspects")}"
       } else {
         "regroups the leads"

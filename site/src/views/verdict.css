@@ -26,6 +26,7 @@ h2:first-child { margin-top: 0.6rem; }
 
 .culprit { margin-top: 0.8rem; padding: 1rem; border: 1px solid var(--suspect); border-radius: 12px; background: #ff4d791c; }
 .culprit strong { display: block; text-wrap: balance; font-size: 1.1rem; line-height: 1.3; }
+.doubt { display: inline-block; margin-top: 0.4rem; padding: 0.1rem 0.6rem; border: 1px dashed; border-radius: 99px; color: var(--suspect-text); font-size: 0.8rem; font-weight: 600; }
 .culprit p { margin: 0.4rem 0 0.8rem; }
 .culprit .row { flex-wrap: nowrap; }
 .culprit button { flex: none; }

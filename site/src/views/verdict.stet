@@ -21,21 +21,27 @@ pub view VerdictPanel() {
     <h2 role="status" class.calm={verdict is :no_fault}>{wording.headline(verdict)}</h2>
     match verdict {
       :no_fault => <HowItWorks/>
-      :one_fault([culprit]) => {
-        <p class="summary">"It's the only single fault that explains every finding."</p>
-        <Culprit at={culprit}/>
-      }
       :one_fault(suspects) => {
-        <p class="summary">"Any one of them would explain every finding."</p>
+        <p class="summary">
+          if suspects.size == 1 {
+            "It's the only single fault that explains every finding."
+          } else {
+            "Any one of them would explain every finding."
+          }
+        </p>
         <Suggestion/>
-        <h3>"Suspects"</h3>
-        <Suspects suspects={suspects}/>
+        if session.outlook.culprits() is [culprit] {
+          <Culprit at={culprit}/>
+        } else {
+          <h3>"Suspects"</h3>
+          <Suspects suspects={suspects}/>
+        }
       }
       :several_faults => {
         <p class="summary">
           "No single connection explains every finding, so they're sorted into leads."
         </p>
-        if session.outlook.leads.any(lead => lead.candidates().size > 1) { <Suggestion/> }
+        <Suggestion/>
         for index, lead in session.outlook.leads key index {
           <LeadSection number={index + 1} lead={lead}/>
         }
@@ -97,6 +103,7 @@ view Culprit(at: Connection) {
 
   <div class="culprit">
     <strong>{name}</strong>
+    if session.outlook.unconfirmed.has(at) { <span class="doubt">{wording.not_confirmed}</span> }
     <p>{wording.remedy(session.rig, at)}</p>
     <div class="row">
       <button

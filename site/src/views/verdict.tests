@@ -3,7 +3,7 @@ import ../rules/batches { Batch, add }
 import ../rules/call_file
 import ../rules/calls { Call }
 import ../rules/small_rig { a, desk, far, mains, near }
-import ../steps { answer, findings, headline, question, suspects }
+import ../steps { answer, findings, headline, named, notes, question, suspects }
 
 with test_tabs
 
@@ -141,7 +141,10 @@ test "a lead's only suspect is tested against its rivals before it's named" {
   expect (tab.copied() else "").contains("some of lead 1:\n- Address or receiver of Near\n")
   expect tab.texts(css(".answer small")) == ["leaves 1 suspect", "leaves 2 suspects"]
   answer(tab, "Yes")
-  expect tab.texts(css(".culprit strong")) == ["Address or receiver of Near", "Supply at Mains"]
+  expect named(tab) == ["Address or receiver of Near"]
+  expect question(tab) == "Is the power light on Mains lit?"
+  answer(tab, "No")
+  expect named(tab) == ["Address or receiver of Near", "Supply at Mains"]
 }
 
 // Far and Other share the mains, which makes a lead. But the two desks could be behind all of it.
@@ -186,4 +189,110 @@ test "a breaker isn't named until someone has looked at the distro" {
   expect headline(tab) == "One suspect left" and suspects(tab) == ["Breaker in Distro"]
   expect tab.texts(css(".pin")) == ["Test here"] and tab.count(css(".culprit")) == 0
   expect question(tab) == "Is the power light on Distro lit?"
+  expect tab.texts(css(".suggestion h3")) == ["Confirm it"]
+  expect tab.texts(css(".answer strong, .answer small"))
+    == ["Yes", "rules it out", "No", "confirms it"]
+
+  answer(tab, "No")
+  expect named(tab) == ["Breaker in Distro"] and tab.texts(css(".pin")) == ["Fix this"]
+  expect tab.has_text(css(".culprit"), "electrician")
+    and tab.is_visible("Mended: Breaker in Distro")
+  expect tab.count(css(".suggestion")) == 0
+
+  tab.click("Undo")
+  answer(tab, "Yes")
+  expect headline(tab) == "Several faults are needed"
+  expect tab.texts(css(".symptoms, .suspects li")) == [
+    "Par 1 is unpowered.", "Fuse in Par 1", "Power cable from Distro to Par 1",
+    "Par 2 is unpowered.", "Fuse in Par 2", "Power cable from Distro to Par 2",
+  ]
+}
+
+test "a cable that the last answer found dead is named at once" {
+  tab = open_tab("/")
+  for word in ["Yes", "Yes", "No"] { answer(tab, word) }
+  expect named(tab) == ["Control cable from Wash 2 to Wash 3"]
+  expect tab.count(css(".suggestion")) == 0 and not notes(tab).contains("Not confirmed")
+}
+
+test "a last suspect that can't be tested is named, as not confirmed" {
+  tab = open_tab("/")
+  for _ in 0..3 { answer(tab, "Yes") }
+  asked = "Put a tester on the control plug going into Wash 4. Is there a signal?"
+  last = "Control cable from Wash 3 to Wash 4"
+  expect question(tab) == asked and named(tab) == []
+  expect notes(tab).contains("- {last}\n\nTest next:\n- {asked}\n")
+
+  (away, back) = each(
+    ("The caller has a cable tester", "The caller has a cable tester"),
+    ("They can't test that", "Take back: Control cable from Wash 3 to Wash 4"),
+  )
+
+  tab.click(away)
+  expect named(tab) == [last, "Not confirmed"] and tab.count(css(".question")) == 0
+  expect tab.texts(css(".pin text")) == ["Fix this", "Not confirmed"]
+  expect tab.is_visible("Mended: {last}") and tab.is_visible("The caller has a cable tester")
+  expect notes(tab).contains("Suspects:\n- {last} (Not confirmed)\n\nFindings:")
+  tab.click(back)
+  expect question(tab) == asked and named(tab) == []
+}
+
+test "a double click on a confirming question does just what one click does" {
+  target = each(css(".answer:first-child"), css(".answer:last-child"), "They can't test that")
+  (once, twice) = (open_tab("/"), open_tab("/", browser: "other"))
+  for _ in 0..3 {
+    answer(once, "Yes")
+    answer(twice, "Yes")
+  }
+
+  once.click(target)
+  twice.double_click(target)
+  expect twice.stored(:local, "call") == once.stored(:local, "call")
+}
+
+test "a confirming question can be traced, and answered by its keys" {
+  tab = open_tab("/")
+  for key in ["p", "y", "y", "y"] { tab.press(key) }
+  tab.click("Trace it")
+  expect tab.texts(css(".suggestion h3, .centered-panel h2")) == ["Wash 4", "Confirm it"]
+  tab.press("n")
+  expect named(tab) == ["Control cable from Wash 3 to Wash 4"]
+  for key in ["ctrl+z", "y"] { tab.press(key) }
+  expect headline(tab) == "Several faults are needed"
+}
+
+test "leads are confirmed only when there's nothing left to split" {
+  tab = open_tab("/")
+  steps.open_sample(tab, "Two things at once")
+  steps.mark(tab, "Wash 4", "Working")
+  cable = "Control cable from Wash 4 to Wash 5"
+  expect notes(tab).contains("Lead 1:\n- {cable}\n\nLead 2:") and named(tab) == []
+  expect question(tab) == "Is the power light on Back distro lit?"
+  answer(tab, "Yes")
+  expect question(tab) == "Put a tester on the power plug going into Back 2. Is there power?"
+  answer(tab, "Yes")
+  expect named(tab) == ["Fuse in Back 2"]
+
+  // Back 2's symptom is now the narrowest, so the two leads have changed places.
+  expect suspects(tab) == ["Fuse in Back 2", cable]
+  expect tab.texts(css("aside h3"))[..3] == ["Confirm it, for lead 2", "Lead 1", "Lead 2"]
+  expect question(tab) == "Put a tester on the control plug going into Wash 5. Is there a signal?"
+  answer(tab, "No")
+  expect named(tab) == ["Fuse in Back 2", cable] and tab.count(css(".suggestion")) == 0
+}
+
+test "they're confirmed in their order, passing over one that can't be tested" {
+  tab = open_tab("/")
+  for name in ["Wash 3", "Back 3"] { steps.mark(tab, name, "Working") }
+  for name in ["Back 4", "Back 5"] { steps.mark(tab, name, "Unresponsive") }
+  expect tab.texts(css(".suggestion h3")) == ["Confirm it, for lead 1"]
+  expect question(tab).contains("into Wash 4.")
+  tab.click("They can't test that")
+  expect tab.texts(css(".suggestion h3")) == ["Confirm it, for lead 2"]
+  expect question(tab).contains("into Back 4.")
+  answer(tab, "No")
+  (wash, back) = ("Control cable from Wash 3 to Wash 4", "Control cable from Back 3 to Back 4")
+  expect named(tab) == [back, wash, "Not confirmed"]
+  expect notes(tab).contains("Lead 1:\n- {back}\n\nLead 2:\n- {wash} (Not confirmed)\n\nFindings:")
+  expect tab.is_visible("The caller has a cable tester")
 }

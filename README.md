@@ -51,11 +51,13 @@ The rules are in site/src/rules. These are proved, for any rig and any findings:
 - **A single suspect explains every observation, or several faults are needed.** Once something is reported dead, the suspects are exactly the connections that would explain every finding alone, each listed once, and the verdict is "several faults" only when there's none (diagnosis.stet).
 - **Findings are kept.** A new mark replaces only what was seen by looking at that device, never a test of its cables, and a new test only a test of the same connection. Taking one back removes just that one, Mended just the reports of things that the fault would put out, and removing a device just its own findings and cables (calls.stet).
 - **Adding or renaming devices leaves the other devices and their cables in place** (batches.stet, rig.stet).
-- **The suggested test splits the suspects as evenly as any available test,** while one fault is enough. It's itself available, and there's no suggestion only when no available test would rule anything out (advice.stet, next_test.stet).
-- **Yes or No leaves exactly the suspects that its button counted,** while one fault is enough, and they're fewer than before (answers.stet).
+- **The suggested test splits the suspects as evenly as any available test,** while one fault is enough. It's itself available, and there's no such suggestion only when no available test would split them (advice.stet, next_test.stet).
+- **Yes or No leaves exactly the suspects that its button counted,** while one fault is enough and there are several suspects, and they're fewer than before (answers.stet).
 - **Every symptom is in a lead.** A lead's suspects are exactly the connections that would explain all its symptoms and put out nothing that was found live. None is listed twice, or in two leads. Any one suspect from each lead would together explain every finding (leads.stet).
-- **The test for a lead is available, and no suspect of another lead could spoil it.** It splits its own lead's suspects and rivals as evenly as any such test, and there's none only when no lead has one that would help (advice.stet).
-- **A lead's fault is named just when it has one suspect and no rivals.** No other single connection could then take its place, even with every suspect of the other leads broken (advice.stet, answers.stet).
+- **A test that splits a lead is available, and no suspect of another lead could spoil it.** It splits its own lead's suspects and rivals as evenly as any such test, and there's none only when no lead has one that would help (advice.stet).
+- **Only a last suspect is named.** It's confirmed just when a finding says that this very connection is dead, and named as not confirmed just when none does and its test isn't available. No other single connection could take its place, even with every suspect of the other leads broken (advice.stet, answers.stet).
+- **Any other last suspect is asked about,** once no test would split a lead, and in the leads' order (advice.stet).
+- **A confirmed fault really is broken,** if the cabling and the findings are true, however many other things are broken too (answers.stet).
 
 The proofs stop at the values that these functions return, so none says what a view draws or which function a button calls. They take the kinds of device and their sockets from devices.stet. They don't say that the leads are the fewest, or the true ones. Only finding a route is proved never to panic.
 

@@ -152,19 +152,35 @@ pub fn advise(call: Call) -> Advice {
 fn conclude(call: Call, take advice: Advice) -> Advice {
   last = advice.last_suspects()
   found_dead = call.findings.filter_map(finding => finding.found_dead())
+  prove every it: Connection { found_dead.has(it) == was_found_dead(call, it) }
   doubtful = last.filter(it => not found_dead.has(it))
   advice.confirmed = last.filter(it => found_dead.has(it))
   advice.unconfirmed = doubtful.filter(it => not can_test(call, it))
-  if advice.next is none and doubtful.first_where(it => can_test(call, it)) is some(at) {
-    advice.next = Split { at, if_dead: [at], if_live: [] }
-    advice.next_lead = advice.leads.find_where(lead => lead.last_suspect() == at)
-  }
+  waiting = doubtful.filter(it => can_test(call, it))
+  prove every it: Connection { waiting.has(it) == awaits_confirming(call, advice, it) }
+  if advice.next is not none or waiting.is_empty() { return advice }
 
+  advice.next_lead = first_waiting(advice.leads, waiting)
+  at = if advice.next_lead is some(index) { advice.leads[index].suspects[0] } else { waiting[0] }
+  advice.next = Split { at, if_dead: [at], if_live: [] }
   advice
 }
 
+fn first_waiting(found: [Lead], waiting: [Connection]) -> Size? {
+  claim every i in 0..(result else found.size) {
+    if found[i].last_suspect() is some(it) { not waiting.has(it) }
+  }
+
+  found.find_where(lead => lead.last_suspect() is some(it) and waiting.has(it))
+}
+
 fn Advice.last_suspects(self) -> List<Connection> {
-  if @verdict is :one_fault([only]) { return [only] }
+  claim every it: Connection { result.has(it) == is_last_suspect(self, it) }
+
+  if @verdict is :one_fault(suspects) {
+    return if suspects.size == 1 { suspects } else { [] }
+  }
+
   @leads.filter_map(lead => lead.last_suspect())
 }
 

@@ -3,10 +3,10 @@ import ./advice { advise, is_available }
 import ./behavior
 import ./calls { Call, looks_again }
 import ./diagnosis { explains_all }
-import ./findings { Finding, Reading, explains, is_dead }
+import ./findings { Finding, Reading, clears, explains, is_dead }
 import ./leads { Lead }
 import ./rig { Rig }
-import ./routes { Connection }
+import ./routes { Connection, route }
 
 // While one fault is enough, Yes or No leaves exactly the suspects that its button counted. They're
 // fewer each time, until only one is left.
@@ -82,11 +82,49 @@ pub proof fn an_answer_loses_nothing(
   }
 }
 
-// If the caller is right, a fault that they could test is named only if it really is broken,
-// whatever else is.
+// If the caller is right, a confirmed fault really is broken, whatever else is. No other is named
+// while they could test it.
 pub proof fn a_named_fault_is_broken(call: Call, broken: List<Connection>) {
   claim if advise(call) returns told and fits(call.rig, broken, call.findings) {
+    every culprit in told.confirmed { broken.has(culprit) }
+  }
+
+  claim if advise(call) returns told and fits(call.rig, broken, call.findings) {
     every culprit in told.culprits() { broken.has(culprit) or not is_available(call, culprit) }
+  }
+
+  if advise(call) returns told and fits(call.rig, broken, call.findings) {
+    // It's dead, so something on its route is broken. But that would be a suspect too.
+    prove every culprit in told.confirmed { broken.has(culprit) } by {
+      prove is_dead(call.rig, broken, culprit)
+      if broken.first_where(it => route(call.rig, culprit).has(it)) is some(fault) {
+        prove not leads.is_cleared(call.rig, call.findings, fault)
+        an_earlier_fault_explains_as_much(call.rig, call.findings, fault, culprit)
+        if told.verdict is :one_fault(suspects) {
+          prove suspects.has(culprit) and suspects.has(fault)
+        } else if told.leads.first_where(it => it.suspects == [culprit]) is some(lead) {
+          prove leads.holds_up(call.rig, call.findings, lead)
+          prove lead.suspects.has(culprit)
+          prove every symptom in lead.symptoms { explains(call.rig, [fault], symptom) }
+          prove lead.suspects.has(fault)
+        }
+      }
+    }
+  }
+}
+
+proof fn an_earlier_fault_explains_as_much(
+  rig: Rig,
+  found: [Finding],
+  earlier: Connection,
+  later: Connection,
+) {
+  claim every finding in found {
+    if route(rig, later).has(earlier) and explains(rig, [later], finding) {
+      explains(rig, [earlier], finding) or clears(rig, finding, earlier)
+    }
+  } by {
+    if finding.found_dead() is some(at) { behavior.a_fault_reaches_all_after_it(rig, later, at) }
   }
 }
 

@@ -45,6 +45,17 @@ pub proof fn when_a_device_is_dead(rig: Rig, broken: [Connection], device: Devic
   dead_by_feeds(rig, broken, control)
 }
 
+// Whatever puts out a connection puts out all that depends on it.
+pub proof fn a_fault_reaches_all_after_it(rig: Rig, middle: Connection, end: Connection) {
+  claim if is_dead(rig, [middle], end) {
+    every fault in route(rig, middle) { route(rig, end).has(fault) }
+  }
+
+  if is_dead(rig, [middle], end) {
+    holds_along_route(rig, middle, it => route(rig, end).has(it))
+  }
+}
+
 // Nobody is sent along the control chain to find out why a lamp has no power.
 pub proof fn control_faults_cut_no_power(rig: Rig, broken: [Connection], device: DeviceId) {
   require every fault in broken { fault.line == :control }

@@ -58,6 +58,7 @@ The rules are in site/src/rules. These are proved, for any rig and any findings:
 - **Only a last suspect is named.** It's confirmed just when a finding says that this very connection is dead, and named as not confirmed just when none does and its test isn't available. No other single connection could take its place, even with every suspect of the other leads broken (advice.stet, answers.stet).
 - **Any other last suspect is asked about,** once no test would split a lead, and in the leads' order (advice.stet).
 - **A confirmed fault really is broken,** if the cabling and the findings are true, however many other things are broken too (answers.stet).
+- **The questions come to an end, and none is asked twice,** even if the answers are wrong. Each is about one of the rig's connections that the findings haven't settled. Either answer settles it, and unsettles no other (progress.stet).
 
 The proofs stop at the values that these functions return, so none says what a view draws or which function a button calls. They take the kinds of device and their sockets from devices.stet. They don't say that the leads are the fewest, or the true ones. Only finding a route is proved never to panic.
 

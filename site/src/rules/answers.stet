@@ -1,10 +1,10 @@
 // What's proved of the questions: where an answer leads, and what they end at. Nothing here runs.
-import ./advice { advise, is_available }
+import ./advice { advise, is_available, is_last_suspect }
 import ./behavior
 import ./calls { Call, looks_again }
 import ./diagnosis { explains_all }
 import ./findings { Finding, Reading, clears, explains, is_dead }
-import ./leads { Lead }
+import ./leads { Lead, is_cleared }
 import ./rig { Rig }
 import ./routes { Connection, route }
 
@@ -94,21 +94,34 @@ pub proof fn a_named_fault_is_broken(call: Call, broken: List<Connection>) {
   }
 
   if advise(call) returns told and fits(call.rig, broken, call.findings) {
-    // It's dead, so something on its route is broken. But that would be a suspect too.
+    // It's dead, so something on its route is broken, and that can't have been cleared.
     prove every culprit in told.confirmed { broken.has(culprit) } by {
       prove is_dead(call.rig, broken, culprit)
       if broken.first_where(it => route(call.rig, culprit).has(it)) is some(fault) {
-        prove not leads.is_cleared(call.rig, call.findings, fault)
-        an_earlier_fault_explains_as_much(call.rig, call.findings, fault, culprit)
-        if told.verdict is :one_fault(suspects) {
-          prove suspects.has(culprit) and suspects.has(fault)
-        } else if told.leads.first_where(it => it.suspects == [culprit]) is some(lead) {
-          prove leads.holds_up(call.rig, call.findings, lead)
-          prove lead.suspects.has(culprit)
-          prove every symptom in lead.symptoms { explains(call.rig, [fault], symptom) }
-          prove lead.suspects.has(fault)
-        }
+        prove not is_cleared(call.rig, call.findings, fault)
+        all_before_a_last_suspect_is_cleared(call, culprit, fault)
       }
+    }
+  }
+}
+
+// Anything else on its route would be a suspect too.
+pub proof fn all_before_a_last_suspect_is_cleared(call: Call, last: Connection, other: Connection) {
+  spec is_possible =
+    route(call.rig, last).has(other) and not is_cleared(call.rig, call.findings, other)
+  claim if advise(call) returns told and is_last_suspect(told, last) and is_possible {
+    other == last
+  }
+
+  if advise(call) returns told and is_last_suspect(told, last) and is_possible {
+    an_earlier_fault_explains_as_much(call.rig, call.findings, other, last)
+    if told.verdict is :one_fault(suspects) {
+      prove suspects.has(last) and suspects.has(other)
+    } else if told.leads.first_where(it => it.suspects == [last]) is some(lead) {
+      prove leads.holds_up(call.rig, call.findings, lead)
+      prove lead.suspects.has(last)
+      prove every symptom in lead.symptoms { explains(call.rig, [other], symptom) }
+      prove lead.suspects.has(other)
     }
   }
 }

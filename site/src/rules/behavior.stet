@@ -77,6 +77,21 @@ pub proof fn a_dead_lamp_affects_nothing_else(rig: Rig, fault: Connection, other
   )
 }
 
+// The fuse of a lamp or a splitter puts out nothing else that its receiver wouldn't.
+pub proof fn a_fuse_feeds_only_its_receiver(rig: Rig, device: DeviceId, other: Connection) {
+  spec fuse = inside(device, :power)
+  claim if rig.devices.get(device)?.kind is some(:lamp | :splitter)
+      and is_dead(rig, [fuse], other) {
+    other == fuse or is_dead(rig, [inside(device, :control)], other)
+  }
+
+  if rig.devices.get(device)?.kind is some(:lamp | :splitter)
+      and other != fuse
+      and not is_dead(rig, [inside(device, :control)], other) {
+    holds_along_route(rig, other, step => step != fuse)
+  }
+}
+
 // A splitter's lost power silences every chain that it feeds.
 pub proof fn an_unpowered_splitter_sends_nothing(
   rig: Rig,

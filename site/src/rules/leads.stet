@@ -20,6 +20,7 @@ pub fn find(rig: Rig, found: [Finding]) -> List<Lead> {
   claim every lead in result { holds_up(rig, found, lead) }
   claim cover(result, found)
   claim are_separate(result)
+  claim every lead in result { lead.suspects.size > 0 or lead.symptoms.size == 1 }
   claim every lead in result { has_its_rivals(rig, found, result, lead) }
 
   (leads, sound) = (group(rig, found), known_sound(rig, found))
@@ -48,6 +49,7 @@ fn group(rig: Rig, found: [Finding]) -> List<Lead> {
   claim every lead in result { holds_up(rig, found, lead) }
   claim cover(result, found)
   claim are_separate(result)
+  claim every lead in result { lead.suspects.size > 0 or lead.symptoms.size == 1 }
 
   var leads = List<Lead>()
   narrowest_first = for_each_symptom(rig, found).sorted_by(lead => lead.suspects.size)
@@ -55,6 +57,8 @@ fn group(rig: Rig, found: [Finding]) -> List<Lead> {
     invariant every placed in narrowest_first[..done] {
       every symptom in placed.symptoms { has_lead(leads, symptom) }
     }
+
+    invariant every lead in leads { lead.suspects.size > 0 or lead.symptoms.size == 1 }
 
     prove holds_up(rig, found, next)
     if lead_to_join(leads, next) is some(index) {
@@ -266,6 +270,7 @@ fn causes_of(rig: Rig, symptom: Finding) -> List<Connection> {
 fn for_each_symptom(rig: Rig, found: [Finding]) -> List<Lead> {
   claim every lead in result { holds_up(rig, found, lead) }
   claim cover(result, found)
+  claim every lead in result { lead.symptoms.size == 1 }
 
   sound = known_sound(rig, found)
   var leads = List<Lead>()

@@ -1,0 +1,171 @@
+// What a question can be about, and what its answer does to the findings.
+part of progress
+
+proof fn nothing_settled_is_asked(call: Call) {
+  claim if advise(call) returns asked and asked.next is some(next) { not is_settled(call, next.at) }
+
+  if advise(call) returns asked and asked.next is some(next) {
+    (rig, found, fuse) = (call.rig, call.findings, inside(next.at.device, :power))
+    prove if is_dark_receiver(call, next.at) { route(rig, next.at).has(fuse) }
+    if next.is_confirming() {
+      answers.all_before_a_last_suspect_is_cleared(call, next.at, fuse)
+      prove not is_cleared(rig, found, next.at)
+    } else {
+      // No would leave this suspect, so the connection isn't known to be live.
+      cause = next.if_dead[0]
+      prove next.if_dead.has(cause)
+      prove route(rig, next.at).has(cause) and not is_cleared(rig, found, cause)
+      clearing_goes_back(rig, found, cause, next.at)
+
+      // And Yes would leave another, so it isn't known to be dead.
+      prove every symptom in found { symptom.found_dead() != next.at } by {
+        no_symptom_gives_the_answer(call, symptom, cause)
+      }
+
+      no_symptom_gives_the_answer(call, :mark(next.at.device, :unpowered), fuse)
+    }
+  }
+}
+
+proof fn clearing_goes_back(rig: Rig, found: [Finding], earlier: Connection, later: Connection) {
+  require route(rig, later).has(earlier)
+  claim every finding in found {
+    if clears(rig, finding, later) { clears(rig, finding, earlier) }
+  } by {
+    match finding {
+      :mark(device, _) => {
+        a_fault_reaches_all_after_it(rig, later, inside(device, :power))
+        a_fault_reaches_all_after_it(rig, later, inside(device, :control))
+      }
+      :tested(reading) => a_fault_reaches_all_after_it(rig, later, reading.at)
+    }
+  }
+}
+
+// A test that splits suspects isn't fed by anything that was found dead, if that has a possible
+// cause.
+proof fn no_symptom_gives_the_answer(call: Call, symptom: Finding, cause: Connection) {
+  spec is_credible = call.findings.has(symptom)
+    and explains(call.rig, [cause], symptom)
+    and not is_cleared(call.rig, call.findings, cause)
+  claim if is_credible and symptom.found_dead() is some(dead) and advise(call) returns asked {
+    if asked.next is some(next) {
+      next.is_confirming() or not route(call.rig, next.at).has(dead)
+    }
+  }
+
+  if is_credible
+      and symptom.found_dead() is some(dead)
+      and advise(call) returns asked
+      and asked.next is some(next)
+      and not next.is_confirming()
+      and route(call.rig, next.at).has(dead) {
+    rig = call.rig
+    a_fault_reaches_all_after_it(rig, dead, next.at)
+    prove every it: Connection {
+      if explains(rig, [it], symptom) { is_dead(rig, [it], next.at) }
+    }
+
+    if asked.verdict is :one_fault(suspects) {
+      prove every it in suspects { is_dead(rig, [it], next.at) }
+      yes_leaves_nothing(rig, suspects, next)
+    } else if asked.next_lead is some(index) {
+      prove index < asked.leads.size
+      prove next.divides(rig, asked.leads[index].candidates())
+      it_is_that_leads_symptom(call, asked.leads, index, next.at, symptom, cause)
+      yes_leaves_nothing(rig, asked.leads[index].candidates(), next)
+    }
+  }
+}
+
+proof fn yes_leaves_nothing(rig: Rig, suspects: [Connection], split: Split) {
+  require split.divides(rig, suspects) and every it in suspects { is_dead(rig, [it], split.at) }
+  claim split.if_live.is_empty()
+}
+
+// The symptom's own suspects would spoil the test for any other lead, and no rival can do without
+// it.
+proof fn it_is_that_leads_symptom(
+  call: Call,
+  all: [Lead],
+  index: Size,
+  at: Connection,
+  symptom: Finding,
+  cause: Connection,
+) {
+  require index < all.size and leads.has_its_rivals(call.rig, call.findings, all, all[index])
+  require every lead in all { leads.holds_up(call.rig, call.findings, lead) }
+  require every lead in all { lead.suspects.size > 0 or lead.symptoms.size == 1 }
+  require every i, other in all { i == index or not is_dead(call.rig, other.suspects, at) }
+  require any lead in all { lead.symptoms.has(symptom) }
+  require explains(call.rig, [cause], symptom) and not is_cleared(call.rig, call.findings, cause)
+  require every it: Connection {
+    if explains(call.rig, [it], symptom) { is_dead(call.rig, [it], at) }
+  }
+
+  claim every it in all[index].candidates() { is_dead(call.rig, [it], at) }
+
+  if all.find_where(it => it.symptoms.has(symptom)) is some(own) {
+    lead = all[own]
+    prove if lead.symptoms.size == 1 { lead.suspects.has(cause) }
+    prove lead.suspects.has(lead.suspects[0])
+    prove explains(call.rig, [lead.suspects[0]], symptom)
+    prove is_dead(call.rig, lead.suspects, at)
+    prove own == index
+    prove every it in lead.suspects { explains(call.rig, [it], symptom) }
+    prove every other in all {
+      every it in other.suspects {
+        lead.suspects.has(it) or not explains(call.rig, [it], symptom)
+      }
+    }
+
+    prove every it in lead.rivals { explains(call.rig, [it], symptom) }
+  }
+}
+
+proof fn an_answer_unsettles_nothing(call: Call, reading: Reading) {
+  require not is_settled(call, reading.at)
+  claim if call.answered(reading) returns after {
+    every it: Connection {
+      if it == reading.at or is_settled(call, it) { is_settled(after, it) }
+    }
+  }
+
+  if call.answered(reading) returns after and reading.as_finding(call.rig) returns newer {
+    (rig, device) = (call.rig, reading.at.device)
+    prove after.findings.has(newer)
+    prove is_settled(after, reading.at)
+
+    // Only an answer that's kept as a mark replaces anything.
+    prove every earlier in call.findings {
+      after.findings.has(earlier)
+        or (newer == :mark(device, :working) and looks_again(newer, earlier))
+        or (newer == :mark(device, :unpowered) and earlier == dead_at(inside(device, :control)))
+    } by {
+      prove not clears(rig, earlier, reading.at) and earlier.found_dead() != reading.at
+      prove route(rig, reading.at).has(reading.at)
+      prove if newer is :mark(_, _) {
+        route(rig, inside(device, :control)).has(inside(device, :power))
+      }
+    }
+
+    prove every it: Connection {
+      if is_cleared(rig, call.findings, it) { is_cleared(rig, after.findings, it) }
+    }
+
+    prove if newer is :mark(_, _) {
+      is_settled(after, inside(device, :control)) and is_settled(after, inside(device, :power))
+    }
+
+    prove every it: Connection {
+      if was_found_dead(call, it) { is_settled(after, it) }
+    }
+
+    prove every it: Connection {
+      if is_dark_receiver(call, it) { is_settled(after, it) }
+    } by {
+      behavior.a_fuse_feeds_only_its_receiver(rig, it.device, reading.at)
+      behavior.a_fuse_feeds_only_its_receiver(rig, it.device, inside(device, :power))
+    }
+  }
+}

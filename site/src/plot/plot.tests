@@ -1,4 +1,4 @@
-import test_tabs { css, open_tab }
+import test_tabs { BrowserTab, css, open_tab }
 import ../steps
 
 with test_tabs
@@ -44,4 +44,35 @@ test "the pin stands on the connection that's to be tested" {
 
   // What's left is the cable between the next two lamps, which are 90 apart.
   expect tab.attribute(css(".wire.suspect .core"), "d") == "M556 256 L606 256"
+}
+
+// The pairs of labels that run into each other, by their text.
+fn collisions(tab: BrowserTab) -> List<(Text, Text)> {
+  labels = css(".device .name, .device .state")
+  (texts, boxes) = (tab.texts(labels), tab.bounding_boxes(labels))
+  var found = List<(Text, Text)>()
+  for i, one in boxes {
+    for j, other in boxes[..i] {
+      if one.overlaps(other) { found.push((texts[j], texts[i])) }
+    }
+  }
+
+  found
+}
+
+test "long names are shown whole, and no label overlaps another" {
+  tab = open_tab("/")
+  tab.click("New call")
+  steps.add_distro(tab, "Upstage left floor power")
+  for side in ["left", "right"] { steps.add_lamps(tab, "Front truss {side}", 3) }
+  steps.add_lamps(tab, "Downstagecenterspecial", 2)
+  expect tab.texts(css(".device .name")) == [
+    "Desk",
+    "Front truss left 1", "Front truss left 2", "Front truss left 3",
+    "Front truss right 1", "Front truss right 2", "Front truss right 3",
+    "Downstagecenterspecial 1", "Downstagecenterspecial 2",
+    "Mains", "Upstage left floor power",
+  ]
+
+  expect collisions(tab) == []
 }

@@ -1,4 +1,8 @@
+import random
 import test_tabs { BrowserTab, css, open_tab }
+import ../rules/call_file
+import ../rules/rig { max_name_length }
+import ../samples { Sample }
 import ../steps
 
 with test_tabs
@@ -74,5 +78,34 @@ test "long names are shown whole, and no label overlaps another" {
     "Mains", "Upstage left floor power",
   ]
 
+  expect collisions(tab) == []
+}
+
+// The last five are among the widest that a name is likely to have.
+const letters: List<Text> = ["i", "n", "H", "m", "W", "Щ", "灯", "💡"]
+
+// Its number makes it unlike any other. Half of these are as long as a name can be.
+fn any_name(edit dice: random.Rng, number: Int) -> Text {
+  (letter, word_length) = (letters[dice.below(letters.size)], 2 + dice.below(12))
+  var name = "{number}"
+  length = min(max_name_length, dice.below(2 * max_name_length))
+  for at in name.size..length {
+    name.add(if at % word_length == 0 and at < length - 1 { " " } else { letter })
+  }
+
+  name
+}
+
+test "whatever the devices are called, each name is whole and clear of the others" (seed: u8) {
+  set_time_limit(120s)
+  var call = Sample.no_power.call(), dice = random.new(seed)
+
+  // These bring the distros as close together as they ever come.
+  for number in 0..4 { _ = call.rig.add(:distro, "Spare {number}") }
+  for id in call.rig.devices.keys() { call.rig.rename(id, any_name(edit dice, id)) }
+  tab = open_tab("/")
+  tab.store(:local, "call", call_file.write(call))
+  names = call.rig.devices.map((_, device) => device.name)
+  expect tab.texts(css(".device .name")).sorted() == names.sorted()
   expect collisions(tab) == []
 }

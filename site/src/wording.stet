@@ -108,13 +108,3 @@ pub fn refusal(reason: Refusal) -> Text {
     :makes_loop => "That would feed the chain back into itself."
   }
 }
-
-// Cuts from the middle, since the number at the end of a name is what tells it from its neighbors.
-pub fn shortened(name: Str, length: Int) -> Text {
-  var chars = List<Text>()
-  for char in name.chars { chars.push("{char}") }
-  if chars.size <= length { return name }
-  "{chars[..length - 4].join("")}…{chars[chars.size - 3..].join("")}"
-}
-
-expect shortened("Bühne links außen 12", 12) == "Bühne li… 12"

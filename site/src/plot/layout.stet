@@ -15,6 +15,9 @@ const column_pitch = 148
 const margin = 24
 const below_row = 96
 
+// There's room for a name that runs out of its box, and for the next box's pin.
+const supply_gap = 48
+
 pub data Point { x: Int, y: Int }
 
 // A lamp's place is its middle, and a box's is its top left corner. `lamps_end` is the x at which
@@ -45,7 +48,8 @@ pub fn arrange(rig: Rig) -> Layout {
   }
 
   supplies = power_column(rig, places)
-  height = max(max(grid.rows, 3) * (above_row + below_row), supplies.size * (box_height + 20))
+  height =
+    max(max(grid.rows, 3) * (above_row + below_row), supplies.size * (box_height + supply_gap))
   for index, id in supplies {
     middle = height * (2 * index + 1) / (2 * supplies.size)
     places[id] = Point { x: lamps_end + 56, y: middle - box_height / 2 }

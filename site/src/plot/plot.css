@@ -36,9 +36,13 @@ text { text-anchor: middle; user-select: none; }
 .socket { fill: var(--stage); stroke: var(--line); stroke-width: 1.2; }
 .display, .lens { fill: #444c68; transition: fill 0.3s; }
 .beam { opacity: 0; pointer-events: none; transition: opacity 0.5s; }
-.name { fill: #f1f3fb; font-size: 14px; font-weight: 600; }
-.name.long { font-size: 12px; }
-.state { fill: var(--status, #939bb8); font-size: 11.5px; }
+
+/* A name that needs more than three lines runs on into the gap under its device. */
+foreignObject { overflow: visible; }
+.caption { display: flex; flex-direction: column; align-items: center; justify-content: center; min-height: 100%; text-align: center; line-height: 1.1; user-select: none; }
+.name { color: #f1f3fb; font-size: 14px; font-weight: 600; overflow-wrap: anywhere; text-wrap: balance; }
+.name.long { font-size: 11.5px; }
+.state { color: var(--status, #939bb8); font-size: 11.5px; white-space: nowrap; }
 
 .working .beam { opacity: 1; }
 .working .lens { fill: #fffbe8; }

@@ -1,7 +1,8 @@
 // The whole rig, drawn as it hangs over the stage.
+import unicode
 import extra/zoomable { Zoomable }
-import ../rules/routes { Connection, cable, inside }
-import ../rules/devices { DeviceId, Inlet, Line }
+import ../rules/routes { Connection, Part, cable, inside }
+import ../rules/devices { DeviceId, Inlet, Kind, Line }
 import ../session
 import ../wording
 import ./brush { BrushBar }
@@ -92,7 +93,7 @@ view Device(id: DeviceId, place: Point) {
 }
 
 view Lamp(name: Str, state: Str) {
-  <rect class="target" x="-42" y="-30" width="84" height="108" rx="12"/>
+  <rect class="target" x="-42" y="-30" width="84" height="116" rx="12"/>
   <path class="beam" d="M-11 18 L11 18 L42 92 L-42 92 Z" fill="url(#beam)"/>
   <path class="yoke" d="M-20 4 V-14 Q-20 -20 -14 -20 H14 Q20 -20 20 -14 V4"/>
   <path
@@ -101,8 +102,9 @@ view Lamp(name: Str, state: Str) {
   />
   <rect class="display" x="-7" y="-7" width="14" height="7" rx="1.5"/>
   <ellipse class="lens" cx="0" cy="18" rx="12" ry="4.5"/>
-  <text class="name" class.long={name.char_count() > 10} y="52">{wording.shortened(name, 12)}</text>
-  <text class="state" y="68">{state}</text>
+  <foreignObject x="-42" y="25" width="84" height="60">
+    <Label name={name} state={state} is_long={unicode.display_width(name) > 10}/>
+  </foreignObject>
 }
 
 view Rack(name: Str, state: Str, line: Line) {
@@ -111,32 +113,51 @@ view Rack(name: Str, state: Str, line: Line) {
   for index in 0..5 {
     <circle class="socket {line.name}" cx={24 + index * 14} cy="16" r="3.5"/>
   }
-  <text class="name" x={box_width / 2} y="42">{wording.shortened(name, 12)}</text>
-  if state != name {
-    <text class="state" x={box_width / 2} y="59">{state}</text>
-  }
+  <foreignObject x="3" y="21" width={box_width - 6} height={box_height - 23}>
+    <Label name={name} state={state} is_long={unicode.display_width(name) > 12}/>
+  </foreignObject>
+}
+
+// It's HTML, so that the browser wraps the name to fit whichever font it has.
+view Label(name: Str, state: Str, is_long: Bool) {
+  <div class="caption">
+    <div class="name" class.long={is_long}>{name}</div>
+    if state != name { <div class="state">{state}</div> }
+  </div>
+}
+
+// How far above its point a pin's flag is, so that it covers nobody's name.
+table flag_height(kind: Kind, part: Part) -> Int {
+  :lamp   | _       => 50
+  :distro | :cable  => 79
+  _       | :cable  => 50
+  _       | :inside => 39
 }
 
 view Pin(at: Connection, is_fault: Bool) {
   place = @plan.places.get(at.device) else return
+  kind = session.rig.kind(at.device)
   point = if at.part == :cable {
     wires.approach(session.rig, @plan, at.inlet())
-  } else if session.rig.kind(at.device) == :lamp {
+  } else if kind == :lamp {
     place
   } else {
     Point { x: place.x + box_width - 10, y: place.y + 10 }
   }
 
+  top = -flag_height(kind, at.part)
   is_unconfirmed = is_fault and session.outlook.unconfirmed.has(at)
 
   <g class="pin" class.fault={is_fault} transform="translate({point.x} {point.y})">
     <circle class="ripple" r="7"/>
     <circle r="5"/>
-    <path d="M0 -5 V-30"/>
-    <rect x="-36" y="-50" width="72" height={if is_unconfirmed { 33 } else { 21 }} rx="10.5"/>
-    <text y="-35">
+    <path d="M0 -5 V{top + 20}"/>
+    <rect x="-36" y={top} width="72" height={if is_unconfirmed { 33 } else { 21 }} rx="10.5"/>
+    <text y={top + 15}>
       if is_fault { "Fix this" } else { "Test here" }
     </text>
-    if is_unconfirmed { <text class="doubt" y="-23">{wording.not_confirmed}</text> }
+    if is_unconfirmed {
+      <text class="doubt" y={top + 27}>{wording.not_confirmed}</text>
+    }
   </g>
 }

@@ -1,5 +1,5 @@
 import random
-import test_tabs { BrowserTab, css, open_tab }
+import test_tabs { BoundingBox, BrowserTab, css, open_tab }
 import ../rules/call_file
 import ../rules/rig { max_name_length }
 import ../samples { Sample }
@@ -50,6 +50,11 @@ test "the pin stands on the connection that's to be tested" {
   expect tab.attribute(css(".wire.suspect .core"), "d") == "M556 256 L606 256"
 }
 
+fn is_within(inner: BoundingBox, outer: BoundingBox) -> Bool {
+  outer.x <= inner.x <= outer.x + outer.width - inner.width
+    and outer.y <= inner.y <= outer.y + outer.height - inner.height
+}
+
 // The pairs of labels that run into each other, by their text.
 fn collisions(tab: BrowserTab) -> List<(Text, Text)> {
   labels = css(".device .name, .device .state")
@@ -96,7 +101,10 @@ fn any_name(edit dice: random.Rng, number: Int) -> Text {
   name
 }
 
-test "whatever the devices are called, each name is whole and clear of the others" (seed: u8) {
+// Each seed names 27 devices, and takes Chromium a few seconds.
+type Seed = u8 where it < 16
+
+test "whatever the devices are called, each name is whole and clear of the others" (seed: Seed) {
   set_time_limit(120s)
   var call = Sample.no_power.call(), dice = random.new(seed)
 
@@ -108,4 +116,13 @@ test "whatever the devices are called, each name is whole and clear of the other
   names = call.rig.devices.map((_, device) => device.name)
   expect tab.texts(css(".device .name")).sorted() == names.sorted()
   expect collisions(tab) == []
+
+  // None is cut off by the frame, or covered by the pin on a distro's cable or its breaker.
+  (frame, shown) = (tab.bounding_box(css(".frame")), tab.bounding_boxes(css(".device .name")))
+  expect shown.all(name => is_within(name, frame))
+  for _ in 0..2 {
+    flag = tab.bounding_box(css(".pin rect"))
+    expect not shown.any(name => name.overlaps(flag))
+    steps.answer(tab, "Yes")
+  }
 }

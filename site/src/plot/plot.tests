@@ -1,5 +1,5 @@
 import random
-import test_tabs { BoundingBox, BrowserTab, css, open_tab }
+import test_tabs { BoundingBox, BrowserTab, css, open_tab, wait }
 import ../rules/call_file
 import ../rules/rig { max_name_length }
 import ../samples { Sample }
@@ -125,4 +125,39 @@ test "whatever the devices are called, each name is whole and clear of the other
     expect not shown.any(name => name.overlaps(flag))
     steps.answer(tab, "Yes")
   }
+}
+
+fn open_zoomed() -> BrowserTab {
+  tab = open_tab("/")
+  tab.resize(1440, 900)
+  for _ in 0..2 { tab.click("Zoom in") }
+  tab
+}
+
+// Where the whole picture is once it has stopped moving. Its size gives the zoom.
+fn picture(tab: BrowserTab) -> BoundingBox {
+  wait(1s)
+  tab.bounding_box(css(".frame svg[role=group]"))
+}
+
+fn is_in_view(tab: BrowserTab, device: Str) -> Bool {
+  wait(1s)
+  is_within(tab.bounding_box(css("{device} .target")), tab.bounding_box(css(".frame")))
+}
+
+fn called(name: Str) -> Text { "[aria-label='{name} on the plot']" }
+
+test "a zoomed plot pans to the device that's traced or found, and not for a click" {
+  tab = open_zoomed()
+  zoomed = picture(tab)
+  expect not is_in_view(tab, called("Splitter"))
+  tab.click("Trace it")
+  expect is_in_view(tab, called("Splitter")) and picture(tab).width == zoomed.width
+  tab.press("/")
+  tab.type(css("dialog input"), "Back 5")
+  tab.press("enter")
+  expect is_in_view(tab, called("Back 5"))
+  found = picture(tab)
+  steps.center(tab, "Back 5")
+  expect picture(tab) == found
 }

@@ -161,3 +161,90 @@ test "a zoomed plot pans to the device that's traced or found, and not for a cli
   steps.center(tab, "Back 5")
   expect picture(tab) == found
 }
+
+fn drag(tab: BrowserTab, from: (F64, F64), to: (F64, F64)) {
+  tab.point_at(css(".frame"), from.0, from.1)
+  tab.pointer_down()
+  tab.point_at(css(".frame"), to.0, to.1)
+  wait(1s)
+  tab.pointer_up()
+}
+
+// Only the desk is in the top left corner of the picture.
+fn drag_to_corner(tab: BrowserTab) {
+  for _ in 0..4 { drag(tab, (10.0, 10.0), (1000.0, 480.0)) }
+}
+
+// Each step is a key to press, some text to search for, or else a button to click.
+fn take_steps(tab: BrowserTab, script: Str) {
+  for step in script.split(',') {
+    match step.cut(':') {
+      ("key", some(key)) => tab.press(key)
+      ("find", some(text)) => tab.type(css("dialog input"), text)
+      else => tab.click(step)
+    }
+  }
+}
+
+test "however a device is centered, it comes into view, and the plot can be dragged away" {
+  set_time_limit(120s)
+  tab = open_zoomed()
+  zoomed = picture(tab)
+  (before, centering) = each(
+    ("Trace", "Control cable from Wash 1 to Wash 2"),
+    ("Trace", "Wash distro"),
+    ("Trace", "key:]"),
+    ("Trace", "key:p,key:p"),
+    ("Trace", "Add to the rig,Add"),
+    ("Edit its sockets", "Remove Wash 4"),
+    ("Trace", "Sample calls,The back truss has no power"),
+    // These center a device that already was.
+    ("Trace it", "Trace it"),
+    ("Wash 3 on the plot", "key:/,find:Wash 3,key:enter"),
+    ("Trace", "Sample calls,The washes have stopped answering"),
+  )
+
+  take_steps(tab, before)
+  drag_to_corner(tab)
+  expect not is_in_view(tab, ".centered")
+  take_steps(tab, centering)
+  expect is_in_view(tab, ".centered") and picture(tab).width == zoomed.width
+
+  // A finding centers nothing, so the plot stays where it was left.
+  drag_to_corner(tab)
+  left = picture(tab)
+  tab.click("Take back: Front 1 is working")
+  expect picture(tab) == left and not is_in_view(tab, ".centered")
+}
+
+test "each device comes into view as it takes the keyboard's focus" {
+  set_time_limit(120s)
+  tab = open_zoomed()
+  if each(false, true) { tab.resize(390, 800) }
+  zoomed = picture(tab)
+  tab.focus(css(".zoomable-frame"))
+  for _ in 0..tab.count(css(".device")) {
+    tab.press("tab")
+    expect is_in_view(tab, ".device:focus") and picture(tab).width == zoomed.width
+  }
+}
+
+test "the device that's found is in view, though the focus goes back to another" {
+  tab = open_zoomed()
+  take_steps(tab, "Wash 3 on the plot,key:/,find:Back 5,key:enter")
+  expect is_in_view(tab, called("Back 5")) and tab.is_focused("Wash 3 on the plot")
+  tab.press("enter")
+  expect is_in_view(tab, called("Wash 3"))
+}
+
+test "a click on a device that's half out of view doesn't move the plot" {
+  tab = open_zoomed()
+  take_steps(tab, each("Trace", "Mark unpowered", "Wash 3 on the plot,key:tab,key:shift+tab"))
+  drag(tab, (600.0, 10.0), (450.0, 10.0))
+  before = picture(tab)
+  expect not is_in_view(tab, called("Wash 2"))
+  tab.point_at(css(".frame"), 60.0, 250.0)
+  tab.pointer_down()
+  tab.pointer_up()
+  expect tab.texts(css(".centered .name")) == ["Wash 2"] and picture(tab) == before
+}

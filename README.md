@@ -18,7 +18,7 @@ A page for support staff whose calls begin with half the stage going dark. It fo
 It opens on a sample call. Answer three questions with Yes or No, and eight suspects become one.
 
 1. **Enter the rig.** Press New call, and then Add to the rig for each splitter, distro and run of lamps. They take the first free sockets, and the plot lays itself out, with every name whole. Edit its sockets moves a cable, or renames or removes a device.
-2. **Trace.** Click a device to center it, and its chains appear under the plot, plug by plug. Click along them to follow them, or on a cable to record a test.
+2. **Trace.** Click a device to center it, and its chains appear under the plot, plug by plug. Click along them to follow them, or on a cable to record a test. A zoomed plot pans, at the same zoom, to a device that's centered or takes the keyboard's focus while any of it is out of view. A click on a device never moves the plot.
 3. **Mark** lamps and splitters as working, unresponsive or unpowered.
 4. **Ask the suggested question.** If the caller has no cable tester, or can't reach something, say so and the page picks another. When one suspect is left, the page may ask one more question to confirm it. Then fix it, press Mended, and look again.
 

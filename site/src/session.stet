@@ -20,6 +20,9 @@ live saved = storage.slot(
 var history = undo.History<Call>.new(max_steps: 200)
 var chosen: DeviceId? = none
 
+// How often a device has been centered, counting one that already was.
+pub var centerings = 0
+
 pub live can_undo = @history.can_undo()
 pub live can_redo = @history.can_redo()
 pub live call = @saved.value
@@ -37,7 +40,11 @@ pub live centered: DeviceId? = if @chosen is some(id) and @rig.devices.has(id) {
     else @rig.devices.keys().first()
 }
 
-pub fn center(device: DeviceId) { @chosen = device }
+// With none, it's as if nobody had chosen.
+pub fn center(device: DeviceId?) {
+  @chosen = device
+  @centerings += 1
+}
 
 // If the change fails, the call stays as it was. Returns false if another tab changed it first.
 pub fn change<E>(make_change: fn(edit Call) fails E) -> ignorable Bool fails E {
@@ -83,7 +90,7 @@ pub action open(next: Call) {
   }
 
   change(it => it = copy next)
-  @chosen = none
+  center(none)
 }
 
 // Giving a device the mark that it already has takes that mark off.

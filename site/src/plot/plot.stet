@@ -1,13 +1,20 @@
 // The whole rig, drawn as it hangs over the stage.
+import page
 import unicode
-import extra/zoomable { Zoomable }
+import extra/zoomable { Zoom, Zoomable }
 import ../rules/routes { Connection, Part, cable, inside }
 import ../rules/devices { DeviceId, Inlet, Kind, Line }
 import ../session
 import ../wording
 import ./brush { BrushBar }
 import ./layout { Point, box_height, box_width }
+import ./panning
 import ./wires { Wire }
+
+var zoom = Zoom()
+
+// Whether the latest centering was by a click on the plot, which mustn't move under the pointer.
+var was_clicked = false
 
 live plan = layout.arrange(session.rig)
 live laid = wires.lay(session.rig, @plan)
@@ -19,11 +26,30 @@ fn cables_through(id: DeviceId) -> List<Inlet> {
   chains + session.rig.fed_inlets(id)
 }
 
+task follow_the_center {
+  restart on session.centered, session.centerings
+
+  if @was_clicked {
+    @was_clicked = false
+    return
+  }
+
+  await next_draw()
+  pan_to(".device.centered")
+}
+
+fn pan_to(device: Str) {
+  if @zoom.scale <= 1.0 { return }
+  picture = page.rect("#rig") else return
+  target = page.rect("{device} .target") else return
+  @zoom = panning.showing(@zoom, picture, target)
+}
+
 pub view Plot() {
   <div class="plot">
     <BrushBar/>
-    <Zoomable class="frame" label="Stage plot" fills={true}>
-      <svg viewBox="0 0 {@plan.width} {@plan.height}" role="group" aria-label="The rig">
+    <Zoomable class="frame" label="Stage plot" fills={true} zoom={edit @zoom}>
+      <svg id="rig" viewBox="0 0 {@plan.width} {@plan.height}" role="group" aria-label="The rig">
         <defs>
           <linearGradient id="beam" x1="0" y1="0" x2="0" y2="1">
             <stop offset="0" stop-color="#fff3c9" stop-opacity="0.75"/>
@@ -75,7 +101,12 @@ view Device(id: DeviceId, place: Point) {
     role="button"
     tabindex="0"
     aria-label="{device.name} on the plot"
-    on.click={brush.apply(id)}
+    // A click gives it the focus too, but not visibly.
+    on.focus={pan_to(".device:focus-visible")}
+    on.click={
+      @was_clicked = true
+      brush.apply(id)
+    }
     on.keydown.enter={brush.apply(id)}
     on.keydown.space.prevent={brush.apply(id)}
   >

@@ -70,6 +70,7 @@ fn collisions(tab: BrowserTab) -> List<(Text, Text)> {
 }
 
 test "long names are shown whole, and no label overlaps another" {
+  set_time_limit(120s)
   tab = open_tab("/")
   tab.click("New call")
   steps.add_distro(tab, "Upstage left floor power")
@@ -102,11 +103,9 @@ fn any_name(edit dice: random.Rng, number: Int) -> Text {
 }
 
 // Each seed names 27 devices, and takes Chromium a few seconds.
-type Seed = u8 where it < 16
-
-test "whatever the devices are called, each name is whole and clear of the others" (seed: Seed) {
+test "whatever the devices are called, each name is whole and clear of the others" {
   set_time_limit(120s)
-  var call = Sample.no_power.call(), dice = random.new(seed)
+  var call = Sample.no_power.call(), dice = random.new(u64(each(0..16)))
 
   // These bring the distros as close together as they ever come.
   for number in 0..4 { _ = call.rig.add(:distro, "Spare {number}") }
@@ -237,9 +236,17 @@ test "the device that's found is in view, though the focus goes back to another"
   expect is_in_view(tab, called("Wash 3"))
 }
 
+test "centering a device that's in view already doesn't move the plot" {
+  tab = open_zoomed()
+  tab.click("Zoom out")
+  before = picture(tab)
+  tab.press("]")
+  expect tab.texts(css(".centered .name")) == ["Wash 5"] and picture(tab) == before
+}
+
 test "a click on a device that's half out of view doesn't move the plot" {
   tab = open_zoomed()
-  take_steps(tab, each("Trace", "Mark unpowered", "Wash 3 on the plot,key:tab,key:shift+tab"))
+  take_steps(tab, each("Trace", "Mark unpowered", "Wash 3 on the plot,key:enter"))
   drag(tab, (600.0, 10.0), (450.0, 10.0))
   before = picture(tab)
   expect not is_in_view(tab, called("Wash 2"))

@@ -68,3 +68,61 @@ test "the notes don't call a receiver dead just because no signal reaches it" {
   tab.click("Copy notes for a ticket")
   expect tab.copied() is some(notes) and not notes.contains("Receiver in Splitter")
 }
+
+test "the notes end with what the caller can't test, and the cables that aren't entered" {
+  tab = open_tab("/")
+  tab.click("New call")
+  tab.click("Add to the rig")
+  for (field, text) in [("Called", "Par"), ("How many", "2"), ("Power from", "Not known yet")] {
+    tab.type(field, text)
+  }
+
+  tab.click("Add")
+  for name in ["Par 1", "Par 2"] { mark(tab, name, "Unpowered") }
+  tab.click("They can't test that")
+  tab.click("The caller has a cable tester")
+  expect steps.notes(tab).ends_with("""
+    Findings:
+    - Par 1 is unpowered
+    - Par 2 is unpowered
+
+    The caller has no cable tester.
+
+    Can't be tested:
+    - Power feed to Par 1
+
+    No cable is entered for 2 inputs. Until one is, an input is taken to have a feed of its own, so a shared cause could be missed.
+
+    """)
+}
+
+test "the opening sample's notes have none of that" {
+  expect steps.notes(open_tab("/")) == """
+    8 suspects
+
+    Suspects:
+    - Power cable from Mains to Splitter
+    - Fuse in Splitter
+    - Control cable from Desk to Splitter
+    - Receiver in Splitter
+    - Control cable from Splitter to Wash 1
+    - Control cable from Wash 1 to Wash 2
+    - Control cable from Wash 2 to Wash 3
+    - Control cable from Wash 3 to Wash 4
+
+    Test next:
+    - Is the signal light on Splitter lit?
+
+    Findings:
+    - Front 1 is working
+    - Front 2 is working
+    - Front 3 is working
+    - Front 4 is working
+    - Front 5 is working
+    - Front 6 is working
+    - Wash 4 is unresponsive
+    - Wash 5 is unresponsive
+    - Wash 6 is unresponsive
+
+    """
+}

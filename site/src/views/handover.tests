@@ -1,4 +1,5 @@
 import test_tabs { css, open_tab }
+import ../samples { Sample }
 import ../steps { headline, mark }
 
 with test_tabs
@@ -96,7 +97,34 @@ test "the notes end with what the caller can't test, and the cables that aren't 
     """)
 }
 
-test "the opening sample's notes have none of that" {
+test "whatever the panel says about a call, the notes say too" {
+  tab = open_tab("/")
+  steps.open_sample(tab, Sample.all[each(0..Sample.all.size)].title)
+  has_tester = each(true, false)
+  for _ in 0..each(0, 1, 3) {
+    if tab.is_visible("They can't test that") { tab.click("They can't test that") }
+  }
+
+  if not has_tester { tab.click("The caller has a cable tester") }
+  if each(false, true) {
+    tab.click("Edit its sockets")
+    tab.type("Power in from", "Nothing")
+  }
+
+  notes = steps.notes(tab)
+  said = tab.texts(css("aside h2, .question")) + steps.suspects(tab) + steps.named(tab)
+  expect (said + steps.findings(tab)).all(it => notes.contains(it))
+
+  // After the newest finding come these, in this order, and nothing else.
+  var ending = "- {steps.findings(tab)[0]}\n"
+  if not has_tester { ending.add("\nThe caller has no cable tester.\n") }
+  if tab.is_visible("Can't be tested") { ending.add("\nCan't be tested:\n") }
+  for it in tab.texts(css(".out-of-reach span")) { ending.add("- {it}\n") }
+  for warning in tab.texts(css(".loose-ends")) { ending.add("\n{warning}\n") }
+  expect notes.ends_with(ending)
+}
+
+test "the opening sample's notes end with its findings" {
   expect steps.notes(open_tab("/")) == """
     8 suspects
 

@@ -22,7 +22,7 @@ It opens on a sample call. Answer three questions with Yes or No, and eight susp
 3. **Mark** lamps and splitters as working, unresponsive or unpowered.
 4. **Ask the suggested question.** If the caller has no cable tester, or can't reach something, say so and the page picks another. When one suspect is left, the page may ask one more question to confirm it. Then fix it, press Mended, and look again.
 
-The call is kept in the browser, and Undo goes back up to 200 changes. It can be saved as a file, or copied as notes for a ticket. `/` finds a device by name, and lists the keys.
+The call is kept in the browser, and Undo goes back up to 200 changes. It can be saved as a file, or copied as notes for a ticket. After the findings, those say whether the caller lacks a tester, what can't be tested, and whether any cables aren't entered. `/` finds a device by name, and lists the keys.
 
 ## How it thinks a rig works
 

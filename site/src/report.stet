@@ -29,7 +29,11 @@ pub fn write(call: Call) -> Text {
     text.add(section("Test next", [wording.question(rig, next.at)]))
   }
 
-  text + section("Findings", call.findings.map(it => wording.finding(rig, it)))
+  text.add(section("Findings", call.findings.map(it => wording.finding(rig, it))))
+  if not call.has_tester { text.add("\nThe caller has no cable tester.\n") }
+  text.add(section("Can't be tested", call.out_of_reach.map(it => wording.connection(rig, it))))
+  if wording.loose_ends(rig) is some(warning) { text.add("\n{warning}\n") }
+  text
 }
 
 fn suspect(rig: Rig, outlook: Advice, at: Connection) -> Text {

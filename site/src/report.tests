@@ -74,9 +74,12 @@ test "after any changes, a call can be reloaded and written up, and its question
       expect notes.contains("- {wording.connection(call.rig, it)}{caveat}\n")
     }
 
-    // A reader would take any other connection that's named for a broken one.
+    // A reader would take any other connection that's named for a broken one, unless it's listed
+    // as one that can't be tested.
+    set_aside = call.out_of_reach.map(it => "- {wording.connection(call.rig, it)}\n").join("")
+    rest = notes.replace("Can't be tested:\n{set_aside}", "")
     for it in connections(call.rig).filter(it => not suspects.has(it)) {
-      expect not notes.replace("\n", " ").contains("{wording.connection(call.rig, it)} ")
+      expect not rest.replace("\n", " ").contains("{wording.connection(call.rig, it)} ")
     }
   }
 

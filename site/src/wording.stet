@@ -43,6 +43,13 @@ pub fn headline(verdict: Verdict) -> Text {
   }
 }
 
+// A warning, unless every input's cable has been entered.
+pub fn loose_ends(rig: Rig) -> Text? {
+  count = rig.devices.keys().sum(id => rig.inlets(id).size) - rig.cables.size
+  if count == 0 { return none }
+  "No cable is entered for {count.with_noun("input", "inputs")}. Until one is, an input is taken to have a feed of its own, so a shared cause could be missed."
+}
+
 // What to ask the caller. The answer is yes if the connection is live.
 pub fn question(rig: Rig, at: Connection) -> Text {
   name = rig.name(at.device)

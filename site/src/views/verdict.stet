@@ -67,14 +67,9 @@ view HowItWorks() {
 }
 
 view LooseEnds() {
-  inlets = session.rig.devices.keys().sum(id => session.rig.inlets(id).size)
-  count = inlets - session.rig.cables.size
+  warning = wording.loose_ends(session.rig) else return
 
-  if count == 0 { return }
-
-  <p class="alert loose-ends">
-    "No cable is entered for {count.with_noun("input", "inputs")}. Until one is, an input is taken to have a feed of its own, so a shared cause could be missed."
-  </p>
+  <p class="alert loose-ends">{warning}</p>
 }
 
 view LeadSection(number: Int, lead: Lead) {

@@ -6,13 +6,6 @@ A page for support staff whose calls begin with half the stage going dark. It fo
     stet test
     stet prove
 
-## Open questions
-
-- **Should each socket be a suspect?** A device's outputs fail together, so one dead port or circuit is blamed on the cable in it.
-- **Does moving a cable correct the entry, or change the real rig?** It's taken as a correction, so earlier findings stay, and are read against the new cabling.
-- **Should each tab have its own call?** All share one, so New call replaces it in every tab, and a change in one empties the others' Undo.
-- **Must a call outlast a crash?** A browser that's killed can lose its last minute of saves. The storage area `:unsent` wouldn't, but saved calls would have to move there, where an older build can't find them.
-
 ## Using it
 
 It opens on a sample call. Answer three questions with Yes or No, and eight suspects become one.
@@ -24,11 +17,13 @@ It opens on a sample call. Answer three questions with Yes or No, and eight susp
 
 The call is kept in the browser, and Undo goes back up to 200 changes. It can be saved as a file, or copied as notes for a ticket. After the findings, those say whether the caller lacks a tester, what can't be tested, and whether any cables aren't entered. `/` finds a device by name, and lists the keys.
 
+All tabs share one call, so New call replaces it in every tab, and a change in one empties the others' Undo. A browser's crash may lose the last minute, and a reload loses a name that's half typed.
+
 ## How it thinks a rig works
 
-The brief leaves these open, so they're choices.
-
 - A *connection* is a cable with its two plugs, or what's behind a socket: a fuse, a breaker, a receiver, the desk's output or the mains supply. Each can break, and each can be tested, a cable with a tester and the others by looking at the device. A broken one is simply dead, so flicker and missing terminators aren't modeled.
+- A device's outputs fail together, so one dead port or circuit is blamed on the cable in it.
+- Moving a cable corrects the entry, so findings stay, and are read against the new cabling.
 - A *test* is a yes-or-no question about one connection. It's *available* unless it's been set aside, or needs a tester that the caller hasn't got.
 - A lamp passes the control signal on even when it has no power. A splitter doesn't, so a power fault can show up as unresponsive lamps. Lamps don't pass power on.
 - An input with no cable entered is taken to have a feed of its own, and the page warns of that.
@@ -57,7 +52,7 @@ The rules are in site/src/rules. These are proved, for any rig and any findings:
 - **A test that splits a lead is available, and no suspect of another lead could spoil it.** It splits its own lead's suspects and rivals as evenly as any such test, and there's none only when no lead has one that would help (advice.stet).
 - **Only a last suspect is named.** It's confirmed just when a finding says that this very connection is dead, and named as not confirmed just when none does and its test isn't available. No other single connection could take its place, even with every suspect of the other leads broken (advice.stet, answers.stet).
 - **Any other last suspect is asked about,** once no test would split a lead, and in the leads' order (advice.stet).
-- **A confirmed fault really is broken,** if the cabling and the findings are true, however many other things are broken too (answers.stet).
+- **A confirmed fault really is broken,** if the cabling and the findings are true, however many other connections are broken too (answers.stet).
 - **The questions come to an end, and none is asked twice,** even if the answers are wrong. Each is about one of the rig's connections that the findings haven't settled. Either answer settles it, and unsettles no other (progress.stet).
 
 The proofs stop at the values that these functions return, so none says what a view draws or which function a button calls. They take the kinds of device and their sockets from devices.stet. They don't say that the leads are the fewest, or the true ones. Only finding a route is proved never to panic.
@@ -66,13 +61,13 @@ These are checked as the page runs:
 
 - A saved call or a file is refused if it has a loop, two plugs in one socket, a bad name or a finding about something that isn't there. The page says that it couldn't be read.
 - Before each save, the page reads what's saved. If another tab has changed that unnoticed, it shows the newer call, and says that the change wasn't made.
-- With several faults, each answer is tried before its button is drawn. The button counts suspects only if a lead would be left with exactly those.
+- With several faults, each answer to a splitting question is tried before its button is drawn. The button counts suspects only if a lead would be left with exactly those.
 
 These are only tested, the first two on generated rigs:
 
-- Following the questions ends at a hidden fault. With up to three, it ends at faults that explain every finding, and an answer never turns several faults into one. The caller is a separate model that pushes power and signal forward from the sources.
-- After any mix of marks, wrong answers, repairs and recabling, a call reads back as it was saved, and its questions end without one being asked twice.
-- Adding a run of lamps, which sockets are offered, and all that the page draws, words and saves.
+- Following the questions ends at a hidden fault. With up to three, it ends at faults that explain every finding, and an answer never turns several faults into one. No confirms a last suspect, and Yes rules it out. The caller is a separate model that pushes power and signal forward from the sources.
+- After any mix of marks, wrong answers, repairs and recabling, a call reads back as it was saved, and its notes list its suspects, with "Not confirmed" where that's due.
+- Adding a run of lamps, which sockets are offered, and all that the page draws, words and saves. That includes showing "Not confirmed", panning, and keeping names clear of each other, which is tried with 24 wide letters or emoji.
 
 ## The code
 

@@ -10,7 +10,8 @@ pub fn showing(zoom: Zoom, picture: Rect, part: Rect) -> Zoom {
   x = (part.x - picture.x) / picture.width + half_width
   y = (part.y - picture.y) / picture.height + half_height
 
-  is_in_view = (x - zoom.x).abs() + half_width <= reach and (y - zoom.y).abs() + half_height <= reach
+  is_in_view =
+    (x - zoom.x).abs() + half_width <= reach and (y - zoom.y).abs() + half_height <= reach
   if is_in_view { return zoom }
   Zoom(scale: zoom.scale, x: x.clamp(reach, 1.0 - reach), y: y.clamp(reach, 1.0 - reach))
 }

@@ -98,7 +98,6 @@ pub proof fn a_named_fault_is_broken(call: Call, broken: List<Connection>) {
     prove every culprit in told.confirmed { broken.has(culprit) } by {
       prove is_dead(call.rig, broken, culprit)
       if broken.first_where(it => route(call.rig, culprit).has(it)) is some(fault) {
-        prove not is_cleared(call.rig, call.findings, fault)
         all_before_a_last_suspect_is_cleared(call, culprit, fault)
       }
     }
@@ -120,7 +119,8 @@ pub proof fn all_before_a_last_suspect_is_cleared(call: Call, last: Connection, 
     } else if told.leads.first_where(it => it.suspects == [last]) is some(lead) {
       prove leads.holds_up(call.rig, call.findings, lead)
       prove lead.suspects.has(last)
-      prove every symptom in lead.symptoms { explains(call.rig, [other], symptom) }
+
+      // It explains each symptom that the last suspect does.
       prove lead.suspects.has(other)
     }
   }

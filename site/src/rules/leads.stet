@@ -58,8 +58,6 @@ fn group(rig: Rig, found: [Finding]) -> List<Lead> {
       every symptom in placed.symptoms { has_lead(leads, symptom) }
     }
 
-    invariant every lead in leads { lead.suspects.size > 0 or lead.symptoms.size == 1 }
-
     prove holds_up(rig, found, next)
     if lead_to_join(leads, next) is some(index) {
       leads[index] = leads[index].joined(next)

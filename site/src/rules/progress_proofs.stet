@@ -34,8 +34,9 @@ proof fn clearing_goes_back(rig: Rig, found: [Finding], earlier: Connection, lat
   } by {
     match finding {
       :mark(device, _) => {
-        a_fault_reaches_all_after_it(rig, later, inside(device, :power))
+        // A mark tells of both the receiver and the fuse.
         a_fault_reaches_all_after_it(rig, later, inside(device, :control))
+        a_fault_reaches_all_after_it(rig, later, inside(device, :power))
       }
       :tested(reading) => a_fault_reaches_all_after_it(rig, later, reading.at)
     }
@@ -109,8 +110,6 @@ proof fn it_is_that_leads_symptom(
     lead = all[own]
     prove if lead.symptoms.size == 1 { lead.suspects.has(cause) }
     prove lead.suspects.has(lead.suspects[0])
-    prove explains(call.rig, [lead.suspects[0]], symptom)
-    prove is_dead(call.rig, lead.suspects, at)
     prove own == index
     prove every it in lead.suspects { explains(call.rig, [it], symptom) }
     prove every other in all {

@@ -160,6 +160,7 @@ fn conclude(call: Call, take advice: Advice) -> Advice {
   prove every it: Connection { waiting.has(it) == awaits_confirming(call, advice, it) }
   if advice.next is not none or waiting.is_empty() { return advice }
 
+  // While one fault is enough there are no leads, and just one suspect is waiting.
   advice.next_lead = first_waiting(advice.leads, waiting)
   at = if advice.next_lead is some(index) { advice.leads[index].suspects[0] } else { waiting[0] }
   advice.next = Split { at, if_dead: [at], if_live: [] }
@@ -272,4 +273,10 @@ pub fn Advice.suspects(self) -> List<Connection> {
 }
 
 // Returns the faults that are named, for someone to fix.
-pub fn Advice.culprits(self) -> List<Connection> { @confirmed + @unconfirmed }
+pub fn Advice.culprits(self) -> List<Connection> {
+  claim every it: Connection {
+    result.has(it) == (@confirmed.has(it) or @unconfirmed.has(it))
+  }
+
+  @confirmed + @unconfirmed
+}

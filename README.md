@@ -11,7 +11,7 @@ A page for support staff whose calls begin with half the stage going dark. It fo
 It opens on a sample call. Answer three questions with Yes or No, and eight suspects become one.
 
 1. **Enter the rig.** Press New call, and then Add to the rig for each splitter, distro and run of lamps. They take the first free sockets, and the plot lays itself out, with every name whole. Edit its sockets moves a cable, or renames or removes a device.
-2. **Trace.** Click a device to center it, and its chains appear under the plot, plug by plug. Click along them to follow them, or on a cable to record a test. A zoomed plot pans, at the same zoom, to a device that's centered or takes the keyboard's focus while any of it is out of view. A click on a device never moves the plot.
+2. **Trace.** Click a device to center it, and its chains appear under the plot, plug by plug. Click along them to follow them, or on a cable to record a test. A zoomed plot pans, at the same zoom, to a device that's centered or takes the keyboard's focus while any of it is out of view. A click on a device in the plot never moves it, though a double click zooms.
 3. **Mark** lamps and splitters as working, unresponsive or unpowered.
 4. **Ask the suggested question.** If the caller has no cable tester, or can't reach something, say so and the page picks another. When one suspect is left, the page may ask one more question to confirm it. Then fix it, press Mended, and look again.
 
@@ -53,7 +53,7 @@ The rules are in site/src/rules. These are proved, for any rig and any findings:
 - **Only a last suspect is named.** It's confirmed just when a finding says that this very connection is dead, and named as not confirmed just when none does and its test isn't available. No other single connection could take its place, even with every suspect of the other leads broken (advice.stet, answers.stet).
 - **Any other last suspect is asked about,** once no test would split a lead, and in the leads' order (advice.stet).
 - **A confirmed fault really is broken,** if the cabling and the findings are true, however many other connections are broken too (answers.stet).
-- **The questions come to an end, and none is asked twice,** even if the answers are wrong. Each is about one of the rig's connections that the findings haven't settled. Either answer settles it, and unsettles no other (progress.stet).
+- **The questions come to an end, and none is asked twice,** even if the answers are wrong. Each is about one of the rig's connections that the findings haven't settled. Either answer settles it, and unsettles no other. Other changes, such as Undo or Mended, can bring a question back (progress.stet).
 
 The proofs stop at the values that these functions return, so none says what a view draws or which function a button calls. They take the kinds of device and their sockets from devices.stet. They don't say that the leads are the fewest, or the true ones. Only finding a route is proved never to panic.
 

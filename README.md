@@ -10,10 +10,10 @@ A page for support staff whose calls begin with half the stage going dark. It fo
 
 It opens on a sample call. Answer three questions with Yes or No, and eight suspects become one.
 
-1. **Enter the rig.** Press New call, and then Add to the rig for each splitter, distro and run of lamps. They take the first free sockets, and the plot lays itself out, with every name whole. Edit its sockets moves a cable, or renames or removes a device.
-2. **Trace.** Click a device to center it, and its chains appear under the plot, plug by plug. Click along them to follow them, or on a cable to record a test. A zoomed plot pans, at the same zoom, to a device that's centered or takes the keyboard's focus while any of it is out of view. A click on a device in the plot never moves it, though a double click zooms.
+1. **Enter the rig.** Press New call, and then Add to the rig for each splitter, distro and run of lamps. They take the first free sockets, and the plot lays itself out, with every name whole. Lamps per feed links each group's power from lamp to lamp, and only its first lamp takes a socket. Power can come from the mains, a distro, one of its circuits or a lamp's Link. Edit its sockets moves a cable, changes a distro's circuits, or renames or removes a device.
+2. **Trace.** Click a device to center it, and its chains appear under the plot, plug by plug. Click along them to follow them, or on a cable or a circuit to record a test. A rig that's too large to read whole opens zoomed in on its centered device. A zoomed plot pans, at the same zoom, to a device that's centered or takes the keyboard's focus while any of it is out of view. A click on a device in the plot never moves it, though a double click zooms.
 3. **Mark** lamps and splitters as working, unresponsive or unpowered.
-4. **Ask the suggested question.** If the caller has no cable tester, or can't reach something, say so and the page picks another. When one suspect is left, the page may ask one more question to confirm it. Then fix it, press Mended, and look again.
+4. **Ask the suggested question.** If the caller has no cable tester, or can't reach something, say so and the page picks another. When one suspect is left, the page may ask one more question to confirm it. Then fix it, press Mended, and look again. On a phone, the headline and the question are above the plot.
 
 The call is kept in the browser, and Undo goes back up to 200 changes. It can be saved as a file, or copied as notes for a ticket. After the findings, those say whether the caller lacks a tester, what can't be tested, and whether any cables aren't entered. `/` finds a device by name, and lists the keys.
 
@@ -21,19 +21,22 @@ All tabs share one call, so New call replaces it in every tab, and a change in o
 
 ## How it thinks a rig works
 
-- A *connection* is a cable with its two plugs, or what's behind a socket: a fuse, a breaker, a receiver, the desk's output or the mains supply. Each can break, and each can be tested, a cable with a tester and the others by looking at the device. A broken one is simply dead, so flicker and missing terminators aren't modeled.
-- A device's outputs fail together, so one dead port or circuit is blamed on the cable in it.
-- Moving a cable corrects the entry, so findings stay, and are read against the new cabling.
+- A *connection* is a cable with its two plugs, a circuit's breaker, or what's behind a socket: a fuse, a breaker, a receiver, the desk's output or the mains supply. Each can break, and each can be tested, a cable with a tester and the others by looking at the device. A broken one is simply dead, so flicker and missing terminators aren't modeled.
+- A distro has 1, 2, 3, 4, 6 or 12 *circuits*, which share its twelve sockets evenly, in order. With more than one, each has a breaker after the main one, and a light that's dark whenever the circuit is dead. The distro's power light tells of the main breaker alone.
+- The sockets of a circuit fail together, and so do those of a device that has no circuits. So one dead port, Thru or Link is blamed on the cable in it.
+- Moving a cable corrects the entry, so findings stay, and are read against the new cabling. So does changing a distro's number of circuits, but the tests of its circuits go, as do their entries under "Can't be tested".
 - A *test* is a yes-or-no question about one connection. It's *available* unless it's been set aside, or needs a tester that the caller hasn't got.
-- A lamp passes the control signal on even when it has no power. A splitter doesn't, so a power fault can show up as unresponsive lamps. Lamps don't pass power on.
+- A lamp passes the control signal on even when it has no power. A splitter doesn't, so a power fault can show up as unresponsive lamps.
+- A lamp's *Link* passes on the power that reaches its plug, even if its fuse has blown. It can feed any power input that isn't further up its own power chain, whichever way the control runs.
 - An input with no cable entered is taken to have a feed of its own, and the page warns of that.
 - When several faults are needed, the symptoms are sorted into *leads* that could each have one cause. These are one way to explain the findings, and not always the one with the fewest faults. The test then splits one lead's suspects, and is chosen among those that the other leads' faults couldn't spoil.
+- Suspects are listed in the order that their devices were added, with power before control, and a cable before what's behind it. A lead's are too.
 - A symptom that could be from either of two leads joins one that already explains it, if there is one so far, and otherwise the first that could. It's no evidence against either, so the connections that only such symptoms rule out are listed under the lead as *rivals*. They're split and counted along with its suspects, and no fault is named in a lead that has any.
 - An answer can move a symptom to another lead. If that would change what's left of the lead being tested, the button says "regroups the leads" in place of a count.
 - A *last suspect* is alone, or alone in a lead with no rivals. It's *confirmed* when a finding says that this very connection is dead: a test of it, or its own device marked unpowered (for a fuse) or unresponsive (for a receiver). It's then *named*, with "Fix this", a remedy and Mended.
 - Until then it's only a suspect, and its question is asked under "Confirm it". If that test isn't available, it's named with "Not confirmed" beside it, in the panel, on the plot and in the notes.
 - Questions that split suspects come first, and then the leads are confirmed in their order. They're numbered afresh after each finding, with the narrowest symptom first, so a lead's number can change.
-- If findings contradict each other, as when a dead cable feeds a working lamp, the page says that several faults are needed, and adds that one comes and goes or something was entered wrongly.
+- If findings contradict each other, as when a dead cable feeds a working lamp, the page says that several faults are needed, and adds that one comes and goes or something was entered wrongly. The panel and the notes name the newest finding that shows the dead connection live.
 
 ## The rules, and what's proved
 

@@ -30,6 +30,11 @@ pub fn open_sample(tab: BrowserTab, title: Str) {
   tab.click(title)
 }
 
+pub fn open_file(tab: BrowserTab, text: Str) {
+  tab.add_file("call.json", "application/json", text.bytes)
+  tab.type(css("input[type=file]"), "call.json")
+}
+
 pub fn add_distro(tab: BrowserTab, name: Str) {
   tab.click("Add to the rig")
   tab.click(css(".segmented button", text: "Distro"))

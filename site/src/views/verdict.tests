@@ -122,8 +122,7 @@ test "with several faults, an answer leaves what its button counted in that lead
 
 fn open_call(call: Call) -> BrowserTab {
   tab = open_tab("/")
-  tab.add_file("call.json", "application/json", call_file.write(call).bytes)
-  tab.type(css("input[type=file]"), "call.json")
+  steps.open_file(tab, call_file.write(call))
   tab
 }
 

@@ -1,7 +1,7 @@
 // This test makes the changes that the page can, in any order. Its caller may be wrong about
 // anything.
 import ./rules/call_file
-import ./rules/devices { Kind }
+import ./rules/devices { Kind, circuit_counts }
 import ./rules/findings { Reading, Status }
 import ./rules/routes { connections }
 import ./rules/small_rig { Additions }
@@ -16,6 +16,8 @@ type Step =
   | take_back(u8)
   | mend(u8)
   | move_cable(u8, u8)
+  | test_circuit(u8, Bool)
+  | set_circuits(u8, u8)
   | add(Kind)
   | remove(u8)
 
@@ -48,6 +50,16 @@ fn take_step(edit call: Call, step: Step, new_name: Str) {
       call.rig.unplug(at.inlet())
       if choose(call.rig.possible_sources(at.inlet()), from) is some(outlet) {
         call.rig.plug(outlet, at.inlet())
+      }
+    }
+    :test_circuit(choice, is_live) => {
+      circuits = connections(call.rig).filter(it => it.part is :circuit(_))
+      if choose(circuits, choice) is some(at) { call.record(:tested(Reading { at, is_live })) }
+    }
+    :set_circuits(choice, count) => {
+      distros = call.rig.devices.keys().filter(id => call.rig.kind(id) == :distro)
+      if choose(distros, choice) is some(id) {
+        call.set_circuits(id, circuit_counts[Int(count) % circuit_counts.size])
       }
     }
     :add(kind) => _ = call.rig.add(kind, new_name)

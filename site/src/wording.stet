@@ -9,6 +9,7 @@ pub const not_confirmed = "Not confirmed"
 
 pub fn connection(rig: Rig, at: Connection) -> Text {
   name = rig.name(at.device)
+  if at.part is :circuit(number) { return "Circuit {number} breaker in {name}" }
   if at.part == :inside { return "{inner_part(rig.kind(at.device), at.line)} {name}" }
   source = rig.cables.get(at.inlet()) else return "{at.line.label} feed to {name}"
   "{at.line.label} cable from {rig.name(source.device)} to {name}"
@@ -57,6 +58,7 @@ pub fn question(rig: Rig, at: Connection) -> Text {
     (:cable, :control, _) =>
       "Put a tester on the control plug going into {name}. Is there a signal?"
     (:cable, :power, _) => "Put a tester on the power plug going into {name}. Is there power?"
+    (:circuit(number), _, _) => "Is the light for circuit {number} on {name} lit?"
     (:inside, :control, :desk) => "Does {name} show that it's sending, with blackout off?"
     (:inside, :control, :lamp) => "Does {name} follow the desk?"
     (:inside, :control, _) => "Is the signal light on {name} lit?"
@@ -72,6 +74,7 @@ fn answer(rig: Rig, reading: Reading) -> Text {
   match (at.part, at.line, rig.kind(at.device)) {
     (:cable, :control, _) => "The control plug going into {name} {has} signal"
     (:cable, :power, _) => "The power plug going into {name} {has} power"
+    (:circuit(number), _, _) => "The light for circuit {number} on {name} is {light}"
     (:inside, :control, :desk) if reading.is_live => "{name} is sending"
     (:inside, :control, :desk) => "{name} isn't sending"
     (:inside, :control, :lamp) if reading.is_live => "{name} follows the desk"
@@ -88,6 +91,7 @@ pub fn remedy(rig: Rig, at: Connection) -> Str {
       "Push both plugs home. If that doesn't help, swap the cable."
     (:cable, _, _) =>
       "No cable has been entered here. Ask whether it's plugged in, and what it comes from."
+    (:circuit(_), _, _) => "Unplug what's on this circuit, and reset its breaker once. If it trips again, call the venue's electrician."
     (:inside, _, :desk) => "Check the blackout key, the grand master and the output settings."
     (:inside, _, :mains | :distro) => "Have the venue's electrician find out why it's off."
     (:inside, :power, _) => "Check its switch. Then unplug it, and check its fuse."

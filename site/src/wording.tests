@@ -1,4 +1,4 @@
-import ./rules/routes { cable, inside }
+import ./rules/routes { cable, circuit, inside }
 import ./rules/small_rig { a, desk, distro, mains, splitter }
 
 fn ask(at: Connection) -> Text { question(small_rig.build(), at) }
@@ -13,6 +13,7 @@ test ask {
   inside(splitter, :power)   => "Is the power light on Splitter lit?"
   inside(desk, :control)     => "Does Desk show that it's sending, with blackout off?"
   inside(distro, :power)     => "Is the power light on Distro lit?"
+  circuit(distro, 2)         => "Is the light for circuit 2 on Distro lit?"
   inside(mains, :power)      => "Is the power light on Mains lit?"
 }
 
@@ -28,4 +29,5 @@ test yes_and_no {
   inside(splitter, :control) => "The signal light on Splitter is lit / The signal light on Splitter is dark"
   inside(desk, :control)     => "Desk is sending / Desk isn't sending"
   inside(distro, :power)     => "The power light on Distro is lit / The power light on Distro is dark"
+  circuit(distro, 2)         => "The light for circuit 2 on Distro is lit / The light for circuit 2 on Distro is dark"
 }

@@ -159,10 +159,10 @@ view Label(name: Str, state: Str, is_long: Bool) {
 
 // How far above its point a pin's flag is, so that it covers nobody's name.
 table flag_height(kind: Kind, part: Part) -> Int {
-  :lamp   | _       => 50
-  :distro | :cable  => 79
-  _       | :cable  => 50
-  _       | :inside => 39
+  :lamp   | _      => 50
+  :distro | :cable => 79
+  _       | :cable => 50
+  _       | _      => 39
 }
 
 view Pin(at: Connection, is_fault: Bool) {

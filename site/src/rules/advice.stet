@@ -34,7 +34,7 @@ pub spec fn was_found_dead(call: Call, at: Connection) -> Bool {
   call.findings.has(dead_at(at)) or match (at.part, at.line) {
     (:inside, :power) => call.findings.has(:mark(at.device, :unpowered))
     (:inside, :control) => call.findings.has(:mark(at.device, :unresponsive))
-    (:cable, _) => false
+    (:cable | :circuit(_), _) => false
   }
 }
 
@@ -186,7 +186,7 @@ fn Advice.last_suspects(self) -> List<Connection> {
 }
 
 fn can_test(call: Call, at: Connection) -> Bool {
-  has_means = call.has_tester or at.part == :inside
+  has_means = call.has_tester or at.part != :cable
   has_means and exists(call.rig, at) and not call.out_of_reach.has(at)
 }
 

@@ -1,22 +1,22 @@
 // These tests play whole calls on generated rigs. The caller is a model of its own, which pushes
 // power and signal forward from the sources, and shares no code with routes.stet.
 import ./batches { Batch }
-import ./devices { DeviceId, Inlet, Kind, Line }
+import ./devices { DeviceId, Inlet, Kind, Line, Outlet }
 import ./findings { Finding, Reading, Status }
 import ./rig { Rig }
-import ./routes { cable, inside }
+import ./routes { cable, circuit, inside }
 import ./small_rig { Additions, a, desk, far, grow, near }
 
 // Returns the connections that are live.
 fn switch_on(rig: Rig, broken: [Connection]) -> Set<Connection> {
-  var on = Set<Connection>(), giving = Set<DeviceId>()
+  var on = Set<Connection>(), giving = Set<Outlet>()
   for _ in 0..2 {
     for id, device in rig.devices {
       var has_needs = true
       for line in [Line.power, :control] {
         if device.kind.takes(line) {
-          is_fed = rig.cables.get(Inlet { device: id, line }).map(from => giving.has(from.device))
-            else true
+          is_fed =
+            rig.cables.get(Inlet { device: id, line }).map(from => giving.has(from)) else true
           if is_fed and not broken.has(cable(id, line)) {
             on.add(cable(id, line))
           } else {
@@ -29,7 +29,13 @@ fn switch_on(rig: Rig, broken: [Connection]) -> Set<Connection> {
       }
 
       passes_on = if device.kind == :lamp { on.has(cable(id, :control)) } else { has_needs }
-      if passes_on { giving.add(id) }
+      sockets = rig.outlets(id).chunks(device.kind.outlets / device.circuits)
+      for index, shared in sockets {
+        breaker = circuit(id, index + 1)
+        if not passes_on or broken.has(breaker) { continue }
+        on.add(breaker)
+        for outlet in shared { giving.add(outlet) }
+      }
     }
   }
 

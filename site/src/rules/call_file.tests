@@ -45,3 +45,35 @@ test "so is one with a loop, a missing device, a repeated name or two marks on a
   expect read(by_hand([], found: `{"mark": [4, "working"]}`)) is none
   expect read(by_hand([], found: `{"mark": [1, "working"]}, {"mark": [1, "unpowered"]}`)) is none
 }
+
+fn with_circuits(kind: Str, count: Int, rest: Str = "") -> Text {
+  device = json.fill(`[1, {"name": "A", "kind": ?, "circuits": ?}]`, kind, count)
+  `{"rig": {"devices": [` + device + "]}" + rest + "}"
+}
+
+test "a file with an impossible number of circuits is refused" {
+  counts = List.filled_by(27, index => index - 2)
+  expect counts.filter(it => read(with_circuits("distro", it)) is not none) == [1, 2, 3, 4, 6, 12]
+  kind = each("lamp", "splitter", "desk", "mains")
+  expect counts.filter(it => read(with_circuits(kind, it)) is not none) == [1]
+}
+
+test "so is one that tests or sets aside a circuit that isn't there" {
+  (kind, count, line, number, is_there) = each(
+    ("distro", 4, "power", 1, true),
+    ("distro", 4, "power", 4, true),
+    ("distro", 4, "power", 0, false),
+    ("distro", 4, "power", 5, false),
+    ("distro", 4, "control", 1, false),
+    ("distro", 1, "power", 1, false),
+    ("lamp", 1, "power", 1, false),
+  )
+
+  at = json.fill(`{"device": 1, "line": ?, "part": {"circuit": ?}}`, line, number)
+  rest = each(
+    `, "findings": [{"tested": {"is_live": true, "at": ` + at + "}}]",
+    `, "out_of_reach": [` + at + "]",
+  )
+
+  expect (read(with_circuits(kind, count, rest)) is not none) == is_there
+}

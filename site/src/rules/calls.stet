@@ -1,6 +1,6 @@
 // Everything that's known about one support call.
 import json { Json }
-import ./devices { DeviceId }
+import ./devices { CircuitCount, DeviceId }
 import ./findings { Finding, Reading, Status, explains, is_dead }
 import ./rig { Rig }
 import ./routes { Connection, inside }
@@ -26,13 +26,13 @@ pub fn Call.record(edit self, finding: Finding) {
       (old @findings).filter(earlier => not looks_again(finding, earlier)) + [finding]
     }
 
-  // Nothing about another device is lost, and nobody has to climb up to test a cable again.
+  // Nothing about another device is lost, and nobody has to test a cable or a circuit again.
   claim every earlier in old @findings {
     earlier.device() == finding.device() or @findings.has(earlier)
   }
 
   claim every earlier in old @findings {
-    if earlier is :tested(first) and first.at.part == :cable and not @findings.has(earlier) {
+    if earlier is :tested(first) and first.at.part != :inside and not @findings.has(earlier) {
       finding == :tested(Reading { at: first.at, is_live: not first.is_live })
     }
   }
@@ -126,6 +126,28 @@ pub fn Call.remove_device(edit self, device: DeviceId) {
   @rig.remove(device)
   @findings.retain(finding => finding.device() != device)
   @out_of_reach.retain(connection => connection.device != device)
+}
+
+// Corrects a distro's number of circuits. What was known of the old ones goes, and all else stays.
+pub fn Call.set_circuits(edit self, distro: DeviceId, count: CircuitCount) {
+  require @rig.devices.get(distro)?.kind == :distro
+
+  spec is_same = (old @rig).devices.get(distro)?.circuits == count
+  claim @rig.has_circuits_changed(old @rig, distro, count) and @has_tester == old @has_tester
+  claim @findings
+    == (old @findings).filter(finding => is_same or not on_circuits(looked_at(finding)[0], distro))
+  claim @out_of_reach == (old @out_of_reach).filter(at => is_same or not on_circuits(at, distro))
+
+  if @rig.circuits(distro) == count { return }
+  @rig.set_circuits(distro, count)
+  @findings.retain(
+    finding => not (finding is :tested(reading) and reading.at.is_circuit_of(distro))
+  )
+  @out_of_reach.retain(at => not at.is_circuit_of(distro))
+}
+
+spec fn on_circuits(at: Connection, distro: DeviceId) -> Bool {
+  at.device == distro and at.part != :cable and at.part != :inside
 }
 
 pub fn Call.status(self, device: DeviceId) -> Status? {

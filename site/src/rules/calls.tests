@@ -1,6 +1,6 @@
 import ./findings { dead_at, live_at }
-import ./routes { cable, inside }
-import ./small_rig { a, b, c, d }
+import ./routes { cable, circuit, inside }
+import ./small_rig { a, b, c, d, distro }
 
 fn call_with(found: [Finding]) -> Call {
   var call = Call { rig: small_rig.build() }
@@ -53,4 +53,21 @@ test "mending the mains forgets all that it fed, through the splitter too" {
   ])
   call.mend(inside(small_rig.mains, :power))
   expect call.findings == [dead_at(inside(small_rig.desk, :control))]
+}
+
+test "a new number of circuits forgets the tests of that distro's circuits, and nothing else" {
+  var call = call_with([:mark(a, :unpowered), live_at(inside(distro, :power))])
+  other = call.rig.add(:distro, "Other")
+  for id in [other, distro] {
+    call.set_circuits(id, 4)
+    call.record(dead_at(circuit(id, 1)))
+    for at in [cable(id, :power), circuit(id, 2)] { call.set_reachable(at, false) }
+  }
+
+  before = copy call
+  call.set_circuits(distro, 4)
+  expect call == before
+  call.set_circuits(distro, each(1, 2, 12))
+  expect call.findings == before.findings[..3] and call.out_of_reach == before.out_of_reach[..3]
+  expect call.rig.cables == before.rig.cables and call.rig.circuits(other) == 4
 }

@@ -24,7 +24,22 @@ pub fn Kind.takes(self, line: Line) -> Bool {
 }
 
 pub type DeviceId = Int
-pub data Device { name: Text, kind: Kind }
+
+// These are the numbers of circuits that can share a distro's sockets evenly.
+pub const circuit_counts: List<CircuitCount> = [1, 2, 3, 4, 6, 12]
+pub type CircuitCount = Int where it is 1 | 2 | 3 | 4 | 6 | 12
+
+pub data Device { name: Text, kind: Kind, circuits: CircuitCount = 1 }
+  where kind == :distro or circuits == 1
+
+// Whether it has a circuit of this number. A lone circuit doesn't count, since it has no breaker
+// but the main one.
+pub fn Device.has_circuit(self, number: Int) -> Bool { @circuits > 1 and 1 <= number <= @circuits }
+
+// Returns the number of the circuit that an output socket is on.
+pub fn Device.circuit_of(self, socket: Int) -> Int? {
+  if @circuits == 1 { none } else { (socket - 1) / (@kind.outlets / @circuits) + 1 }
+}
 
 // An input socket.
 pub data Inlet { device: DeviceId, line: Line }

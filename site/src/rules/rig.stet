@@ -1,7 +1,7 @@
 // A customer's rig: its devices, and the cables between their sockets.
 import json { Json }
 import unicode
-import ./devices { Device, DeviceId, Inlet, Kind, Line, Outlet }
+import ./devices { CircuitCount, Device, DeviceId, Inlet, Kind, Line, Outlet }
 import ./loops { above, hops, reaches_top }
 
 part rig_proofs
@@ -73,6 +73,11 @@ pub fn Rig.new() -> Rig { Rig {} }
 
 pub fn Rig.name(self, id: DeviceId) -> Text { @device(id).name }
 pub fn Rig.kind(self, id: DeviceId) -> Kind { @device(id).kind }
+pub fn Rig.circuits(self, id: DeviceId) -> CircuitCount { @device(id).circuits }
+
+pub fn Rig.circuit_of(self, outlet: Outlet) -> Int? {
+  @device(outlet.device).circuit_of(outlet.number)
+}
 
 fn Rig.device(self, id: DeviceId) -> read Device {
   @devices.get(id) else panic("no device has this id")
@@ -111,10 +116,30 @@ pub fn Rig.add(edit self, kind: Kind, name: Str) -> DeviceId {
 pub fn Rig.rename(edit self, id: DeviceId, name: Str) {
   claim @cables == old @cables
   claim every other: DeviceId { @devices.get(other)?.kind == (old @devices).get(other)?.kind }
+  claim @devices.get(id)?.circuits == (old @devices).get(id)?.circuits
   claim every other, device in old @devices { other == id or @devices.get(other) == device }
   claim if fails { identical(self, old self) } else { @devices.get(id)?.name == unicode.trim(name) }
 
-  @devices[id] = Device { name: @checked_name(name, id), kind: @kind(id) }
+  @devices[id] = Device { ..@device(id), name: @checked_name(name, id) }
+}
+
+// Shares a distro's sockets among this many circuits.
+pub fn Rig.set_circuits(edit self, id: DeviceId, count: CircuitCount) {
+  require @devices.get(id)?.kind == :distro
+  claim @has_circuits_changed(old self, id, count)
+
+  @devices[id] = Device { ..@device(id), circuits: count }
+}
+
+pub spec fn Rig.has_circuits_changed(self, was: Rig, id: DeviceId, count: CircuitCount) -> Bool {
+  is_changed = @devices.get(id) is some(device)
+    and device.circuits == count
+    and device.kind == was.devices.get(id)?.kind
+    and device.name == was.devices.get(id)?.name
+
+  is_changed
+    and identical(@cables, was.cables)
+    and every other: DeviceId { other == id or @devices.get(other) == was.devices.get(other) }
 }
 
 // Removes a device, with the cables that are plugged into it.

@@ -1,11 +1,11 @@
 // How power and control travel through a rig, and so what goes dead when something breaks.
-import ./devices { DeviceId, Inlet, Line }
+import ./devices { DeviceId, Inlet, Line, Outlet }
 import ./loops { above }
 import ./rig { Rig, cables_lead_down }
 
 // `cable` is the lead that comes to a device, with both its plugs. `inside` is what's behind the
-// socket, such as a fuse or a receiver.
-pub type Part = cable | inside
+// socket, such as a fuse or a receiver. `circuit` is the breaker of one of a distro's circuits.
+pub type Part = cable | inside | circuit(number: Int)
 
 // A place that can break, and that can be tested.
 pub data Connection { device: DeviceId, line: Line, part: Part }
@@ -18,6 +18,25 @@ pub fn inside(device: DeviceId, line: Line) -> Connection {
   Connection { device, line, part: :inside }
 }
 
+pub fn circuit(device: DeviceId, number: Int) -> Connection {
+  Connection { device, line: :power, part: :circuit(number) }
+}
+
+// Returns a device's circuits, in order. It has none unless it's a distro with more than one.
+pub fn circuits(rig: Rig, device: DeviceId) -> List<Connection> {
+  count = rig.circuits(device)
+  if count == 1 { [] } else { List.filled_by(count, index => circuit(device, index + 1)) }
+}
+
+// Returns the circuit that an outlet is on.
+pub fn circuit_behind(rig: Rig, outlet: Outlet) -> Connection? {
+  circuit(outlet.device, try rig.circuit_of(outlet))
+}
+
+pub fn Connection.is_circuit_of(self, distro: DeviceId) -> Bool {
+  @device == distro and @part is :circuit(_)
+}
+
 pub fn Connection.inlet(self) -> Inlet { Inlet { device: @device, line: @line } }
 
 // An inlet counts as having a cable even if nobody has entered where that comes from, so a rig
@@ -25,6 +44,10 @@ pub fn Connection.inlet(self) -> Inlet { Inlet { device: @device, line: @line } 
 pub fn exists(rig: Rig, connection: Connection) -> Bool {
   claim result == match rig.devices.get(connection.device)?.kind {
     none => false
+    some(kind) if connection.part is :circuit(number) => kind == :distro
+      and connection.line == :power
+      and rig.circuits(connection.device) > 1
+      and 1 <= number <= rig.circuits(connection.device)
     some(:lamp | :splitter) => true
     some(:distro) => connection.line == :power
     some(:desk) => connection.line == :control and connection.part == :inside
@@ -32,6 +55,10 @@ pub fn exists(rig: Rig, connection: Connection) -> Bool {
   }
 
   device = rig.devices.get(connection.device) else return false
+  if connection.part is :circuit(number) {
+    return connection.line == :power and device.has_circuit(number)
+  }
+
   is_source = connection.part == :inside and device.kind.gives == connection.line
   is_source or device.kind.takes(connection.line)
 }
@@ -56,6 +83,8 @@ pub fn connections(rig: Rig) -> List<Connection> {
     ] {
       if exists(rig, connection) { found.push(connection) }
     }
+
+    found += circuits(rig, id)
   }
 
   found
@@ -67,6 +96,10 @@ pub fn feeds(rig: Rig, connection: Connection) -> List<Connection> {
   claim result.size <= 2 and every feed in result { exists(rig, feed) }
 
   Connection { device, line, part } = connection
+  if part is :circuit(_) {
+    return if exists(rig, connection) { [inside(device, :power)] } else { [] }
+  }
+
   if part == :inside {
     // A device can't act on a control signal unless it has power.
     needs: List<Connection> = match line {
@@ -83,7 +116,7 @@ pub fn feeds(rig: Rig, connection: Connection) -> List<Connection> {
   if rig.kind(outlet.device) == :lamp {
     [cable(outlet.device, line)]
   } else {
-    [inside(outlet.device, line)]
+    [circuit_behind(rig, outlet) else inside(outlet.device, line)]
   }
 }
 
@@ -110,9 +143,9 @@ pub fn route(rig: Rig, end: Connection) -> List<Connection> {
     invariant found.all_distinct(step => step)
 
     // No connection is found twice, so they run out.
-    decreases 4 * rig.devices.size + 1 - next
+    decreases 16 * rig.devices.size + 1 - next
 
-    proof four_to_a_device(rig, end, found)
+    proof sixteen_to_a_device(rig, end, found)
     for feed in feeds(rig, found[next]) {
       if not found.has(feed) { found.push(feed) }
     }
@@ -123,15 +156,16 @@ pub fn route(rig: Rig, end: Connection) -> List<Connection> {
   found
 }
 
-proof fn four_to_a_device(rig: Rig, end: Connection, found: [Connection]) {
+proof fn sixteen_to_a_device(rig: Rig, end: Connection, found: [Connection]) {
   require found.all_distinct(step => step)
   require every step in found { step == end or exists(rig, step) }
-  claim found.size <= 4 * rig.devices.size + 1
+  claim found.size <= 16 * rig.devices.size + 1
 
   ids = rig.devices.keys()
   cables = ids.map(id => cable(id, :power)) + ids.map(id => cable(id, :control))
   insides = ids.map(id => inside(id, :power)) + ids.map(id => inside(id, :control))
-  pigeonhole(found, step => step, [end] + cables + insides)
+  breakers = range_list(0, 12 * ids.size).map(i => circuit(ids[i / 12], i % 12 + 1))
+  pigeonhole(found, step => step, [end] + cables + insides + breakers)
 }
 
 // Returns the inlets of the chain that a device is on, from the source down. Past the device it
@@ -213,5 +247,5 @@ pub fn thru(rig: Rig, device: DeviceId) -> Inlet? {
     (result == inlet) == (rig.kind(device) == :lamp and rig.cables.get(inlet)?.device == device)
   }
 
-  if rig.kind(device) == :lamp { rig.fed_by(devices.Outlet { device, number: 1 }) } else { none }
+  if rig.kind(device) == :lamp { rig.fed_by(Outlet { device, number: 1 }) } else { none }
 }

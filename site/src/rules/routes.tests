@@ -23,6 +23,30 @@ test "a lamp's power comes by a route of its own" {
   ]
 }
 
+test "circuits share a distro's sockets evenly, in order" {
+  var rig = small_rig.build()
+  (count, expected) = each(
+    (1, ""),
+    (2, "1 1 1 1 1 1 2 2 2 2 2 2"),
+    (3, "1 1 1 1 2 2 2 2 3 3 3 3"),
+    (4, "1 1 1 2 2 2 3 3 3 4 4 4"),
+    (6, "1 1 2 2 3 3 4 4 5 5 6 6"),
+    (12, "1 2 3 4 5 6 7 8 9 10 11 12"),
+  )
+
+  rig.set_circuits(distro, count)
+  rig.rename(distro, "Renamed")
+  expect rig.outlets(distro).filter_map(it => rig.circuit_of(it)).map(it => "{it}").join(" ")
+    == expected
+}
+
+test "a circuit's breaker comes after the main one" {
+  var rig = small_rig.build()
+  rig.set_circuits(distro, 6)
+  expect route(rig, cable(c, :power))[..3]
+    == [cable(c, :power), circuit(distro, 2), inside(distro, :power)]
+}
+
 test "a chain runs from the source, and on through the lamps that follow" {
   rig = small_rig.build()
   expect chain(rig, b, :control).map(inlet => inlet.device) == [splitter, a, b, c]

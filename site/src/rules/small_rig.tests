@@ -2,7 +2,7 @@
 //
 //     Desk ─ Splitter ─ A ─ B ─ C     Mains ─ Splitter
 //                     └ D                   └ Distro ─ A, B, C and D
-import ./devices { DeviceId, Inlet, Kind }
+import ./devices { DeviceId, Inlet, Kind, circuit_counts }
 import ./rig { Rig }
 
 pub const desk = 0
@@ -46,7 +46,8 @@ pub fn join(edit rig: Rig, from: DeviceId, to: DeviceId) {
 }
 
 // A device to add, and which of the free outlets feed it. One choice leaves an inlet empty.
-pub data Addition { kind: Kind, control: u8, power: u8 }
+// `circuits` chooses their number for the newest distro, which may be this device.
+pub data Addition { kind: Kind, control: u8, power: u8, circuits: u8 }
 pub type Additions = List<Addition> where it.size <= 8
 
 pub fn grow(additions: [Addition]) -> Rig {
@@ -59,6 +60,9 @@ pub fn grow(additions: [Addition]) -> Rig {
       choice = if inlet.line == :control { addition.control } else { addition.power }
       if free.get(Int(choice) % (free.size + 1)) is some(outlet) { rig.plug(outlet, inlet) }
     }
+
+    newest = rig.devices.keys().last_where(id => rig.kind(id) == :distro) else distro
+    rig.set_circuits(newest, circuit_counts[Int(addition.circuits) % circuit_counts.size])
   }
 
   rig

@@ -25,6 +25,7 @@ table inner_part(kind: Kind, line: Line) -> Str {
 }
 
 pub fn outlet(rig: Rig, socket: Outlet) -> Text {
+  if rig.is_link(socket) { return "Link" }
   if rig.kind(socket.device) == :lamp { "Thru" } else { "Out {socket.number}" }
 }
 

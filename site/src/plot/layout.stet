@@ -7,10 +7,10 @@ import ../rules/routes
 pub const box_width = 104
 pub const box_height = 72
 pub const lamp_reach = 20
+pub const lamp_pitch = 90
 pub const lane_gap = 5
 
 const lamps_per_row = 16
-const lamp_pitch = 90
 const column_pitch = 148
 const margin = 24
 const below_row = 96
@@ -21,8 +21,14 @@ const supply_gap = 48
 pub data Point { x: Int, y: Int }
 
 // A lamp's place is its middle, and a box's is its top left corner. `lamps_end` is the x at which
-// the rows stop.
-pub data Layout { places: Map<DeviceId, Point>, lamps_end: Int, width: Int, height: Int }
+// the rows stop. If a lamp's link leaves its row, it goes past that end, and `turns` says where.
+pub data Layout {
+  places: Map<DeviceId, Point>,
+  turns: Map<DeviceId, Point>,
+  lamps_end: Int,
+  width: Int,
+  height: Int,
+}
 
 // Lamps and boxes have separate columns.
 data Cell { row: Int, column: Int }
@@ -34,8 +40,11 @@ pub fn arrange(rig: Rig) -> Layout {
   lamps_start = margin + box_columns * column_pitch
   lamps_end = lamps_start + lamp_columns * lamp_pitch
 
-  // Above each row there's a lane for the power cable of every device that it could hold.
-  above_row = 40 + (box_columns + lamp_columns) * lane_gap
+  // Above each row there's a lane for the power cable of every device that it could hold, and
+  // above those one for each link that leaves it.
+  leaving = links_leaving(rig, grid)
+  feed_lanes = box_columns + lamp_columns
+  above_row = 40 + (feed_lanes + (leaving.values().map(lane => lane + 1).max() else 0)) * lane_gap
   rows = List.filled_by(grid.rows, row => above_row + row * (above_row + below_row))
 
   var places = Map<DeviceId, Point>()
@@ -47,16 +56,43 @@ pub fn arrange(rig: Rig) -> Layout {
     places[id] = Point { x: lamps_start + 36 + cell.column * lamp_pitch, y: rows[cell.row] }
   }
 
+  var turns = Map<DeviceId, Point>()
+  for id, lane in leaving {
+    y = lane_over(places[id].y - lamp_reach, feed_lanes + lane)
+    turns[id] = Point { x: lamps_end + turns.size * lane_gap, y }
+  }
+
   supplies = power_column(rig, places)
+  supplies_start = lamps_end + 56 + turns.size * lane_gap
   height =
     max(max(grid.rows, 3) * (above_row + below_row), supplies.size * (box_height + supply_gap))
   for index, id in supplies {
     middle = height * (2 * index + 1) / (2 * supplies.size)
-    places[id] = Point { x: lamps_end + 56, y: middle - box_height / 2 }
+    places[id] = Point { x: supplies_start, y: middle - box_height / 2 }
   }
 
-  width = lamps_end + 56 + box_width + supplies.size * 2 * lane_gap + margin
-  Layout { places, lamps_end, width, height }
+  width = supplies_start + box_width + supplies.size * 2 * lane_gap + margin
+  Layout { places, turns, lamps_end, width, height }
+}
+
+// The y of a lane for power cables, counting up from 0 over a row whose devices reach up to `top`.
+pub fn lane_over(top: Int, lane: Int) -> Int { top - 16 - lane * lane_gap }
+
+// Returns the lamps whose Links feed something off their row. Each comes with the number of such
+// lamps that it has to pass over.
+fn links_leaving(rig: Rig, grid: Grid) -> Map<DeviceId, Int> {
+  var cells = Map<DeviceId, Cell>()
+  for inlet, outlet in rig.cables {
+    if not rig.is_link(outlet) { continue }
+    (from, to) =
+      (grid.lamps[outlet.device], grid.lamps.get(inlet.device) else grid.boxes.get(inlet.device))
+    if to?.row != from.row { cells[outlet.device] = from }
+  }
+
+  Map.of(
+    cells.keys(),
+    id => (id, cells.count((_, it) => it.row == cells[id].row and it.column > cells[id].column)),
+  )
 }
 
 fn columns(cells: Map<DeviceId, Cell>) -> Int {
@@ -93,7 +129,7 @@ fn Grid.hang_lamps(edit self, rig: Rig, first: DeviceId) -> DeviceId? {
   while next is some(id) and rig.kind(id) == :lamp {
     @lamps[id] = Cell { row: @rows + hung / lamps_per_row, column: hung % lamps_per_row }
     hung += 1
-    next = routes.thru(rig, id)?.device
+    next = routes.onward(rig, Inlet { device: id, line: :control })?.device
   }
 
   @rows += hung.ceil_div(lamps_per_row)

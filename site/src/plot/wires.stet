@@ -1,7 +1,10 @@
 // The line that each cable takes across the plot.
 import ../rules/devices { Inlet, Outlet }
 import ../rules/rig { Rig }
-import ./layout { Layout, Point, box_height, box_width, lamp_reach, lane_gap }
+import ./layout { Layout, Point, box_height, box_width, lamp_pitch, lamp_reach, lane_gap, lane_over }
+
+// How far over their yokes two neighbors are linked. That's below every lane.
+const hop_height = 8
 
 // The points run from the outlet to the inlet. A cable whose source isn't known is a short tail.
 pub data Wire { key inlet: Inlet, points: List<Point>, is_loose: Bool }
@@ -12,6 +15,7 @@ pub fn lay(rig: Rig, layout: Layout) -> List<Wire> {
     points: List<Point> = match rig.cables.get(inlet) {
       none => [approach(rig, layout, inlet), end]
       some(outlet) if inlet.line == :control => control_run(rig, layout, outlet, end)
+      some(outlet) if rig.is_link(outlet) => link_run(rig, layout, outlet, inlet)
       some(outlet) if rig.kind(inlet.device) == :distro => feeder(layout, outlet, end)
       some(outlet) => power_run(layout, outlet, end)
     }
@@ -35,7 +39,14 @@ fn inlet_point(rig: Rig, layout: Layout, inlet: Inlet, away: Int = 0) -> Point {
 
 // A point on the cable, just before its plug.
 pub fn approach(rig: Rig, layout: Layout, inlet: Inlet) -> Point {
-  inlet_point(rig, layout, inlet, away: 14)
+  inlet_point(rig, layout, inlet, away: if is_hop(rig, layout, inlet) { hop_height } else { 14 })
+}
+
+// Whether its cable is a link between two lamps that hang side by side.
+fn is_hop(rig: Rig, layout: Layout, inlet: Inlet) -> Bool {
+  outlet = rig.cables.get(inlet) else return false
+  (from, to) = (layout.places[outlet.device], layout.places[inlet.device])
+  rig.is_link(outlet) and from.y == to.y and (from.x - to.x).abs() == lamp_pitch and rig.kind(inlet.device) == :lamp
 }
 
 fn control_run(rig: Rig, layout: Layout, outlet: Outlet, end: Point) -> List<Point> {
@@ -59,21 +70,53 @@ fn outlet_height(layout: Layout, outlet: Outlet) -> Int {
 }
 
 // A distro's feed runs down the right edge, in a lane of its own.
+fn feeder_lane(layout: Layout, end: Point) -> Int {
+  above = layout.places.count((_, place) => place.x > layout.lamps_end and place.y < end.y)
+  end.x + 10 + above * 2 * lane_gap
+}
+
 fn feeder(layout: Layout, outlet: Outlet, end: Point) -> List<Point> {
   start = at(end.x, outlet_height(layout, outlet))
-  above = layout.places.count((_, place) => place.x > layout.lamps_end and place.y < end.y)
-  lane = end.x + 10 + above * 2 * lane_gap
+  lane = feeder_lane(layout, end)
   [start, at(lane, start.y), at(lane, end.y), end]
 }
 
 // A power cable passes over those that drop off before it, so the ones on a row never cross.
-fn power_run(layout: Layout, outlet: Outlet, end: Point) -> List<Point> {
-  start = at(layout.places[outlet.device].x, outlet_height(layout, outlet))
+fn power_lane(layout: Layout, end: Point) -> Int {
   passed = layout.places.count(
     (_, place) => end.x < place.x < layout.lamps_end and end.y <= place.y <= end.y + lamp_reach
   )
-  lane = end.y - 16 - passed * lane_gap
+  lane_over(end.y, passed)
+}
+
+fn power_run(layout: Layout, outlet: Outlet, end: Point) -> List<Point> {
+  start = at(layout.places[outlet.device].x, outlet_height(layout, outlet))
+  lane = power_lane(layout, end)
   [start, at(start.x - 14, start.y), at(layout.lamps_end - 14, lane), at(end.x, lane), end]
+}
+
+// Names hang under a row and control runs along it, so a link goes over the top. To reach another
+// row it goes round the right end, where there's no control cable to cross.
+fn link_run(rig: Rig, layout: Layout, outlet: Outlet, inlet: Inlet) -> List<Point> {
+  (from, end) = (layout.places[outlet.device], inlet_point(rig, layout, inlet))
+  if is_hop(rig, layout, inlet) {
+    start = at(from.x + if end.x < from.x { -12 } else { 12 }, end.y)
+    return [start, at(start.x, end.y - hop_height), at(end.x, end.y - hop_height), end]
+  }
+
+  start = at(from.x + 12, from.y - lamp_reach)
+  (lane, drop) = if rig.kind(inlet.device) == :distro {
+    (layout.places[inlet.device].y - 6, feeder_lane(layout, end))
+  } else {
+    (power_lane(layout, end), end.x)
+  }
+
+  way_out: List<Point> = match layout.turns.get(outlet.device) {
+    none => [start, at(start.x, lane)]
+    some(turn) => [start, at(start.x, turn.y), turn, at(turn.x, lane)]
+  }
+
+  way_out + if drop == end.x { [at(drop, lane), end] } else { [at(drop, lane), at(drop, end.y), end] }
 }
 
 // The wire as an SVG path, with its corners rounded.

@@ -10,7 +10,11 @@ import ./small_rig { Additions, a, desk, far, grow, near }
 // Returns the connections that are live.
 fn switch_on(rig: Rig, broken: [Connection]) -> Set<Connection> {
   var on = Set<Connection>(), giving = Set<Outlet>()
-  for _ in 0..2 {
+
+  // Power may run against the order of the devices, so this goes round until nothing more comes on.
+  var known = -1
+  while known < on.size {
+    known = on.size
     for id, device in rig.devices {
       var has_needs = true
       for line in [Line.power, :control] {
@@ -28,11 +32,17 @@ fn switch_on(rig: Rig, broken: [Connection]) -> Set<Connection> {
         if has_needs { on.add(inside(id, line)) }
       }
 
-      passes_on = if device.kind == :lamp { on.has(cable(id, :control)) } else { has_needs }
+      if device.kind == :lamp {
+        (thru, link) = (Outlet { device: id, number: 1 }, Outlet { device: id, number: 2 })
+        if on.has(cable(id, :control)) { giving.add(thru) }
+        if on.has(cable(id, :power)) { giving.add(link) }
+        continue
+      }
+
       sockets = rig.outlets(id).chunks(device.kind.outlets / device.circuits)
       for index, shared in sockets {
         breaker = circuit(id, index + 1)
-        if not passes_on or broken.has(breaker) { continue }
+        if not has_needs or broken.has(breaker) { continue }
         on.add(breaker)
         for outlet in shared { giving.add(outlet) }
       }

@@ -38,8 +38,10 @@ pub fn add(edit rig: Rig, batch: Batch) -> DeviceId {
 
       source = wanted else continue
       if not (rig.devices.has(source) or added.has(source)) { fail Refusal.no_such_socket }
-      outlet = draft.free_outlets(source).first()
-        else fail TooFewOutlets { name: rig.name(source), free: rig.free_outlets(source).size }
+      outlet = draft.free_outlets(source, inlet.line).first() else fail TooFewOutlets {
+        name: rig.name(source),
+        free: rig.free_outlets(source, inlet.line).size,
+      }
 
       draft.plug(outlet, inlet)
     }

@@ -1,14 +1,14 @@
 // How a rig behaves, in the words of README.md. The diagnosis is proved against `is_dead`, which
 // shares `route`, `feeds` and `exists` with the code. These claims say what it must come to without
 // using any of those, so a slip in one of them can't hide. Nothing here runs.
-import ./devices { DeviceId, Inlet, Line }
+import ./devices { DeviceId, Inlet, Line, Outlet }
 import ./findings { is_dead, status_of }
 import ./rig { Rig }
-import ./routes { Connection, cable, feeds, inside, route }
+import ./routes { Connection, cable, circuit, feeds, inside, route }
 
 part behavior_proofs
 
-// These first two leave nothing open. Each connection's state follows from those before it, and a
+// These first three leave nothing open. Each connection's state follows from those before it, and a
 // rig has no loop.
 pub proof fn when_a_cable_is_dead(rig: Rig, broken: [Connection], device: DeviceId, line: Line) {
   spec has_dead_source = match rig.cables.get(Inlet { device, line }) {
@@ -16,7 +16,10 @@ pub proof fn when_a_cable_is_dead(rig: Rig, broken: [Connection], device: Device
     none => false
     // A lamp passes on whatever comes to it.
     some(from) if rig.devices.get(from.device)?.kind == :lamp =>
-      is_dead(rig, broken, cable(from.device, :control))
+      is_dead(rig, broken, cable(from.device, line))
+    some(from) if rig.devices[from.device].circuits > 1 => any number in 1..=12 {
+      is_on_circuit(rig, from, number) and is_dead(rig, broken, circuit(from.device, number))
+    }
     some(from) => is_dead(rig, broken, inside(from.device, line))
   }
 
@@ -24,6 +27,20 @@ pub proof fn when_a_cable_is_dead(rig: Rig, broken: [Connection], device: Device
     == (broken.has(cable(device, line)) or has_dead_source)
 
   dead_by_feeds(rig, broken, cable(device, line))
+}
+
+// Circuits share the twelve sockets evenly, in order.
+spec fn is_on_circuit(rig: Rig, socket: Outlet, number: Int) -> Bool {
+  count = rig.devices.get(socket.device)?.circuits else return false
+  count > 1 and 12 * (number - 1) < socket.number * count <= 12 * number
+}
+
+pub proof fn when_a_circuit_is_dead(rig: Rig, broken: [Connection], distro: DeviceId, number: Int) {
+  require rig.devices.get(distro) is some(it) and it.circuits > 1 and 1 <= number <= it.circuits
+  claim is_dead(rig, broken, circuit(distro, number))
+    == (broken.has(circuit(distro, number)) or is_dead(rig, broken, inside(distro, :power)))
+
+  dead_by_feeds(rig, broken, circuit(distro, number))
 }
 
 pub proof fn when_a_device_is_dead(rig: Rig, broken: [Connection], device: DeviceId) {
@@ -64,16 +81,19 @@ pub proof fn control_faults_cut_no_power(rig: Rig, broken: [Connection], device:
   holds_along_route(rig, inside(device, :power), step => step.line == :power)
 }
 
-// A lamp's lost power, or its own receiver, never silences the next lamp or anything else.
+// A lamp's blown fuse, or its own receiver, never silences the next lamp or anything else. Nor does
+// its power cable, while its Link is empty.
 pub proof fn a_dead_lamp_affects_nothing_else(rig: Rig, fault: Connection, other: Connection) {
   require rig.devices.get(fault.device)?.kind == :lamp and fault != cable(fault.device, :control)
+  require fault != cable(fault.device, :power)
+    or every to, from in rig.cables { to.line != :power or from.device != fault.device }
   require other.device != fault.device
   claim not is_dead(rig, [fault], other)
 
   holds_along_route(
     rig,
     other,
-    step => step.device != fault.device or step == cable(fault.device, :control),
+    step => step.device != fault.device or (step.part == :cable and step != fault),
   )
 }
 
@@ -113,9 +133,11 @@ pub proof fn an_unpowered_splitter_sends_nothing(
 pub proof fn power_and_control_are_cabled_apart(rig: Rig) {
   claim every to, from in rig.cables {
     (source, target) = (rig.devices[from.device].kind, rig.devices[to.device].kind)
+    (is_thru, is_link) =
+      (source == :lamp and from.number == 1, source == :lamp and from.number == 2)
     match to.line {
-      :power => source is :mains | :distro and target is :distro | :splitter | :lamp
-      :control => source is :desk | :splitter | :lamp and target is :splitter | :lamp
+      :power => (source is :mains | :distro or is_link) and target is :distro | :splitter | :lamp
+      :control => (source is :desk | :splitter or is_thru) and target is :splitter | :lamp
     }
   }
 }

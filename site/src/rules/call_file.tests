@@ -46,6 +46,16 @@ test "so is one with a loop, a missing device, a repeated name or two marks on a
   expect read(by_hand([], found: `{"mark": [1, "working"]}, {"mark": [1, "unpowered"]}`)) is none
 }
 
+fn linked(cables: [(Int, Int)]) -> Text {
+  by_hand(cables).replace(`"control"`, `"power"`).replace(`"number":1`, `"number":2`)
+}
+
+test "a file's links are held to the same rules" {
+  expect read(linked([(1, 2), (2, 3)])) is not none
+  expect read(linked([(1, 2), (1, 3)])) is none
+  expect read(linked([(1, 2), (2, 3), (3, 1)])) is none
+}
+
 fn with_circuits(kind: Str, count: Int, rest: Str = "") -> Text {
   device = json.fill(`[1, {"name": "A", "kind": ?, "circuits": ?}]`, kind, count)
   `{"rig": {"devices": [` + device + "]}" + rest + "}"

@@ -5,13 +5,25 @@ pub table Line | label: Str {
   power        | "Power"
 }
 
-// A device has `outlets` output sockets, which all carry the line that it `gives`.
+// A device has `outlets` output sockets, which carry the line that it `gives`, except for a
+// lamp's Link.
 pub table Kind | label: Str | gives: Line | outlets: Int {
-  lamp         | "Lamp"     | :control    | 1
+  lamp         | "Lamp"     | :control    | 2
   splitter     | "Splitter" | :control    | 8
   desk         | "Desk"     | :control    | 4
   distro       | "Distro"   | :power      | 12
   mains        | "Mains"    | :power      | 6
+}
+
+// Returns the number of a lamp's output for this line. Those are its Thru and its Link.
+pub table lamp_socket(line: Line) -> Int {
+  :control => 1
+  :power   => 2
+}
+
+// Returns the line that one of its output sockets carries.
+pub fn Kind.carries(self, socket: Int) -> Line {
+  if self == :lamp and socket == lamp_socket(:power) { :power } else { @gives }
 }
 
 // Whether it has an input socket for this line. No device has two.

@@ -65,7 +65,7 @@ fn can_join(devices: Map<DeviceId, Device>, outlet: Outlet, inlet: Inlet) -> Boo
   from = devices.get(outlet.device) else return false
   to = devices.get(inlet.device) else return false
   1 <= outlet.number <= from.kind.outlets
-    and from.kind.gives == inlet.line
+    and from.kind.carries(outlet.number) == inlet.line
     and to.kind.takes(inlet.line)
 }
 
@@ -74,6 +74,12 @@ pub fn Rig.new() -> Rig { Rig {} }
 pub fn Rig.name(self, id: DeviceId) -> Text { @device(id).name }
 pub fn Rig.kind(self, id: DeviceId) -> Kind { @device(id).kind }
 pub fn Rig.circuits(self, id: DeviceId) -> CircuitCount { @device(id).circuits }
+
+pub fn Rig.line(self, outlet: Outlet) -> Line { @kind(outlet.device).carries(outlet.number) }
+
+pub fn Rig.is_link(self, outlet: Outlet) -> Bool {
+  @kind(outlet.device) == :lamp and @line(outlet) == :power
+}
 
 pub fn Rig.circuit_of(self, outlet: Outlet) -> Int? {
   @device(outlet.device).circuit_of(outlet.number)
@@ -239,15 +245,19 @@ pub fn Rig.outlets(self, device: DeviceId) -> List<Outlet> {
   List.filled_by(@kind(device).outlets, index => Outlet { device, number: index + 1 })
 }
 
-pub fn Rig.free_outlets(self, device: DeviceId) -> List<Outlet> {
-  @outlets(device).filter(outlet => @fed_by(outlet) is none)
+pub fn Rig.free_outlets(self, device: DeviceId, line: Line) -> List<Outlet> {
+  @outlets(device).filter(outlet => @line(outlet) == line and @fed_by(outlet) is none)
 }
 
-// Returns the outlets that this inlet could be fed from, including the one that it is.
+// Returns the outlets that this inlet could be fed from, including the one that it is. Links come
+// last, since there are so many.
 pub fn Rig.possible_sources(self, inlet: Inlet) -> List<Outlet> {
-  @devices.keys().flat_map(id => @outlets(id)).filter(outlet => {
-    (@fed_by(outlet) else inlet) == inlet and @fits(outlet, inlet)
-  })
+  @devices.keys()
+    .flat_map(id => @outlets(id))
+    .sorted_by(outlet => @is_link(outlet))
+    .filter(outlet => {
+      @fits(outlet, inlet) and (@fed_by(outlet) else inlet) == inlet
+    })
 }
 
 // Returns the inlets that this outlet could feed, including the one that it does.

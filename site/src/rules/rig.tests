@@ -10,7 +10,7 @@ test "a socket takes a second plug only once the first is out" {
   rig.unplug(control_in(left))
   rig.plug(out(desk, 1), control_in(right))
   expect rig.fed_by(out(desk, 1)) == control_in(right)
-  expect rig.free_outlets(desk).map(outlet => outlet.number) == [2, 3, 4]
+  expect rig.free_outlets(desk, :control).map(outlet => outlet.number) == [2, 3, 4]
 }
 
 test "a cable needs two real sockets of the same line" {
@@ -20,6 +20,16 @@ test "a cable needs two real sockets of the same line" {
   expect rig.plug(out(desk, 0), control_in(lamp)) fails :no_such_socket
   expect rig.plug(out(desk, 5), control_in(lamp)) fails :no_such_socket
   expect rig.plug(out(lamp, 1), control_in(desk)) fails :no_such_socket
+}
+
+test "a lamp's Thru carries only control, and its Link only power" {
+  var rig = Rig()
+  (lamp, other) = (rig.add(:lamp, "Lamp"), rig.add(:lamp, "Other"))
+  power_in = Inlet { device: other, line: :power }
+  expect rig.plug(out(lamp, each(1, 3)), power_in) fails :no_such_socket
+  expect rig.plug(out(lamp, 2), control_in(other)) fails :no_such_socket
+  rig.plug(out(lamp, 2), power_in)
+  expect rig.free_outlets(lamp, :power) == [] and rig.free_outlets(lamp, :control) == [out(lamp, 1)]
 }
 
 test "removing a lamp frees the sockets on both sides of it" {
@@ -44,16 +54,20 @@ test "a name is trimmed, and can't be blank, long or another device's" {
 
 test "a chain can run through every device, in any order, but can't be closed" {
   size = each(1..=5)
+  (line, socket) = each((Line.control, 1), (Line.power, 2))
   var rig = Rig()
   for number in 0..size { _ = rig.add(:lamp, "Lamp {number}") }
 
   // Of the cables that would make a ring, this one is left until last.
   last = each(0..size)
   for from in 0..size {
-    if from != last { rig.plug(out(from, 1), control_in((from + 1) % size)) }
+    if from != last {
+      rig.plug(out(from, socket), Inlet { device: (from + 1) % size, line })
+    }
   }
 
-  closing = control_in((last + 1) % size)
-  expect rig.possible_sources(closing).is_empty() and rig.possible_targets(out(last, 1)).is_empty()
-  expect rig.plug(out(last, 1), closing) fails :makes_loop
+  closing = Inlet { device: (last + 1) % size, line }
+  expect rig.possible_sources(closing).is_empty()
+    and rig.possible_targets(out(last, socket)).is_empty()
+  expect rig.plug(out(last, socket), closing) fails :makes_loop
 }

@@ -1,5 +1,5 @@
 // How power and control travel through a rig, and so what goes dead when something breaks.
-import ./devices { DeviceId, Inlet, Line, Outlet }
+import ./devices { DeviceId, Inlet, Line, Outlet, lamp_socket }
 import ./loops { above }
 import ./rig { Rig, cables_lead_down }
 
@@ -112,7 +112,7 @@ pub fn feeds(rig: Rig, connection: Connection) -> List<Connection> {
 
   outlet = rig.cables.get(connection.inlet()) else return []
 
-  // A lamp's Thru is wired straight to its input, so it passes the signal on even when it's dead.
+  // A lamp's Thru and its Link are wired straight to its inputs, so they work even when it's dead.
   if rig.kind(outlet.device) == :lamp {
     [cable(outlet.device, line)]
   } else {
@@ -184,12 +184,12 @@ pub fn chain(rig: Rig, device: DeviceId, line: Line) -> List<Inlet> {
     rig.depth(result[i]) <= rig.depth(own) or rig.kind(result[i - 1].device) == :lamp
   }
 
-  claim line == :power or thru(rig, result[result.size - 1].device) is none
+  claim onward(rig, result[result.size - 1]) is none
 
   proof cables_lead_down(rig)
   var last = Inlet { device, line }
   var inlets = way_to(rig, last)
-  while line == :control and thru(rig, last.device) is some(next) {
+  while onward(rig, last) is some(next) {
     invariant inlets.last() == last and last.line == line and inlets.has(own)
     invariant inlet_before(rig, inlets[0]) is none
     invariant is_cabled(rig, inlets) and inlets.all_distinct(inlet => inlet)
@@ -241,11 +241,15 @@ fn inlet_before(rig: Rig, inlet: Inlet) -> Inlet? {
   if rig.kind(before.device).takes(inlet.line) { before } else { none }
 }
 
-// Returns what's plugged into a lamp's Thru.
-pub fn thru(rig: Rig, device: DeviceId) -> Inlet? {
+// Returns where a lamp passes on what comes to this inlet, by its Thru or its Link.
+pub fn onward(rig: Rig, from: Inlet) -> Inlet? {
   claim every inlet: Inlet {
-    (result == inlet) == (rig.kind(device) == :lamp and rig.cables.get(inlet)?.device == device)
+    (result == inlet)
+      == (rig.kind(from.device) == :lamp
+        and inlet.line == from.line
+        and rig.cables.get(inlet)?.device == from.device)
   }
 
-  if rig.kind(device) == :lamp { rig.fed_by(Outlet { device, number: 1 }) } else { none }
+  if rig.kind(from.device) != :lamp { return none }
+  rig.fed_by(Outlet { device: from.device, number: lamp_socket(from.line) })
 }

@@ -1,4 +1,4 @@
-import ./small_rig { a, b, c, desk, distro, join, mains, splitter }
+import ./small_rig { a, b, c, desk, distro, join, link, mains, splitter }
 
 test "a signal depends on the splitter's power, but not on that of the lamps before it" {
   expect route(small_rig.build(), cable(b, :control)) == [
@@ -52,6 +52,19 @@ test "a chain runs from the source, and on through the lamps that follow" {
   expect chain(rig, b, :control).map(inlet => inlet.device) == [splitter, a, b, c]
   expect chain(rig, b, :power).map(inlet => inlet.device) == [distro, b]
   expect chain(rig, splitter, :control).map(inlet => inlet.device) == [splitter]
+}
+
+test "linked power comes through the lamps' cables, and not their fuses" {
+  var rig = small_rig.build()
+  for (from, to) in [(c, b), (b, a), (a, splitter)] { link(edit rig, from, to) }
+  expect route(rig, inside(a, :power))[..5] == [
+    inside(a, :power),
+    cable(a, :power),
+    cable(b, :power),
+    cable(c, :power),
+    inside(distro, :power),
+  ]
+  expect chain(rig, b, :power).map(inlet => inlet.device) == [distro, c, b, a, splitter]
 }
 
 test "a route stops at a cable whose source isn't known" {

@@ -42,12 +42,20 @@ pub fn with_near_and_far() -> Rig {
 
 // Runs a cable from the first free outlet of `from`.
 pub fn join(edit rig: Rig, from: DeviceId, to: DeviceId) {
-  rig.plug(rig.free_outlets(from)[0], Inlet { device: to, line: rig.kind(from).gives })
+  line = rig.kind(from).gives
+  rig.plug(rig.free_outlets(from, line)[0], Inlet { device: to, line })
+}
+
+// Moves a device's power cable to a lamp's Link.
+pub fn link(edit rig: Rig, lamp: DeviceId, to: DeviceId) {
+  rig.unplug(Inlet { device: to, line: :power })
+  rig.plug(rig.free_outlets(lamp, :power)[0], Inlet { device: to, line: :power })
 }
 
 // A device to add, and which of the free outlets feed it. One choice leaves an inlet empty.
-// `circuits` chooses their number for the newest distro, which may be this device.
-pub data Addition { kind: Kind, control: u8, power: u8, circuits: u8 }
+// `circuits` chooses their number for the newest distro, which may be this device. `linked` may
+// choose an older device to take its power from this one's Link.
+pub data Addition { kind: Kind, control: u8, power: u8, circuits: u8, linked: u8? }
 pub type Additions = List<Addition> where it.size <= 8
 
 pub fn grow(additions: [Addition]) -> Rig {
@@ -55,10 +63,18 @@ pub fn grow(additions: [Addition]) -> Rig {
   for index, addition in additions {
     device = rig.add(addition.kind, "Device {index}")
     for inlet in rig.inlets(device) {
-      sources = rig.devices.keys().filter(id => id != device and rig.kind(id).gives == inlet.line)
-      free = sources.flat_map(id => rig.free_outlets(id).chunks(1).first() else [])
+      sources = rig.devices.keys().filter(id => id != device)
+      free = sources.flat_map(id => rig.free_outlets(id, inlet.line).chunks(1).first() else [])
       choice = if inlet.line == :control { addition.control } else { addition.power }
       if free.get(Int(choice) % (free.size + 1)) is some(outlet) { rig.plug(outlet, inlet) }
+    }
+
+    if addition.kind == :lamp and addition.linked is some(choice) {
+      outlet = rig.free_outlets(device, :power)[0]
+      targets = rig.devices.keys()
+        .flat_map(id => rig.inlets(id))
+        .filter(inlet => inlet.line == :power and not rig.would_loop(outlet, inlet))
+      link(edit rig, device, targets[Int(choice) % targets.size].device)
     }
 
     newest = rig.devices.keys().last_where(id => rig.kind(id) == :distro) else distro

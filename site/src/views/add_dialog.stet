@@ -74,7 +74,7 @@ view SourceField(line: Line, edit source: DeviceId?) {
       }
       for id in sources(line) {
         <option value={id}>
-          "{session.rig.name(id)} ({session.rig.free_outlets(id).size} free)"
+          "{session.rig.name(id)} ({session.rig.free_outlets(id, line).size} free)"
         </option>
       }
     </select>
@@ -83,7 +83,7 @@ view SourceField(line: Line, edit source: DeviceId?) {
 
 fn sources(line: Line) -> List<DeviceId> {
   session.rig.devices.keys().filter(id => {
-    session.rig.kind(id).gives == line and not session.rig.free_outlets(id).is_empty()
+    session.rig.kind(id).gives == line and not session.rig.free_outlets(id, line).is_empty()
   })
 }
 

@@ -49,7 +49,9 @@ fn device_commands(device: DeviceId) -> List<Command<Step>> {
     found.push(Command { id: :center(id), label: "Go up the power chain", keys: "p" })
   }
 
-  if session.rig.fed_inlets(device).first() is some(next) {
+  // From a lamp it's the control chain, since its Link may lead back the way that this came.
+  line = session.rig.kind(device).gives
+  if session.rig.fed_inlets(device).first_where(inlet => inlet.line == line) is some(next) {
     found.push(Command { id: :center(next.device), label: "Go down the chain", keys: "]" })
   }
 

@@ -77,7 +77,7 @@ view OutletField(outlet: Outlet) {
     })
   }
 
-  <label class="{session.rig.kind(outlet.device).gives.name}" class.plugged={@chosen is not none}>
+  <label class="{session.rig.line(outlet).name}" class.plugged={@chosen is not none}>
     "{wording.outlet(session.rig, outlet)} to"
     <select value={@chosen} on.change={choose(value)}>
       <option value="">"Nothing"</option>

@@ -1,5 +1,5 @@
 // Steps and questions that the page tests share.
-import test_tabs { BrowserTab, css }
+import test_tabs { BrowserTab, css, open_tab }
 
 pub fn answer(tab: BrowserTab, word: Str) { tab.click(css(".answer strong", text: word)) }
 pub fn headline(tab: BrowserTab) -> Text { tab.texts(css("aside h2"))[0] }
@@ -35,16 +35,27 @@ pub fn open_file(tab: BrowserTab, text: Str) {
   tab.type(css("input[type=file]"), "call.json")
 }
 
-pub fn add_distro(tab: BrowserTab, name: Str) {
+pub fn add_distro(tab: BrowserTab, name: Str, circuits: Int? = none) {
   tab.click("Add to the rig")
   tab.click(css(".segmented button", text: "Distro"))
   tab.type("Called", name)
+  if circuits is some(count) { tab.type("Circuits", "{count}") }
   tab.click("Add")
 }
 
-pub fn add_lamps(tab: BrowserTab, name: Str, count: Int) {
+pub fn add_lamps(tab: BrowserTab, name: Str, count: Int, per_feed: Int? = none, power_from: Str? = none) {
   tab.click("Add to the rig")
   tab.type("Called", name)
   tab.type("How many", "{count}")
+  if per_feed is some(size) { tab.type("Lamps per feed", "{size}") }
+  if power_from is some(source) { tab.type("Power from", source) }
   tab.click("Add")
+}
+
+// Opens a new call, with a distro on its mains.
+pub fn open_distro(circuits: Int) -> BrowserTab {
+  tab = open_tab("/")
+  tab.click("New call")
+  add_distro(tab, "Distro", circuits: circuits)
+  tab
 }

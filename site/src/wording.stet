@@ -1,4 +1,5 @@
 // The words that support staff read, and say to a caller.
+import ./rules/batches { Source, TooFewOutlets }
 import ./rules/devices { Kind, Line, Outlet }
 import ./rules/diagnosis { Verdict }
 import ./rules/findings { Finding, Reading }
@@ -27,6 +28,19 @@ table inner_part(kind: Kind, line: Line) -> Str {
 pub fn outlet(rig: Rig, socket: Outlet) -> Text {
   if rig.is_link(socket) { return "Link" }
   if rig.kind(socket.device) == :lamp { "Thru" } else { "Out {socket.number}" }
+}
+
+// A choice in the form that adds devices.
+pub fn source(rig: Rig, from: Source, line: Line) -> Text {
+  name = rig.name(from.device)
+  if rig.kind(from.device) == :lamp and line == :power { return "{name}, Link" }
+  part = from.circuit.map(number => ", circuit {number}") else ""
+  "{name}{part} ({from.free_outlets(rig, line).size} free)"
+}
+
+pub fn shortage(rig: Rig, lack: TooFewOutlets) -> Text {
+  part = lack.source.circuit.map(number => "Circuit {number} of ") else ""
+  "{part}{rig.name(lack.source.device)} has only {lack.free.with_noun("free socket", "free sockets")}, and a socket holds one plug."
 }
 
 pub fn finding(rig: Rig, found: Finding) -> Text {
@@ -103,10 +117,10 @@ pub fn remedy(rig: Rig, at: Connection) -> Str {
 }
 
 pub table purpose(kind: Kind) -> Str {
-  :lamp     => "Lamps are chained for control, and each has its own power cable."
+  :lamp     => "Lamps are chained for control. Those that share a feed are linked for power."
   :splitter => "It copies one control signal to several chains, and needs power."
   :desk     => "It's where the control signal starts."
-  :distro   => "It shares one power feed among several sockets."
+  :distro   => "It shares one power feed among several sockets, on one circuit or more."
   :mains    => "It's the venue's supply, where the power starts."
 }
 

@@ -1,22 +1,55 @@
 // Adds devices that are already cabled, as a caller describes them: "six washes off the splitter,
 // all on the second distro".
 import unicode
-import ./devices { DeviceId, Kind }
+import ./devices { CircuitCount, DeviceId, Kind, Line, Outlet }
 import ./rig { Refusal, Rig }
 
 // DMX allows 32 devices on one chain.
 pub type Count = Int where 1 <= it <= 32, "Enter a number from 1 to 32."
 
-// Lamps are chained one after another from `control_from`, and each has its own power cable.
+// Lamps are chained one after another from `control_from`, and in groups of `per_feed` for power.
+// The first of each group takes a socket of `power_from`, on `power_circuit` if that's given.
+// `circuits` is how many a new distro has.
 pub data Batch {
   kind: Kind,
   name: Text,
   count: Count = 1,
+  per_feed: Count = 1,
+  circuits: CircuitCount = 1,
   control_from: DeviceId? = none,
   power_from: DeviceId? = none,
+  power_circuit: Int? = none,
 }
 
-pub data TooFewOutlets { name: Text, free: Int }
+// A device to feed others from, or one of its circuits.
+pub data Source { device: DeviceId, circuit: Int? = none }
+
+pub data TooFewOutlets { source: Source, free: Int }
+
+pub fn Source.free_outlets(self, rig: Rig, line: Line) -> List<Outlet> {
+  @outlets(rig, line).filter(outlet => rig.fed_by(outlet) is none)
+}
+
+// There are none if it has gone, as it may have by another tab's change.
+fn Source.outlets(self, rig: Rig, line: Line) -> List<Outlet> {
+  if not rig.devices.has(@device) { return [] }
+  rig.outlets(@device)
+    .filter(it => rig.line(it) == line and (@circuit is none or rig.circuit_of(it) == @circuit))
+}
+
+// Returns the sources that have a free socket for this line. Links come last, since there are so
+// many.
+pub fn sources(rig: Rig, line: Line) -> List<Source> {
+  rig.devices.keys().sorted_by(id => rig.kind(id).gives != line).flat_map(device => {
+    free = rig.free_outlets(device, line)
+    var found: List<Source> = if free.is_empty() { [] } else { [Source { device }] }
+    for circuit in Set.of(free.filter_map(it => rig.circuit_of(it))) {
+      found.push(Source { device, circuit })
+    }
+
+    found
+  })
+}
 
 // Returns the last of the new devices. If any of them can't be added, none is.
 pub fn add(edit rig: Rig, batch: Batch) -> DeviceId {
@@ -29,19 +62,15 @@ pub fn add(edit rig: Rig, batch: Batch) -> DeviceId {
   var draft = rig, added = List<DeviceId>()
   for name in names(rig, batch) {
     device = draft.add(batch.kind, name)
+    if batch.kind == :distro { draft.set_circuits(device, batch.circuits) }
     for inlet in draft.inlets(device) {
-      wanted = if inlet.line == :power {
-        batch.power_from
-      } else {
-        added.last() else batch.control_from
+      source = batch.source(inlet.line, added) else continue
+      if source.outlets(rig, inlet.line).is_empty() and not added.has(source.device) {
+        fail Refusal.no_such_socket
       }
 
-      source = wanted else continue
-      if not (rig.devices.has(source) or added.has(source)) { fail Refusal.no_such_socket }
-      outlet = draft.free_outlets(source, inlet.line).first() else fail TooFewOutlets {
-        name: rig.name(source),
-        free: rig.free_outlets(source, inlet.line).size,
-      }
+      outlet = source.free_outlets(draft, inlet.line).first()
+        else fail TooFewOutlets { source, free: source.free_outlets(rig, inlet.line).size }
 
       draft.plug(outlet, inlet)
     }
@@ -51,6 +80,16 @@ pub fn add(edit rig: Rig, batch: Batch) -> DeviceId {
 
   rig = draft
   added[added.size - 1]
+}
+
+// Returns what feeds the next device, after those that have been `added`.
+fn Batch.source(self, line: Line, added: [DeviceId]) -> Source? {
+  if line == :control {
+    return Source { device: try (added.last() else @control_from) }
+  }
+
+  if added.size % @per_feed != 0 { return Source { device: added[added.size - 1] } }
+  Source { device: try @power_from, circuit: @power_circuit }
 }
 
 // Several devices are numbered, skipping any number that's in use.

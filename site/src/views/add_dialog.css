@@ -2,3 +2,4 @@
 .pair:empty { display: none; }
 input, select { width: 100%; min-width: 0; }
 .segmented { flex-wrap: wrap; }
+.per-feed { grid-column: 2; }

@@ -1,5 +1,5 @@
-import test_tabs { css, open_tab, role }
-import ../steps { chain, mark, suspects }
+import test_tabs { BrowserTab, css, open_tab, role }
+import ../steps { add_lamps, center, chain, mark, open_distro, suspects }
 
 with test_tabs
 
@@ -56,4 +56,68 @@ test "a source that another tab has removed meanwhile is refused" {
   expect tab.value("Control from") == "9" and tab.value("Power from") == "17"
   tab.click("Add")
   expect tab.is_visible("That socket isn't in the rig any more.")
+}
+
+// The sockets of Distro that are in use, each with what it feeds.
+fn feeds(tab: BrowserTab) -> List<Text> {
+  center(tab, "Distro")
+  (plugs, lamps) =
+    (tab.texts(css(".chain ul .cable .plug:first-child")), tab.texts(css(".chain ul .stop")))
+  List.filled_by(lamps.size, i => "{plugs[i]}: {lamps[i]}")
+}
+
+test "32 lamps don't fit a distro at 2 per feed, and do at 3" {
+  tab = open_distro(1)
+  add_lamps(tab, "Par", 32, per_feed: 2)
+  expect tab.has_text(css("form .alert"), "Distro has only 12 free sockets")
+  for per_feed in ["", "0", "33", "2.5"] {
+    tab.type("Lamps per feed", per_feed)
+    tab.click("Add")
+  }
+
+  expect tab.count(css(".device")) == 3
+  tab.type("Lamps per feed", "3")
+  tab.click("Add")
+  expect chain(tab, "power") == "Mains, Out 1, In, Distro, Out 11, In, Par 31, Link, In, Par 32"
+  expect feeds(tab) == List.filled_by(11, i => "Out {i + 1}: Par {3 * i + 1}")
+}
+
+test "a circuit of three sockets takes six lamps at 2 per feed, and not seven" {
+  tab = open_distro(4)
+  add_lamps(tab, "Par", 7, per_feed: 2, power_from: "Distro, circuit 3 (3 free)")
+  expect tab.has_text(css("form .alert"), "Circuit 3 of Distro has only 3 free sockets")
+  expect tab.count(css(".device")) == 3
+  tab.type("How many", "6")
+  tab.click("Add")
+  expect feeds(tab) == ["Out 7: Par 1", "Out 8: Par 3", "Out 9: Par 5"]
+
+  // The full circuit and the Links that are in use aren't offered, and it starts on the distro.
+  tab.click("Add to the rig")
+  expect tab.value("Power from") == "2" and tab.value("Lamps per feed") == "1"
+  expect tab.texts(css("form option")) == [
+    "Not known yet", "Desk (3 free)", "Par 6 (1 free)",
+    "Not known yet", "Mains (5 free)", "Distro (9 free)",
+    "Distro, circuit 1 (3 free)", "Distro, circuit 2 (3 free)", "Distro, circuit 4 (3 free)",
+    "Par 2, Link", "Par 4, Link", "Par 6, Link",
+  ]
+}
+
+test "lamps are linked even if their power isn't known yet" {
+  tab = open_tab("/")
+  tab.click("New call")
+  add_lamps(tab, "Par", 6, per_feed: 3, power_from: "Not known yet")
+  expect tab.count(css(".wire.power:not(.loose)")) == 4
+  expect tab.texts(css(".loose-ends"))[0].starts_with("No cable is entered for 2 inputs.")
+  expect chain(tab, "power") == "Not entered, ?, In, Par 4, Link, In, Par 5, Link, In, Par 6"
+}
+
+test "a circuit that another tab has done away with meanwhile is refused" {
+  (tab, other) = (open_distro(4), open_tab("/"))
+  tab.click("Add to the rig")
+  tab.type("Power from", "Distro, circuit 3 (3 free)")
+  center(other, "Distro")
+  other.click("Edit its sockets")
+  other.type("Circuits", "2")
+  tab.click("Add")
+  expect tab.is_visible("That socket isn't in the rig any more.") and tab.count(css(".device")) == 3
 }

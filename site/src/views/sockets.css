@@ -1,5 +1,5 @@
 .sockets { display: grid; grid-template-columns: repeat(auto-fill, minmax(9.5rem, 1fr)); gap: 0.7rem; margin: 0.8rem 0; }
-label { margin: 0; font-size: 0.8rem; }
+.sockets :global(label) { margin: 0; font-size: 0.8rem; }
 input, select { width: 100%; min-width: 0; }
 .plugged { color: var(--line); }
 .plugged select { border-color: var(--line); color: var(--foreground); }

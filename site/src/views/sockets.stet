@@ -5,6 +5,7 @@ import ../rules/devices { DeviceId, Inlet, Outlet }
 import ../rules/rig { Refusal, Rig }
 import ../session
 import ../wording
+import ./circuits_field { CircuitsField }
 
 fn change_rig(make_change: fn(edit Rig) fails Refusal) {
   session.change(call => make_change(edit call.rig)) catch refusal {
@@ -19,6 +20,12 @@ pub view Sockets(device: DeviceId) {
     <label>
       "Name" <input value={name} on.change={change_rig(it => it.rename(device, value))}/>
     </label>
+    if session.rig.kind(device) == :distro {
+      <CircuitsField
+        count={session.rig.circuits(device)}
+        on.choose={session.change(call => call.set_circuits(device, value))}
+      />
+    }
     for inlet in session.rig.inlets(device) key inlet { <InletField inlet={inlet}/> }
     for outlet in session.rig.outlets(device) key outlet { <OutletField outlet={outlet}/> }
   </div>

@@ -1,4 +1,4 @@
-// Calls to try the page on, all from one small theater.
+// Calls to try the page on. All but the last are from one small theater.
 import ./rules/batches { Batch }
 import ./rules/calls { Call }
 import ./rules/devices { DeviceId }
@@ -10,11 +10,12 @@ pub table Sample | title: Str {
   half_dark      | "Half the stage is dark"
   no_power       | "The back truss has no power"
   two_faults     | "Two things at once"
+  tripped        | "A circuit has tripped"
 }
 
 pub fn Sample.call(self) -> Call {
-  var call = Call { rig: theater() }
-  mark(edit call, "Front", 1, 6, :working)
+  var call = Call { rig: if self == :tripped { pars() } else { theater() } }
+  if self != :tripped { mark(edit call, "Front", 1, 6, :working) }
   match self {
     :washes_out => mark(edit call, "Wash", 4, 6, :unresponsive)
     :half_dark => {
@@ -25,6 +26,11 @@ pub fn Sample.call(self) -> Call {
     :two_faults => {
       mark(edit call, "Wash", 5, 6, :unresponsive)
       mark(edit call, "Back", 2, 2, :unpowered)
+    }
+    :tripped => {
+      mark(edit call, "Par", 1, 3, :working)
+      mark(edit call, "Par", 4, 6, :unpowered)
+      mark(edit call, "Par", 7, 9, :working)
     }
   }
 
@@ -53,6 +59,22 @@ fn theater() -> Rig {
 
   add_truss(edit rig, "Wash", 6, splitter, mains)
   add_truss(edit rig, "Back", 5, splitter, mains)
+  rig
+}
+
+fn pars() -> Rig {
+  var rig = Rig()
+  desk = add(edit rig, Batch { kind: :desk, name: "Desk" })
+  mains = add(edit rig, Batch { kind: :mains, name: "Mains" })
+  distro = add(edit rig, Batch { kind: :distro, name: "Distro", circuits: 4, power_from: mains })
+  add(edit rig, Batch {
+    kind: :lamp,
+    name: "Par",
+    count: 9,
+    control_from: desk,
+    power_from: distro,
+  })
+
   rig
 }
 

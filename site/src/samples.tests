@@ -1,6 +1,6 @@
 import ./rules/advice { advise }
 
 test "each sample leaves something to test" {
-  advice = advise(Sample.all[each(0..4)].call())
+  advice = advise(Sample.all[each(0..Sample.all.size)].call())
   expect advice.next is not none
 }

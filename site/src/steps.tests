@@ -59,3 +59,17 @@ pub fn open_distro(circuits: Int) -> BrowserTab {
   add_distro(tab, "Distro", circuits: circuits)
   tab
 }
+
+// Nine pars, three to a circuit.
+pub fn open_pars() -> BrowserTab {
+  tab = open_distro(4)
+  add_lamps(tab, "Par", 9)
+  tab
+}
+
+// Eight washes, linked in fours.
+pub fn open_washes() -> BrowserTab {
+  tab = open_distro(1)
+  add_lamps(tab, "Wash", 8, per_feed: 4)
+  tab
+}

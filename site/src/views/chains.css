@@ -40,7 +40,13 @@ button.stop:not(.unmarked)::before { content: ""; width: 8px; height: 8px; borde
 
 .cable.unknown .cord, .cable.dead .cord { opacity: 0.45; }
 .cable.suspect .cord { --line: var(--suspect); }
-.cable.suspect .standing, .cable.dead .standing { color: var(--suspect-text); font-weight: 700; }
+.suspect > .standing, .dead > .standing { color: var(--suspect-text); font-weight: 700; }
+
+.circuit { display: grid; gap: 0; margin-left: 0.25rem; padding: 0.15rem 0.1rem; border: 1px solid var(--line); border-radius: 6px; font-size: 0.7rem; line-height: 1.3; }
+.circuit:hover { background: #ffffff14; }
+.circuit .plug { grid-column: span 2; color: var(--foreground); font-weight: 600; text-align: center; }
+.circuit.suspect { border: 2px solid var(--suspect); }
+.onward-circuit { display: flex; align-items: center; height: 3rem; }
 
 @media (max-width: 600px) {
   .chain { grid-template-columns: minmax(0, 1fr); }

@@ -29,7 +29,7 @@ pub view Chains(device: DeviceId) {
   for line in Line.all {
     if routes.exists(session.rig, inside(device, line)) { <Chain device={device} line={line}/> }
   }
-  <small class="muted">"Click a device to center it, or a cable to record a test of it."</small>
+  <small class="muted">"Click a device to center it, or a cable or a circuit to record a test of it."</small>
 }
 
 view Chain(device: DeviceId, line: Line) {
@@ -47,7 +47,13 @@ view Chain(device: DeviceId, line: Line) {
         <li><Stop device={device} line={line}/></li>
       }
     </ol>
-    if not branches.is_empty() {
+    for circuit in routes.circuits(session.rig, device) key circuit {
+      <div class="onward-circuit"><Circuit at={circuit}/></div>
+      <ul>
+        for inlet in branches.filter(it => circuit_before(it) == circuit) key inlet { <Hop inlet={inlet}/> }
+      </ul>
+    }
+    if not branches.is_empty() and session.rig.circuits(device) == 1 {
       <h3 class="onward">"Out to"</h3>
       <ul>
         for inlet in branches key inlet { <Hop inlet={inlet}/> }
@@ -71,7 +77,10 @@ view Stretch(device: DeviceId, line: Line) {
       <span class="stop missing">"Not entered"</span>
     }
   </li>
-  for inlet in inlets[start..end] key inlet { <Hop inlet={inlet}/> }
+  for inlet in inlets[start..end] key inlet {
+    if circuit_before(inlet) is some(circuit) { <li><Circuit at={circuit}/></li> }
+    <Hop inlet={inlet}/>
+  }
   if end < inlets.size {
     <More count={inlets.size - end} device={inlets[end].device}/>
   }
@@ -98,15 +107,32 @@ view Hop(inlet: Inlet) {
         <span class="cord"></span>
         <span class="standing">{state.label}</span>
       }
-      <menus.MenuItem on.click={session.change(call => call.record(live_at(link)))}>
-        "Tested live at the far end"
-      </menus.MenuItem>
-      <menus.MenuItem on.click={session.change(call => call.record(dead_at(link)))}>
-        "Tested dead at the far end"
-      </menus.MenuItem>
+      <Results at={link} if_live="Tested live at the far end" if_dead="Tested dead at the far end"/>
     </menus.Menu>
     <Stop device={inlet.device} line={inlet.line}/>
   </li>
+}
+
+fn circuit_before(inlet: Inlet) -> Connection? {
+  routes.circuit_behind(session.rig, try session.rig.cables.get(inlet))
+}
+
+view Circuit(at: Connection) {
+  :circuit(number) = at.part else return
+  state = standing(at)
+
+  <menus.Menu class="plain circuit {state.name}" aria-label="Record a test: {wording.connection(session.rig, at)}">
+    view label() {
+      <span class="plug">"Circuit {number}"</span>
+      <span class="standing">{state.label}</span>
+    }
+    <Results at={at} if_live="Its light is lit" if_dead="Its light is dark"/>
+  </menus.Menu>
+}
+
+view Results(at: Connection, if_live: Str, if_dead: Str) {
+  <menus.MenuItem on.click={session.change(call => call.record(live_at(at)))}>{if_live}</menus.MenuItem>
+  <menus.MenuItem on.click={session.change(call => call.record(dead_at(at)))}>{if_dead}</menus.MenuItem>
 }
 
 view Stop(device: DeviceId, line: Line) {

@@ -18,6 +18,9 @@ const below_row = 96
 // There's room for a name that runs out of its box, and for the next box's pin.
 const supply_gap = 48
 
+// A circuit's pin has a taller flag, which names it.
+const circuit_gap = 112
+
 pub data Point { x: Int, y: Int }
 
 // A lamp's place is its middle, and a box's is its top left corner. `lamps_end` is the x at which
@@ -64,8 +67,8 @@ pub fn arrange(rig: Rig) -> Layout {
 
   supplies = power_column(rig, places)
   supplies_start = lamps_end + 56 + turns.size * lane_gap
-  height =
-    max(max(grid.rows, 3) * (above_row + below_row), supplies.size * (box_height + supply_gap))
+  gap = if supplies.any(id => rig.circuits(id) > 1) { circuit_gap } else { supply_gap }
+  height = max(max(grid.rows, 3) * (above_row + below_row), supplies.size * (box_height + gap))
   for index, id in supplies {
     middle = height * (2 * index + 1) / (2 * supplies.size)
     places[id] = Point { x: supplies_start, y: middle - box_height / 2 }
@@ -94,6 +97,11 @@ fn links_leaving(rig: Rig, grid: Grid) -> Map<DeviceId, Int> {
     id => (id, cells.count((_, it) => it.row == cells[id].row and it.column > cells[id].column)),
   )
 }
+
+// A distro's breakers are in a row along its top. This is from the box's left edge to one's middle.
+pub fn breaker_x(count: Int, number: Int) -> Int { 4 + breaker_pitch(count) * (2 * number - 1) / 2 }
+
+pub fn breaker_pitch(count: Int) -> Int { (box_width - 8) / count }
 
 fn columns(cells: Map<DeviceId, Cell>) -> Int {
   cells.values().map(cell => cell.column + 1).max() else 0

@@ -34,6 +34,11 @@ text { text-anchor: middle; user-select: none; }
 .device.suspect .body { stroke: var(--suspect); stroke-width: 3.5; }
 .yoke { fill: none; stroke: #6f799b; stroke-width: 3; stroke-linecap: round; }
 .socket { fill: var(--stage); stroke: var(--line); stroke-width: 1.2; }
+.breaker rect { fill: var(--stage); stroke: #566080; }
+.breaker text { fill: #f1f3fb; font-size: 11px; font-weight: 600; }
+.breaker.narrow text { font-size: 7px; letter-spacing: -0.6px; }
+.breaker.suspect rect { fill: var(--suspect); stroke: var(--suspect); }
+.breaker.suspect text { fill: var(--stage); }
 .display, .lens { fill: #444c68; transition: fill 0.3s; }
 .beam { opacity: 0; pointer-events: none; transition: opacity 0.5s; }
 
@@ -53,7 +58,7 @@ foreignObject { overflow: visible; }
 .pin { fill: white; pointer-events: none; }
 .pin path { stroke: white; stroke-width: 1.5; }
 .pin text { fill: var(--stage); font-size: 12px; font-weight: 700; }
-.pin .doubt { font-size: 9.5px; font-weight: 400; }
+.pin .note { font-size: 9.5px; font-weight: 400; }
 .pin.fault { fill: var(--suspect-text); }
 .ripple { fill: none; stroke: white; }
 

@@ -2,6 +2,7 @@
 import page
 import unicode
 import extra/zoomable { Zoom, Zoomable }
+import ../rules/advice { Advice }
 import ../rules/routes { Connection, Part, cable, inside }
 import ../rules/devices { DeviceId, Inlet, Kind, Line }
 import ../session
@@ -20,6 +21,19 @@ live plan = layout.arrange(session.rig)
 live laid = wires.lay(session.rig, @plan)
 
 live traced = Set.of(session.centered.map(id => cables_through(id)) else [])
+
+// What a pin's flag says.
+type Message = fix | fix_unconfirmed | test
+
+live pins = find_pins(session.outlook)
+
+fn find_pins(outlook: Advice) -> Map<Connection, Message> {
+  var found = Map<Connection, Message>()
+  for at in outlook.confirmed { found[at] = :fix }
+  for at in outlook.unconfirmed { found[at] = :fix_unconfirmed }
+  if outlook.next is some(next) { found[next.at] = :test }
+  found
+}
 
 fn cables_through(id: DeviceId) -> List<Inlet> {
   chains = session.rig.inlets(id).flat_map(inlet => routes.chain(session.rig, id, inlet.line))
@@ -61,10 +75,13 @@ pub view Plot() {
         for id, place in @plan.places key id {
           <Device id={id} place={place}/>
         }
-        for culprit in session.outlook.culprits() key culprit {
-          <Pin at={culprit} is_fault={true}/>
+        for at, message in @pins key at {
+          if at.part is :circuit(number) {
+            <CircuitPin distro={at.device} number={number} message={message}/>
+          } else {
+            <Pin at={at} message={message}/>
+          }
         }
-        if session.outlook.next is some(next) { <Pin at={next.at} is_fault={false}/> }
       </svg>
     </Zoomable>
   </div>
@@ -114,11 +131,12 @@ view Device(id: DeviceId, place: Point) {
     if device.kind == :lamp {
       <Lamp name={device.name} state={status?.label else "Not marked"}/>
     } else {
-      <Rack
-        name={device.name}
-        state={status?.label else device.kind.label}
-        line={device.kind.gives}
-      />
+      <Rack name={device.name} state={status?.label else device.kind.label}>
+        if device.circuits == 1 { <Sockets line={device.kind.gives}/> }
+        for circuit in routes.circuits(session.rig, id) key circuit {
+          <Breaker at={circuit} count={device.circuits}/>
+        }
+      </Rack>
     }
   </g>
 }
@@ -138,15 +156,30 @@ view Lamp(name: Str, state: Str) {
   </foreignObject>
 }
 
-view Rack(name: Str, state: Str, line: Line) {
+view Rack(name: Str, state: Str, children: view()) {
   <rect class="target" x="-6" y="-6" width={box_width + 12} height={box_height + 12} rx="13"/>
   <rect class="body" width={box_width} height={box_height} rx="8"/>
-  for index in 0..5 {
-    <circle class="socket {line.name}" cx={24 + index * 14} cy="16" r="3.5"/>
-  }
+  children()
   <foreignObject x="3" y="21" width={box_width - 6} height={box_height - 23}>
     <Label name={name} state={state} is_long={unicode.display_width(name) > 12}/>
   </foreignObject>
+}
+
+view Sockets(line: Line) {
+  for index in 0..5 {
+    <circle class="socket {line.name}" cx={24 + index * 14} cy="16" r="3.5"/>
+  }
+}
+
+view Breaker(at: Connection, count: Int) {
+  :circuit(number) = at.part else return
+  (x, width) = (layout.breaker_x(count, number), min(20, layout.breaker_pitch(count)))
+
+  <g class="breaker" class.suspect={session.suspects.has(at)} class.narrow={count == 12}>
+    <title>{wording.connection(session.rig, at)}</title>
+    <rect x={x - width / 2} y="7" width={width} height="14" rx="2"/>
+    <text x={x} y="18">"{number}"</text>
+  </g>
 }
 
 // It's HTML, so that the browser wraps the name to fit whichever font it has.
@@ -165,7 +198,7 @@ table flag_height(kind: Kind, part: Part) -> Int {
   _       | _      => 39
 }
 
-view Pin(at: Connection, is_fault: Bool) {
+view Pin(at: Connection, message: Message) {
   place = @plan.places.get(at.device) else return
   kind = session.rig.kind(at.device)
   point = if at.part == :cable {
@@ -176,19 +209,44 @@ view Pin(at: Connection, is_fault: Bool) {
     Point { x: place.x + box_width - 10, y: place.y + 10 }
   }
 
-  top = -flag_height(kind, at.part)
-  is_unconfirmed = is_fault and session.outlook.unconfirmed.has(at)
+  <Flag point={point} top={-flag_height(kind, at.part)} message={message}/>
+}
 
-  <g class="pin" class.fault={is_fault} transform="translate({point.x} {point.y})">
+// A distro's breakers are too close together to have a flag each. So those with the same message
+// share one, and its flags stand side by side.
+view CircuitPin(distro: DeviceId, number: Int, message: Message) {
+  place = @plan.places.get(distro) else return
+  x = layout.breaker_x(session.rig.circuits(distro), number)
+  sharing =
+    Message.all.map(kind => @pins.count((at, it) => at.is_circuit_of(distro) and it == kind))
+  (before, shown) = (sharing[..Int(message)].count(it => it > 0), sharing.count(it => it > 0))
+  alike = sharing[Int(message)]
+
+  <Flag
+    point={Point { x: place.x + x, y: place.y + 2 }}
+    top={if message == :fix_unconfirmed { -57 } else { -45 }}
+    across={if sharing.sum() == 1 { 0 } else { 42 + 37 * (2 * before + 1 - shown) - x }}
+    message={message}
+    subject={if alike == 1 { "Circuit {number}" } else { "{alike} circuits" }}
+  />
+}
+
+// `top` and `across` place the flag, from the point that it stands on.
+view Flag(point: Point, top: Int, message: Message, across: Int = 0, subject: Text? = none) {
+  doubt: Text? = if message == :fix_unconfirmed { wording.not_confirmed } else { none }
+  notes = [subject, doubt].filter_map(it => it)
+  height = 21 + 12 * notes.size
+
+  <g class="pin" class.fault={message != :test} transform="translate({point.x} {point.y})">
     <circle class="ripple" r="7"/>
     <circle r="5"/>
-    <path d="M0 -5 V{top + 20}"/>
-    <rect x="-36" y={top} width="72" height={if is_unconfirmed { 33 } else { 21 }} rx="10.5"/>
-    <text y={top + 15}>
-      if is_fault { "Fix this" } else { "Test here" }
+    <path d="M0 0 L{across} {top + height - 1}"/>
+    <rect x={across - 36} y={top} width="72" height={height} rx="10.5"/>
+    <text x={across} y={top + 15}>
+      if message == :test { "Test here" } else { "Fix this" }
     </text>
-    if is_unconfirmed {
-      <text class="doubt" y={top + 27}>{wording.not_confirmed}</text>
+    for index, note in notes key index {
+      <text class="note" x={across} y={top + 27 + 12 * index}>{note}</text>
     }
   </g>
 }

@@ -1,7 +1,9 @@
 import random
 import test_tabs { BoundingBox, BrowserTab, css, open_tab, wait }
 import ../rules/call_file
+import ../rules/findings { dead_at, live_at }
 import ../rules/rig { max_name_length }
+import ../rules/routes { circuit, inside }
 import ../samples { Sample }
 import ../steps
 
@@ -48,6 +50,41 @@ test "the pin stands on the connection that's to be tested" {
 
   // What's left is the cable between the next two lamps, which are 90 apart.
   expect tab.attribute(css(".wire.suspect .core"), "d") == "M556 256 L606 256"
+}
+
+test "the plot shows which circuit is suspect, to be tested and to be fixed" {
+  tab = open_tab("/")
+  steps.open_sample(tab, "A circuit has tripped")
+  expect tab.texts(css(".breaker text")) == ["1", "2", "3", "4"]
+  expect tab.texts(css(".breaker.suspect text")) == ["2"] and tab.count(css(".device.suspect")) == 0
+  expect tab.texts(css(".pin text")) == ["Test here", "Circuit 2"]
+  (pin, breaker) =
+    (tab.bounding_box(css(".pin circle:not(.ripple)")), tab.bounding_box(css(".breaker.suspect")))
+  expect breaker.x < pin.x and pin.x + pin.width < breaker.x + breaker.width
+  steps.answer(tab, "No")
+  expect tab.texts(css(".pin text")) == ["Fix this", "Circuit 2"]
+}
+
+test "pins on several circuits of a distro don't hide each other's flags" {
+  var call = Sample.tripped.call()
+  distro = call.rig.find("Distro") else panic("the sample has a distro")
+  for number in 1..=9 { call.record(:mark(distro + number, :unpowered)) }
+  call.record(live_at(inside(distro, :power)))
+  call.record(dead_at(circuit(distro, 1)))
+  call.set_reachable(circuit(distro, 2), false)
+  tab = open_tab("/")
+  tab.store(:local, "call", call_file.write(call))
+  expect tab.texts(css(".pin text"))
+    == ["Fix this", "Circuit 1", "Fix this", "Circuit 2", "Not confirmed", "Test here", "Circuit 3"]
+
+  flags = tab.bounding_boxes(css(".pin rect"))
+  others = tab.bounding_boxes(css(".device .name"))
+  for i, flag in flags {
+    expect not (flags[..i] + others).any(it => it.overlaps(flag))
+  }
+
+  steps.answer(tab, "No")
+  expect tab.texts(css(".pin .note")) == ["2 circuits", "2 circuits", "Circuit 2", "Not confirmed"]
 }
 
 fn is_within(inner: BoundingBox, outer: BoundingBox) -> Bool {

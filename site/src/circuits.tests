@@ -32,6 +32,8 @@ test "a lit light leaves three faults, and a dark one names the breaker" {
   answer(tab, "Yes")
   expect headline(tab) == "Several faults are needed"
   expect tab.texts(css(".symptoms")) == [4, 5, 6].map(it => "Par {it} is unpowered.")
+  expect suspects(tab)
+    == [4, 5, 6].flat_map(it => ["Power cable from Distro to Par {it}", "Fuse in Par {it}"])
   expect findings(tab)[0] == "The light for circuit 2 on Distro is lit"
 
   tab.click("Undo")

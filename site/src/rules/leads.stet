@@ -1,7 +1,7 @@
 // Where to look when one fault isn't enough.
 import ./findings { Finding, clears, explains }
 import ./rig { Rig }
-import ./routes { Connection }
+import ./routes { Connection, connections }
 
 // Symptoms that any one of the suspects would cause. If there are no suspects, the other findings
 // contradict the symptom. Each of the `rivals` would cause only some of them, but another lead
@@ -23,10 +23,14 @@ pub fn find(rig: Rig, found: [Finding]) -> List<Lead> {
   claim every lead in result { lead.suspects.size > 0 or lead.symptoms.size == 1 }
   claim every lead in result { has_its_rivals(rig, found, result, lead) }
 
-  (leads, sound) = (group(rig, found), known_sound(rig, found))
-  completed = leads.map(lead => Lead { ..lead, rivals: rivals_of(rig, sound, leads, lead) })
+  (leads, sound, all) = (group(rig, found), known_sound(rig, found), connections(rig))
+  completed = leads.map(lead => Lead {
+    ..lead,
+    suspects: in_order(all, lead.suspects),
+    rivals: in_order(all, rivals_of(rig, sound, leads, lead)),
+  })
 
-  // Filling in the rivals doesn't change which symptoms are shared.
+  // Sorting the suspects and filling in the rivals doesn't change which symptoms are shared.
   prove every i, lead in completed {
     every symptom: Finding {
       is_shared(rig, completed, lead, symptom) == is_shared(rig, leads, leads[i], symptom)
@@ -40,6 +44,14 @@ pub fn find(rig: Rig, found: [Finding]) -> List<Lead> {
   }
 
   completed
+}
+
+// Puts connections in the order that a single fault's suspects have, which is that of `all`.
+fn in_order(all: [Connection], listed: List<Connection>) -> List<Connection> {
+  claim result.size == listed.size and every it: Connection { result.has(it) == listed.has(it) }
+  claim if listed.all_distinct(it => it) { result.all_distinct(it => it) }
+
+  listed.sorted_by(it => all.find(it) else all.size)
 }
 
 // Sorts the symptoms into groups that could each have one cause. The narrowest go first, so that a

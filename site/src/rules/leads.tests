@@ -1,6 +1,6 @@
-import ./findings { Reading, dead_at }
+import ./findings { Reading, Status, dead_at }
 import ./routes { cable, inside }
-import ./small_rig { a, b, c, d, desk, far, mains, near, splitter }
+import ./small_rig { Additions, a, b, c, d, desk, far, mains, near, splitter }
 
 test "symptoms that could have one cause share a lead" {
   found: List<Finding> = [
@@ -14,7 +14,7 @@ test "symptoms that could have one cause share a lead" {
       symptoms: [:mark(b, :unresponsive), :mark(c, :unresponsive)],
       suspects: [cable(b, :control)],
     },
-    Lead { symptoms: [:mark(d, :unpowered)], suspects: [inside(d, :power), cable(d, :power)] },
+    Lead { symptoms: [:mark(d, :unpowered)], suspects: [cable(d, :power), inside(d, :power)] },
   ]
 }
 
@@ -34,7 +34,22 @@ test "a symptom that one lead explains doesn't narrow another" {
 
   // A dead desk would silence Far too, but with the splitter out that says nothing against it.
   expect find(small_rig.with_near_and_far(), blackout + [no_signal]) == [
-    Lead { symptoms: [no_signal], suspects: [cable(near, :control), inside(desk, :control)] },
+    Lead { symptoms: [no_signal], suspects: [inside(desk, :control), cable(near, :control)] },
     Lead { symptoms: blackout, suspects: [inside(mains, :power)] },
   ]
+}
+
+test "a lead's suspects and rivals are in the order of a single fault's" (
+  additions: Additions,
+  marks: [(u8, Status); 4],
+) {
+  rig = small_rig.grow(additions)
+  fixtures = rig.devices.keys().filter(id => rig.kind(id).takes(:control))
+  found =
+    marks.map(((choice, status)) => Finding.mark(fixtures[Int(choice) % fixtures.size], status))
+  for lead in find(rig, found) {
+    for listed in [lead.suspects, lead.rivals] {
+      expect listed == connections(rig).filter(it => listed.has(it))
+    }
+  }
 }

@@ -134,10 +134,10 @@ test "a lead's only suspect is tested against its rivals before it's named" {
   })
 
   expect suspects(tab)[..3]
-    == ["Output of Desk", "Address or receiver of Near", "Control cable from Desk to Near"]
+    == ["Output of Desk", "Control cable from Desk to Near", "Address or receiver of Near"]
   expect tab.texts(css(".pin")) == ["Test here"] and tab.count(css(".culprit")) == 0
   tab.click("Copy notes for a ticket")
-  expect (tab.copied() else "").contains("some of lead 1:\n- Address or receiver of Near\n")
+  expect (tab.copied() else "").contains("some of lead 1:\n- Control cable from Desk to Near\n")
   expect tab.texts(css(".answer small")) == ["leaves 1 suspect", "leaves 2 suspects"]
   answer(tab, "Yes")
   expect named(tab) == ["Address or receiver of Near"]
@@ -202,8 +202,8 @@ test "a breaker isn't named until someone has looked at the distro" {
   answer(tab, "Yes")
   expect headline(tab) == "Several faults are needed"
   expect tab.texts(css(".symptoms, .suspects li")) == [
-    "Par 1 is unpowered.", "Fuse in Par 1", "Power cable from Distro to Par 1",
-    "Par 2 is unpowered.", "Fuse in Par 2", "Power cable from Distro to Par 2",
+    "Par 1 is unpowered.", "Power cable from Distro to Par 1", "Fuse in Par 1",
+    "Par 2 is unpowered.", "Power cable from Distro to Par 2", "Fuse in Par 2",
   ]
 }
 

@@ -15,7 +15,10 @@ pub fn write(call: Call) -> Text {
   for index, lead in outlook.leads {
     text.add(
       if lead.suspects.is_empty() {
-        section("Contradicted by other findings", lead.symptoms.map(it => wording.finding(rig, it)))
+        section(
+          "Contradicted by other findings",
+          lead.symptoms.map(it => "{wording.finding(rig, it)}. {wording.contradiction(call, it)}"),
+        )
       } else {
         section("Lead {index + 1}", lead.suspects.map(it => suspect(rig, outlook, it)))
       }

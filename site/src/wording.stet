@@ -1,8 +1,10 @@
 // The words that support staff read, and say to a caller.
 import ./rules/batches { Source, TooFewOutlets }
+import ./rules/calls { Call }
 import ./rules/devices { Kind, Line, Outlet }
 import ./rules/diagnosis { Verdict }
 import ./rules/findings { Finding, Reading }
+import ./rules/leads
 import ./rules/rig { Refusal, Rig, max_name_length }
 import ./rules/routes { Connection }
 
@@ -48,6 +50,12 @@ pub fn finding(rig: Rig, found: Finding) -> Text {
     :mark(device, status) => "{rig.name(device)} is {status.name}"
     :tested(reading) => answer(rig, reading)
   }
+}
+
+// Why a lead's only symptom has no suspects.
+pub fn contradiction(call: Call, symptom: Finding) -> Text {
+  newest = leads.contradiction(call.rig, call.findings, symptom) else panic("a symptom has suspects unless it's contradicted")
+  "“{finding(call.rig, newest)}” contradicts that {if symptom is :tested(_) { "test" } else { "mark" }}."
 }
 
 pub fn headline(verdict: Verdict) -> Text {

@@ -312,3 +312,20 @@ pub fn known_sound(rig: Rig, found: [Finding]) -> Set<Connection> {
 
   sound
 }
+
+// Returns the newest finding that shows live the very connection that this symptom says is dead.
+pub fn contradiction(rig: Rig, found: [Finding], symptom: Finding) -> Finding? {
+  claim if symptom.found_dead() is some(dead) {
+    match result {
+      none => not is_cleared(rig, found, dead)
+      some(newest) => any i in 0..found.size {
+        found[i] == newest
+          and clears(rig, newest, dead)
+          and every later in i + 1..found.size { not clears(rig, found[later], dead) }
+      }
+    }
+  }
+
+  dead = try symptom.found_dead()
+  found[try found.find_last_where(finding => finding.evidence(rig).sound.has(dead))]
+}

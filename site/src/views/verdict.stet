@@ -82,7 +82,8 @@ view LeadSection(number: Int, lead: Lead) {
   </p>
   match lead.suspects {
     [] => <p class="alert warning">
-      "Other findings show that everything this depends on is sound. Either a fault comes and goes, or a finding or a cable was entered wrongly."
+      {wording.contradiction(session.call, lead.symptoms[0])}
+      " Either a fault comes and goes, or a finding or a cable was entered wrongly."
     </p>
     [only] if session.outlook.culprits().has(only) => <Culprit at={only}/>
     else => <Suspects suspects={lead.suspects}/>

@@ -295,3 +295,30 @@ test "they're confirmed in their order, passing over one that can't be tested" {
   expect notes(tab).contains("Lead 1:\n- {back}\n\nLead 2:\n- {wash} (Not confirmed)\n\nFindings:")
   expect tab.is_visible("The caller has a cable tester")
 }
+
+test "a contradicted symptom names the newest finding that shows its connection live" {
+  tab = steps.open_pars()
+  steps.center(tab, "Par 1")
+  tab.click("Record a test: Control cable from Desk to Par 1")
+  tab.click("Tested dead at the far end")
+  tab.click(css(".marks button", text: "Working"))
+  steps.mark(tab, "Par 2", "Working")
+
+  // This one is newer, but says nothing of the signal.
+  if each(false, true) { steps.mark(tab, "Par 9", "Unpowered") }
+  said = "“Par 2 is working” contradicts that test."
+  expect headline(tab) == "Several faults are needed"
+  expect tab.texts(css("aside .alert"))
+    == ["{said} Either a fault comes and goes, or a finding or a cable was entered wrongly."]
+  expect notes(tab)
+    .contains("findings:\n- The control plug going into Par 1 has no signal. {said}\n")
+  tab.click("Take back: Par 2 is working")
+  expect tab.has_text(css("aside .alert"), "“Par 1 is working” contradicts")
+}
+
+test "a mark can be contradicted too" {
+  tab = open_tab("/")
+  steps.mark(tab, "Back 1", "Working")
+  steps.mark(tab, "Splitter", "Unpowered")
+  expect tab.has_text(css("aside .alert"), "“Back 1 is working” contradicts that mark.")
+}

@@ -23,6 +23,9 @@ var chosen: DeviceId? = none
 // How often a device has been centered, counting one that already was.
 pub var centerings = 0
 
+// How often another call has been opened.
+pub var openings = 0
+
 pub live can_undo = @history.can_undo()
 pub live can_redo = @history.can_redo()
 pub live call = @saved.value
@@ -91,6 +94,7 @@ pub action open(next: Call) {
 
   change(it => it = copy next)
   center(none)
+  @openings += 1
 }
 
 // Giving a device the mark that it already has takes that mark off.

@@ -16,8 +16,10 @@ var zoom = Zoom()
 
 // Whether the latest centering was by a click on the plot, which mustn't move under the pointer.
 var was_clicked = false
+var was_large = false
 
 live plan = layout.arrange(session.rig)
+live is_large = panning.is_large(@plan)
 live laid = wires.lay(session.rig, @plan)
 
 live traced = Set.of(session.centered.map(id => cables_through(id)) else [])
@@ -52,6 +54,21 @@ task follow_the_center {
   pan_to(".device.centered")
 }
 
+// A large rig opens zoomed in. That zoom would suit no small one that takes its place.
+task frame_a_large_rig {
+  restart on session.openings, @is_large
+
+  if @was_large and not @is_large { @zoom = Zoom() }
+  @was_large = @is_large
+  if not @is_large { return }
+
+  await next_draw()
+  frame = page.rect(".zoomable-frame") else return
+  picture = page.rect("#rig") else return
+  target = page.rect(".device.centered .target") else return
+  @zoom = panning.around(panning.full_size(@plan, frame), picture, target)
+}
+
 fn pan_to(device: Str) {
   if @zoom.scale <= 1.0 { return }
   picture = page.rect("#rig") else return
@@ -62,7 +79,13 @@ fn pan_to(device: Str) {
 pub view Plot() {
   <div class="plot">
     <BrushBar/>
-    <Zoomable class="frame" label="Stage plot" fills={true} zoom={edit @zoom}>
+    <Zoomable
+      class="frame"
+      label="Stage plot"
+      fills={true}
+      most={panning.most_scale(@plan)}
+      zoom={edit @zoom}
+    >
       <svg id="rig" viewBox="0 0 {@plan.width} {@plan.height}" role="group" aria-label="The rig">
         <defs>
           <linearGradient id="beam" x1="0" y1="0" x2="0" y2="1">

@@ -1,6 +1,8 @@
 import random
 import test_tabs { BoundingBox, BrowserTab, css, open_tab, wait }
+import ../rules/batches { Batch, add }
 import ../rules/call_file
+import ../rules/calls { Call }
 import ../rules/findings { dead_at, live_at }
 import ../rules/rig { max_name_length }
 import ../rules/routes { circuit, inside }
@@ -291,4 +293,74 @@ test "a click on a device that's half out of view doesn't move the plot" {
   tab.pointer_down()
   tab.pointer_up()
   expect tab.texts(css(".centered .name")) == ["Wash 2"] and picture(tab) == before
+}
+
+// Sixteen runs of twelve lamps, on two splitters and four distros. One lamp is in trouble.
+fn large_call(dead: Str) -> Text {
+  var call = samples.blank()
+  (desk, mains) = (0, 1)
+  splitters = ["Left", "Right"].map(name => add(edit call.rig, Batch {
+    kind: :splitter,
+    name,
+    control_from: desk,
+    power_from: mains,
+  }))
+
+  distros = [1, 2, 3, 4].map(it => add(edit call.rig, Batch {
+    kind: :distro,
+    name: "Distro {it}",
+    circuits: 4,
+    power_from: mains,
+  }))
+
+  for run in 0..16 {
+    _ = add(edit call.rig, Batch {
+      kind: :lamp,
+      name: "Bar {run + 1} lamp",
+      count: 12,
+      per_feed: 4,
+      control_from: splitters[run / 8],
+      power_from: distros[run / 4],
+    })
+  }
+
+  call.record(:mark(call.rig.find(dead) else panic("no such lamp"), :unpowered))
+  call_file.write(call)
+}
+
+fn is_readable(tab: BrowserTab) -> Bool {
+  is_in_view(tab, ".centered") and tab.bounding_box(css(".centered .name")).height >= 10.0
+}
+
+fn is_whole(tab: BrowserTab) -> Bool {
+  picture(tab).width <= tab.bounding_box(css(".frame")).width + 0.5
+}
+
+test "a large rig opens zoomed in on its centered device, and a small one whole" {
+  set_time_limit(120s)
+  (width, height, dead) =
+    each((1440, 900, "Bar 16 lamp 12"), (1440, 900, "Bar 1 lamp 1"), (390, 800, "Bar 11 lamp 7"))
+  tab = open_tab("/")
+  tab.resize(width, height)
+  expect is_whole(tab)
+  steps.open_file(tab, large_call(dead))
+  expect tab.texts(css(".centered .name")) == [dead] and is_readable(tab)
+  tab.reload()
+  expect is_readable(tab)
+
+  // It can be seen whole, and stays so until it's opened again.
+  for _ in 0..5 {
+    if not tab.is_disabled("Zoom out") { tab.click("Zoom out") }
+  }
+
+  tab.press("y")
+  expect is_whole(tab)
+  steps.open_file(tab, large_call(dead))
+  tab.click("Replace")
+  expect is_readable(tab)
+
+  take_steps(tab, "New call,Replace")
+  expect is_whole(tab)
+  tab.click("Undo")
+  expect is_readable(tab)
 }

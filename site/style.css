@@ -38,7 +38,7 @@ html, body { background: var(--stage); }
 
 h3 { color: var(--muted-foreground); font-size: 0.72rem; letter-spacing: 0.09em; text-transform: uppercase; }
 
-main { display: grid; grid-template: "plot" "trace" "verdict" / minmax(0, 1fr); }
+main { display: grid; grid-template: "foremost" "plot" "trace" "verdict" / minmax(0, 1fr); }
 
 /* On a wide screen everything is in sight at once, and the panels scroll by themselves. */
 @media (min-width: 960px) {

@@ -3,6 +3,8 @@ import ./rules/call_file
 import ./rules/calls { Call }
 import ./rules/findings { Finding }
 import ./rules/small_rig { a, b, c, d }
+import ./samples { Sample }
+import ./steps
 
 with test_tabs
 
@@ -12,6 +14,35 @@ test "the page fits a phone" {
   expect not tab.overflows_horizontally(css("html"))
   tab.click("Edit its sockets")
   expect not tab.overflows_horizontally(css("html"))
+}
+
+test "on a phone, the headline, the question and its answers come first, and need no scrolling" {
+  tab = open_tab("/")
+  tab.resize(390, 800)
+  plot = tab.bounding_box(css(".plot"))
+  shown = tab.bounding_boxes(css("aside h2, .question, .answer"))
+  expect shown.size == 4 and shown.all(it => it.y >= 0.0 and it.y + it.height <= min(plot.y, 800.0))
+
+  // The fault takes the question's place, and the keys go on working once an answer's button has
+  // gone.
+  for word in ["Yes", "Yes", "No"] { steps.answer(tab, word) }
+  expect tab.bounding_box(css(".culprit")).y < plot.y
+  tab.press("ctrl+z")
+  expect steps.headline(tab) == "2 suspects"
+}
+
+test "on a phone, the plot stays put as the findings change" {
+  set_time_limit(120s)
+  tab = open_tab("/")
+  tab.resize(390, 800)
+  plot = tab.bounding_box(css(".plot"))
+  for sample in Sample.all {
+    tab.store(:local, "call", call_file.write(sample.call()))
+    for key in ["y", "n", "y", "n"] {
+      expect tab.bounding_box(css(".plot")) == plot
+      tab.press(key)
+    }
+  }
 }
 
 test "a rig can be emptied, and brought back" {

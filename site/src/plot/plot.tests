@@ -2,7 +2,6 @@ import random
 import test_tabs { BoundingBox, BrowserTab, css, open_tab, wait }
 import ../rules/batches { Batch, add }
 import ../rules/call_file
-import ../rules/calls { Call }
 import ../rules/findings { dead_at, live_at }
 import ../rules/rig { max_name_length }
 import ../rules/routes { circuit, inside }

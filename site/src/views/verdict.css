@@ -8,6 +8,19 @@ aside {
   background: var(--panel);
 }
 
+.foremost, .particulars { outline: none; }
+.whereabouts { display: none; }
+
+@media (max-width: 959px) {
+  aside { display: contents; }
+  .foremost, .particulars { padding: 0 1.25rem 1rem; background: var(--panel); }
+
+  /* There's room for a long question, so that the plot stays put while lamps are marked on it. */
+  .foremost { grid-area: foremost; min-height: 26.5rem; padding-top: 1.1rem; }
+  .particulars { grid-area: verdict; }
+  .whereabouts { display: inline; }
+}
+
 h2 { margin: 0; color: var(--suspect-text); font-size: 1.6rem; }
 h2.calm { color: inherit; }
 h3 { margin: 1.4rem 0 0.4rem; }

@@ -7,50 +7,58 @@ import ../wording
 import ./clicks
 import ./suggestion { Suggestion }
 
+// On a narrow screen, its first part goes above the plot.
 pub view VerdictPanel() {
+  <aside aria-label="Diagnosis" tabindex="-1">
+    <div class="foremost" tabindex="-1"><Foremost/></div>
+    <div class="particulars" tabindex="-1">
+      if session.outlook.verdict is :one_fault(suspects) and session.outlook.culprits().is_empty() {
+        <h3>"Suspects"</h3>
+        <Suspects suspects={suspects}/>
+      }
+      for index, lead in session.outlook.leads key index {
+        <LeadSection number={index + 1} lead={lead}/>
+      }
+      <LooseEnds/>
+      <OutOfReach/>
+      <Findings/>
+    </div>
+  </aside>
+}
+
+// The headline, and what to ask or do next.
+view Foremost() {
   verdict = session.outlook.verdict
 
-  <aside aria-label="Diagnosis" tabindex="-1">
-    if session.is_unreadable {
-      <p class="alert danger" role="alert">
-        "The call that was kept in this browser couldn't be read, so this is a sample. Any change will replace that call."
-      </p>
-    } else if session.sample is some(sample) {
-      <p class="sample">"Sample call: “{sample.title}.”"</p>
-    }
-    <h2 role="status" class.calm={verdict is :no_fault}>{wording.headline(verdict)}</h2>
-    match verdict {
-      :no_fault => <HowItWorks/>
-      :one_fault(suspects) => {
-        <p class="summary">
-          if suspects.size == 1 {
-            "It's the only single fault that explains every finding."
-          } else {
-            "Any one of them would explain every finding."
-          }
-        </p>
-        <Suggestion/>
-        if session.outlook.culprits() is [culprit] {
-          <Culprit at={culprit}/>
+  if session.is_unreadable {
+    <p class="alert danger" role="alert">
+      "The call that was kept in this browser couldn't be read, so this is a sample. Any change will replace that call."
+    </p>
+  } else if session.sample is some(sample) {
+    <p class="sample">"Sample call: “{sample.title}.”"</p>
+  }
+  <h2 role="status" class.calm={verdict is :no_fault}>{wording.headline(verdict)}</h2>
+  match verdict {
+    :no_fault => <HowItWorks/>
+    :one_fault(suspects) => {
+      <p class="summary">
+        if suspects.size == 1 {
+          "It's the only single fault that explains every finding."
         } else {
-          <h3>"Suspects"</h3>
-          <Suspects suspects={suspects}/>
+          "Any one of them would explain every finding."
         }
-      }
-      :several_faults => {
-        <p class="summary">
-          "No single connection explains every finding, so they're sorted into leads."
-        </p>
-        <Suggestion/>
-        for index, lead in session.outlook.leads key index {
-          <LeadSection number={index + 1} lead={lead}/>
-        }
-      }
+      </p>
+      <Suggestion/>
+      if session.outlook.culprits() is [culprit] { <Culprit at={culprit}/> }
     }
-    <LooseEnds/>
-    <OutOfReach/>
-    <Findings/>
-  </aside>
+    :several_faults => {
+      <p class="summary">
+        "No single connection explains every finding, so they're sorted into leads."
+        <span class="whereabouts">" Those are under the plot."</span>
+      </p>
+      <Suggestion/>
+    }
+  }
 }
 
 view HowItWorks() {

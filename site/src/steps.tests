@@ -43,7 +43,13 @@ pub fn add_distro(tab: BrowserTab, name: Str, circuits: Int? = none) {
   tab.click("Add")
 }
 
-pub fn add_lamps(tab: BrowserTab, name: Str, count: Int, per_feed: Int? = none, power_from: Str? = none) {
+pub fn add_lamps(
+  tab: BrowserTab,
+  name: Str,
+  count: Int,
+  per_feed: Int? = none,
+  power_from: Str? = none,
+) {
   tab.click("Add to the rig")
   tab.type("Called", name)
   tab.type("How many", "{count}")

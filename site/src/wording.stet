@@ -54,7 +54,8 @@ pub fn finding(rig: Rig, found: Finding) -> Text {
 
 // Why a lead's only symptom has no suspects.
 pub fn contradiction(call: Call, symptom: Finding) -> Text {
-  newest = leads.contradiction(call.rig, call.findings, symptom) else panic("a symptom has suspects unless it's contradicted")
+  newest = leads.contradiction(call.rig, call.findings, symptom)
+    else panic("a symptom has suspects unless it's contradicted")
   "“{finding(call.rig, newest)}” contradicts that {if symptom is :tested(_) { "test" } else { "mark" }}."
 }
 

@@ -35,4 +35,6 @@ pub fn full_size(plan: Layout, frame: Rect) -> F64 {
 }
 
 // However large the plot is, even a phone can zoom in to its full size.
-pub fn most_scale(plan: Layout) -> F64 { max(8.0, max(F64(plan.width) / 320.0, F64(plan.height) / 200.0)) }
+pub fn most_scale(plan: Layout) -> F64 {
+  max(8.0, max(F64(plan.width) / 320.0, F64(plan.height) / 200.0))
+}

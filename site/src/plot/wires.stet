@@ -1,7 +1,9 @@
 // The line that each cable takes across the plot.
 import ../rules/devices { Inlet, Outlet }
 import ../rules/rig { Rig }
-import ./layout { Layout, Point, box_height, box_width, lamp_pitch, lamp_reach, lane_gap, lane_over }
+import ./layout {
+  Layout, Point, box_height, box_width, lamp_pitch, lamp_reach, lane_gap, lane_over,
+}
 
 // How far over their yokes two neighbors are linked. That's below every lane.
 const hop_height = 8
@@ -46,7 +48,10 @@ pub fn approach(rig: Rig, layout: Layout, inlet: Inlet) -> Point {
 fn is_hop(rig: Rig, layout: Layout, inlet: Inlet) -> Bool {
   outlet = rig.cables.get(inlet) else return false
   (from, to) = (layout.places[outlet.device], layout.places[inlet.device])
-  rig.is_link(outlet) and from.y == to.y and (from.x - to.x).abs() == lamp_pitch and rig.kind(inlet.device) == :lamp
+  rig.is_link(outlet)
+    and from.y == to.y
+    and (from.x - to.x).abs() == lamp_pitch
+    and rig.kind(inlet.device) == :lamp
 }
 
 fn control_run(rig: Rig, layout: Layout, outlet: Outlet, end: Point) -> List<Point> {
@@ -116,7 +121,8 @@ fn link_run(rig: Rig, layout: Layout, outlet: Outlet, inlet: Inlet) -> List<Poin
     some(turn) => [start, at(start.x, turn.y), turn, at(turn.x, lane)]
   }
 
-  way_out + if drop == end.x { [at(drop, lane), end] } else { [at(drop, lane), at(drop, end.y), end] }
+  way_out
+    + if drop == end.x { [at(drop, lane), end] } else { [at(drop, lane), at(drop, end.y), end] }
 }
 
 // The wire as an SVG path, with its corners rounded.

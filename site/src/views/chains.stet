@@ -29,7 +29,9 @@ pub view Chains(device: DeviceId) {
   for line in Line.all {
     if routes.exists(session.rig, inside(device, line)) { <Chain device={device} line={line}/> }
   }
-  <small class="muted">"Click a device to center it, or a cable or a circuit to record a test of it."</small>
+  <small class="muted">
+    "Click a device to center it, or a cable or a circuit to record a test of it."
+  </small>
 }
 
 view Chain(device: DeviceId, line: Line) {
@@ -50,7 +52,9 @@ view Chain(device: DeviceId, line: Line) {
     for circuit in routes.circuits(session.rig, device) key circuit {
       <div class="onward-circuit"><Circuit at={circuit}/></div>
       <ul>
-        for inlet in branches.filter(it => circuit_before(it) == circuit) key inlet { <Hop inlet={inlet}/> }
+        for inlet in branches.filter(it => circuit_before(it) == circuit) key inlet {
+          <Hop inlet={inlet}/>
+        }
       </ul>
     }
     if not branches.is_empty() and session.rig.circuits(device) == 1 {
@@ -121,7 +125,10 @@ view Circuit(at: Connection) {
   :circuit(number) = at.part else return
   state = standing(at)
 
-  <menus.Menu class="plain circuit {state.name}" aria-label="Record a test: {wording.connection(session.rig, at)}">
+  <menus.Menu
+    class="plain circuit {state.name}"
+    aria-label="Record a test: {wording.connection(session.rig, at)}"
+  >
     view label() {
       <span class="plug">"Circuit {number}"</span>
       <span class="standing">{state.label}</span>
@@ -131,8 +138,12 @@ view Circuit(at: Connection) {
 }
 
 view Results(at: Connection, if_live: Str, if_dead: Str) {
-  <menus.MenuItem on.click={session.change(call => call.record(live_at(at)))}>{if_live}</menus.MenuItem>
-  <menus.MenuItem on.click={session.change(call => call.record(dead_at(at)))}>{if_dead}</menus.MenuItem>
+  <menus.MenuItem on.click={session.change(call => call.record(live_at(at)))}>
+    {if_live}
+  </menus.MenuItem>
+  <menus.MenuItem on.click={session.change(call => call.record(dead_at(at)))}>
+    {if_dead}
+  </menus.MenuItem>
 }
 
 view Stop(device: DeviceId, line: Line) {

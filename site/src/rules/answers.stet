@@ -141,6 +141,17 @@ proof fn an_earlier_fault_explains_as_much(
   }
 }
 
+// If a lead has no suspects, there's always a finding to name as the reason.
+pub proof fn a_symptom_without_suspects_is_contradicted(rig: Rig, found: [Finding]) {
+  claim if leads.find(rig, found) returns all {
+    every lead in all {
+      if lead.suspects.is_empty() {
+        lead.symptoms is [symptom] and leads.contradiction(rig, found, symptom) is not none
+      }
+    }
+  }
+}
+
 // With several faults, nobody is told to fix something if another connection could take its place,
 // even with the help of every suspect in the other leads.
 pub proof fn nothing_can_replace_a_culprit(

@@ -97,6 +97,38 @@ pub proof fn a_dead_lamp_affects_nothing_else(rig: Rig, fault: Connection, other
   )
 }
 
+// A circuit's breaker cuts power only to what that circuit feeds, directly or onward.
+pub proof fn a_breaker_cuts_only_what_it_feeds(
+  rig: Rig,
+  distro: DeviceId,
+  number: Int,
+  other: Connection,
+) {
+  spec breaker = circuit(distro, number)
+
+  require other.line == :power and other != breaker
+
+  claim if is_dead(rig, [breaker], other) { is_fed_by(rig, other.device, distro, number) }
+
+  if not is_fed_by(rig, other.device, distro, number) {
+    holds_along_route(
+      rig,
+      other,
+      step => step.line == :power
+        and step != breaker
+        and not is_fed_by(rig, step.device, distro, number),
+    )
+  }
+}
+
+spec fn is_fed_by(rig: Rig, device: DeviceId, distro: DeviceId, number: Int) -> Bool {
+  any to, from in rig.cables {
+    from.device == distro
+      and is_on_circuit(rig, from, number)
+      and rig.hangs_from(Inlet { device, line: :power }, to)
+  }
+}
+
 // The fuse of a lamp or a splitter puts out nothing else that its receiver wouldn't.
 pub proof fn a_fuse_feeds_only_its_receiver(rig: Rig, device: DeviceId, other: Connection) {
   spec fuse = inside(device, :power)

@@ -24,6 +24,12 @@ pub fn circuit(device: DeviceId, number: Int) -> Connection {
 
 // Returns a device's circuits, in order. It has none unless it's a distro with more than one.
 pub fn circuits(rig: Rig, device: DeviceId) -> List<Connection> {
+  claim every it: Connection {
+    result.has(it) == (it.is_circuit_of(device) and exists(rig, it))
+  }
+
+  claim result.all_distinct(it => it)
+
   count = rig.circuits(device)
   if count == 1 { [] } else { List.filled_by(count, index => circuit(device, index + 1)) }
 }
@@ -165,6 +171,14 @@ proof fn sixteen_to_a_device(rig: Rig, end: Connection, found: [Connection]) {
   cables = ids.map(id => cable(id, :power)) + ids.map(id => cable(id, :control))
   insides = ids.map(id => inside(id, :power)) + ids.map(id => inside(id, :control))
   breakers = range_list(0, 12 * ids.size).map(i => circuit(ids[i / 12], i % 12 + 1))
+  prove every step in found {
+    step == end or step.part is not :circuit(_) or breakers.has(step)
+  } by {
+    if step != end and step.part is :circuit(number) and ids.find(step.device) is some(index) {
+      prove breakers[12 * index + number - 1] == step
+    }
+  }
+
   pigeonhole(found, step => step, [end] + cables + insides + breakers)
 }
 

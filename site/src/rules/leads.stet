@@ -284,17 +284,11 @@ fn for_each_symptom(rig: Rig, found: [Finding]) -> List<Lead> {
 
   sound = known_sound(rig, found)
   var leads = List<Lead>()
-  for done, symptom in found {
-    invariant cover(leads, found[..done])
-
+  for symptom in found {
     // Most findings aren't symptoms, and routes are slow to work out.
     if not symptom.is_trouble() { continue }
     suspects = causes_of(rig, symptom).filter(suspect => not sound.has(suspect))
     lead = Lead { symptoms: [symptom], suspects }
-    prove every it: Connection {
-      if clears(rig, symptom, it) { is_cleared(rig, found, it) }
-    }
-
     leads.push(lead)
   }
 

@@ -71,7 +71,6 @@ proof fn no_symptom_gives_the_answer(call: Call, symptom: Finding, cause: Connec
       prove every it in suspects { is_dead(rig, [it], next.at) }
       yes_leaves_nothing(rig, suspects, next)
     } else if asked.next_lead is some(index) {
-      prove index < asked.leads.size
       prove next.divides(rig, asked.leads[index].candidates())
       it_is_that_leads_symptom(call, asked.leads, index, next.at, symptom, cause)
       yes_leaves_nothing(rig, asked.leads[index].candidates(), next)
@@ -108,6 +107,8 @@ proof fn it_is_that_leads_symptom(
 
   if all.find_where(it => it.symptoms.has(symptom)) is some(own) {
     lead = all[own]
+
+    // Its lead has a suspect: either it has gathered several symptoms, or `cause` is one.
     prove if lead.symptoms.size == 1 { lead.suspects.has(cause) }
     prove lead.suspects.has(lead.suspects[0])
     prove own == index

@@ -11,9 +11,9 @@ A page for support staff whose calls begin with half the stage going dark. It fo
 It opens on a sample call. Answer three questions with Yes or No, and eight suspects become one.
 
 1. **Enter the rig.** Press New call, and then Add to the rig for each splitter, distro and run of lamps. They take the first free sockets, and the plot lays itself out, with every name whole. Lamps per feed links each group's power from lamp to lamp, and only its first lamp takes a socket. Power can come from the mains, a distro, one of its circuits or a lamp's Link. Edit its sockets moves a cable, changes a distro's circuits, or renames or removes a device.
-2. **Trace.** Click a device to center it, and its chains appear under the plot, plug by plug. Click along them to follow them, or on a cable or a circuit to record a test. A rig that's too large to read whole opens zoomed in on its centered device. A zoomed plot pans, at the same zoom, to a device that's centered or takes the keyboard's focus while any of it is out of view. A click on a device in the plot never moves it, though a double click zooms.
+2. **Trace.** Click a device to center it, and its chains appear under the plot, plug by plug. Click along them to follow them, or on a cable or a circuit to record a test. A rig that's too large to read whole, from about six rows of lamps, opens zoomed in on its centered device. The plot does the same when a change makes the rig that large, and shows it whole again when one makes it small. A zoomed plot pans, at the same zoom, to a device that's centered or takes the keyboard's focus while any of it is out of view. A click on a device in the plot never moves it, though a double click zooms.
 3. **Mark** lamps and splitters as working, unresponsive or unpowered.
-4. **Ask the suggested question.** If the caller has no cable tester, or can't reach something, say so and the page picks another. When one suspect is left, the page may ask one more question to confirm it. Then fix it, press Mended, and look again. On a phone, the headline and the question are above the plot.
+4. **Ask the suggested question.** If the caller has no cable tester, or can't reach something, say so and the page picks another. When one suspect is left, the page may ask one more question to confirm it. Then fix it, press Mended, and look again. On a phone, the headline and the question are above the plot, and the lists of suspects and leads are under it.
 
 The call is kept in the browser, and Undo goes back up to 200 changes. It can be saved as a file, or copied as notes for a ticket. After the findings, those say whether the caller lacks a tester, what can't be tested, and whether any cables aren't entered. `/` finds a device by name, and lists the keys.
 
@@ -44,14 +44,17 @@ The rules are in site/src/rules. These are proved, for any rig and any findings:
 
 - **Each socket holds at most one plug.** A cable joins two real sockets of the same line, and a new plug never pushes out an old one (rig.stet).
 - **No rig has a loop.** A cable between two empty sockets that fit is refused only if it would close one (rig.stet, loops.stet).
-- **A chain follows the cables.** It starts at the desk, the mains or a cable that isn't entered, passes through the device, lists no plug twice, and goes on from lamp to lamp as far as it can. Following it always ends (routes.stet).
-- **A rig behaves as described above.** Each kind of connection has a claim that says exactly when it's dead, given those just before it. A control fault never leaves anything unpowered, a lamp's lost power never affects another device, and an unpowered splitter silences what it feeds (behavior.stet).
+- **A chain follows the cables.** It starts at the desk, the mains or a cable that isn't entered, passes through the device, lists no plug twice, and goes on from lamp to lamp, by Thru or by Link, as far as it can. Following it always ends (routes.stet).
+- **A rig behaves as described above.** Each kind of connection has a claim that says exactly when it's dead, given those just before it. A control fault never leaves anything unpowered, and an unpowered splitter silences what it feeds (behavior.stet).
+- **A lamp's blown fuse affects no other device,** and nor does its power cable while its Link is empty (behavior.stet).
+- **A circuit's breaker cuts power only to what that circuit feeds,** directly or onward (behavior.stet).
 - **A single suspect explains every observation, or several faults are needed.** Once something is reported dead, the suspects are exactly the connections that would explain every finding alone, each listed once, and the verdict is "several faults" only when there's none (diagnosis.stet).
-- **Findings are kept.** A new mark replaces only what was seen by looking at that device, never a test of its cables, and a new test only a test of the same connection. Taking one back removes just that one, Mended just the reports of things that the fault would put out, and removing a device just its own findings and cables (calls.stet).
+- **Findings are kept.** A new mark replaces only what was seen by looking at that device, never a test of its cables, and a new test only a test of the same connection. Taking one back removes just that one, Mended just the reports of things that the fault would put out, and removing a device just its own findings and cables. A new number of circuits removes just the tests of that distro's circuits, and their entries under "Can't be tested" (calls.stet).
 - **Adding or renaming devices leaves the other devices and their cables in place** (batches.stet, rig.stet).
 - **The suggested test splits the suspects as evenly as any available test,** while one fault is enough. It's itself available, and there's no such suggestion only when no available test would split them (advice.stet, next_test.stet).
 - **Yes or No leaves exactly the suspects that its button counted,** while one fault is enough and there are several suspects, and they're fewer than before (answers.stet).
 - **Every symptom is in a lead.** A lead's suspects are exactly the connections that would explain all its symptoms and put out nothing that was found live. None is listed twice, or in two leads. Any one suspect from each lead would together explain every finding (leads.stet).
+- **A lead with no suspects has a finding that contradicts its symptom,** and the one that's found is the newest to show that connection live (answers.stet, leads.stet).
 - **A test that splits a lead is available, and no suspect of another lead could spoil it.** It splits its own lead's suspects and rivals as evenly as any such test, and there's none only when no lead has one that would help (advice.stet).
 - **Only a last suspect is named.** It's confirmed just when a finding says that this very connection is dead, and named as not confirmed just when none does and its test isn't available. No other single connection could take its place, even with every suspect of the other leads broken (advice.stet, answers.stet).
 - **Any other last suspect is asked about,** once no test would split a lead, and in the leads' order (advice.stet).
@@ -62,23 +65,25 @@ The proofs stop at the values that these functions return, so none says what a v
 
 These are checked as the page runs:
 
-- A saved call or a file is refused if it has a loop, two plugs in one socket, a bad name or a finding about something that isn't there. The page says that it couldn't be read.
+- A saved call or a file is refused if it has a loop, two plugs in one socket, a bad name, an impossible number of circuits, or a finding about something that isn't there, such as a circuit. The page says that it couldn't be read.
 - Before each save, the page reads what's saved. If another tab has changed that unnoticed, it shows the newer call, and says that the change wasn't made.
 - With several faults, each answer to a splitting question is tried before its button is drawn. The button counts suspects only if a lead would be left with exactly those.
 
-These are only tested, the first two on generated rigs:
+These are only tested, the first three on generated rigs, with circuits and links:
 
 - Following the questions ends at a hidden fault. With up to three, it ends at faults that explain every finding, and an answer never turns several faults into one. No confirms a last suspect, and Yes rules it out. The caller is a separate model that pushes power and signal forward from the sources.
 - After any mix of marks, wrong answers, repairs and recabling, a call reads back as it was saved, and its notes list its suspects, with "Not confirmed" where that's due.
-- Adding a run of lamps, which sockets are offered, and all that the page draws, words and saves. That includes showing "Not confirmed", panning, and keeping names clear of each other, which is tried with 24 wide letters or emoji.
+- The order of a lead's suspects, which sockets a run of lamps takes, and that a link is drawn clear of the places for names and of control cables. It may cross other power cables.
+- A call that was saved before there were circuits and links has the same suspects and question. The test has twelve such calls.
+- Which sockets are offered, and all that the page draws, words and saves. That includes showing "Not confirmed", panning and zooming, and keeping names clear of each other, which is tried with 24 wide letters or emoji.
 
 ## The code
 
-site/src/session.stet holds the open call, plot/ lays out and draws the rig, views/ has the panels, and wording.stet has the sentences. With 144 lamps, an answer took about a tenth of a second.
+site/src/session.stet holds the open call, plot/ lays out and draws the rig, views/ has the panels, and wording.stet has the sentences. With 360 lamps an answer took about a tenth of a second, or a quarter if they were all linked on one feed.
 
 It uses Stet's look, icons, dialog, menus, tabs, toasts, tooltips, shortcuts, uploads, zoomable and undo. It leaves out:
 
 - data_table, since the suspects and findings are lists of sentences, with no columns.
 - tree_view, since a lamp is in two trees at once, and the cables matter as much as the devices.
 - combobox, since a socket's select offers only empty sockets, and the shortcuts palette finds devices.
-- panes, since the three panels have to become one scrolling column on a phone.
+- panes, since the panels have to become one scrolling column on a phone.

@@ -117,11 +117,14 @@ pub fn Call.set_reachable(edit self, connection: Connection, is_reachable: Bool)
   if not is_reachable { @out_of_reach.push(connection) }
 }
 
-// Removes a device, with its cables and what's known about it. All else stays.
+// Removes a device and what's known about it, and joins up its chains. All else stays.
 pub fn Call.remove_device(edit self, device: DeviceId) {
   claim @rig.is_without(old @rig, device) and @has_tester == old @has_tester
   claim @findings == (old @findings).filter(finding => looked_at(finding)[0].device != device)
   claim @out_of_reach == (old @out_of_reach).filter(connection => connection.device != device)
+
+  // Nothing that was found about another device has to be asked again.
+  claim every finding in old @findings { finding.device() == device or @findings.has(finding) }
 
   @rig.remove(device)
   @findings.retain(finding => finding.device() != device)

@@ -148,13 +148,30 @@ pub spec fn Rig.has_circuits_changed(self, was: Rig, id: DeviceId, count: Circui
     and every other: DeviceId { other == id or @devices.get(other) == was.devices.get(other) }
 }
 
-// Removes a device, with the cables that are plugged into it.
+// Removes a device, and joins up each of its chains around it.
 pub fn Rig.remove(edit self, id: DeviceId) {
   claim @is_without(old self, id)
 
+  // A cable that wasn't plugged into the device stays where it is.
+  claim every inlet, outlet in old @cables {
+    inlet.device == id or outlet.device == id or @cables.get(inlet) == outlet
+  }
+
+  @bypass(id, :control)
+  @bypass(id, :power)
   @cables.retain((inlet, outlet) => inlet.device != id and outlet.device != id)
   @devices.retain((other, _) => other != id)
   proof old_cables_make_no_loop(old self, @devices, @cables)
+}
+
+// Hands the socket that feeds a device on this line to what that device feeds. A socket holds one
+// plug, so if there are several, only the first gets it.
+fn Rig.bypass(edit self, device: DeviceId, line: Line) {
+  inlet = Inlet { device, line }
+  source = @cables.get(inlet) else return
+  heir = @fed_inlets(device).first_where(fed => fed.line == line) else return
+  @unplug(inlet)
+  @cables[heir] = source
 }
 
 pub spec fn Rig.is_without(self, was: Rig, id: DeviceId) -> Bool {
@@ -162,13 +179,19 @@ pub spec fn Rig.is_without(self, was: Rig, id: DeviceId) -> Bool {
     @devices.get(other) == if other == id { none } else { was.devices.get(other) }
   }
 
-  has_other_cables = every inlet, outlet in was.cables {
-    inlet.device == id or outlet.device == id or @cables.get(inlet) == outlet
+  has_other_devices and every inlet: Inlet { @cables.get(inlet) == was.source_without(id, inlet) }
+}
+
+// The outlet that feeds an inlet once a device has been removed.
+spec fn Rig.source_without(self, removed: DeviceId, inlet: Inlet) -> Outlet? {
+  if inlet.device == removed { return none }
+  outlet = try @cables.get(inlet)
+  if outlet.device != removed { return outlet }
+  is_first = every to, from in @cables {
+    from.device != removed or to.line != inlet.line or outlet.number <= from.number
   }
 
-  has_other_devices
-    and has_other_cables
-    and every inlet, outlet in @cables { was.cables.get(inlet) == outlet }
+  if is_first { @cables.get(Inlet { device: removed, line: inlet.line }) } else { none }
 }
 
 // Runs a new cable between two empty sockets.

@@ -1,3 +1,5 @@
+import ./small_rig { Additions }
+
 fn out(device: DeviceId, number: Int) -> Outlet { Outlet { device, number } }
 fn control_in(device: DeviceId) -> Inlet { Inlet { device, line: :control } }
 
@@ -32,14 +34,47 @@ test "a lamp's Thru carries only control, and its Link only power" {
   expect rig.free_outlets(lamp, :power) == [] and rig.free_outlets(lamp, :control) == [out(lamp, 1)]
 }
 
-test "removing a lamp frees the sockets on both sides of it" {
+test "what a removed lamp fed takes its socket" {
   var rig = Rig()
   (desk, left, right) = (rig.add(:desk, "Desk"), rig.add(:lamp, "Left"), rig.add(:lamp, "Right"))
-  rig.plug(out(desk, 1), control_in(left))
+  rig.plug(out(desk, 3), control_in(left))
   rig.plug(out(left, 1), control_in(right))
   rig.remove(left)
-  expect rig.cables.size == 0
+  expect rig.cables.size == 1 and rig.fed_by(out(desk, 3)) == control_in(right)
   expect rig.add(:lamp, "New") != right and rig.name(right) == "Right"
+}
+
+test "of several things that a removed box fed, only the one in its lowest socket is joined" {
+  (top_kind, box_kind) = each((Kind.desk, Kind.splitter), (Kind.mains, Kind.distro))
+  line = box_kind.gives
+  var rig = Rig()
+  (top, box) = (rig.add(top_kind, "Top"), rig.add(box_kind, "Box"))
+  rig.plug(out(top, 2), Inlet { device: box, line })
+  for socket in [7, 3, 5] {
+    lamp = rig.add(:lamp, "Lamp {socket}")
+    rig.plug(out(box, socket), Inlet { device: lamp, line })
+  }
+
+  rig.remove(box)
+  expect rig.cables.size == 1 and rig.fed_by(out(top, 2))?.device == rig.find("Lamp 3")
+}
+
+test "removing a device is the same as moving its plugs by hand" (additions: Additions) {
+  before = small_rig.grow(additions)
+  for id in before.devices.keys() {
+    var by_hand = copy before, removed = copy before
+    for inlet in before.inlets(id) { by_hand.unplug(inlet) }
+    for outlet in before.outlets(id) {
+      fed = before.fed_by(outlet) else continue
+      by_hand.unplug(fed)
+      source = before.cables.get(Inlet { device: id, line: fed.line }) else continue
+      if by_hand.fed_by(source) is none { by_hand.plug(source, fed) }
+    }
+
+    removed.remove(id)
+    expect removed.cables == by_hand.cables
+    expect removed.devices.keys() == before.devices.keys().filter(other => other != id)
+  }
 }
 
 test "a name is trimmed, and can't be blank, long or another device's" {

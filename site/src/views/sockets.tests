@@ -49,5 +49,5 @@ test "removing a lamp removes its finding, and a double click removes nothing mo
   tab = open_sockets("Wash 4")
   tab.double_click("Remove Wash 4")
   expect tab.count(css(".device")) == 22 and findings(tab).size == 8
-  expect suspects(tab) == ["Control feed to Wash 5"]
+  expect suspects(tab).size == 8 and suspects(tab).last() == "Control cable from Wash 3 to Wash 5"
 }

@@ -157,21 +157,63 @@ pub fn Rig.remove(edit self, id: DeviceId) {
     inlet.device == id or outlet.device == id or @cables.get(inlet) == outlet
   }
 
+  // Removing a lamp cuts nothing off, on a line where its own cable was entered.
+  claim every inlet, _ in old @cables {
+    is_lamp = (old @devices).get(id)?.kind == :lamp
+    was_fed = (old @cables).has(Inlet { device: id, line: inlet.line })
+    if is_lamp and was_fed and inlet.device != id { @cables.has(inlet) }
+  }
+
   @bypass(id, :control)
   @bypass(id, :power)
+  spec joined = self
   @cables.retain((inlet, outlet) => inlet.device != id and outlet.device != id)
   @devices.retain((other, _) => other != id)
-  proof old_cables_make_no_loop(old self, @devices, @cables)
+  proof old_cables_make_no_loop(joined, @devices, @cables)
 }
 
 // Hands the socket that feeds a device on this line to what that device feeds. A socket holds one
 // plug, so if there are several, only the first gets it.
 fn Rig.bypass(edit self, device: DeviceId, line: Line) {
-  inlet = Inlet { device, line }
-  source = @cables.get(inlet) else return
-  heir = @fed_inlets(device).first_where(fed => fed.line == line) else return
-  @unplug(inlet)
+  claim identical(@devices, old @devices)
+  claim every inlet: Inlet {
+    inlet.line == line or @cables.get(inlet) == (old @cables).get(inlet)
+  }
+
+  // This line is then as it should be, once the cables still in the device are taken out.
+  claim every inlet: Inlet {
+    is_in_device = inlet.device == device or @cables.get(inlet)?.device == device
+    left: Outlet? = if is_in_device { none } else { @cables.get(inlet) }
+    inlet.line != line or left == (old self).source_without(device, inlet)
+  }
+
+  passed = Inlet { device, line }
+  source = @cables.get(passed) else return
+  heir = @first_fed(device, line) else return
+  @unplug(passed)
   @cables[heir] = source
+  proof bypass_makes_no_loop(old self, passed, heir, @cables)
+}
+
+// Returns the far end of the cable that's in a device's lowest-numbered outlet for this line.
+fn Rig.first_fed(self, device: DeviceId, line: Line) -> Inlet? {
+  require @devices.has(device)
+  claim if result is some(first) { first.line == line and @cables.get(first)?.device == device }
+  claim every to, from in @cables {
+    if from.device == device and to.line == line {
+      result is some(first) and @cables[first].number <= from.number
+    }
+  }
+
+  for number in 1..=@kind(device).outlets {
+    invariant every to, from in @cables {
+      from.device != device or to.line != line or from.number >= number
+    }
+
+    if @fed_by(Outlet { device, number }) is some(fed) and fed.line == line { return fed }
+  }
+
+  none
 }
 
 pub spec fn Rig.is_without(self, was: Rig, id: DeviceId) -> Bool {

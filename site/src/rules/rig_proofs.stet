@@ -16,6 +16,19 @@ proof fn old_cables_make_no_loop(
   }
 }
 
+// The heir's cable now comes from two steps nearer the source, so the old depths still rank them.
+proof fn bypass_makes_no_loop(was: Rig, passed: Inlet, heir: Inlet, cables: Map<Inlet, Outlet>) {
+  require above(was.cables, heir) == passed
+  require every to, from in cables {
+    was.cables.get(if to == heir { passed } else { to }) == from
+  }
+
+  claim every inlet, _ in cables { reaches_top(cables, inlet, was.devices.size) } by {
+    cables_lead_down(was)
+    loops.ranked_cables_end(was.devices, cables, it => was.depth(it), inlet, [])
+  }
+}
+
 proof fn new_cable_makes_no_loop(
   was: Rig,
   outlet: Outlet,

@@ -14,7 +14,7 @@ What should take the place of a removed splitter or distro that fed several thin
 
 It opens on a sample call. Answer three questions with Yes or No, and eight suspects become one.
 
-1. **Enter the rig.** Press New call, and then Add to the rig for each splitter, distro and run of lamps. They take the first free sockets, and the plot lays itself out, with every name whole. Lamps per feed links each group's power from lamp to lamp, and only its first lamp takes a socket. Power can come from the mains, a distro, one of its circuits or a lamp's Link. Edit its sockets moves a cable, changes a distro's circuits, or renames or removes a device.
+1. **Enter the rig.** Press New call, and then Add to the rig for each splitter, distro and run of lamps. They take the first free sockets, and the plot lays itself out, with every name whole. Lamps per feed links each group's power from lamp to lamp, and only its first lamp takes a socket. Power can come from the mains, a distro, one of its circuits or a lamp's Link. Edit its sockets moves a cable, changes a distro's circuits, or renames a device, or removes it and closes the gap.
 2. **Trace.** Click a device to center it, and its chains appear under the plot, plug by plug. Click along them to follow them, or on a cable or a circuit to record a test. A rig that's too large to read whole, from about six rows of lamps, opens zoomed in on its centered device. The plot does the same when a change makes the rig that large, and shows it whole again when one makes it small. A zoomed plot pans, at the same zoom, to a device that's centered or takes the keyboard's focus while any of it is out of view. A click on a device in the plot never moves it, though a double click zooms.
 3. **Mark** lamps and splitters as working, unresponsive or unpowered.
 4. **Ask the suggested question.** If the caller has no cable tester, or can't reach something, say so and the page picks another. When one suspect is left, the page may ask one more question to confirm it. Then fix it, press Mended, and look again. On a phone, the headline and the question are above the plot, and the lists of suspects and leads are under it.
@@ -55,8 +55,9 @@ The rules are in site/src/rules. These are proved, for any rig and any findings:
 - **A lamp's blown fuse affects no other device,** and nor does its power cable while its Link is empty (behavior.stet).
 - **A circuit's breaker cuts power only to what that circuit feeds,** directly or onward (behavior.stet).
 - **A single suspect explains every observation, or several faults are needed.** Once something is reported dead, the suspects are exactly the connections that would explain every finding alone, each listed once, and the verdict is "several faults" only when there's none (diagnosis.stet).
-- **Findings are kept.** A new mark replaces only what was seen by looking at that device, never a test of its cables, and a new test only a test of the same connection. Taking one back removes just that one, Mended just the reports of things that the fault would put out, and removing a device just its own findings and cables. A new number of circuits removes just the tests of that distro's circuits, and their entries under "Can't be tested" (calls.stet).
+- **Findings are kept.** A new mark replaces only what was seen by looking at that device, never a test of its cables, and a new test only a test of the same connection. Taking one back removes just that one, Mended just the reports of things that the fault would put out, and removing a device just its own findings and its entries under "Can't be tested". A new number of circuits removes just the tests of that distro's circuits, and their entries under "Can't be tested" (calls.stet).
 - **Adding or renaming devices leaves the other devices and their cables in place** (batches.stet, rig.stet).
+- **Removing a device closes the gap as described above,** and moves no cable that wasn't plugged into it. Removing a lamp cuts nothing off on a line where its own cable was entered (rig.stet).
 - **The suggested test splits the suspects as evenly as any available test,** while one fault is enough. It's itself available, and there's no such suggestion only when no available test would split them (advice.stet, next_test.stet).
 - **Yes or No leaves exactly the suspects that its button counted,** while one fault is enough and there are several suspects, and they're fewer than before (answers.stet).
 - **Every symptom is in a lead.** A lead's suspects are exactly the connections that would explain all its symptoms and put out nothing that was found live. None is listed twice, or in two leads. Any one suspect from each lead would together explain every finding (leads.stet).
@@ -81,6 +82,7 @@ These are only tested, the first three on generated rigs, with circuits and link
 - After any mix of marks, wrong answers, repairs and recabling, a call reads back as it was saved, and its notes list its suspects, with "Not confirmed" where that's due.
 - The order of a lead's suspects, which sockets a run of lamps takes, and that a link is drawn clear of the places for names and of control cables. It may cross other power cables.
 - A call that was saved before there were circuits and links has the same suspects and question. The test has twelve such calls.
+- One Undo after a removal brings back the device, every cable and every finding, in their order.
 - Which sockets are offered, and all that the page draws, words and saves. That includes showing "Not confirmed", panning and zooming, and keeping names clear of each other, which is tried with 24 wide letters or emoji.
 
 ## The code

@@ -46,29 +46,49 @@ All tabs share one call, so New call replaces it in every tab, and a change in o
 
 ## The rules, and what's proved
 
-The rules are in site/src/rules. These are proved, for any rig and any findings:
+The rules are in site/src/rules. Those in the next four lists are proved, for any rig and any findings, within these limits:
 
-- **Each socket holds at most one plug.** A cable joins two real sockets of the same line, and a new plug never pushes out an old one (rig.stet).
+- They're about the rig as it's entered, and as this page thinks a rig works. **A single dead socket isn't a fault that it knows, so a sound cable in one can be named, and even confirmed.** So can an input with no cable entered, when the fault is further up.
+- They don't cover what the page draws, or which rule a button uses. That's only tested.
+- They take the kinds of device and their sockets from devices.stet.
+- They say what an answer is, if one comes. Only finding what a connection depends on is proved never to panic.
+
+The cabling:
+
+- **Each socket holds at most one plug.** A cable joins two real sockets, both for power or both for control, and a new plug never pushes out an old one (rig.stet).
 - **No rig has a loop.** A cable between two empty sockets that fit is refused only if it would close one (rig.stet, loops.stet).
-- **A chain follows the cables.** It starts at the desk, the mains or a cable that isn't entered, passes through the device, lists no plug twice, and goes on from lamp to lamp, by Thru or by Link, as far as it can. Following it always ends (routes.stet).
-- **A rig behaves as described above.** Each kind of connection has a claim that says exactly when it's dead, given those just before it. A control fault never leaves anything unpowered, and an unpowered splitter silences what it feeds (behavior.stet).
+- **A chain follows the cables.** It starts at the desk, the mains or a cable that isn't entered, and passes through the device. It goes on from lamp to lamp, by Thru or by Link, as far as it can. It lists no plug twice, and always ends (routes.stet).
+- **Adding or renaming devices leaves the other devices and their cables in place** (batches.stet, rig.stet). That the right devices and cables are added is only tested.
+- **Removing a device closes the gap,** and moves no cable that wasn't plugged into it. Removing a lamp cuts nothing off on a line where its own cable was entered. If a splitter or a distro fed several things, only the one in its lowest-numbered socket is joined up (rig.stet).
+
+What goes dead, and what's kept:
+
+- **A connection is dead just when it's broken, or something that feeds it is dead.** A control fault never leaves anything unpowered, and an unpowered splitter silences what it feeds (behavior.stet).
 - **A lamp's blown fuse affects no other device,** and nor does its power cable while its Link is empty (behavior.stet).
 - **A circuit's breaker cuts power only to what that circuit feeds,** directly or onward (behavior.stet).
-- **A single suspect explains every observation, or several faults are needed.** Once something is reported dead, the suspects are exactly the connections that would explain every finding alone, each listed once, and the verdict is "several faults" only when there's none (diagnosis.stet).
-- **Findings are kept.** A new mark replaces only what was seen by looking at that device, never a test of its cables, and a new test only a test of the same connection. Taking one back removes just that one, Mended just the reports of things that the fault would put out, and removing a device just its own findings and its entries under "Can't be tested". A new number of circuits removes just the tests of that distro's circuits, and their entries under "Can't be tested" (calls.stet).
-- **Adding or renaming devices leaves the other devices and their cables in place** (batches.stet, rig.stet).
-- **Removing a device closes the gap as described above,** and moves no cable that wasn't plugged into it. Removing a lamp cuts nothing off on a line where its own cable was entered (rig.stet).
-- **The suggested test splits the suspects as evenly as any available test,** while one fault is enough. It's itself available, and there's no such suggestion only when no available test would split them (advice.stet, next_test.stet).
-- **Yes or No leaves exactly the suspects that its button counted,** while one fault is enough and there are several suspects, and they're fewer than before (answers.stet).
-- **Every symptom is in a lead.** A lead's suspects are exactly the connections that would explain all its symptoms and put out nothing that was found live. None is listed twice, or in two leads. Any one suspect from each lead would together explain every finding (leads.stet).
-- **A lead with no suspects has a finding that contradicts its symptom,** and the one that's found is the newest to show that connection live (answers.stet, leads.stet).
-- **A test that splits a lead is available, and no suspect of another lead could spoil it.** It splits its own lead's suspects and rivals as evenly as any such test, and there's none only when no lead has one that would help (advice.stet).
-- **Only a last suspect is named.** It's confirmed just when a finding says that this very connection is dead, and named as not confirmed just when none does and its test isn't available. No other single connection could take its place, even with every suspect of the other leads broken (advice.stet, answers.stet).
-- **Any other last suspect is asked about,** once no test would split a lead, and in the leads' order (advice.stet).
-- **A confirmed fault really is broken,** if the cabling and the findings are true, however many other connections are broken too (answers.stet).
-- **The questions come to an end, and none is asked twice,** even if the answers are wrong. Each is about one of the rig's connections that the findings haven't settled. Either answer settles it, and unsettles no other. Other changes, such as Undo or Mended, can bring a question back (progress.stet).
+- **Findings are kept,** apart from these (calls.stet):
+  - A new mark replaces what was seen by looking at that device, but never a test of its cables. A new test replaces a test of the same connection.
+  - Taking a finding back removes that one.
+  - Mended removes the reports of trouble with things that the fault would put out.
+  - Removing a device removes its own findings, and changing a distro's number of circuits removes the tests of those circuits. Their entries under "Can't be tested" go too.
 
-The proofs stop at the values that these functions return, so none says what a view draws or which function a button calls. They take the kinds of device and their sockets from devices.stet. They don't say that the leads are the fewest, or the true ones. Only finding a route is proved never to panic.
+Suspects and leads:
+
+- **A single suspect explains every observation, or several faults are needed.** Once something is reported dead, the suspects are exactly the connections that would explain every finding alone, each listed once. The page says "several faults" only when there's none (diagnosis.stet).
+- **With several faults, every symptom is in a lead.** A lead's suspects are exactly the connections that would explain all its symptoms and put out nothing that was found live. None is listed twice, or in two leads (leads.stet).
+- **One suspect from each lead would together explain every finding,** whichever are picked (leads.stet). The leads may not be the fewest, or the true ones.
+- **A lead has no suspects only if a finding contradicts its symptom.** The finding that's given is the newest to show the dead connection live (answers.stet, leads.stet).
+- **Only a last suspect is named.** It's confirmed just when a finding says that this very connection is dead. It's named as "Not confirmed" just when none does and its test isn't available (advice.stet).
+- **A confirmed fault really is broken,** however many other connections are too, if the cabling is right and every finding is still true (answers.stet).
+- **No other single connection could take a named fault's place,** even with every suspect of the other leads broken (diagnosis.stet, answers.stet). Two could, so one that's "Not confirmed" may be sound.
+
+The questions:
+
+- **While one fault is enough, the suggested test splits the suspects as evenly as any available test.** It's itself available, and one is suggested whenever an available test would split them (advice.stet, next_test.stet).
+- **Yes or No to that test leaves exactly the suspects that its button counted,** and they're fewer than before (answers.stet).
+- **With several faults, the test splits one lead's suspects and rivals.** It's the most even of the available tests that no suspect of another lead could spoil. One is suggested whenever such a test would split a lead (advice.stet).
+- **A last suspect that isn't named yet is asked about,** once no test would split a lead, and in the leads' order (advice.stet).
+- **The questions come to an end, and none is asked twice,** even if the answers are wrong. Each is about a connection that the findings haven't settled. Either answer settles it, and unsettles no other. Other changes, such as Undo or Mended, can bring a question back (progress.stet).
 
 These are checked as the page runs:
 
@@ -78,9 +98,9 @@ These are checked as the page runs:
 
 These are only tested, the first three on generated rigs, with circuits and links:
 
-- Following the questions ends at a hidden fault. With up to three, it ends at faults that explain every finding, and an answer never turns several faults into one. No confirms a last suspect, and Yes rules it out. The caller is a separate model that pushes power and signal forward from the sources.
+- If the caller can make every test, following the questions ends at a hidden fault. With up to three, it ends at faults that explain every finding. An answer never turns several faults into one. No confirms a last suspect, and Yes rules it out. The caller is a separate model that pushes power and signal forward from the sources.
 - After any mix of marks, wrong answers, repairs and recabling, a call reads back as it was saved, and its notes list its suspects, with "Not confirmed" where that's due.
-- The order of a lead's suspects, which sockets a run of lamps takes, and that a link is drawn clear of the places for names and of control cables. It may cross other power cables.
+- The order of the suspects, which sockets a run of lamps takes, and that a link is drawn clear of the places for names and of control cables. It may cross other power cables.
 - A call that was saved before there were circuits and links has the same suspects and question. The test has twelve such calls.
 - One Undo after a removal brings back the device, every cable and every finding, in their order.
 - Which sockets are offered, and all that the page draws, words and saves. That includes showing "Not confirmed", panning and zooming, and keeping names clear of each other, which is tried with 24 wide letters or emoji.

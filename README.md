@@ -6,10 +6,6 @@ A page for support staff whose calls begin with half the stage going dark. It fo
     stet test
     stet prove
 
-## An open question
-
-What should take the place of a removed splitter or distro that fed several things? They can't all have the socket that it was fed from, since a socket holds one plug. For now, the one in its lowest-numbered socket does. The others are left with no cable entered, and the page warns of that. They aren't moved to other free sockets, since the advice would then rest on cables, and circuits, that nobody reported.
-
 ## Using it
 
 It opens on a sample call. Answer three questions with Yes or No, and eight suspects become one.
@@ -30,7 +26,7 @@ All tabs share one call, so New call replaces it in every tab, and a change in o
 - The sockets of a circuit fail together, and so do those of a device that has no circuits. So one dead port, Thru or Link is blamed on the cable in it.
 - Moving a cable corrects the entry, so findings stay, and are read against the new cabling. So does changing a distro's number of circuits, but the tests of its circuits go, as do their entries under "Can't be tested".
 - Removing a lamp, a splitter or a distro *closes the gap*, for control and power separately. What it fed on a line is plugged into the socket that it was fed from, and so is on that socket's circuit. If it fed several things, only the one in its lowest-numbered socket is. If it fed nothing, the socket is left empty. Setting a socket to Nothing joins nothing.
-- Whatever else a removed device fed is left with no cable entered. That's everything on a line if its own input had no cable entered, or if it's a desk or the mains. Its own findings go, as do its entries under "Can't be tested". All others stay, and are read against the new cabling. One Undo brings it all back.
+- Whatever else a removed device fed is left with no cable entered. That's everything on a line if its own input had no cable entered, or if it's a desk or the mains. Nothing is moved to another free socket, since the advice would then rest on cables that nobody reported. Its own findings go, as do its entries under "Can't be tested". All others stay, and are read against the new cabling. One Undo brings it all back.
 - A *test* is a yes-or-no question about one connection. It's *available* unless it's been set aside, or needs a tester that the caller hasn't got.
 - A lamp passes the control signal on even when it has no power. A splitter doesn't, so a power fault can show up as unresponsive lamps.
 - A lamp's *Link* passes on the power that reaches its plug, even if its fuse has blown. It can feed any power input that isn't further up its own power chain, whichever way the control runs.

@@ -1,4 +1,8 @@
 import test_tabs { BrowserTab, css, open_tab }
+import ../rules/call_file
+import ../rules/calls { Call }
+import ../rules/small_rig { a, d, splitter }
+import ../samples { Sample }
 import ../steps { findings, headline }
 
 with test_tabs
@@ -53,4 +57,54 @@ test "a key or a command leaves a mark on, and the button beside the name takes 
 
   tab.click(css(".marks button", text: "Unresponsive"))
   expect headline(tab) == "9 suspects" and not findings(tab).has("Wash 4 is unresponsive")
+}
+
+test "whatever a device's mark was, each way to give it one leaves it with that, and all else" {
+  set_time_limit(120s)
+  (device, status) = (each(a, splitter), Status.all[each(0..Status.all.size)])
+  var call = Call { rig: small_rig.build() }
+  if Status.all.get(each(0..=Status.all.size)) is some(had) { call.record(:mark(device, had)) }
+  call.record(:mark(d, :working))
+  is_new = call.status(device) != status
+
+  tab = open_tab("/")
+  tab.store(:local, "call", call_file.write(call))
+  steps.center(tab, call.rig.name(device))
+  label = "Mark {status.name}"
+  way = each("key", "command", "plot")
+  if way == "plot" { tab.click(label) }
+  for _ in 0..2 {
+    match way {
+      "key" => tab.press("{Int(status) + 1}")
+      "command" => run_command(tab, label)
+      else => steps.center(tab, call.rig.name(device))
+    }
+
+    expected = if is_new { [:mark(d, :working), :mark(device, status)] } else { call.findings }
+    expect call_file.read(tab.stored(:local, "call") else "")?.findings == expected
+  }
+
+  // There's one step to undo if the mark was new, and otherwise none.
+  if is_new { tab.click("Undo") }
+  expect tab.is_disabled("Undo") and tab.stored(:local, "call") == call_file.write(call)
+}
+
+test "a mark that's there already keeps Redo, and doesn't replace a call that can't be read" {
+  tab = open_tab("/")
+  for key in ["y", "ctrl+z", "2"] { tab.press(key) }
+  expect not tab.is_disabled("Redo")
+
+  tab.store(:local, "call", "cut short")
+  tab.reload()
+  tab.press("2")
+  expect tab.stored(:local, "call") == "cut short"
+    and tab.has_text(css("aside"), "couldn't be read")
+}
+
+test "a tab that shows a mark which another has taken off doesn't let it seem given" {
+  tab = open_tab("/")
+  tab.store(:local, "call", call_file.write(Sample.two_faults.call()), is_heard: false)
+  tab.press("2")
+  expect tab.has_text(css(".toast"), "Another tab has changed this call")
+  expect headline(tab) == "Several faults are needed"
 }

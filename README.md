@@ -12,7 +12,7 @@ It opens on a sample call. Answer three questions with Yes or No, and eight susp
 
 1. **Enter the rig.** Press New call, and then Add to the rig for each splitter, distro and run of lamps. They take the first free sockets, and the plot lays itself out, with every name whole. Lamps per feed links each group's power from lamp to lamp, and only its first lamp takes a socket. Power can come from the mains, a distro, one of its circuits or a lamp's Link. Edit its sockets moves a cable, changes a distro's circuits, or renames a device, or removes it and closes the gap.
 2. **Trace.** Click a device to center it, and its chains appear under the plot, plug by plug. Click along them to follow them, or on a cable or a circuit to record a test. A rig that's too large to read whole, from about six rows of lamps, opens zoomed in on its centered device. The plot does the same when a change makes the rig that large, and shows it whole again when one makes it small. A zoomed plot pans, at the same zoom, to a device that's centered or takes the keyboard's focus while any of it is out of view. A click on a device in the plot never moves it, though a double click zooms.
-3. **Mark** lamps and splitters as working, unresponsive or unpowered.
+3. **Mark** lamps and splitters as working, unresponsive or unpowered. The keys 1, 2 and 3, their commands and a click on the plot only ever give a mark. If the device has it already, nothing changes, and there's no step to undo. The buttons beside the centered device's name also take a mark off.
 4. **Ask the suggested question.** If the caller has no cable tester, or can't reach something, say so and the page picks another. When one suspect is left, the page may ask one more question to confirm it. Then fix it, press Mended, and look again. On a phone, the headline and the question are above the plot, and the lists of suspects and leads are under it.
 
 The call is kept in the browser, and Undo goes back up to 200 changes. It can be saved as a file, or copied as notes for a ticket. After the findings, those say whether the caller lacks a tester, what can't be tested, and whether any cables aren't entered. `/` finds a device by name, and lists the keys.

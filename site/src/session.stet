@@ -7,7 +7,7 @@ import ./rules/advice { advise }
 import ./rules/call_file
 import ./rules/calls { Call }
 import ./rules/devices { DeviceId }
-import ./rules/findings { Finding, Reading, Status }
+import ./rules/findings { Reading, Status }
 import ./samples { Sample }
 
 live saved = storage.slot(
@@ -66,15 +66,21 @@ pub fn go_forward() {
   if @history.redo(edit later) { keep(later) }
 }
 
-fn keep(changed: Call) -> ignorable Bool {
-  // A tab that has been frozen may not have heard of another's saves. Its change can't be made to
-  // the newer call instead, since that may be about another rig.
+// A tab that has been frozen may not have heard of another's saves. Its change can't be made to the
+// newer call instead, since that may be about another rig. Returns false if there was a newer call.
+fn check_other_tabs() -> ignorable Bool {
   shown = copy @call
   @saved.read_again()
   if @call != shown {
     toasts.show("Another tab has changed this call, so that wasn't done.", kind: :warning)
     return false
   }
+
+  true
+}
+
+fn keep(changed: Call) -> ignorable Bool {
+  if not check_other_tabs() { return false }
 
   // A new finding mustn't move the center while someone is working there.
   @chosen = @centered
@@ -97,10 +103,14 @@ pub action open(next: Call) {
   @openings += 1
 }
 
-// Giving a device the mark that it already has takes that mark off.
-pub fn toggle_mark(device: DeviceId, status: Status) {
-  mark = Finding.mark(device, status)
-  change(it => if it.findings.has(mark) { it.forget(mark) } else { it.record(mark) })
+// If the device has this mark already, nothing is saved, since that would replace a call that
+// couldn't be read.
+pub fn mark(device: DeviceId, status: Status) {
+  if @call.status(device) == status {
+    check_other_tabs()
+  } else {
+    change(it => it.record(:mark(device, status)))
+  }
 }
 
 // Records the result of the suggested test.

@@ -9,7 +9,7 @@ var held: Status? = none
 pub fn apply(device: DeviceId) {
   session.center(device)
   if @held is some(status) and session.rig.kind(device).takes(:control) {
-    session.change(call => call.record(:mark(device, status)))
+    session.mark(device, status)
   }
 }
 

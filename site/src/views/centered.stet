@@ -1,7 +1,7 @@
 // The panel under the plot, about the device that's centered.
 import widgets/tabs
 import ../rules/devices { DeviceId }
-import ../rules/findings { Status }
+import ../rules/findings { Finding, Status }
 import ../session
 import ./chains { Chains }
 import ./clicks
@@ -43,6 +43,12 @@ pub view CenteredPanel() {
   </section>
 }
 
+// These buttons show which mark a device has, so pressing that one takes it off.
+fn toggle_mark(device: DeviceId, status: Status) {
+  mark = Finding.mark(device, status)
+  session.change(it => if it.findings.has(mark) { it.forget(mark) } else { it.record(mark) })
+}
+
 view Marks(device: DeviceId) {
   <div class="marks" role="group" aria-label="What the caller sees">
     for status in Status.all {
@@ -50,7 +56,7 @@ view Marks(device: DeviceId) {
         class="small {status.name}"
         aria-pressed={session.call.status(device) == status}
         data-tip={status.meaning}
-        on.click={if clicks.is_first(event) { session.toggle_mark(device, status) }}
+        on.click={if clicks.is_first(event) { toggle_mark(device, status) }}
       >
         {status.label}
       </button>

@@ -80,7 +80,7 @@ pub fn press(event: KeyEvent) {
 fn run(step: Step) {
   match step {
     :center(device) => session.center(device)
-    :mark(device, status) => session.toggle_mark(device, status)
+    :mark(device, status) => session.mark(device, status)
     :answer(is_live) => session.answer_test(is_live)
     :undo => session.go_back()
     :redo => session.go_forward()

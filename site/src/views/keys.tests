@@ -1,4 +1,4 @@
-import test_tabs { BrowserTab, css, open_tab }
+import test_tabs { BrowserTab, css, open_tab, wait }
 import ../rules/call_file
 import ../rules/calls { Call }
 import ../rules/small_rig { a, d, splitter }
@@ -74,6 +74,8 @@ test "whatever a device's mark was, each way to give it one leaves it with that,
   way = each("key", "command", "plot")
   if way == "plot" { tab.click(label) }
   for _ in 0..2 {
+    // Otherwise two clicks on the plot are a double click, which needs Chromium.
+    wait(1s)
     match way {
       "key" => tab.press("{Int(status) + 1}")
       "command" => run_command(tab, label)

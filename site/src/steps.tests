@@ -7,6 +7,7 @@ pub fn question(tab: BrowserTab) -> Text { tab.texts(css(".question"))[0] }
 pub fn suspects(tab: BrowserTab) -> List<Text> { tab.texts(css(".suspects li, .culprit strong")) }
 pub fn findings(tab: BrowserTab) -> List<Text> { tab.texts(css(".findings span")) }
 pub fn named(tab: BrowserTab) -> List<Text> { tab.texts(css(".culprit strong, .culprit .doubt")) }
+pub fn remedy(tab: BrowserTab) -> Text { tab.texts(css(".culprit p"))[0] }
 
 pub fn notes(tab: BrowserTab) -> Text {
   tab.click("Copy notes for a ticket")

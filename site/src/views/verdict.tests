@@ -322,3 +322,19 @@ test "a mark can be contradicted too" {
   steps.mark(tab, "Splitter", "Unpowered")
   expect tab.has_text(css("aside .alert"), "“Back 1 is working” contradicts that mark.")
 }
+
+test "a cable's remedy goes on to its socket, whether or not the cable is confirmed" {
+  tab = open_tab("/")
+  for word in ["Yes", "No", "No"] { answer(tab, word) }
+  expect named(tab) == ["Control cable from Splitter to Wash 1"]
+  expect steps.remedy(tab)
+    == "Push both plugs home. If that doesn't help, swap the cable. "
+      + "If a good cable doesn't help, Out 1 on Splitter may be dead, so feed Wash 1 from another socket."
+
+  for _ in 0..3 { tab.click("Undo") }
+  tab.click("The caller has a cable tester")
+  for _ in 0..3 { answer(tab, "Yes") }
+  expect named(tab) == ["Control cable from Wash 3 to Wash 4", "Not confirmed"]
+  expect steps.remedy(tab)
+    .ends_with("Thru on Wash 3 may be dead, so feed Wash 4 from another socket.")
+}

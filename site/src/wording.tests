@@ -31,3 +31,15 @@ test yes_and_no {
   inside(distro, :power)     => "The power light on Distro is lit / The power light on Distro is dark"
   circuit(distro, 2)         => "The light for circuit 2 on Distro is lit / The light for circuit 2 on Distro is dark"
 }
+
+fn to_fix(at: Connection) -> Text { remedy(small_rig.build(), at) }
+
+// Only a cable has a socket that could be to blame.
+test to_fix {
+  inside(a, :control)        => "Check its address and its mode. If they're right, it needs service."
+  inside(a, :power)          => "Check its switch. Then unplug it, and check its fuse."
+  inside(splitter, :control) => "Switch it off and on again. If that doesn't help, swap it."
+  inside(desk, :control)     => "Check the blackout key, the grand master and the output settings."
+  inside(distro, :power)     => "Have the venue's electrician find out why it's off."
+  inside(mains, :power)      => "Have the venue's electrician find out why it's off."
+}

@@ -1,5 +1,6 @@
 // These tests play whole calls on generated rigs. The caller is a model of its own, which pushes
 // power and signal forward from the sources, and shares no code with routes.stet.
+import ../wording
 import ./batches { Batch }
 import ./devices { DeviceId, Inlet, Kind, Line, Outlet }
 import ./findings { Finding, Reading, Status }
@@ -141,6 +142,32 @@ test "from one dead fixture, the advice leads to the hidden fault" (
   noticed = fixtures(call.rig).last_where(id => look_at(on, id) != :working) else return
   call.record(:mark(noticed, look_at(on, noticed)))
   expect follow_advice(edit call, on).verdict == :one_fault([fault])
+}
+
+// To the caller, a dead socket looks just like a break in the cable that it holds.
+test "whichever socket is dead, the advice ends at a remedy that names it" (
+  additions: Additions,
+  choice: u8,
+) {
+  var call = Call { rig: grow(additions) }
+  plug = pick(call.rig.cables.keys(), choice)
+  socket = call.rig.cables[plug]
+  on = switch_on(call.rig, [cable(plug.device, plug.line)])
+  noticed = fixtures(call.rig).last_where(id => look_at(on, id) != :working) else return
+  call.record(:mark(noticed, look_at(on, noticed)))
+  remedies = follow_advice(edit call, on).culprits().map(it => Text(wording.remedy(call.rig, it)))
+
+  (source, fed) = (call.rig.devices[socket.device], call.rig.devices[plug.device])
+  label: Text = match (source.kind, plug.line) {
+    (:lamp, :control) => "Thru"
+    (:lamp, :power) => "Link"
+    else => "Out {socket.number}"
+  }
+
+  expect remedies.size == 1
+  expect remedies[0].ends_with(
+    ", {label} on {source.name} may be dead, so feed {fed.name} from another socket."
+  )
 }
 
 test "with up to three faults, the advice ends at some that explain everything" (

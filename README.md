@@ -23,7 +23,7 @@ All tabs share one call, so New call replaces it in every tab, and a change in o
 
 - A *connection* is a cable with its two plugs, a circuit's breaker, or what's behind a socket: a fuse, a breaker, a receiver, the desk's output or the mains supply. Each can break, and each can be tested, a cable with a tester and the others by looking at the device. A broken one is simply dead, so flicker and missing terminators aren't modeled.
 - A distro has 1, 2, 3, 4, 6 or 12 *circuits*, which share its twelve sockets evenly, in order. With more than one, each has a breaker after the main one, and a light that's dark whenever the circuit is dead. The distro's power light tells of the main breaker alone.
-- The sockets of a circuit fail together, and so do those of a device that has no circuits. So one dead port, Thru or Link is blamed on the cable in it.
+- The sockets of a circuit fail together, and so do those of a device that has no circuits. So one dead port, Thru or Link is blamed on the cable in it. The remedy for every entered cable, confirmed or not, ends by naming its socket, and says to try another if a good cable doesn't help.
 - Moving a cable corrects the entry, so findings stay, and are read against the new cabling. So does changing a distro's number of circuits, but the tests of its circuits go, as do their entries under "Can't be tested".
 - Removing a lamp, a splitter or a distro *closes the gap*, for control and power separately. What it fed on a line is plugged into the socket that it was fed from, and so is on that socket's circuit. If it fed several things, only the one in its lowest-numbered socket is. If it fed nothing, the socket is left empty. Setting a socket to Nothing joins nothing.
 - Whatever else a removed device fed is left with no cable entered. That's everything on a line if its own input had no cable entered, or if it's a desk or the mains. Nothing is moved to another free socket, since the advice would then rest on cables that nobody reported. Its own findings go, as do its entries under "Can't be tested". All others stay, and are read against the new cabling. One Undo brings it all back.
@@ -92,9 +92,10 @@ These are checked as the page runs:
 - Before each save, the page reads what's saved. If another tab has changed that unnoticed, it shows the newer call, and says that the change wasn't made.
 - With several faults, each answer to a splitting question is tried before its button is drawn. The button counts suspects only if a lead would be left with exactly those.
 
-These are only tested, the first three on generated rigs, with circuits and links:
+These are only tested, the first four on generated rigs, with circuits and links:
 
 - If the caller can make every test, following the questions ends at a hidden fault. With up to three, it ends at faults that explain every finding. An answer never turns several faults into one. No confirms a last suspect, and Yes rules it out. The caller is a separate model that pushes power and signal forward from the sources.
+- If one socket is dead, the questions end at the cable in it, whose remedy names that socket.
 - After any mix of marks, wrong answers, repairs and recabling, a call reads back as it was saved, and its notes list its suspects, with "Not confirmed" where that's due.
 - The order of the suspects, which sockets a run of lamps takes, and that a link is drawn clear of the places for names and of control cables. It may cross other power cables.
 - A call that was saved before there were circuits and links has the same suspects and question. The test has twelve such calls.

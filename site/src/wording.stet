@@ -109,10 +109,13 @@ fn answer(rig: Rig, reading: Reading) -> Text {
   }
 }
 
-pub fn remedy(rig: Rig, at: Connection) -> Str {
+// No finding can tell a cable from the socket that it's in, so its remedy covers both.
+pub fn remedy(rig: Rig, at: Connection) -> Text {
   match (at.part, at.line, rig.kind(at.device)) {
-    (:cable, _, _) if rig.cables.has(at.inlet()) =>
-      "Push both plugs home. If that doesn't help, swap the cable."
+    (:cable, _, _) if rig.cables.get(at.inlet()) is some(socket) =>
+      "Push both plugs home. If that doesn't help, swap the cable. If a good cable doesn't help, "
+        + "{outlet(rig, socket)} on {rig.name(socket.device)} may be dead, "
+        + "so feed {rig.name(at.device)} from another socket."
     (:cable, _, _) =>
       "No cable has been entered here. Ask whether it's plugged in, and what it comes from."
     (:circuit(_), _, _) => "Unplug what's on this circuit, and reset its breaker once. If it trips again, call the venue's electrician."

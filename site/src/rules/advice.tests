@@ -155,7 +155,7 @@ test "whichever socket is dead, the advice ends at a remedy that names it" (
   on = switch_on(call.rig, [cable(plug.device, plug.line)])
   noticed = fixtures(call.rig).last_where(id => look_at(on, id) != :working) else return
   call.record(:mark(noticed, look_at(on, noticed)))
-  remedies = follow_advice(edit call, on).culprits().map(it => Text(wording.remedy(call.rig, it)))
+  remedies = follow_advice(edit call, on).culprits().map(it => wording.remedy(call.rig, it))
 
   (source, fed) = (call.rig.devices[socket.device], call.rig.devices[plug.device])
   label: Text = match (source.kind, plug.line) {

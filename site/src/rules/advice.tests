@@ -219,6 +219,25 @@ test "however many things are broken, the questions end at faults that really ar
   expect named.all(fault => broken.has(fault)) and fits(call, named)
 }
 
+test "as faults are mended in turn, the rest stay confirmed, and every finding stays true" (
+  additions: Additions,
+  choices: [u8; 3],
+  first: u8,
+) {
+  var call = Call { rig: grow(additions) }
+  var broken = choices.map(choice => pick(connections(call.rig), choice))
+  on = switch_on(call.rig, broken)
+  for id in fixtures(call.rig) { call.record(:mark(id, look_at(on, id))) }
+  var waiting = follow_advice(edit call, on).confirmed
+  while not waiting.is_empty() {
+    fault = pick(waiting, first)
+    call.mend(fault)
+    broken.retain(it => it != fault)
+    waiting.retain(it => it != fault)
+    expect Set.of(advise(call).confirmed) == Set.of(waiting) and fits(call, broken)
+  }
+}
+
 // Far could be out because of the desk or the mains, so it's no evidence against either.
 test "a symptom that another lead could explain doesn't get a suspect named as the fault" {
   found: List<Finding> = [

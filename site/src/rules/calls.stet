@@ -2,6 +2,7 @@
 import json { Json }
 import ./devices { CircuitCount, DeviceId }
 import ./findings { Finding, Reading, Status, explains, is_dead }
+import ./leads { is_cleared }
 import ./rig { Rig }
 import ./routes { Connection, inside }
 
@@ -90,6 +91,11 @@ pub fn Call.mend(edit self, fault: Connection) {
   claim every finding in old @findings { finding.is_trouble() or @findings.has(finding) }
   claim every finding in @findings {
     not (finding.is_trouble() and explains(@rig, [fault], finding))
+  }
+
+  // Whatever was found live is still known to be, and nothing else is taken to be.
+  claim every it: Connection {
+    is_cleared(@rig, @findings, it) == is_cleared(@rig, old @findings, it)
   }
 
   @findings =

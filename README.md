@@ -37,6 +37,7 @@ All tabs share one call, so New call replaces it in every tab, and a change in o
 - An answer can move a symptom to another lead. If that would change what's left of the lead being tested, the button says "regroups the leads" in place of a count.
 - A *last suspect* is alone, or alone in a lead with no rivals. It's *confirmed* when a finding says that this very connection is dead: a test of it, or its own device marked unpowered (for a fuse) or unresponsive (for a receiver). It's then *named*, with "Fix this", a remedy and Mended.
 - Until then it's only a suspect, and its question is asked under "Confirm it". If that test isn't available, it's named with "Not confirmed" beside it, in the panel, on the plot and in the notes.
+- Mended clears the trouble that its fault explains, as one step to undo. An unresponsive device has power, so that mark becomes "The display on Wash 4 is lit", or "The power light on Splitter is lit", and the device is then unmarked. That's an ordinary finding, which a new mark replaces.
 - Questions that split suspects come first, and then the leads are confirmed in their order. They're numbered afresh after each finding, with the narrowest symptom first, so a lead's number can change.
 - If findings contradict each other, as when a dead cable feeds a working lamp, the page says that several faults are needed, and adds that one comes and goes or something was entered wrongly. The panel and the notes name the newest finding that shows the dead connection live.
 
@@ -65,8 +66,9 @@ What goes dead, and what's kept:
 - **Findings are kept,** apart from these (calls.stet):
   - A new mark replaces what was seen by looking at that device, but never a test of its cables. A new test replaces a test of the same connection.
   - Taking a finding back removes that one.
-  - Mended removes the reports of trouble with things that the fault would put out.
+  - Mended removes the reports of trouble with things that the fault would put out. An unresponsive mark among them leaves a lit display or power light in its place, unless that finding is there already.
   - Removing a device removes its own findings, and changing a distro's number of circuits removes the tests of those circuits. Their entries under "Can't be tested" go too.
+- **Mended never forgets that something was found live,** and takes nothing else to be live (calls.stet).
 
 Suspects and leads:
 
@@ -92,10 +94,11 @@ These are checked as the page runs:
 - Before each save, the page reads what's saved. If another tab has changed that unnoticed, it shows the newer call, and says that the change wasn't made.
 - With several faults, each answer to a splitting question is tried before its button is drawn. The button counts suspects only if a lead would be left with exactly those.
 
-These are only tested, the first four on generated rigs, with circuits and links:
+These are only tested, the first five on generated rigs, with circuits and links:
 
 - If the caller can make every test, following the questions ends at a hidden fault. With up to three, it ends at faults that explain every finding. An answer never turns several faults into one. No confirms a last suspect, and Yes rules it out. The caller is a separate model that pushes power and signal forward from the sources.
 - If one socket is dead, the questions end at the cable in it, whose remedy names that socket.
+- If the findings are true, mending one confirmed fault leaves the others confirmed.
 - After any mix of marks, wrong answers, repairs and recabling, a call reads back as it was saved, and its notes list its suspects, with "Not confirmed" where that's due.
 - The order of the suspects, which sockets a run of lamps takes, and that a link is drawn clear of the places for names and of control cables. It may cross other power cables.
 - A call that was saved before there were circuits and links has the same suspects and question. The test has twelve such calls.

@@ -1,7 +1,8 @@
 // A call as text, for the browser's storage and for files.
 import json
 import ./calls { Call }
-import ./routes { exists }
+import ./findings { dead_at }
+import ./routes { exists, inside }
 
 pub fn write(call: Call) -> Text { json.encode(call) }
 
@@ -21,7 +22,17 @@ fn has_sound_notes(call: Call) -> Bool {
       :tested(reading) => reading.at
     }
 
-    if exists(call.rig, subject) { replayed.record(finding) }
+    if not exists(call.rig, subject) { continue }
+
+    // The page keeps a dark display as a mark, but a file may have it as a test. That mustn't
+    // replace the lit one that Mended can leave before it.
+    is_dark_display = finding == dead_at(inside(subject.device, :power))
+      and call.rig.kind(subject.device).takes(:control)
+    if is_dark_display and not replayed.findings.has(finding) {
+      replayed.findings.push(finding)
+    } else {
+      replayed.record(finding)
+    }
   }
 
   for connection in call.out_of_reach {

@@ -1,4 +1,4 @@
-import ./findings { dead_at }
+import ./findings { Finding, dead_at, live_at }
 import ./small_rig { Additions, a, b }
 
 test "a call reads back as it was written" (additions: Additions) {
@@ -86,4 +86,26 @@ test "so is one that tests or sets aside a circuit that isn't there" {
   )
 
   expect (read(with_circuits(kind, count, rest)) is not none) == is_there
+}
+
+test "a call reads back when mending leaves a display both lit and dark" {
+  display = routes.inside(a, :power)
+  given = Call { rig: small_rig.build(), findings: [:mark(a, :unresponsive), dead_at(display)] }
+  var call = read(write(given)) else panic("the file was refused")
+  call.mend(routes.cable(a, :control))
+  expect call.findings == [live_at(display), dead_at(display)]
+  expect read(write(call)) == call
+}
+
+test "any other two tests of one connection are refused" {
+  (display, lead) = (routes.inside(a, :power), routes.cable(a, :power))
+  breaker = routes.inside(small_rig.distro, :power)
+  found: List<Finding> = each(
+    [dead_at(display), live_at(display)],
+    [dead_at(display), dead_at(display)],
+    [live_at(lead), dead_at(lead)],
+    [live_at(breaker), dead_at(breaker)],
+  )
+
+  expect read(write(Call { rig: small_rig.build(), findings: found })) is none
 }

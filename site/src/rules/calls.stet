@@ -1,7 +1,7 @@
 // Everything that's known about one support call.
 import json { Json }
 import ./devices { CircuitCount, DeviceId }
-import ./findings { Finding, Reading, Status, explains, is_dead }
+import ./findings { Finding, Reading, Status, explains, is_dead, live_at }
 import ./leads { is_cleared }
 import ./rig { Rig }
 import ./routes { Connection, inside }
@@ -83,9 +83,11 @@ pub fn Call.forget(edit self, finding: Finding) {
 }
 
 // Forgets the trouble that this fault explained, since those things have to be looked at again.
+// An unresponsive device has power, so that much is kept in its mark's place.
 pub fn Call.mend(edit self, fault: Connection) {
   claim identical(self, Call { ..old self, findings: @findings })
-  claim @findings == (old @findings).filter(finding => not puts_out(@rig, fault, finding))
+  claim @findings
+    == (old @findings).filter_map(finding => left_by_mending(old self, fault, finding))
 
   // What was found working stays, and no trouble that the fault explains does.
   claim every finding in old @findings { finding.is_trouble() or @findings.has(finding) }
@@ -98,8 +100,22 @@ pub fn Call.mend(edit self, fault: Connection) {
     is_cleared(@rig, @findings, it) == is_cleared(@rig, old @findings, it)
   }
 
-  @findings =
-    @findings.filter(finding => not (finding.evidence(@rig).blamed?.has(fault) else false))
+  @findings = @findings.filter_map(finding => {
+    if not (finding.evidence(@rig).blamed?.has(fault) else false) { return finding }
+    :mark(device, :unresponsive) = finding else return none
+    lit = live_at(inside(device, :power))
+    if @findings.has(lit) { none } else { lit }
+  })
+}
+
+// Returns what stands in a finding's place once this fault is mended.
+spec fn left_by_mending(call: Call, fault: Connection, finding: Finding) -> Finding? {
+  match finding {
+    _ if not puts_out(call.rig, fault, finding) => finding
+    :mark(device, :unresponsive) if not call.findings.has(live_at(inside(device, :power))) =>
+      live_at(inside(device, :power))
+    else => none
+  }
 }
 
 // Whether this fault is enough to put out what the finding says is dead.

@@ -25,7 +25,14 @@ test "a second look at the same thing replaces the first" {
 test "mending a fault forgets only the trouble that it caused" {
   var call = call_with([:mark(a, :working), :mark(c, :unresponsive), :mark(d, :unpowered)])
   call.mend(cable(b, :control))
-  expect call.findings == [:mark(a, :working), :mark(d, :unpowered)]
+  expect call.findings == [:mark(a, :working), live_at(inside(c, :power)), :mark(d, :unpowered)]
+}
+
+test "if a lamp's display is already known to be lit, mending just takes its mark off" {
+  rest: List<Finding> = [:mark(a, :working), live_at(inside(c, :power))]
+  var call = call_with([Finding.mark(c, :unresponsive)] + rest)
+  call.mend(cable(b, :control))
+  expect call.findings == rest
 }
 
 test "a removed device takes its findings with it" {
@@ -52,7 +59,7 @@ test "mending the mains forgets all that it fed, through the splitter too" {
     dead_at(inside(small_rig.desk, :control)),
   ])
   call.mend(inside(small_rig.mains, :power))
-  expect call.findings == [dead_at(inside(small_rig.desk, :control))]
+  expect call.findings == [live_at(inside(b, :power)), dead_at(inside(small_rig.desk, :control))]
 }
 
 test "a new number of circuits forgets the tests of that distro's circuits, and nothing else" {

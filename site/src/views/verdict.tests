@@ -23,7 +23,7 @@ test "three answers take eight suspects down to one, which is then mended" {
   expect suspects(tab) == ["Control cable from Wash 1 to Wash 2"]
   tab.click("Mended: Control cable from Wash 1 to Wash 2")
   expect headline(tab) == "Nothing is reported dead"
-  expect findings(tab).size == 8
+  expect findings(tab).size == 11
 }
 
 test "a test that can't be made gives way to the next most even" {

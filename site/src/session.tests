@@ -26,6 +26,23 @@ test "a new call asks before it replaces any work, and can be undone" {
   expect headline(tab) == "Nothing is reported dead"
 }
 
+test "whatever would replace a call, the dialog says when Undo stops bringing it back" {
+  tab = open_tab("/")
+  answer(tab, "No")
+  match each("new", "sample", "file") {
+    "new" => tab.click("New call")
+    "sample" => open_sample(tab, "Two things at once")
+    else => steps.open_file(tab, call_file.write(Sample.tripped.call()))
+  }
+
+  expect tab.texts(css("dialog h2, dialog p")) == [
+    "Replace this call?",
+    "Its rig and its findings will go, in every tab. Undo can bring them back until you leave the page, change the call in another tab, or make 200 more changes. To keep them, cancel and save the call as a file.",
+  ]
+  tab.click("Cancel")
+  expect headline(tab) == "4 suspects"
+}
+
 test "Undo can't erase what another tab has done" {
   (tab, other) = (open_tab("/"), open_tab("/"))
   answer(tab, "No")

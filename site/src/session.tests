@@ -43,6 +43,51 @@ test "whatever would replace a call, the dialog says when Undo stops bringing it
   expect headline(tab) == "4 suspects"
 }
 
+type Meanwhile = reload | change_elsewhere | look_elsewhere | changes(Int)
+
+test "Undo brings a replaced call back, unless something that the dialog warned of has happened" {
+  set_time_limit(120s)
+  tab = open_tab("/")
+  answer(tab, "No")
+  replaced = tab.stored(:local, "call")
+  open_sample(tab, "Two things at once")
+  warning = tab.texts(css("dialog p"))[0]
+  tab.click("Replace")
+
+  var steps_back = 1
+  meanwhile: Meanwhile =
+    each(:reload, :change_elsewhere, :look_elsewhere, :changes(199), :changes(200))
+  was_warned = match meanwhile {
+    :reload => {
+      tab.reload()
+      warning.contains("leave the page")
+    }
+    :change_elsewhere => {
+      steps.add_lamps(open_tab("/"), "Spot", 1)
+      warning.contains("change the call in another tab")
+    }
+    // The centered lamp is unresponsive already, so none of these changes the call.
+    :look_elsewhere => {
+      other = open_tab("/")
+      for key in ["2", "[", "p"] { other.press(key) }
+      other.reload()
+      false
+    }
+    :changes(count) => {
+      for index in 0..count {
+        tab.press(if index % 2 == 0 { "1" } else { "3" })
+      }
+
+      steps_back += count
+      warning.contains("make {count} more changes")
+    }
+  }
+
+  for _ in 0..steps_back { tab.press("ctrl+z") }
+  is_lost = tab.stored(:local, "call") != replaced
+  expect is_lost == was_warned
+}
+
 test "Undo can't erase what another tab has done" {
   (tab, other) = (open_tab("/"), open_tab("/"))
   answer(tab, "No")

@@ -17,7 +17,7 @@ It opens on a sample call. Answer three questions with Yes or No, and eight susp
 
 The call is kept in the browser, and Undo goes back up to 200 changes. It can be saved as a file, or copied as notes for a ticket. After the findings, those say whether the caller lacks a tester, what can't be tested, and whether any cables aren't entered. `/` finds a device by name, and lists the keys.
 
-All tabs share one call, so New call replaces it in every tab, and a change in one empties the others' Undo. A browser's crash may lose the last minute, and a reload loses a name that's half typed.
+All tabs share one call, so New call replaces it in every tab, and a change in one empties the others' Undo. The dialog that asks before a call is replaced gives those limits. A browser's crash may lose the last minute, and a reload loses a name that's half typed.
 
 ## How it thinks a rig works
 

@@ -10,6 +10,8 @@ import ./rules/devices { DeviceId }
 import ./rules/findings { Reading, Status }
 import ./samples { Sample }
 
+const max_undo_steps = 200
+
 live saved = storage.slot(
   "call",
   Sample.washes_out.call(),
@@ -17,7 +19,7 @@ live saved = storage.slot(
   on.outside_change: @history.clear(),
 )
 
-var history = undo.History<Call>.new(max_steps: 200)
+var history = undo.History<Call>.new(max_steps: max_undo_steps)
 var chosen: DeviceId? = none
 
 // How often a device has been centered, counting one that already was.
@@ -94,7 +96,9 @@ pub action open(next: Call) {
 
   is_untouched = @call == samples.blank() or @sample is not none
   if not is_untouched {
-    detail = "Its rig and its findings will go. Undo can bring them back until you leave the page."
+    detail = "Its rig and its findings will go, in every tab. Undo can bring them back until you "
+      + "leave the page, change the call in another tab, or make {max_undo_steps} more changes. "
+      + "To keep them, cancel and save the call as a file."
     if not await dialog.confirm("Replace this call?", detail: detail, accept: "Replace") { return }
   }
 

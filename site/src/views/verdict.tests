@@ -51,6 +51,43 @@ test "the page says so when no test that can be made would help" {
   expect tab.has_text(css(".suggestion"), "No test that they can make")
 }
 
+test "with one fault, it says that none would narrow this down" {
+  tab = open_tab("/")
+  tab.click("The caller has a cable tester")
+  for _ in 0..2 { answer(tab, "Yes") }
+  expect question(tab) == "Does Wash 3 follow the desk?"
+  tab.click("They can't test that")
+  expect headline(tab) == "2 suspects"
+  expect tab.texts(css(".suggestion p")) == [
+    "No test that they can make would narrow this down. Mark more lamps, or try swapping the suspects one at a time.",
+  ]
+}
+
+test "with several, it says only that none is sure to, since a look at a lamp still may" {
+  tab = open_tab("/")
+  tab.click("New call")
+  steps.add_lamps(tab, "Spot", 3, per_feed: 2)
+  steps.mark(tab, "Spot 2", "Unpowered")
+  steps.mark(tab, "Spot 3", "Unresponsive")
+  tab.click("The caller has a cable tester")
+  expect question(tab) == "Is the display on Spot 1 lit?"
+  tab.click("They can't test that")
+  expect question(tab).starts_with("Does Desk show")
+  answer(tab, "Yes")
+  expect lead_sizes(tab) == [3, 4]
+  expect tab.texts(css(".suggestion p")) == [
+    "No test that they can make is sure to split a lead. Marking more lamps may still narrow this down. Or try swapping the suspects one at a time.",
+  ]
+
+  steps.mark(tab, "Spot 1", "Working")
+  expect lead_sizes(tab) == [2, 3]
+}
+
+fn lead_sizes(tab: BrowserTab) -> List<Int> {
+  sections = notes(tab).split_text("\n\n").list()
+  sections.filter(it => it.starts_with("Lead ")).map(it => it.lines().size - 1)
+}
+
 test "a wrong answer can be taken back" {
   tab = open_tab("/")
   answer(tab, "No")

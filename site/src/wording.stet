@@ -1,10 +1,12 @@
 // The words that support staff read, and say to a caller.
+import ./rules/advice { advise, is_available }
 import ./rules/batches { Source, TooFewOutlets }
 import ./rules/calls { Call }
 import ./rules/devices { Kind, Line, Outlet }
 import ./rules/diagnosis { Verdict }
 import ./rules/findings { Finding, Reading }
 import ./rules/leads
+import ./rules/next_test { worst_case }
 import ./rules/rig { Refusal, Rig, max_name_length }
 import ./rules/routes { Connection }
 
@@ -88,6 +90,20 @@ pub fn question(rig: Rig, at: Connection) -> Text {
     (:inside, :control, _) => "Is the signal light on {name} lit?"
     (:inside, :power, :lamp) => "Is the display on {name} lit?"
     (:inside, :power, _) => "Is the power light on {name} lit?"
+  }
+}
+
+// What to say when there are suspects to choose among, and no question to ask.
+pub fn no_question(_: Verdict) -> Str {
+  "No test that they can make would narrow this down. Mark more lamps, or try swapping the suspects one at a time."
+}
+
+// Nobody is told that no test would help while there's one that tells two suspects apart.
+pub proof fn no_useful_test_is_denied(call: Call, at: Connection) {
+  claim if advise(call) returns told and told.next is none and is_available(call, at) {
+    if no_question(told.verdict).starts_with("No test that they can make would") {
+      worst_case(call.rig, told.suspects(), at) == told.suspects().size
+    }
   }
 }
 

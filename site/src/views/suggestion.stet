@@ -35,9 +35,7 @@ pub view Suggestion() {
       <p>"They can't make the test that would settle this."</p>
     } else {
       <h3>"Test next"</h3>
-      <p>
-        "No test that they can make would narrow this down. Mark more lamps, or try swapping the suspects one at a time."
-      </p>
+      <p>{wording.no_question(session.outlook.verdict)}</p>
     }
     <label>
       <input

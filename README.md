@@ -31,7 +31,7 @@ All tabs share one call, so New call replaces it in every tab, and a change in o
 - A lamp passes the control signal on even when it has no power. A splitter doesn't, so a power fault can show up as unresponsive lamps.
 - A lamp's *Link* passes on the power that reaches its plug, even if its fuse has blown. It can feed any power input that isn't further up its own power chain, whichever way the control runs.
 - An input with no cable entered is taken to have a feed of its own, and the page warns of that.
-- When several faults are needed, the symptoms are sorted into *leads* that could each have one cause. These are one way to explain the findings, and not always the one with the fewest faults. The test then splits one lead's suspects, and is chosen among those that the other leads' faults couldn't spoil.
+- When several faults are needed, the symptoms are sorted into *leads* that could each have one cause. These are one way to explain the findings, and not always the one with the fewest faults. The test then splits one lead's suspects, and is chosen among those that the other leads' faults couldn't spoil. If there's none, the page says only that no test is sure to split a lead, since marking more lamps may still help.
 - Suspects are listed in the order that their devices were added, with power before control, and a cable before what's behind it. A lead's are too.
 - A symptom that could be from either of two leads joins one that already explains it, if there is one so far, and otherwise the first that could. It's no evidence against either, so the connections that only such symptoms rule out are listed under the lead as *rivals*. They're split and counted along with its suspects, and no fault is named in a lead that has any.
 - An answer can move a symptom to another lead. If that would change what's left of the lead being tested, the button says "regroups the leads" in place of a count.
@@ -43,7 +43,7 @@ All tabs share one call, so New call replaces it in every tab, and a change in o
 
 ## The rules, and what's proved
 
-The rules are in site/src/rules. Those in the next four lists are proved, for any rig and any findings, within these limits:
+The rules are in site/src/rules, but for one about wording. Those in the next four lists are proved, for any rig and any findings, within these limits:
 
 - They're about the rig as it's entered, and as this page thinks a rig works. **A single dead socket isn't a fault that it knows, so a sound cable in one can be named, and even confirmed.** So can an input with no cable entered, when the fault is further up.
 - They don't cover what the page draws, or which rule a button uses. That's only tested.
@@ -85,6 +85,7 @@ The questions:
 - **While one fault is enough, the suggested test splits the suspects as evenly as any available test.** It's itself available, and one is suggested whenever an available test would split them (advice.stet, next_test.stet).
 - **Yes or No to that test leaves exactly the suspects that its button counted,** and they're fewer than before (answers.stet).
 - **With several faults, the test splits one lead's suspects and rivals.** It's the most even of the available tests that no suspect of another lead could spoil. One is suggested whenever such a test would split a lead (advice.stet).
+- **The sentence "No test that they can make would narrow this down" is chosen only when no available test tells two suspects apart** (wording.stet).
 - **A last suspect that isn't named yet is asked about,** once no test would split a lead, and in the leads' order (advice.stet).
 - **The questions come to an end, and none is asked twice,** even if the answers are wrong. Each is about a connection that the findings haven't settled. Either answer settles it, and unsettles no other. Other changes, such as Undo or Mended, can bring a question back (progress.stet).
 

@@ -94,8 +94,10 @@ pub fn question(rig: Rig, at: Connection) -> Text {
 }
 
 // What to say when there are suspects to choose among, and no question to ask.
-pub fn no_question(_: Verdict) -> Str {
-  "No test that they can make would narrow this down. Mark more lamps, or try swapping the suspects one at a time."
+// With several faults, a test that another lead could spoil isn't asked, though it might help.
+pub table no_question(verdict: Verdict) -> Str {
+  :several_faults => "No test that they can make is sure to split a lead. Marking more lamps may still narrow this down. Or try swapping the suspects one at a time."
+  else => "No test that they can make would narrow this down. Mark more lamps, or try swapping the suspects one at a time."
 }
 
 // Nobody is told that no test would help while there's one that tells two suspects apart.
@@ -105,6 +107,8 @@ pub proof fn no_useful_test_is_denied(call: Call, at: Connection) {
       worst_case(call.rig, told.suspects(), at) == told.suspects().size
     }
   }
+
+  prove not no_question(:several_faults).starts_with("No test that they can make would")
 }
 
 // What the caller saw. It doesn't name the connection, which may be dead without being broken.

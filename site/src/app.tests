@@ -45,6 +45,19 @@ test "on a phone, the plot stays put as the findings change" {
   }
 }
 
+// This is the tallest thing that goes above it: a name on two lines, its doubt and its remedy.
+test "it stays put for a cable that can't be confirmed too" {
+  tab = open_tab("/")
+  tab.resize(390, 800)
+  plot = tab.bounding_box(css(".plot"))
+  var call = Call { ..Sample.washes_out.call(), has_tester: false }
+  call.rig.rename(call.rig.find("Splitter") else panic("no splitter"), "Upstage splitter")
+  tab.store(:local, "call", call_file.write(call))
+  for key in ["y", "n", "n"] { tab.press(key) }
+  expect steps.named(tab) == ["Control cable from Upstage splitter to Wash 1", "Not confirmed"]
+  expect tab.bounding_box(css(".plot")) == plot
+}
+
 test "a rig can be emptied, and brought back" {
   tab = open_tab("/")
   tab.click("New call")

@@ -15,8 +15,8 @@ aside {
   aside { display: contents; }
   .foremost, .particulars { padding: 0 1.25rem 1rem; background: var(--panel); }
 
-  /* There's room for a long question, so that the plot stays put while lamps are marked on it. */
-  .foremost { grid-area: foremost; min-height: 26.5rem; padding-top: 1.1rem; }
+  /* There's room for a long question or remedy, so that the plot stays put while lamps are marked on it. */
+  .foremost { grid-area: foremost; min-height: 29rem; padding-top: 1.1rem; }
   .particulars { grid-area: verdict; }
   .whereabouts { display: inline; }
 }

@@ -26,12 +26,12 @@ All tabs share one call, so New call replaces it in every tab, and a change in o
 - The sockets of a circuit fail together, and so do those of a device that has no circuits. So one dead port, Thru or Link is blamed on the cable in it. The remedy for every entered cable, confirmed or not, ends by naming its socket, and says to try another if a good cable doesn't help.
 - Moving a cable corrects the entry, so findings stay, and are read against the new cabling. So does changing a distro's number of circuits, but the tests of its circuits go, as do their entries under "Can't be tested".
 - Removing a lamp, a splitter or a distro *closes the gap*, for control and power separately. What it fed on a line is plugged into the socket that it was fed from, and so is on that socket's circuit. If it fed several things, only the one in its lowest-numbered socket is. If it fed nothing, the socket is left empty. Setting a socket to Nothing joins nothing.
-- Whatever else a removed device fed is left with no cable entered. That's everything on a line if its own input had no cable entered, or if it's a desk or the mains. Nothing is moved to another free socket, since the advice would then rest on cables that nobody reported. Its own findings go, as do its entries under "Can't be tested". All others stay, and are read against the new cabling. One Undo brings it all back.
+- Whatever else a removed device fed is left with no cable entered. That's everything on a line if its own input had no cable entered, or if it's a desk or the mains. Nothing is moved to another free socket, since the advice would then rest on cables that nobody reported. The device's own findings go, as do its entries under "Can't be tested". All others stay, and are read against the new cabling. One Undo brings it all back.
 - A *test* is a yes-or-no question about one connection. It's *available* unless it's been set aside, or needs a tester that the caller hasn't got.
 - A lamp passes the control signal on even when it has no power. A splitter doesn't, so a power fault can show up as unresponsive lamps.
 - A lamp's *Link* passes on the power that reaches its plug, even if its fuse has blown. It can feed any power input that isn't further up its own power chain, whichever way the control runs.
 - An input with no cable entered is taken to have a feed of its own, and the page warns of that.
-- When several faults are needed, the symptoms are sorted into *leads* that could each have one cause. These are one way to explain the findings, and not always the one with the fewest faults. The test then splits one lead's suspects, and is chosen among those that the other leads' faults couldn't spoil. If there's none, the page says only that no test is sure to split a lead, since marking more lamps may still help.
+- When several faults are needed, the symptoms are sorted into *leads* that could each have one cause. These are one way to explain the findings, and not always the one with the fewest faults. The test then splits one lead's suspects, and is chosen among those that the other leads' faults couldn't spoil. If there's nothing to ask, the page says that no test is sure to split a lead, since marking more lamps may still help.
 - Suspects are listed in the order that their devices were added, with power before control, and a cable before what's behind it. A lead's are too.
 - A symptom that could be from either of two leads joins one that already explains it, if there is one so far, and otherwise the first that could. It's no evidence against either, so the connections that only such symptoms rule out are listed under the lead as *rivals*. They're split and counted along with its suspects, and no fault is named in a lead that has any.
 - An answer can move a symptom to another lead. If that would change what's left of the lead being tested, the button says "regroups the leads" in place of a count.
@@ -99,10 +99,11 @@ These are only tested, the first five on generated rigs, with circuits and links
 
 - If the caller can make every test, following the questions ends at a hidden fault. With up to three, it ends at faults that explain every finding. An answer never turns several faults into one. No confirms a last suspect, and Yes rules it out. The caller is a separate model that pushes power and signal forward from the sources.
 - If one socket is dead, the questions end at the cable in it, whose remedy names that socket.
-- If the findings are true, mending one confirmed fault leaves the others confirmed.
+- If the findings are true and the questions are over, mending one confirmed fault leaves the others confirmed.
 - After any mix of marks, wrong answers, repairs and recabling, a call reads back as it was saved, and its notes list its suspects, with "Not confirmed" where that's due.
 - The order of the suspects, which sockets a run of lamps takes, and that a link is drawn clear of the places for names and of control cables. It may cross other power cables.
 - A call that was saved before there were circuits and links has the same suspects and question. The test has twelve such calls.
+- A key or a command that marks a device leaves it with that mark, whichever it had. Undo brings a replaced call back for as long as the dialog says.
 - One Undo after a removal brings back the device, every cable and every finding, in their order.
 - Which sockets are offered, and all that the page draws, words and saves. That includes showing "Not confirmed", panning and zooming, and keeping names clear of each other, which is tried with 24 wide letters or emoji.
 

@@ -97,7 +97,7 @@ pub fn question(rig: Rig, at: Connection) -> Text {
 // With several faults, a test that another lead could spoil isn't asked, though it might help.
 pub table no_question(verdict: Verdict) -> Str {
   :several_faults => "No test that they can make is sure to split a lead. Marking more lamps may still narrow this down. Or try swapping the suspects one at a time."
-  else => "No test that they can make would narrow this down. Mark more lamps, or try swapping the suspects one at a time."
+  else            => "No test that they can make would narrow this down. Mark more lamps, or try swapping the suspects one at a time."
 }
 
 // Nobody is told that no test would help while there's one that tells two suspects apart.
@@ -108,6 +108,7 @@ pub proof fn no_useful_test_is_denied(call: Call, at: Connection) {
     }
   }
 
+  // That leaves the case of one fault, where `advise` weighs every available test.
   prove not no_question(:several_faults).starts_with("No test that they can make would")
 }
 

@@ -1,5 +1,4 @@
-import test_tabs { BrowserTab, css, open_tab }
-import ./rules/call_file
+import test_tabs { css, open_tab }
 import ./rules/calls { Call }
 import ./rules/findings { Finding }
 import ./rules/small_rig { a, b, c, d }
@@ -37,7 +36,7 @@ test "on a phone, the plot stays put as the findings change" {
   tab.resize(390, 800)
   plot = tab.bounding_box(css(".plot"))
   for sample in Sample.all {
-    tab.store(:local, "call", call_file.write(sample.call()))
+    steps.load_call(tab, sample.call())
     for key in ["y", "n", "y", "n"] {
       expect tab.bounding_box(css(".plot")) == plot
       tab.press(key)
@@ -52,27 +51,20 @@ test "it stays put for a cable that can't be confirmed too" {
   plot = tab.bounding_box(css(".plot"))
   var call = Call { ..Sample.washes_out.call(), has_tester: false }
   call.rig.rename(call.rig.find("Splitter") else panic("no splitter"), "Upstage splitter")
-  tab.store(:local, "call", call_file.write(call))
+  steps.load_call(tab, call)
   for key in ["y", "n", "n"] { tab.press(key) }
   expect steps.named(tab) == ["Control cable from Upstage splitter to Wash 1", "Not confirmed"]
   expect tab.bounding_box(css(".plot")) == plot
 }
 
 test "a rig can be emptied, and brought back" {
-  tab = open_tab("/")
-  tab.click("New call")
+  tab = steps.open_new_call()
   tab.click("Edit its sockets")
   tab.click("Remove Desk")
   tab.click("Remove Mains")
   expect tab.is_visible("The rig is empty. Add a device to begin.")
   for _ in 0..3 { tab.click("Undo") }
   expect tab.is_visible("8 suspects")
-}
-
-fn load(tab: BrowserTab, found: List<Finding>) {
-  call = Call { rig: small_rig.build(), findings: found, has_tester: false }
-  tab.store(:local, "call", call_file.write(call))
-  tab.reload()
 }
 
 // The first call has a question to ask, and the second has three faults to mend.
@@ -86,10 +78,11 @@ test "a double click on any button in the panels changes the call just as one cl
     [:mark(c, :working), :mark(a, :unresponsive), :mark(b, :unresponsive), :mark(d, :unresponsive)]
   }
 
-  load(tab, found)
+  call = Call { rig: small_rig.build(), findings: found, has_tester: false }
+  steps.load_call(tab, call)
   acting_twice = tab.bounding_boxes(css("main button, main [role=button]")).filter(button => {
     saved = [false, true].map(is_double => {
-      load(tab, found)
+      steps.load_call(tab, call)
       tab.point_at(css("body"), button.x + button.width / 2.0, button.y + button.height / 2.0)
       if is_double {
         tab.double_click(css("body"))
@@ -98,7 +91,7 @@ test "a double click on any button in the panels changes the call just as one cl
         tab.pointer_up()
       }
 
-      tab.stored(:local, "call")
+      steps.stored(tab)
     })
 
     saved[0] != saved[1]

@@ -36,7 +36,7 @@ test "removing a miscounted lamp keeps the suspects, and can be undone and redon
   for name in ["Wash 1", "Wash 4"] { mark(tab, name, "Unresponsive") }
   two: List<Text> = ["Output of Desk", "Control cable from Desk to Wash 1"]
   expect suspects(tab) == two
-  (before, saved) = (chains(tab, "Wash 1"), tab.stored(:local, "call"))
+  (before, saved) = (chains(tab, "Wash 1"), steps.stored(tab))
   joined = (
     "Desk, Out 1, {washes([1, 3, 4, 5, 6, 7, 8], "Thru")}",
     "Mains, Out 1, In, Distro, Out 1, {washes([1, 3, 4], "Link")}",
@@ -45,7 +45,7 @@ test "removing a miscounted lamp keeps the suspects, and can be undone and redon
   remove(tab, "Wash 2")
   expect chains(tab, "Wash 1") == joined and suspects(tab) == two and warning(tab) is none
   tab.click("Undo")
-  expect chains(tab, "Wash 1") == before and tab.stored(:local, "call") == saved
+  expect chains(tab, "Wash 1") == before and steps.stored(tab) == saved
   tab.click("Redo")
   expect chains(tab, "Wash 1") == joined
   tab.reload()
@@ -96,16 +96,7 @@ test "a lamp that links nothing leaves its distro's socket empty" {
 }
 
 test "the chains are joined even if control and power run opposite ways" {
-  tab = open_tab("/")
-  tab.click("New call")
-  tab.click("Add to the rig")
-  tab.click(css(".segmented button", text: "Splitter"))
-  tab.type("Power from", "Not known yet")
-  tab.click("Add")
-  add_lamps(tab, "Spot", 2, per_feed: 2)
-  tab.click("Edit its sockets")
-  tab.type("Link to", "Splitter")
-
+  tab = steps.open_spots()
   remove(tab, "Splitter")
   expect chains(tab, "Spot 1")
     == ("Desk, Out 1, In, Spot 1, Thru, In, Spot 2", "Mains, Out 1, In, Spot 1, Link, In, Spot 2")
@@ -169,12 +160,12 @@ test "one Undo brings back any device, with every cable and finding" {
   mark(tab, "Splitter", "Working")
   tab.click("They can't test that")
   expect tab.texts(css(".out-of-reach span")) == ["Control cable from Wash 1 to Wash 2"]
-  saved = tab.stored(:local, "call")
+  saved = steps.stored(tab)
 
   name = each("Desk", "Mains", "Splitter", "Wash distro", "Wash 1", "Wash 2", "Wash 6")
   remove(tab, name)
-  expect tab.stored(:local, "call") != saved
+  expect steps.stored(tab) != saved
   expect tab.count(css(".out-of-reach span")) == if name == "Wash 2" { 0 } else { 1 }
   tab.click("Undo")
-  expect tab.stored(:local, "call") == saved
+  expect steps.stored(tab) == saved
 }

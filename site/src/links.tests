@@ -52,16 +52,7 @@ test "a Link is offered unless it would feed power back into its own chain" {
 }
 
 test "a lamp can power the splitter that controls it" {
-  tab = open_tab("/")
-  tab.click("New call")
-  tab.click("Add to the rig")
-  tab.click(css(".segmented button", text: "Splitter"))
-  tab.type("Power from", "Not known yet")
-  tab.click("Add")
-  steps.add_lamps(tab, "Spot", 2, per_feed: 2)
-  tab.click("Edit its sockets")
-  tab.type("Link to", "Splitter")
-  tab.click("Follow the chains")
+  tab = steps.open_spots()
   expect chain(tab, "control") == "Desk, Out 1, In, Splitter, Out 1, In, Spot 1, Thru, In, Spot 2"
   expect chain(tab, "power") == "Mains, Out 1, In, Spot 1, Link, In, Spot 2, Link, In, Splitter"
   expect tab.count(css(".wire.power")) == 3 and tab.count(css(".wire.loose")) == 0

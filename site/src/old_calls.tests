@@ -26,8 +26,7 @@ test "a call that was saved before circuits and links has the same suspects and 
 }
 
 test "an old file of the opening sample is worked as it was" with test_tabs {
-  tab = open_tab("/")
-  tab.click("New call")
+  tab = steps.open_new_call()
   steps.open_file(tab, lines()[0][0])
   expect steps.headline(tab) == "8 suspects"
   for word in ["Yes", "Yes", "No"] { steps.answer(tab, word) }

@@ -4,7 +4,7 @@ import ./rules/call_file
 import ./rules/devices { Kind, circuit_counts }
 import ./rules/findings { Reading, Status }
 import ./rules/routes { connections }
-import ./rules/small_rig { Additions }
+import ./rules/small_rig { Additions, fixtures, pick }
 
 // Each u8 chooses among the things that the step could apply to.
 type Step =
@@ -21,19 +21,18 @@ type Step =
   | add(Kind)
   | remove(u8)
 
-fn choose<T: Copy>(items: [T], choice: u8) -> T? {
-  if items.is_empty() { none } else { items[Int(choice) % items.size] }
-}
-
+// A step does nothing if there's nothing for it to apply to.
 fn take_step(edit call: Call, step: Step, new_name: Str) {
+  (devices, markable) = (call.rig.devices.keys(), fixtures(call.rig))
+  distros = devices.filter(id => call.rig.kind(id) == :distro)
   cables = connections(call.rig).filter(it => it.part == :cable)
+  circuits = connections(call.rig).filter(it => it.part is :circuit(_))
   match step {
-    :mark(choice, status) => if choose(cables.filter(it => it.line == :control), choice)
-        is some(at) {
-      call.record(:mark(at.device, status))
+    :mark(choice, status) => if markable.size > 0 {
+      call.record(:mark(pick(markable, choice), status))
     }
-    :test_cable(choice, is_live) => if choose(cables, choice) is some(at) {
-      call.record(:tested(Reading { at, is_live }))
+    :test_cable(choice, is_live) => if cables.size > 0 {
+      call.record(:tested(Reading { at: pick(cables, choice), is_live }))
     }
     :answer(is_live) => if advise(call).next is some(next) {
       call = call.answered(Reading { at: next.at, is_live })
@@ -41,31 +40,28 @@ fn take_step(edit call: Call, step: Step, new_name: Str) {
     }
     :set_aside => if advise(call).next is some(next) { call.set_reachable(next.at, false) }
     :switch_tester => call.has_tester = not call.has_tester
-    :take_back(choice) => if choose(call.findings, choice) is some(finding) { call.forget(finding) }
-    :mend(choice) => if choose(advise(call).culprits(), choice) is some(fault) {
+    :take_back(choice) => if call.findings.size > 0 { call.forget(pick(call.findings, choice)) }
+    :mend(choice) => {
+      named = advise(call).culprits()
+      if named.is_empty() { return }
+      fault = pick(named, choice)
       call.mend(fault)
       expect not advise(call).suspects().has(fault)
     }
-    :move_cable(to, from) => if choose(cables, to) is some(at) {
-      call.rig.unplug(at.inlet())
-      if choose(call.rig.possible_sources(at.inlet()), from) is some(outlet) {
-        call.rig.plug(outlet, at.inlet())
-      }
+    :move_cable(to, from) => if cables.size > 0 {
+      inlet = pick(cables, to).inlet()
+      call.rig.unplug(inlet)
+      sources = call.rig.possible_sources(inlet)
+      if sources.size > 0 { call.rig.plug(pick(sources, from), inlet) }
     }
-    :test_circuit(choice, is_live) => {
-      circuits = connections(call.rig).filter(it => it.part is :circuit(_))
-      if choose(circuits, choice) is some(at) { call.record(:tested(Reading { at, is_live })) }
+    :test_circuit(choice, is_live) => if circuits.size > 0 {
+      call.record(:tested(Reading { at: pick(circuits, choice), is_live }))
     }
-    :set_circuits(choice, count) => {
-      distros = call.rig.devices.keys().filter(id => call.rig.kind(id) == :distro)
-      if choose(distros, choice) is some(id) {
-        call.set_circuits(id, circuit_counts[Int(count) % circuit_counts.size])
-      }
+    :set_circuits(choice, count) => if distros.size > 0 {
+      call.set_circuits(pick(distros, choice), pick(circuit_counts, count))
     }
     :add(kind) => _ = call.rig.add(kind, new_name)
-    :remove(choice) => if choose(call.rig.devices.keys(), choice) is some(id) {
-      call.remove_device(id)
-    }
+    :remove(choice) => if devices.size > 0 { call.remove_device(pick(devices, choice)) }
   }
 }
 

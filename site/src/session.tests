@@ -49,7 +49,7 @@ test "Undo brings a replaced call back, unless something that the dialog warned 
   set_time_limit(120s)
   tab = open_tab("/")
   answer(tab, "No")
-  replaced = tab.stored(:local, "call")
+  replaced = steps.stored(tab)
   open_sample(tab, "Two things at once")
   warning = tab.texts(css("dialog p"))[0]
   tab.click("Replace")
@@ -84,7 +84,7 @@ test "Undo brings a replaced call back, unless something that the dialog warned 
   }
 
   for _ in 0..steps_back { tab.press("ctrl+z") }
-  is_lost = tab.stored(:local, "call") != replaced
+  is_lost = steps.stored(tab) != replaced
   expect is_lost == was_warned
 }
 
@@ -97,7 +97,7 @@ test "Undo can't erase what another tab has done" {
 
 test "a tab that has missed another's work doesn't save over it" {
   tab = open_tab("/")
-  tab.store(:local, "call", call_file.write(Sample.two_faults.call()), is_heard: false)
+  steps.save_unheard(tab, Sample.two_faults.call())
   answer(tab, "No")
   tab.reload()
   expect steps.findings(tab)[0] == "Back 2 is unpowered"
@@ -107,8 +107,8 @@ test "whatever such a tab is asked to change, it shows the newer call instead, a
   tab = open_tab("/")
   for _ in 0..2 { answer(tab, "Yes") }
   tab.click("Undo")
-  newer = call_file.write(Sample.two_faults.call())
-  tab.store(:local, "call", newer, is_heard: false)
+  newer = Sample.two_faults.call()
+  steps.save_unheard(tab, newer)
   buttons = each(
     "Undo",
     "Redo",
@@ -121,7 +121,7 @@ test "whatever such a tab is asked to change, it shows the newer call instead, a
   )
 
   for button in buttons.split(',') { tab.click(button) }
-  expect tab.stored(:local, "call") == newer
+  expect steps.stored(tab) == call_file.write(newer)
   expect headline(tab) == "Several faults are needed"
   expect tab.has_text(css(".toast"), "Another tab has changed this call")
 
@@ -157,8 +157,7 @@ test "a call goes on when the browser can't save it" {
 
 test "a sample doesn't quietly take the place of a call that can't be read" {
   tab = open_tab("/")
-  tab.store(:local, "call", `{"rig": {"devices": [[0, {"name": "Haze", "kind": "hazer"}]]}}`)
-  tab.reload()
+  steps.load_text(tab, `{"rig": {"devices": [[0, {"name": "Haze", "kind": "hazer"}]]}}`)
   expect tab.has_text(css("aside"), "couldn't be read")
   answer(tab, "No")
   expect headline(tab) == "4 suspects" and not tab.has_text(css("aside"), "couldn't be read")

@@ -1,5 +1,7 @@
 // Steps and questions that the page tests share.
 import test_tabs { BrowserTab, css, open_tab }
+import ./rules/call_file
+import ./rules/calls { Call }
 
 pub fn answer(tab: BrowserTab, word: Str) { tab.click(css(".answer strong", text: word)) }
 pub fn headline(tab: BrowserTab) -> Text { tab.texts(css("aside h2"))[0] }
@@ -36,6 +38,29 @@ pub fn open_file(tab: BrowserTab, text: Str) {
   tab.type(css("input[type=file]"), "call.json")
 }
 
+// Starts the page again, as if the browser had kept this call.
+pub fn load_call(tab: BrowserTab, call: Call) { load_text(tab, call_file.write(call)) }
+
+pub fn load_text(tab: BrowserTab, text: Str) {
+  tab.store(:local, "call", text)
+  tab.reload()
+}
+
+// Another tab saves this call, and this one doesn't hear of it, as when it's frozen.
+pub fn save_unheard(tab: BrowserTab, call: Call) {
+  tab.store(:local, "call", call_file.write(call), is_heard: false)
+}
+
+// The text of the call that the browser is keeping.
+pub fn stored(tab: BrowserTab) -> Text? { tab.stored(:local, "call") }
+
+pub fn add_splitter(tab: BrowserTab, power_from: Str) {
+  tab.click("Add to the rig")
+  tab.click(css(".segmented button", text: "Splitter"))
+  tab.type("Power from", power_from)
+  tab.click("Add")
+}
+
 pub fn add_distro(tab: BrowserTab, name: Str, circuits: Int? = none) {
   tab.click("Add to the rig")
   tab.click(css(".segmented button", text: "Distro"))
@@ -59,10 +84,15 @@ pub fn add_lamps(
   tab.click("Add")
 }
 
-// Opens a new call, with a distro on its mains.
-pub fn open_distro(circuits: Int) -> BrowserTab {
+pub fn open_new_call() -> BrowserTab {
   tab = open_tab("/")
   tab.click("New call")
+  tab
+}
+
+// Opens a new call, with a distro on its mains.
+pub fn open_distro(circuits: Int) -> BrowserTab {
+  tab = open_new_call()
   add_distro(tab, "Distro", circuits: circuits)
   tab
 }
@@ -78,5 +108,16 @@ pub fn open_pars() -> BrowserTab {
 pub fn open_washes() -> BrowserTab {
   tab = open_distro(1)
   add_lamps(tab, "Wash", 8, per_feed: 4)
+  tab
+}
+
+// Two linked spots, the second of which powers the splitter that controls them. It's centered.
+pub fn open_spots() -> BrowserTab {
+  tab = open_new_call()
+  add_splitter(tab, "Not known yet")
+  add_lamps(tab, "Spot", 2, per_feed: 2)
+  tab.click("Edit its sockets")
+  tab.type("Link to", "Splitter")
+  tab.click("Follow the chains")
   tab
 }

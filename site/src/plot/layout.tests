@@ -1,5 +1,5 @@
 import ../rules/batches { Batch, Count }
-import ../rules/small_rig { Additions, c, grow }
+import ../rules/small_rig { Additions, c, grow, pick }
 import ./wires { Wire }
 
 data Area { left: Int, top: Int, right: Int, bottom: Int }
@@ -92,7 +92,7 @@ test "a link stays clear of every name and control cable" (
       rig.devices.keys().flat_map(id => rig.free_outlets(id, :power)).filter(it => rig.is_link(it))
     inlets = rig.devices.keys().flat_map(id => rig.inlets(id)).filter(it => it.line == :power)
     if free.is_empty() { break }
-    (outlet, inlet) = (free[Int(from) % free.size], inlets[Int(to) % inlets.size])
+    (outlet, inlet) = (pick(free, from), pick(inlets, to))
     if not rig.would_loop(outlet, inlet) { small_rig.link(edit rig, outlet.device, inlet.device) }
   }
 

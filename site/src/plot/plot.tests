@@ -74,7 +74,7 @@ test "pins on several circuits of a distro don't hide each other's flags" {
   call.record(dead_at(circuit(distro, 1)))
   call.set_reachable(circuit(distro, 2), false)
   tab = open_tab("/")
-  tab.store(:local, "call", call_file.write(call))
+  steps.load_call(tab, call)
   expect tab.texts(css(".pin text"))
     == ["Fix this", "Circuit 1", "Fix this", "Circuit 2", "Not confirmed", "Test here", "Circuit 3"]
 
@@ -109,8 +109,7 @@ fn collisions(tab: BrowserTab) -> List<(Text, Text)> {
 
 test "long names are shown whole, and no label overlaps another" {
   set_time_limit(120s)
-  tab = open_tab("/")
-  tab.click("New call")
+  tab = steps.open_new_call()
   steps.add_distro(tab, "Upstage left floor power")
   for side in ["left", "right"] { steps.add_lamps(tab, "Front truss {side}", 3) }
   steps.add_lamps(tab, "Downstagecenterspecial", 2)
@@ -149,7 +148,7 @@ test "whatever the devices are called, each name is whole and clear of the other
   for number in 0..4 { _ = call.rig.add(:distro, "Spare {number}") }
   for id in call.rig.devices.keys() { call.rig.rename(id, any_name(edit dice, id)) }
   tab = open_tab("/")
-  tab.store(:local, "call", call_file.write(call))
+  steps.load_call(tab, call)
   names = call.rig.devices.map((_, device) => device.name)
   expect tab.texts(css(".device .name")).sorted() == names.sorted()
   expect collisions(tab) == []

@@ -6,7 +6,7 @@ import ./devices { DeviceId, Inlet, Kind, Line, Outlet }
 import ./findings { Finding, Reading, Status }
 import ./rig { Rig }
 import ./routes { cable, circuit, inside }
-import ./small_rig { Additions, a, desk, far, grow, near }
+import ./small_rig { Additions, a, desk, far, fixtures, grow, near, pick }
 
 // Returns the connections that are live.
 fn switch_on(rig: Rig, broken: [Connection]) -> Set<Connection> {
@@ -64,12 +64,6 @@ fn fits(call: Call, broken: [Connection]) -> Bool {
     :mark(device, status) => look_at(on, device) == status
     :tested(reading) => on.has(reading.at) == reading.is_live
   })
-}
-
-fn pick<T: Copy>(items: [T], choice: u8) -> T { items[Int(choice) % items.size] }
-
-fn fixtures(rig: Rig) -> List<DeviceId> {
-  rig.devices.keys().filter(id => rig.kind(id).takes(:control))
 }
 
 // Answers each suggested test truthfully, until there are no more.

@@ -1,6 +1,6 @@
 import ./devices { Inlet, circuit_counts }
 import ./routes { chain }
-import ./small_rig { c, d, distro, mains }
+import ./small_rig { c, d, distro, mains, pick }
 
 test "lamps are chained for control, and fed separately for power" {
   var rig = small_rig.build()
@@ -54,7 +54,7 @@ test "the first lamp of each group takes a socket, and the others the Link befor
   choices: (u8, u8),
 ) {
   var rig = small_rig.build()
-  circuits = circuit_counts[Int(choices.0) % 6]
+  circuits = pick(circuit_counts, choices.0)
   rig.set_circuits(distro, circuits)
 
   // A to D are in the distro's first four sockets, and 0 stands for any circuit.

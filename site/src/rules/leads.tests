@@ -1,6 +1,6 @@
 import ./findings { Reading, Status, dead_at }
 import ./routes { cable, inside }
-import ./small_rig { Additions, a, b, c, d, desk, far, mains, near, splitter }
+import ./small_rig { Additions, a, b, c, d, desk, far, fixtures, mains, near, pick, splitter }
 
 test "symptoms that could have one cause share a lead" {
   found: List<Finding> = [
@@ -44,9 +44,7 @@ test "a lead's suspects and rivals are in the order of a single fault's" (
   marks: [(u8, Status); 4],
 ) {
   rig = small_rig.grow(additions)
-  fixtures = rig.devices.keys().filter(id => rig.kind(id).takes(:control))
-  found =
-    marks.map(((choice, status)) => Finding.mark(fixtures[Int(choice) % fixtures.size], status))
+  found = marks.map(((choice, status)) => Finding.mark(pick(fixtures(rig), choice), status))
   for lead in find(rig, found) {
     for listed in [lead.suspects, lead.rivals] {
       expect listed == connections(rig).filter(it => listed.has(it))

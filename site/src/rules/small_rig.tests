@@ -52,6 +52,14 @@ pub fn link(edit rig: Rig, lamp: DeviceId, to: DeviceId) {
   rig.plug(rig.free_outlets(lamp, :power)[0], Inlet { device: to, line: :power })
 }
 
+// A generated u8 chooses among however many items there are.
+pub fn pick<T: Copy>(items: [T], choice: u8) -> T { items[Int(choice) % items.size] }
+
+// Returns the devices that can be marked.
+pub fn fixtures(rig: Rig) -> List<DeviceId> {
+  rig.devices.keys().filter(id => rig.kind(id).takes(:control))
+}
+
 // A device to add, and which of the free outlets feed it. One choice leaves an inlet empty.
 // `circuits` chooses their number for the newest distro, which may be this device. `linked` may
 // choose an older device to take its power from this one's Link.
@@ -74,11 +82,11 @@ pub fn grow(additions: [Addition]) -> Rig {
       targets = rig.devices.keys()
         .flat_map(id => rig.inlets(id))
         .filter(inlet => inlet.line == :power and not rig.would_loop(outlet, inlet))
-      link(edit rig, device, targets[Int(choice) % targets.size].device)
+      link(edit rig, device, pick(targets, choice).device)
     }
 
     newest = rig.devices.keys().last_where(id => rig.kind(id) == :distro) else distro
-    rig.set_circuits(newest, circuit_counts[Int(addition.circuits) % circuit_counts.size])
+    rig.set_circuits(newest, pick(circuit_counts, addition.circuits))
   }
 
   rig

@@ -4,8 +4,7 @@ import ../steps { add_lamps, center, chain, mark, open_distro, suspects }
 with test_tabs
 
 test "a rig is entered from nothing, and diagnosed" {
-  tab = open_tab("/")
-  tab.click("New call")
+  tab = steps.open_new_call()
   for (kind, source) in [("Distro", "Mains (6 free)"), ("Splitter", "Mains (5 free)")] {
     tab.click("Add to the rig")
     tab.click(css(".segmented button", text: kind))
@@ -13,10 +12,7 @@ test "a rig is entered from nothing, and diagnosed" {
     tab.click("Add")
   }
 
-  tab.click("Add to the rig")
-  tab.type("Called", "Par")
-  tab.type("How many", "2")
-  tab.click("Add")
+  add_lamps(tab, "Par", 2)
   expect chain(tab, "control") == "Desk, Out 1, In, Splitter, Out 1, In, Par 1, Thru, In, Par 2"
   expect chain(tab, "power") == "Mains, Out 1, In, Distro, Out 2, In, Par 2"
   mark(tab, "Par 1", "Unpowered")
@@ -25,8 +21,7 @@ test "a rig is entered from nothing, and diagnosed" {
 }
 
 test "a run that doesn't fit adds nothing, and the form keeps what was typed" {
-  tab = open_tab("/")
-  tab.click("New call")
+  tab = steps.open_new_call()
   tab.click("Add to the rig")
   for count in ["", "0", "many", "7"] {
     tab.type("How many", count)
@@ -103,8 +98,7 @@ test "a circuit of three sockets takes six lamps at 2 per feed, and not seven" {
 }
 
 test "lamps are linked even if their power isn't known yet" {
-  tab = open_tab("/")
-  tab.click("New call")
+  tab = steps.open_new_call()
   add_lamps(tab, "Par", 6, per_feed: 3, power_from: "Not known yet")
   expect tab.count(css(".wire.power:not(.loose)")) == 4
   expect tab.texts(css(".loose-ends"))[0].starts_with("No cable is entered for 2 inputs.")

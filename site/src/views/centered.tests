@@ -72,12 +72,8 @@ test "a dead cable that feeds working lamps is called out" {
 }
 
 test "a long chain shows the stretch around the center, and can be followed further" {
-  tab = open_tab("/")
-  tab.click("New call")
-  tab.click("Add to the rig")
-  tab.type("How many", "20")
-  tab.type("Power from", "Not known yet")
-  tab.click("Add")
+  tab = steps.open_new_call()
+  steps.add_lamps(tab, "", 20, power_from: "Not known yet")
   expect chain(tab, "control").starts_with("Lamp 11, Thru, In, Lamp 12,")
   tab.click("11 more")
   expect chain(tab, "control").starts_with("Lamp 6,") and chain(tab, "control").ends_with("Lamp 15")

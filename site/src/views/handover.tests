@@ -9,8 +9,7 @@ test "the notes have the verdict, the suspects, the next test and the findings" 
   tab.click("Clear all")
   mark(tab, "Back 1", "Working")
   mark(tab, "Back 2", "Unpowered")
-  tab.click("Copy notes for a ticket")
-  expect tab.copied() == """
+  expect steps.notes(tab) == """
     2 suspects
 
     Suspects:
@@ -33,11 +32,9 @@ test "a saved call opens in another browser, and a damaged file changes nothing"
   tab.click("Save as a file")
 
   other = open_tab("/", browser: "colleague")
-  other.add_file("damaged.json", "application/json", `{"name": "package"}`.bytes)
-  other.type(css("input[type=file]"), "damaged.json")
+  steps.open_file(other, `{"name": "package"}`)
   expect other.has_text(css(".toast"), "isn't a saved call") and headline(other) == "8 suspects"
-  other.add_file("call.json", "application/json", tab.downloads()[0].body)
-  other.type(css("input[type=file]"), "call.json")
+  steps.open_file(other, tab.downloads()[0].text())
   expect headline(other) == "4 suspects"
 }
 
@@ -45,8 +42,7 @@ test "with several faults, the notes list each lead" {
   tab = open_tab("/")
   mark(tab, "Wash 3", "Working")
   mark(tab, "Front 3", "Unresponsive")
-  tab.click("Copy notes for a ticket")
-  expect (tab.copied() else "").starts_with("""
+  expect steps.notes(tab).starts_with("""
     Several faults are needed
 
     Lead 1:
@@ -66,19 +62,12 @@ test "the notes don't call a receiver dead just because no signal reaches it" {
   tab = open_tab("/")
   for word in ["No", "Yes", "No"] { steps.answer(tab, word) }
   expect steps.suspects(tab) == ["Control cable from Desk to Splitter"]
-  tab.click("Copy notes for a ticket")
-  expect tab.copied() is some(notes) and not notes.contains("Receiver in Splitter")
+  expect not steps.notes(tab).contains("Receiver in Splitter")
 }
 
 test "the notes end with what the caller can't test, and the cables that aren't entered" {
-  tab = open_tab("/")
-  tab.click("New call")
-  tab.click("Add to the rig")
-  for (field, text) in [("Called", "Par"), ("How many", "2"), ("Power from", "Not known yet")] {
-    tab.type(field, text)
-  }
-
-  tab.click("Add")
+  tab = steps.open_new_call()
+  steps.add_lamps(tab, "Par", 2, power_from: "Not known yet")
   for name in ["Par 1", "Par 2"] { mark(tab, name, "Unpowered") }
   tab.click("They can't test that")
   tab.click("The caller has a cable tester")

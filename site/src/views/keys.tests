@@ -68,7 +68,7 @@ test "whatever a device's mark was, each way to give it one leaves it with that,
   is_new = call.status(device) != status
 
   tab = open_tab("/")
-  tab.store(:local, "call", call_file.write(call))
+  steps.load_call(tab, call)
   steps.center(tab, call.rig.name(device))
   label = "Mark {status.name}"
   way = each("key", "command", "plot")
@@ -83,12 +83,12 @@ test "whatever a device's mark was, each way to give it one leaves it with that,
     }
 
     expected = if is_new { [:mark(d, :working), :mark(device, status)] } else { call.findings }
-    expect call_file.read(tab.stored(:local, "call") else "")?.findings == expected
+    expect call_file.read(steps.stored(tab) else "")?.findings == expected
   }
 
   // There's one step to undo if the mark was new, and otherwise none.
   if is_new { tab.click("Undo") }
-  expect tab.is_disabled("Undo") and tab.stored(:local, "call") == call_file.write(call)
+  expect tab.is_disabled("Undo") and steps.stored(tab) == call_file.write(call)
 }
 
 test "a mark that's there already keeps Redo, and doesn't replace a call that can't be read" {
@@ -96,16 +96,14 @@ test "a mark that's there already keeps Redo, and doesn't replace a call that ca
   for key in ["y", "ctrl+z", "2"] { tab.press(key) }
   expect not tab.is_disabled("Redo")
 
-  tab.store(:local, "call", "cut short")
-  tab.reload()
+  steps.load_text(tab, "cut short")
   tab.press("2")
-  expect tab.stored(:local, "call") == "cut short"
-    and tab.has_text(css("aside"), "couldn't be read")
+  expect steps.stored(tab) == "cut short" and tab.has_text(css("aside"), "couldn't be read")
 }
 
 test "a tab that shows a mark which another has taken off doesn't let it seem given" {
   tab = open_tab("/")
-  tab.store(:local, "call", call_file.write(Sample.two_faults.call()), is_heard: false)
+  steps.save_unheard(tab, Sample.two_faults.call())
   tab.press("2")
   expect tab.has_text(css(".toast"), "Another tab has changed this call")
   expect headline(tab) == "Several faults are needed"

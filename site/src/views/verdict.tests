@@ -1,6 +1,5 @@
 import test_tabs { BrowserTab, css, open_tab }
 import ../rules/batches { Batch, add }
-import ../rules/call_file
 import ../rules/calls { Call }
 import ../rules/small_rig { a, desk, far, mains, near }
 import ../steps { answer, findings, headline, named, notes, question, suspects }
@@ -64,8 +63,7 @@ test "with one fault, it says that none would narrow this down" {
 }
 
 test "with several, it says only that none is sure to, since a look at a lamp still may" {
-  tab = open_tab("/")
-  tab.click("New call")
+  tab = steps.open_new_call()
   steps.add_lamps(tab, "Spot", 3, per_feed: 2)
   steps.mark(tab, "Spot 2", "Unpowered")
   steps.mark(tab, "Spot 3", "Unresponsive")
@@ -157,15 +155,10 @@ test "with several faults, an answer leaves what its button counted in that lead
   expect tab.count(css(".suspects li")) == left
 }
 
-fn open_call(call: Call) -> BrowserTab {
-  tab = open_tab("/")
-  steps.open_file(tab, call_file.write(call))
-  tab
-}
-
 // Far could be out because of the desk, as Near could, or because of the mains, as A could.
 test "a lead's only suspect is tested against its rivals before it's named" {
-  tab = open_call(Call {
+  tab = open_tab("/")
+  steps.load_call(tab, Call {
     rig: small_rig.with_near_and_far(),
     findings: [:mark(near, :unresponsive), :mark(far, :unresponsive), :mark(a, :unpowered)],
   })
@@ -173,8 +166,7 @@ test "a lead's only suspect is tested against its rivals before it's named" {
   expect suspects(tab)[..3]
     == ["Output of Desk", "Control cable from Desk to Near", "Address or receiver of Near"]
   expect tab.texts(css(".pin")) == ["Test here"] and tab.count(css(".culprit")) == 0
-  tab.click("Copy notes for a ticket")
-  expect (tab.copied() else "").contains("some of lead 1:\n- Control cable from Desk to Near\n")
+  expect notes(tab).contains("some of lead 1:\n- Control cable from Desk to Near\n")
   expect tab.texts(css(".answer small")) == ["leaves 1 suspect", "leaves 2 suspects"]
   answer(tab, "Yes")
   expect named(tab) == ["Address or receiver of Near"]
@@ -201,7 +193,8 @@ test "a button doesn't count suspects if its answer would regroup the leads" {
     add(edit rig, Batch { kind: :lamp, name: "Right", count: 8, control_from: second_desk }),
   ]
 
-  tab = open_call(Call { rig, findings: silent.map(id => :mark(id, :unresponsive)) })
+  tab = open_tab("/")
+  steps.load_call(tab, Call { rig, findings: silent.map(id => :mark(id, :unresponsive)) })
   expect question(tab) == "Is the power light on Splitter lit?"
   expect tab.texts(css(".answer small")) == ["regroups the leads", "leaves 3 suspects"]
   answer(tab, "Yes")
@@ -210,8 +203,7 @@ test "a button doesn't count suspects if its answer would regroup the leads" {
 
 // Two lamps on one distro are dark, and power reaches the distro.
 fn open_two_dark_pars() -> BrowserTab {
-  tab = open_tab("/")
-  tab.click("New call")
+  tab = steps.open_new_call()
   steps.add_distro(tab, "Distro")
   steps.add_lamps(tab, "Par", 4)
   for name in ["Par 1", "Par 2"] { steps.mark(tab, name, "Unpowered") }
@@ -283,7 +275,7 @@ test "a double click on a confirming question does just what one click does" {
 
   once.click(target)
   twice.double_click(target)
-  expect twice.stored(:local, "call") == once.stored(:local, "call")
+  expect steps.stored(twice) == steps.stored(once)
 }
 
 test "a confirming question can be traced, and answered by its keys" {

@@ -25,7 +25,7 @@ test "on a phone, the headline, the question and its answers come first, and nee
   // The fault takes the question's place, and the keys go on working once an answer's button has
   // gone.
   for word in ["Yes", "Yes", "No"] { steps.answer(tab, word) }
-  expect tab.bounding_box(css(".culprit")).y < plot.y
+  expect tab.bounding_box(css(".named-fault")).y < plot.y
   tab.press("ctrl+z")
   expect steps.headline(tab) == "2 suspects"
 }

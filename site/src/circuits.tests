@@ -1,18 +1,13 @@
 // Whole calls about a distro's circuits.
 import test_tabs { BrowserTab, css, open_tab }
 import ./steps {
-  answer, center, chain, findings, headline, mark, named, notes, open_pars, question, suspects,
+  answer, center, chain, findings, headline, mark, named, notes, open_pars, open_tripped, question,
+  suspects,
 }
 
 with test_tabs
 
 const breaker = "Circuit 2 breaker in Distro"
-
-fn open_tripped() -> BrowserTab {
-  tab = open_tab("/")
-  steps.open_sample(tab, "A circuit has tripped")
-  tab
-}
 
 test "three dark lamps on one circuit leave its breaker, to be confirmed with or without a tester" {
   tab = open_pars()
@@ -25,27 +20,6 @@ test "three dark lamps on one circuit leave its breaker, to be confirmed with or
   expect headline(tab) == "One suspect left" and suspects(tab) == [breaker] and named(tab) == []
   expect tab.texts(css(".suggestion h3")) == ["Confirm it"]
   expect question(tab) == "Is the light for circuit 2 on Distro lit?"
-}
-
-test "a lit light leaves three faults, and a dark one names the breaker" {
-  tab = open_tripped()
-  answer(tab, "Yes")
-  expect headline(tab) == "Several faults are needed"
-  expect tab.texts(css(".symptoms")) == [4, 5, 6].map(it => "Par {it} is unpowered.")
-  expect suspects(tab)
-    == [4, 5, 6].flat_map(it => ["Power cable from Distro to Par {it}", "Fuse in Par {it}"])
-  expect findings(tab)[0] == "The light for circuit 2 on Distro is lit"
-
-  tab.click("Undo")
-  answer(tab, "No")
-  expect named(tab) == [breaker]
-  expect tab.texts(css(".culprit p")) == [
-    "Unplug what's on this circuit, and reset its breaker once. If it trips again, call the venue's electrician.",
-  ]
-  expect notes(tab).starts_with("One suspect left\n\nSuspects:\n- {breaker}\n\nFindings:")
-  expect notes(tab).ends_with("- The light for circuit 2 on Distro is dark\n")
-  tab.click("Mended: {breaker}")
-  expect findings(tab) == [9, 8, 7, 3, 2, 1].map(it => "Par {it} is working")
 }
 
 test "a circuit is a suspect only while all the dark lamps are on it" {

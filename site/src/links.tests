@@ -70,21 +70,3 @@ test "a lamp can power the splitter that controls it" {
     "Power cable from Spot 1 to Spot 2",
   ]
 }
-
-test "a linked cable's remedy names the Link, and one that isn't entered names no socket" {
-  tab = open_washes()
-  mark(tab, "Wash 2", "Working")
-  for name in ["Wash 3", "Wash 4"] { mark(tab, name, "Unpowered") }
-  answer(tab, "No")
-  expect steps.remedy(tab)
-    .ends_with("Link on Wash 2 may be dead, so feed Wash 3 from another socket.")
-
-  center(tab, "Wash 3")
-  tab.click("Edit its sockets")
-  tab.type("Power in from", "Nothing")
-  expect named(tab) == ["Power feed to Wash 3"]
-  expect steps.remedy(tab)
-    == "No cable has been entered here. Ask whether it's plugged in, and what it comes from."
-  tab.click("Mended: Power feed to Wash 3")
-  expect findings(tab) == ["Wash 2 is working"]
-}

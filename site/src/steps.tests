@@ -6,10 +6,10 @@ import ./rules/calls { Call }
 pub fn answer(tab: BrowserTab, word: Str) { tab.click(css(".answer strong", text: word)) }
 pub fn headline(tab: BrowserTab) -> Text { tab.texts(css("aside h2"))[0] }
 pub fn question(tab: BrowserTab) -> Text { tab.texts(css(".question"))[0] }
-pub fn suspects(tab: BrowserTab) -> List<Text> { tab.texts(css(".suspects li, .culprit strong")) }
+pub fn suspects(tab: BrowserTab) -> List<Text> { tab.texts(css(".suspects li, .named-fault strong")) }
 pub fn findings(tab: BrowserTab) -> List<Text> { tab.texts(css(".findings span")) }
-pub fn named(tab: BrowserTab) -> List<Text> { tab.texts(css(".culprit strong, .culprit .doubt")) }
-pub fn remedy(tab: BrowserTab) -> Text { tab.texts(css(".culprit p"))[0] }
+pub fn named(tab: BrowserTab) -> List<Text> { tab.texts(css(".named-fault strong, .named-fault .doubt")) }
+pub fn remedy(tab: BrowserTab) -> Text { tab.texts(css(".named-fault p"))[0] }
 
 pub fn notes(tab: BrowserTab) -> Text {
   tab.click("Copy notes for a ticket")
@@ -119,5 +119,11 @@ pub fn open_spots() -> BrowserTab {
   tab.click("Edit its sockets")
   tab.type("Link to", "Splitter")
   tab.click("Follow the chains")
+  tab
+}
+
+pub fn open_tripped() -> BrowserTab {
+  tab = open_tab("/")
+  open_sample(tab, "A circuit has tripped")
   tab
 }

@@ -54,8 +54,7 @@ test "the pin stands on the connection that's to be tested" {
 }
 
 test "the plot shows which circuit is suspect, to be tested and to be fixed" {
-  tab = open_tab("/")
-  steps.open_sample(tab, "A circuit has tripped")
+  tab = steps.open_tripped()
   expect tab.texts(css(".breaker text")) == ["1", "2", "3", "4"]
   expect tab.texts(css(".breaker.suspect text")) == ["2"] and tab.count(css(".device.suspect")) == 0
   expect tab.texts(css(".pin text")) == ["Test here", "Circuit 2"]

@@ -37,13 +37,6 @@ h2:first-child { margin-top: 0.6rem; }
 .suspects button:hover { background: #ffffff10; }
 .suspects :global(svg) { flex: none; color: var(--line); }
 
-.culprit { margin-top: 0.8rem; padding: 1rem; border: 1px solid var(--suspect); border-radius: 12px; background: #ff4d791c; }
-.culprit strong { display: block; text-wrap: balance; font-size: 1.1rem; line-height: 1.3; }
-.doubt { display: inline-block; margin-top: 0.4rem; padding: 0.1rem 0.6rem; border: 1px dashed; border-radius: 99px; color: var(--suspect-text); font-size: 0.8rem; font-weight: 600; }
-.culprit p { margin: 0.4rem 0 0.8rem; }
-.culprit .row { flex-wrap: nowrap; }
-.culprit button { flex: none; }
-
 .log li { display: flex; align-items: center; gap: 0.6rem; padding-left: 0.6rem; font-size: 0.875rem; }
 .log span { flex: 1; padding: 0.25rem 0; line-height: 1.25; }
 .findings li::before { content: ""; flex: none; width: 7px; height: 7px; border-radius: 50%; background: #7be6a4; }

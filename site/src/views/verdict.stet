@@ -4,7 +4,7 @@ import ../rules/leads { Lead }
 import ../rules/routes { Connection }
 import ../session
 import ../wording
-import ./clicks
+import ./named_fault { NamedFault }
 import ./suggestion { Suggestion }
 
 // On a narrow screen, its first part goes above the plot.
@@ -49,7 +49,7 @@ view Foremost() {
         }
       </p>
       <Suggestion/>
-      if session.outlook.culprits() is [culprit] { <Culprit at={culprit}/> }
+      if session.outlook.culprits() is [culprit] { <NamedFault at={culprit}/> }
     }
     :several_faults => {
       <p class="summary">
@@ -93,32 +93,13 @@ view LeadSection(number: Int, lead: Lead) {
       {wording.contradiction(session.call, lead.symptoms[0])}
       " Either a fault comes and goes, or a finding or a cable was entered wrongly."
     </p>
-    [only] if session.outlook.culprits().has(only) => <Culprit at={only}/>
+    [only] if session.outlook.culprits().has(only) => <NamedFault at={only}/>
     else => <Suspects suspects={lead.suspects}/>
   }
   if not lead.rivals.is_empty() {
     <p class="summary">"Or, if another lead is behind some of that:"</p>
     <Suspects suspects={lead.rivals}/>
   }
-}
-
-view Culprit(at: Connection) {
-  name = wording.connection(session.rig, at)
-
-  <div class="culprit">
-    <strong>{name}</strong>
-    if session.outlook.unconfirmed.has(at) { <span class="doubt">{wording.not_confirmed}</span> }
-    <p>{wording.remedy(session.rig, at)}</p>
-    <div class="row">
-      <button
-        aria-label="Mended: {name}"
-        on.click={if clicks.is_first(event) { session.change(call => call.mend(at)) }}
-      >
-        <Icon name={icons.wrench}/>"Mended"
-      </button>
-      <small>"Clears the trouble it explains, so you can look again."</small>
-    </div>
-  </div>
 }
 
 view Suspects(suspects: [Connection]) {

@@ -108,14 +108,6 @@ test "a double click sets one test aside, and not two" {
   expect tab.texts(css(".out-of-reach span")) == ["Receiver in Splitter"]
 }
 
-test "a double click mends one fault, and not the next lead's too" {
-  tab = open_tab("/")
-  steps.mark(tab, "Wash 3", "Working")
-  for name in ["Front 2", "Front 3"] { steps.mark(tab, name, "Unresponsive") }
-  tab.double_click("Mended: Address or receiver of Front 2")
-  expect suspects(tab) == ["Address or receiver of Front 3", "Control cable from Wash 3 to Wash 4"]
-}
-
 test "a caller with no tester is only asked to look, and what they see is marked" {
   tab = open_tab("/")
   tab.click("The caller has a cable tester")
@@ -165,7 +157,7 @@ test "a lead's only suspect is tested against its rivals before it's named" {
 
   expect suspects(tab)[..3]
     == ["Output of Desk", "Control cable from Desk to Near", "Address or receiver of Near"]
-  expect tab.texts(css(".pin")) == ["Test here"] and tab.count(css(".culprit")) == 0
+  expect tab.texts(css(".pin")) == ["Test here"] and tab.count(css(".named-fault")) == 0
   expect notes(tab).contains("some of lead 1:\n- Control cable from Desk to Near\n")
   expect tab.texts(css(".answer small")) == ["leaves 1 suspect", "leaves 2 suspects"]
   answer(tab, "Yes")
@@ -215,7 +207,7 @@ fn open_two_dark_pars() -> BrowserTab {
 test "a breaker isn't named until someone has looked at the distro" {
   tab = open_two_dark_pars()
   expect headline(tab) == "One suspect left" and suspects(tab) == ["Breaker in Distro"]
-  expect tab.texts(css(".pin")) == ["Test here"] and tab.count(css(".culprit")) == 0
+  expect tab.texts(css(".pin")) == ["Test here"] and tab.count(css(".named-fault")) == 0
   expect question(tab) == "Is the power light on Distro lit?"
   expect tab.texts(css(".suggestion h3")) == ["Confirm it"]
   expect tab.texts(css(".answer strong, .answer small"))
@@ -223,7 +215,7 @@ test "a breaker isn't named until someone has looked at the distro" {
 
   answer(tab, "No")
   expect named(tab) == ["Breaker in Distro"] and tab.texts(css(".pin")) == ["Fix this"]
-  expect tab.has_text(css(".culprit"), "electrician")
+  expect tab.has_text(css(".named-fault"), "electrician")
     and tab.is_visible("Mended: Breaker in Distro")
   expect tab.count(css(".suggestion")) == 0
 
@@ -234,35 +226,6 @@ test "a breaker isn't named until someone has looked at the distro" {
     "Par 1 is unpowered.", "Power cable from Distro to Par 1", "Fuse in Par 1",
     "Par 2 is unpowered.", "Power cable from Distro to Par 2", "Fuse in Par 2",
   ]
-}
-
-test "a cable that the last answer found dead is named at once" {
-  tab = open_tab("/")
-  for word in ["Yes", "Yes", "No"] { answer(tab, word) }
-  expect named(tab) == ["Control cable from Wash 2 to Wash 3"]
-  expect tab.count(css(".suggestion")) == 0 and not notes(tab).contains("Not confirmed")
-}
-
-test "a last suspect that can't be tested is named, as not confirmed" {
-  tab = open_tab("/")
-  for _ in 0..3 { answer(tab, "Yes") }
-  asked = "Put a tester on the control plug going into Wash 4. Is there a signal?"
-  last = "Control cable from Wash 3 to Wash 4"
-  expect question(tab) == asked and named(tab) == []
-  expect notes(tab).contains("- {last}\n\nTest next:\n- {asked}\n")
-
-  (away, back) = each(
-    ("The caller has a cable tester", "The caller has a cable tester"),
-    ("They can't test that", "Take back: Control cable from Wash 3 to Wash 4"),
-  )
-
-  tab.click(away)
-  expect named(tab) == [last, "Not confirmed"] and tab.count(css(".question")) == 0
-  expect tab.texts(css(".pin text")) == ["Fix this", "Not confirmed"]
-  expect tab.is_visible("Mended: {last}") and tab.is_visible("The caller has a cable tester")
-  expect notes(tab).contains("Suspects:\n- {last} (Not confirmed)\n\nFindings:")
-  tab.click(back)
-  expect question(tab) == asked and named(tab) == []
 }
 
 test "a double click on a confirming question does just what one click does" {
@@ -350,20 +313,4 @@ test "a mark can be contradicted too" {
   steps.mark(tab, "Back 1", "Working")
   steps.mark(tab, "Splitter", "Unpowered")
   expect tab.has_text(css("aside .alert"), "“Back 1 is working” contradicts that mark.")
-}
-
-test "a cable's remedy goes on to its socket, whether or not the cable is confirmed" {
-  tab = open_tab("/")
-  for word in ["Yes", "No", "No"] { answer(tab, word) }
-  expect named(tab) == ["Control cable from Splitter to Wash 1"]
-  expect steps.remedy(tab)
-    == "Push both plugs home. If that doesn't help, swap the cable. "
-      + "If a good cable doesn't help, Out 1 on Splitter may be dead, so feed Wash 1 from another socket."
-
-  for _ in 0..3 { tab.click("Undo") }
-  tab.click("The caller has a cable tester")
-  for _ in 0..3 { answer(tab, "Yes") }
-  expect named(tab) == ["Control cable from Wash 3 to Wash 4", "Not confirmed"]
-  expect steps.remedy(tab)
-    .ends_with("Thru on Wash 3 may be dead, so feed Wash 4 from another socket.")
 }

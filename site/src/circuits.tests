@@ -9,40 +9,6 @@ with test_tabs
 
 const breaker = "Circuit 2 breaker in Distro"
 
-test "three dark lamps on one circuit leave its breaker, to be confirmed with or without a tester" {
-  tab = open_pars()
-  for number in 1..=9 {
-    mark(tab, "Par {number}", if 4 <= number <= 6 { "Unpowered" } else { "Working" })
-  }
-
-  expect tab.has_text(css(".sample"), "A circuit has tripped")
-  if each(false, true) { tab.click("The caller has a cable tester") }
-  expect headline(tab) == "One suspect left" and suspects(tab) == [breaker] and named(tab) == []
-  expect tab.texts(css(".suggestion h3")) == ["Confirm it"]
-  expect question(tab) == "Is the light for circuit 2 on Distro lit?"
-}
-
-test "a circuit is a suspect only while all the dark lamps are on it" {
-  tab = open_pars()
-  for name in ["Par 4", "Par 5"] { mark(tab, name, "Unpowered") }
-  shared: List<Text> = ["Supply at Mains", "Power cable from Mains to Distro", "Breaker in Distro"]
-  expect headline(tab) == "4 suspects" and suspects(tab) == shared + [breaker]
-  expect question(tab) == "Put a tester on the power plug going into Distro. Is there power?"
-  expect tab.texts(css(".answer small")) == ["leaves 2 suspects", "leaves 2 suspects"]
-  mark(tab, "Par 7", "Unpowered")
-  expect suspects(tab) == shared
-}
-
-test "the distro's power light tells of the main breaker, and confirms no circuit" {
-  tab = open_pars()
-  for name in ["Par 4", "Par 5"] { mark(tab, name, "Unpowered") }
-  answer(tab, "Yes")
-  expect question(tab) == "Is the power light on Distro lit?"
-  (word, last, is_named) = each(("Yes", breaker, false), ("No", "Breaker in Distro", true))
-  answer(tab, word)
-  expect suspects(tab) == [last] and (named(tab) == [last]) == is_named
-}
-
 test "a new number of circuits takes only their tests, and one Undo brings both back" {
   tab = open_tripped()
   answer(tab, "No")

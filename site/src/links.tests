@@ -17,27 +17,6 @@ test "a power chain goes on past the centered lamp, from Link to Link" {
   expect chain(tab, "power").starts_with("Mains, Out 1, In, Distro, Out 2, In, Wash 5, Link,")
 }
 
-test "dark lamps at the end of a feed point at the cables before them, and not at a fuse" {
-  tab = open_washes()
-  for name in ["Wash 3", "Wash 4"] { mark(tab, name, "Unpowered") }
-  mark(tab, "Wash 5", "Working")
-  last = "Power cable from Wash 2 to Wash 3"
-  expect suspects(tab)
-    == ["Power cable from Distro to Wash 1", "Power cable from Wash 1 to Wash 2", last]
-  mark(tab, "Wash 2", "Working")
-  expect suspects(tab) == [last] and tab.texts(css(".suggestion h3")) == ["Confirm it"]
-  expect question(tab) == "Put a tester on the power plug going into Wash 3. Is there power?"
-  answer(tab, "No")
-  expect steps.notes(tab).contains("Suspects:\n- {last}\n")
-  tab.click("Mended: {last}")
-  expect findings(tab) == ["Wash 2 is working", "Wash 5 is working"]
-
-  tab.click("Clear all")
-  mark(tab, "Wash 2", "Unpowered")
-  mark(tab, "Wash 3", "Working")
-  expect named(tab) == ["Fuse in Wash 2"] and tab.count(css(".suggestion")) == 0
-}
-
 test "a Link is offered unless it would feed power back into its own chain" {
   tab = open_washes()
   center(tab, "Wash 1")

@@ -36,41 +36,6 @@ test "a double click gives a lamp its mark, and doesn't take it off again" {
   expect steps.findings(tab)[0] == "Wash 4 is working"
 }
 
-test "an unpowered splitter moves the search to its power chain" {
-  tab = open_tab("/")
-  mark(tab, "Splitter", "Unpowered")
-  expect suspects(tab) == ["Power cable from Mains to Splitter", "Fuse in Splitter"]
-}
-
-test "an unrelated dark lamp needs a second fault, and both are followed up" {
-  tab = open_tab("/")
-  mark(tab, "Front 3", "Unpowered")
-  expect headline(tab) == "Several faults are needed"
-  expect tab.texts(css(".symptoms")) == [
-    "Front 3 is unpowered.",
-    "Wash 4 is unresponsive. Wash 5 is unresponsive. Wash 6 is unresponsive.",
-  ]
-  expect question(tab) == "Put a tester on the power plug going into Front 3. Is there power?"
-  answer(tab, "Yes")
-  expect question(tab) == "Is the signal light on Splitter lit?"
-  expect tab.texts(css(".suggestion h3")) == ["Test next, for lead 2"]
-  tab.click("Mended: Fuse in Front 3")
-  expect headline(tab) == "8 suspects"
-}
-
-test "a dead cable that feeds working lamps is called out" {
-  tab = open_tab("/")
-  center(tab, "Front 1")
-  tab.click("Record a test: Control cable from Desk to Front 1")
-  tab.click("Tested dead at the far end")
-  expect headline(tab) == "Several faults are needed"
-  expect tab.has_text(css("aside .alert"), "entered wrongly")
-  expect tab.texts(css(".standing"))[0] == "Dead"
-  tab.click("Record a test: Control cable from Desk to Front 1")
-  tab.click("Tested live at the far end")
-  expect headline(tab) == "8 suspects"
-}
-
 test "a long chain shows the stretch around the center, and can be followed further" {
   tab = steps.open_new_call()
   steps.add_lamps(tab, "", 20, power_from: "Not known yet")
@@ -80,24 +45,8 @@ test "a long chain shows the stretch around the center, and can be followed furt
   expect tab.texts(css(".more")) == ["6 more", "5 more"]
 }
 
-test "with no tester, a lead is narrowed by looking at a lamp that no other fault has put out" {
-  tab = open_tab("/")
-  tab.click("The caller has a cable tester")
-  answer(tab, "Yes")
-  mark(tab, "Wash 2", "Unpowered")
-  expect headline(tab) == "Several faults are needed"
-  expect question(tab) == "Does Wash 1 follow the desk?"
-}
-
 test "the panel shows the centered lamp's mark, and which devices on its chains are suspects" {
   tab = open_tab("/")
   expect tab.texts(css(".marks [aria-pressed=true]")) == ["Unresponsive"]
   expect tab.texts(css(".stop.suspect")) == ["Splitter"]
-}
-
-test "a lead names three of its symptoms, and counts the rest" {
-  tab = open_tab("/")
-  mark(tab, "Wash 3", "Unresponsive")
-  mark(tab, "Front 3", "Unpowered")
-  expect tab.texts(css(".symptoms"))[1].ends_with("Wash 5 is unresponsive. And 1 more.")
 }

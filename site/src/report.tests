@@ -1,100 +1,134 @@
-// This test makes the changes that the page can, in any order. Its caller may be wrong about
-// anything.
-import ./rules/call_file
-import ./rules/devices { Kind, circuit_counts }
-import ./rules/findings { Reading, Status }
-import ./rules/routes { connections }
-import ./rules/small_rig { Additions, fixtures, pick }
+// The notes that are copied for a ticket.
+import test_tabs { css, open_tab }
+import ./samples { Sample }
+import ./steps { mark }
 
-// Each u8 chooses among the things that the step could apply to.
-type Step =
-  | mark(u8, Status)
-  | test_cable(u8, Bool)
-  | answer(Bool)
-  | set_aside
-  | switch_tester
-  | take_back(u8)
-  | mend(u8)
-  | move_cable(u8, u8)
-  | test_circuit(u8, Bool)
-  | set_circuits(u8, u8)
-  | add(Kind)
-  | remove(u8)
+with test_tabs
 
-// A step does nothing if there's nothing for it to apply to.
-fn take_step(edit call: Call, step: Step, new_name: Str) {
-  (devices, markable) = (call.rig.devices.keys(), fixtures(call.rig))
-  distros = devices.filter(id => call.rig.kind(id) == :distro)
-  cables = connections(call.rig).filter(it => it.part == :cable)
-  circuits = connections(call.rig).filter(it => it.part is :circuit(_))
-  match step {
-    :mark(choice, status) => if markable.size > 0 {
-      call.record(:mark(pick(markable, choice), status))
-    }
-    :test_cable(choice, is_live) => if cables.size > 0 {
-      call.record(:tested(Reading { at: pick(cables, choice), is_live }))
-    }
-    :answer(is_live) => if advise(call).next is some(next) {
-      call = call.answered(Reading { at: next.at, is_live })
-      expect advise(call).next?.at != next.at
-    }
-    :set_aside => if advise(call).next is some(next) { call.set_reachable(next.at, false) }
-    :switch_tester => call.has_tester = not call.has_tester
-    :take_back(choice) => if call.findings.size > 0 { call.forget(pick(call.findings, choice)) }
-    :mend(choice) => {
-      named = advise(call).culprits()
-      if named.is_empty() { return }
-      fault = pick(named, choice)
-      call.mend(fault)
-      expect not advise(call).suspects().has(fault)
-    }
-    :move_cable(to, from) => if cables.size > 0 {
-      inlet = pick(cables, to).inlet()
-      call.rig.unplug(inlet)
-      sources = call.rig.possible_sources(inlet)
-      if sources.size > 0 { call.rig.plug(pick(sources, from), inlet) }
-    }
-    :test_circuit(choice, is_live) => if circuits.size > 0 {
-      call.record(:tested(Reading { at: pick(circuits, choice), is_live }))
-    }
-    :set_circuits(choice, count) => if distros.size > 0 {
-      call.set_circuits(pick(distros, choice), pick(circuit_counts, count))
-    }
-    :add(kind) => _ = call.rig.add(kind, new_name)
-    :remove(choice) => if devices.size > 0 { call.remove_device(pick(devices, choice)) }
-  }
+test "the notes have the verdict, the suspects, the next test and the findings" {
+  tab = open_tab("/")
+  tab.click("Clear all")
+  mark(tab, "Back 1", "Working")
+  mark(tab, "Back 2", "Unpowered")
+  expect steps.notes(tab) == """
+    2 suspects
+
+    Suspects:
+    - Power cable from Back distro to Back 2
+    - Fuse in Back 2
+
+    Test next:
+    - Put a tester on the power plug going into Back 2. Is there power?
+
+    Findings:
+    - Back 1 is working
+    - Back 2 is unpowered
+
+    """
 }
 
-test "after any changes, a call can be reloaded and written up, and its questions end" (
-  additions: Additions,
-  steps: [Step; 20],
-  answers: u8,
-) {
-  var call = Call { rig: small_rig.grow(additions) }
-  for index, step in steps {
-    take_step(edit call, step, "New {index}")
-    expect call_file.read(call_file.write(call)) == call
-    notes = write(call)
-    advice = advise(call)
-    suspects = advice.suspects()
-    for it in suspects {
-      caveat = if advice.unconfirmed.has(it) { " (Not confirmed)" } else { "" }
-      expect notes.contains("- {wording.connection(call.rig, it)}{caveat}\n")
-    }
+test "with several faults, the notes list each lead" {
+  tab = open_tab("/")
+  mark(tab, "Wash 3", "Working")
+  mark(tab, "Front 3", "Unresponsive")
+  expect steps.notes(tab).starts_with("""
+    Several faults are needed
 
-    // A reader would take any other connection that's named for a broken one, unless it's listed
-    // as one that can't be tested.
-    set_aside = call.out_of_reach.map(it => "- {wording.connection(call.rig, it)}\n").join("")
-    rest = notes.replace("Can't be tested:\n{set_aside}", "")
-    for it in connections(call.rig).filter(it => not suspects.has(it)) {
-      expect not rest.replace("\n", " ").contains("{wording.connection(call.rig, it)} ")
-    }
+    Lead 1:
+    - Address or receiver of Front 3
+
+    Lead 2:
+    - Control cable from Wash 3 to Wash 4
+
+    Test next:
+    - Put a tester on the control plug going into Wash 4. Is there a signal?
+
+    Findings:
+    """)
+}
+
+test "the notes don't call a receiver dead just because no signal reaches it" {
+  tab = open_tab("/")
+  for word in ["No", "Yes", "No"] { steps.answer(tab, word) }
+  expect steps.suspects(tab) == ["Control cable from Desk to Splitter"]
+  expect not steps.notes(tab).contains("Receiver in Splitter")
+}
+
+test "the notes end with what the caller can't test, and the cables that aren't entered" {
+  tab = steps.open_new_call()
+  steps.add_lamps(tab, "Par", 2, power_from: "Not known yet")
+  for name in ["Par 1", "Par 2"] { mark(tab, name, "Unpowered") }
+  tab.click("They can't test that")
+  tab.click("The caller has a cable tester")
+  expect steps.notes(tab).ends_with("""
+    Findings:
+    - Par 1 is unpowered
+    - Par 2 is unpowered
+
+    The caller has no cable tester.
+
+    Can't be tested:
+    - Power feed to Par 1
+
+    No cable is entered for 2 inputs. Until one is, an input is taken to have a feed of its own, so a shared cause could be missed.
+
+    """)
+}
+
+test "whatever the panel says about a call, the notes say too" {
+  tab = open_tab("/")
+  steps.open_sample(tab, Sample.all[each(0..Sample.all.size)].title)
+  has_tester = each(true, false)
+  for _ in 0..each(0, 1, 3) {
+    if tab.is_visible("They can't test that") { tab.click("They can't test that") }
   }
 
-  var asked = List<routes.Connection>()
-  while advise(call).next is some(next) {
-    expect not asked.has(next.at)
-    call = call.answered(Reading { at: next.at, is_live: ((answers >> (asked.size % 8)) & 1) == 1 })
-    asked.push(next.at)
+  if not has_tester { tab.click("The caller has a cable tester") }
+  if each(false, true) {
+    tab.click("Edit its sockets")
+    tab.type("Power in from", "Nothing")
   }
+
+  notes = steps.notes(tab)
+  said = tab.texts(css("aside h2, .question")) + steps.suspects(tab) + steps.named(tab)
+  expect (said + steps.findings(tab)).all(it => notes.contains(it))
+
+  // After the newest finding come these, in this order, and nothing else.
+  var ending = "- {steps.findings(tab)[0]}\n"
+  if not has_tester { ending.add("\nThe caller has no cable tester.\n") }
+  if tab.is_visible("Can't be tested") { ending.add("\nCan't be tested:\n") }
+  for it in tab.texts(css(".out-of-reach span")) { ending.add("- {it}\n") }
+  for warning in tab.texts(css(".loose-ends")) { ending.add("\n{warning}\n") }
+  expect notes.ends_with(ending)
+}
+
+test "the opening sample's notes end with its findings" {
+  expect steps.notes(open_tab("/")) == """
+    8 suspects
+
+    Suspects:
+    - Power cable from Mains to Splitter
+    - Fuse in Splitter
+    - Control cable from Desk to Splitter
+    - Receiver in Splitter
+    - Control cable from Splitter to Wash 1
+    - Control cable from Wash 1 to Wash 2
+    - Control cable from Wash 2 to Wash 3
+    - Control cable from Wash 3 to Wash 4
+
+    Test next:
+    - Is the signal light on Splitter lit?
+
+    Findings:
+    - Front 1 is working
+    - Front 2 is working
+    - Front 3 is working
+    - Front 4 is working
+    - Front 5 is working
+    - Front 6 is working
+    - Wash 4 is unresponsive
+    - Wash 5 is unresponsive
+    - Wash 6 is unresponsive
+
+    """
 }

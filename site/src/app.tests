@@ -44,8 +44,9 @@ test "on a phone, the plot stays put as the findings change" {
   }
 }
 
-// This is the tallest thing that goes above it: a name on two lines, its doubt and its remedy.
-test "it stays put for a cable that can't be confirmed too" {
+// This is the tallest thing that goes above the plot: a name on two lines, its doubt and its
+// remedy.
+test "on a phone, the plot stays put when a cable is named as not confirmed" {
   tab = open_tab("/")
   tab.resize(390, 800)
   plot = tab.bounding_box(css(".plot"))

@@ -103,7 +103,7 @@ test "a tab that has missed another's work doesn't save over it" {
   expect steps.findings(tab)[0] == "Back 2 is unpowered"
 }
 
-test "whatever such a tab is asked to change, it shows the newer call instead, and says so" {
+test "a tab that has missed another's work answers any change by showing the newer call" {
   tab = open_tab("/")
   for _ in 0..2 { answer(tab, "Yes") }
   tab.click("Undo")

@@ -6,9 +6,17 @@ import ./rules/calls { Call }
 pub fn answer(tab: BrowserTab, word: Str) { tab.click(css(".answer strong", text: word)) }
 pub fn headline(tab: BrowserTab) -> Text { tab.texts(css("aside h2"))[0] }
 pub fn question(tab: BrowserTab) -> Text { tab.texts(css(".question"))[0] }
-pub fn suspects(tab: BrowserTab) -> List<Text> { tab.texts(css(".suspects li, .named-fault strong")) }
+
+pub fn suspects(tab: BrowserTab) -> List<Text> {
+  tab.texts(css(".suspects li, .named-fault strong"))
+}
+
 pub fn findings(tab: BrowserTab) -> List<Text> { tab.texts(css(".findings span")) }
-pub fn named(tab: BrowserTab) -> List<Text> { tab.texts(css(".named-fault strong, .named-fault .doubt")) }
+
+pub fn named(tab: BrowserTab) -> List<Text> {
+  tab.texts(css(".named-fault strong, .named-fault .doubt"))
+}
+
 pub fn remedy(tab: BrowserTab) -> Text { tab.texts(css(".named-fault p"))[0] }
 
 pub fn notes(tab: BrowserTab) -> Text {

@@ -176,7 +176,7 @@ test "with up to three faults, the advice ends at some that explain everything" 
   expect fits(call, advice.suspects())
 }
 
-test "so it does when only some lamps are marked, whether or not there's a tester" (
+test "with only some lamps marked, and with or without a tester, the advice explains everything" (
   additions: Additions,
   choices: [u8; 3],
   seen: [u8; 5],
@@ -242,7 +242,7 @@ test "a symptom that another lead could explain doesn't get a suspect named as t
   expect advise(Call { rig: small_rig.with_near_and_far(), findings: found }).culprits() == []
 }
 
-test "nor do the questions stop at such a suspect" {
+test "the questions don't stop at a suspect that only a shared symptom favors" {
   var call = Call { rig: small_rig.with_near_and_far() }
   var seen: List<DeviceId> = [a, far]
   for name in ["Left", "Right"] {

@@ -35,7 +35,7 @@ test "a file with two plugs in one socket is refused" {
   expect read(by_hand([(1, 3), (2, 3)])) is none
 }
 
-test "so is one with a loop, a missing device, a repeated name or two marks on a lamp" {
+test "a file with a loop, a missing device, a repeated name or two marks on a lamp is refused" {
   expect read(by_hand([(1, 2), (2, 1)])) is none
   expect read(by_hand([(1, 2), (2, 3), (3, 1)])) is none
   expect read(by_hand([(3, 3)])) is none
@@ -50,7 +50,7 @@ fn linked(cables: [(Int, Int)]) -> Text {
   by_hand(cables).replace(`"control"`, `"power"`).replace(`"number":1`, `"number":2`)
 }
 
-test "a file's links are held to the same rules" {
+test "a file whose links share a socket or make a loop is refused" {
   expect read(linked([(1, 2), (2, 3)])) is not none
   expect read(linked([(1, 2), (1, 3)])) is none
   expect read(linked([(1, 2), (2, 3), (3, 1)])) is none
@@ -68,7 +68,7 @@ test "a file with an impossible number of circuits is refused" {
   expect counts.filter(it => read(with_circuits(kind, it)) is not none) == [1]
 }
 
-test "so is one that tests or sets aside a circuit that isn't there" {
+test "a file that tests or sets aside a circuit that isn't there is refused" {
   (kind, count, line, number, is_there) = each(
     ("distro", 4, "power", 1, true),
     ("distro", 4, "power", 4, true),
@@ -97,7 +97,7 @@ test "a call reads back when mending leaves a display both lit and dark" {
   expect read(write(call)) == call
 }
 
-test "any other two tests of one connection are refused" {
+test "two tests of one connection are refused, unless they're of a display, lit and then dark" {
   (display, lead) = (routes.inside(a, :power), routes.cable(a, :power))
   breaker = routes.inside(small_rig.distro, :power)
   found: List<Finding> = each(

@@ -35,7 +35,7 @@ test "a last suspect that can't be tested is named, as not confirmed" {
   expect question(tab) == asked and named(tab) == []
 }
 
-test "a lit light leaves three faults, and a dark one names the breaker" {
+test "a circuit's lit light leaves three faults, and a dark one names its breaker" {
   tab = steps.open_tripped()
   answer(tab, "Yes")
   expect headline(tab) == "Several faults are needed"
@@ -115,7 +115,7 @@ test "mending one fault leaves the other confirmed, since its lamps still show p
   for name in washes { expect tab.has_text("{name} on the plot", "Not marked") }
 }
 
-test "that's one step to undo, and a new mark replaces a lit display" {
+test "Mended is one step to undo, and a new mark replaces the lit display that it left" {
   tab = mend_one_of_two()
   tab.click("Undo")
   expect named(tab).sorted() == [control_cable, power_cable] and findings(tab).size == 14
@@ -127,7 +127,7 @@ test "that's one step to undo, and a new mark replaces a lit display" {
   expect findings(tab) == kept
 }
 
-test "an unresponsive splitter leaves its power light" {
+test "Mended keeps that an unresponsive splitter's power light is lit" {
   tab = open_tab("/")
   steps.open_sample(tab, "Half the stage is dark")
   mark(tab, "Splitter", "Unresponsive")

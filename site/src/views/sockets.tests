@@ -145,7 +145,7 @@ test "removing a miscounted lamp keeps the suspects, and can be undone and redon
   expect chains(tab, "Wash 1") == joined and suspects(tab) == two and warning(tab) is none
 }
 
-test "control and power are joined separately, and the last lamp leaves its sockets empty" {
+test "a removal joins control and power separately, and the last lamp's leaves empty sockets" {
   tab = open_washes()
   remove(tab, "Wash 5")
   expect chains(tab, "Wash 6")
@@ -161,7 +161,7 @@ test "control and power are joined separately, and the last lamp leaves its sock
   expect tab.value("Thru to") == "" and tab.value("Link to") == "" and warning(tab) is none
 }
 
-test "the other devices' findings stay, and are read against the new cabling" {
+test "after a removal, the other devices' findings stay, and are read against the new cabling" {
   tab = open_washes()
   mark(tab, "Wash 1", "Working")
   mark(tab, "Wash 2", "Unpowered")
@@ -177,7 +177,7 @@ test "the other devices' findings stay, and are read against the new cabling" {
   expect tab.has_text(css(".plot"), "Fix this")
 }
 
-test "a lamp that links nothing leaves its distro's socket empty" {
+test "removing a lamp that links nothing leaves its distro's socket empty" {
   tab = open_tab("/")
   remove(tab, "Wash 4")
   expect headline(tab) == "8 suspects"
@@ -188,7 +188,7 @@ test "a lamp that links nothing leaves its distro's socket empty" {
   expect tab.value("Out 4 to") == ""
 }
 
-test "the chains are joined even if control and power run opposite ways" {
+test "a removal joins the chains even if control and power run opposite ways" {
   tab = steps.open_spots()
   remove(tab, "Splitter")
   expect chains(tab, "Spot 1")
@@ -202,7 +202,7 @@ test "the chains are joined even if control and power run opposite ways" {
     )
 }
 
-test "a socket's circuit comes with it" {
+test "what takes a removed device's socket is on that socket's circuit" {
   tab = steps.open_distro(4)
   add_distro(tab, "Box")
   tab.click("Edit its sockets")
@@ -216,7 +216,7 @@ test "a socket's circuit comes with it" {
   expect suspects(tab)[3..] == ["Circuit 2 breaker in Distro", "Power cable from Distro to Par 1"]
 }
 
-test "nothing is joined to a desk's place, or to an input that has no cable entered" {
+test "a removal joins nothing to a desk's place, or to an input that has no cable entered" {
   tab = open_washes()
   remove(tab, "Desk")
   warned = warning(tab) else panic("there's no warning")
@@ -231,7 +231,7 @@ test "nothing is joined to a desk's place, or to an input that has no cable ente
     )
 }
 
-test "a distro's socket goes to its first feed, and the page warns of the other" {
+test "a removed distro's socket goes to its first feed, and the page warns of the other" {
   tab = open_washes()
   remove(tab, "Distro")
   expect chains(tab, "Wash 1").1 == "Mains, Out 1, {washes([1, 2, 3, 4], "Link")}"
@@ -248,7 +248,7 @@ test "setting a socket to Nothing joins nothing" {
 }
 
 // The saved text has the devices, the cables and the findings in their order.
-test "one Undo brings back any device, with every cable and finding" {
+test "one Undo brings back any removed device, with every cable and finding" {
   tab = open_tab("/")
   mark(tab, "Splitter", "Working")
   tab.click("They can't test that")

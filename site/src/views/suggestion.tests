@@ -56,7 +56,7 @@ test "a double click sets one test aside, and not two" {
   expect tab.texts(css(".out-of-reach span")) == ["Receiver in Splitter"]
 }
 
-test "the heading names the lead, even when its test isn't one of the suspects" {
+test "a question's heading names its lead, even when the test isn't of one of the suspects" {
   tab = open_tab("/")
   expect tab.texts(css(".suggestion h3")) == ["Test next"]
   steps.open_sample(tab, "Two things at once")
@@ -215,7 +215,7 @@ test "leads are confirmed only when there's nothing left to split" {
   expect named(tab) == ["Fuse in Back 2", cable] and tab.count(css(".suggestion")) == 0
 }
 
-test "they're confirmed in their order, passing over one that can't be tested" {
+test "leads are confirmed in their order, passing over one that can't be tested" {
   tab = open_tab("/")
   for name in ["Wash 3", "Back 3"] { mark(tab, name, "Working") }
   for name in ["Back 4", "Back 5"] { mark(tab, name, "Unresponsive") }
@@ -239,7 +239,7 @@ test "the page says so when no test that can be made would help" {
   expect tab.has_text(css(".suggestion"), "No test that they can make")
 }
 
-test "with one fault, it says that none would narrow this down" {
+test "with one fault and no question left, the page says that no test would narrow it down" {
   tab = open_tab("/")
   tab.click("The caller has a cable tester")
   for _ in 0..2 { answer(tab, "Yes") }
@@ -251,7 +251,7 @@ test "with one fault, it says that none would narrow this down" {
   ]
 }
 
-test "with several, it says only that none is sure to, since a look at a lamp still may" {
+test "with several faults and no question left, the page says only that no test is sure to help" {
   tab = steps.open_new_call()
   steps.add_lamps(tab, "Spot", 3, per_feed: 2)
   mark(tab, "Spot 2", "Unpowered")

@@ -151,7 +151,7 @@ test "a contradicted symptom names the newest finding that shows its connection 
   expect tab.has_text(css("aside .alert"), "“Par 1 is working” contradicts")
 }
 
-test "a mark can be contradicted too" {
+test "a contradicted mark names the finding that contradicts it" {
   tab = open_tab("/")
   mark(tab, "Back 1", "Working")
   mark(tab, "Splitter", "Unpowered")

@@ -97,7 +97,7 @@ test "whatever the panel says about a call, the notes say too" {
   var ending = "- {steps.findings(tab)[0]}\n"
   if not has_tester { ending.add("\nThe caller has no cable tester.\n") }
   if tab.is_visible("Can't be tested") { ending.add("\nCan't be tested:\n") }
-  for it in tab.texts(css(".out-of-reach span")) { ending.add("- {it}\n") }
+  for it in steps.set_aside(tab) { ending.add("- {it}\n") }
   for warning in tab.texts(css(".loose-ends")) { ending.add("\n{warning}\n") }
   expect notes.ends_with(ending)
 }

@@ -19,6 +19,8 @@ pub fn named(tab: BrowserTab) -> List<Text> {
 
 pub fn remedy(tab: BrowserTab) -> Text { tab.texts(css(".named-fault p"))[0] }
 
+pub fn set_aside(tab: BrowserTab) -> List<Text> { tab.texts(css(".out-of-reach span")) }
+
 pub fn notes(tab: BrowserTab) -> Text {
   tab.click("Copy notes for a ticket")
   tab.copied() else panic("nothing was copied")
@@ -82,12 +84,14 @@ pub fn add_lamps(
   name: Str,
   count: Int,
   per_feed: Int? = none,
+  control_from: Str? = none,
   power_from: Str? = none,
 ) {
   tab.click("Add to the rig")
   tab.type("Called", name)
   tab.type("How many", "{count}")
   if per_feed is some(size) { tab.type("Lamps per feed", "{size}") }
+  if control_from is some(source) { tab.type("Control from", source) }
   if power_from is some(source) { tab.type("Power from", source) }
   tab.click("Add")
 }

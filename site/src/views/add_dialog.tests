@@ -115,3 +115,25 @@ test "a circuit that another tab has done away with meanwhile is refused" {
   tab.click("Add")
   expect tab.is_visible("That socket isn't in the rig any more.") and tab.count(css(".device")) == 3
 }
+
+test "a lamp's Link feeds one group of new lamps, and not two" {
+  tab = steps.open_new_call()
+  add_lamps(tab, "Par", 2)
+  add_lamps(tab, "Spot", 3, per_feed: 2, control_from: "Par 2 (1 free)", power_from: "Par 1, Link")
+  expect tab.texts(css("form .alert"))
+    == ["Par 1 has only 1 free socket, and a socket holds one plug."]
+  tab.type("Lamps per feed", "3")
+  tab.click("Add")
+  expect tab.texts(css(".centered-panel h2")) == ["Spot 3"]
+  expect chain(tab, "power")
+    == "Mains, Out 1, In, Par 1, Link, In, Spot 1, Link, In, Spot 2, Link, In, Spot 3"
+}
+
+test "a name that's too long with a number is given whole to a single lamp" {
+  tab = steps.open_new_call()
+  add_lamps(tab, "Downstage center special", 2)
+  expect tab.texts(css("form .alert")) == ["A name can have up to 24 characters, with its number."]
+  tab.type("How many", "1")
+  tab.click("Add")
+  expect tab.texts(css(".device .name")) == ["Desk", "Downstage center special", "Mains"]
+}

@@ -141,6 +141,35 @@ test "Mended keeps that an unresponsive splitter's power light is lit" {
     == fronts() + lamps.map(lit) + ["The power light on Splitter is lit"]
 }
 
+test "a fault that isn't confirmed can be mended, and its test stays set aside" {
+  tab = open_tab("/")
+  steps.open_sample(tab, "The back truss has no power")
+  answer(tab, "Yes")
+  tab.click("They can't test that")
+  breaker = "Breaker in Back distro"
+  expect tab.texts(css(".suggestion p")) == ["They can't make the test that would settle this."]
+  expect named(tab) == [breaker, "Not confirmed"]
+  expect tab.texts(css(".pin text")) == ["Fix this", "Not confirmed"]
+
+  tab.click("Mended: {breaker}")
+  expect headline(tab) == "Nothing is reported dead" and findings(tab).size == 7
+  expect findings(tab)[0] == "The power plug going into Back distro has power"
+  expect steps.set_aside(tab) == [breaker]
+}
+
+test "a lamp that goes dark after Mended loses its lit display, and the others keep theirs" {
+  tab = open_tab("/")
+  for word in ["Yes", "Yes", "No"] { answer(tab, word) }
+  tab.click("Mended: {control_cable}")
+  center(tab, "Wash 5")
+  tab.press("3")
+  expect findings(tab).filter(it => it.contains("display")) == [lit("Wash 6"), lit("Wash 4")]
+  expect findings(tab).size == 11
+  expect suspects(tab) == ["Power cable from Wash distro to Wash 5", "Fuse in Wash 5"]
+  answer(tab, "Yes")
+  expect named(tab) == ["Fuse in Wash 5"] and tab.count(css(".suggestion")) == 0
+}
+
 test "a double click mends one fault, and not the next lead's too" {
   tab = open_tab("/")
   mark(tab, "Wash 3", "Working")

@@ -252,7 +252,7 @@ test "one Undo brings back any removed device, with every cable and finding" {
   tab = open_tab("/")
   mark(tab, "Splitter", "Working")
   tab.click("They can't test that")
-  expect tab.texts(css(".out-of-reach span")) == ["Control cable from Wash 1 to Wash 2"]
+  expect steps.set_aside(tab) == ["Control cable from Wash 1 to Wash 2"]
   saved = steps.stored(tab)
 
   name = each("Desk", "Mains", "Splitter", "Wash distro", "Wash 1", "Wash 2", "Wash 6")

@@ -53,7 +53,7 @@ test "a double click sets one test aside, and not two" {
   tab = open_tab("/")
   tab.click("The caller has a cable tester")
   tab.double_click("They can't test that")
-  expect tab.texts(css(".out-of-reach span")) == ["Receiver in Splitter"]
+  expect steps.set_aside(tab) == ["Receiver in Splitter"]
 }
 
 test "a question's heading names its lead, even when the test isn't of one of the suspects" {

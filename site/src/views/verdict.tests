@@ -37,6 +37,28 @@ test "a wrong answer can be taken back" {
   expect findings(tab).is_empty() and suspects(tab).is_empty()
 }
 
+test "Clear all takes only the findings, and can be undone and redone" {
+  tab = open_tab("/")
+  for label in ["They can't test that", "The caller has a cable tester", "Clear all"] {
+    tab.click(label)
+  }
+
+  expect findings(tab) == [] and steps.set_aside(tab) == ["Receiver in Splitter"]
+  tab.press("ctrl+z")
+  expect headline(tab) == "8 suspects" and question(tab) == "Does Back 1 follow the desk?"
+  tab.press("ctrl+shift+z")
+  expect findings(tab) == []
+  expect notes(tab) == """
+    Nothing is reported dead
+
+    The caller has no cable tester.
+
+    Can't be tested:
+    - Receiver in Splitter
+
+    """
+}
+
 test "an unpowered splitter moves the search to its power chain" {
   tab = open_tab("/")
   mark(tab, "Splitter", "Unpowered")
@@ -96,6 +118,29 @@ test "a lead names three of its symptoms, and counts the rest" {
   mark(tab, "Wash 3", "Unresponsive")
   mark(tab, "Front 3", "Unpowered")
   expect tab.texts(css(".symptoms"))[1].ends_with("Wash 5 is unresponsive. And 1 more.")
+}
+
+test "a lead's rivals are listed under its suspects, with the reason" {
+  tab = steps.open_new_call()
+  steps.add_splitter(tab, "Mains (6 free)")
+  steps.add_lamps(tab, "Near", 1, control_from: "Desk (3 free)", power_from: "Not known yet")
+  steps.add_lamps(tab, "Far", 1, control_from: "Splitter (8 free)", power_from: "Not known yet")
+  steps.add_lamps(tab, "Par", 1, control_from: "Splitter (7 free)", power_from: "Mains (5 free)")
+  for name in ["Near", "Far"] { mark(tab, name, "Unresponsive") }
+  mark(tab, "Par", "Unpowered")
+  expect tab.texts(css(".particulars > h3, .particulars .summary, .suspects li")) == [
+    "Lead 1",
+    "Output of Desk",
+    "Or, if another lead is behind some of that:",
+    "Control cable from Desk to Near",
+    "Address or receiver of Near",
+    "Lead 2",
+    "Supply at Mains",
+    "Power cable from Mains to Par",
+    "Fuse in Par",
+  ]
+  expect tab.texts(css(".suggestion h3")) == ["Test next, for lead 1"]
+  expect question(tab) == "Put a tester on the control plug going into Near. Is there a signal?"
 }
 
 // Far could be out because of the desk, as Near could, or because of the mains, as A could.

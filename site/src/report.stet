@@ -6,13 +6,13 @@ import ./rules/routes { Connection }
 import ./wording
 
 pub fn write(call: Call) -> Text {
-  (rig, outlook) = (call.rig, advise(call))
-  var text = "{wording.headline(outlook.verdict)}\n"
-  if outlook.verdict is :one_fault(suspects) {
-    text.add(section("Suspects", suspects.map(it => suspect(rig, outlook, it))))
+  (rig, advice) = (call.rig, advise(call))
+  var text = "{wording.headline(advice.verdict)}\n"
+  if advice.verdict is :one_fault(suspects) {
+    text.add(section("Suspects", suspects.map(it => suspect(rig, advice, it))))
   }
 
-  for index, lead in outlook.leads {
+  for index, lead in advice.leads {
     text.add(
       if lead.suspects.is_empty() {
         section(
@@ -20,7 +20,7 @@ pub fn write(call: Call) -> Text {
           lead.symptoms.map(it => "{wording.finding(rig, it)}. {wording.contradiction(call, it)}"),
         )
       } else {
-        section("Lead {index + 1}", lead.suspects.map(it => suspect(rig, outlook, it)))
+        section("Lead {index + 1}", lead.suspects.map(it => suspect(rig, advice, it)))
       }
     )
 
@@ -28,7 +28,7 @@ pub fn write(call: Call) -> Text {
     text.add(section("Or, if another lead is behind some of lead {index + 1}", rivals))
   }
 
-  if outlook.next is some(next) {
+  if advice.next is some(next) {
     text.add(section("Test next", [wording.question(rig, next.at)]))
   }
 
@@ -39,9 +39,9 @@ pub fn write(call: Call) -> Text {
   text
 }
 
-fn suspect(rig: Rig, outlook: Advice, at: Connection) -> Text {
+fn suspect(rig: Rig, advice: Advice, at: Connection) -> Text {
   name = wording.connection(rig, at)
-  if outlook.unconfirmed.has(at) { "{name} ({wording.not_confirmed})" } else { name }
+  if advice.unconfirmed.has(at) { "{name} ({wording.not_confirmed})" } else { name }
 }
 
 fn section(title: Str, items: [Text]) -> Text {

@@ -34,8 +34,8 @@ pub live call = @saved.value
 pub live is_unreadable = @saved.is_unreadable
 pub live rig = @call.rig
 pub live sample = Sample.all.first_where(it => it.call() == @call)
-pub live outlook = advise(@call)
-pub live suspects = Set.of(@outlook.suspects())
+pub live advice = advise(@call)
+pub live suspects = Set.of(@advice.suspects())
 
 // Until someone chooses, it's the first device that was reported in trouble.
 pub live centered: DeviceId? = if @chosen is some(id) and @rig.devices.has(id) {
@@ -119,6 +119,6 @@ pub fn mark(device: DeviceId, status: Status) {
 
 // Records the result of the suggested test.
 pub fn answer_test(is_live: Bool) {
-  at = @outlook.next?.at else return
+  at = @advice.next?.at else return
   change(it => it = it.answered(Reading { at, is_live }))
 }

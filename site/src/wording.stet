@@ -47,8 +47,8 @@ pub fn shortage(rig: Rig, lack: TooFewOutlets) -> Text {
   "{part}{rig.name(lack.source.device)} has only {lack.free.with_noun("free socket", "free sockets")}, and a socket holds one plug."
 }
 
-pub fn finding(rig: Rig, found: Finding) -> Text {
-  match found {
+pub fn finding(rig: Rig, reported: Finding) -> Text {
+  match reported {
     :mark(device, status) => "{rig.name(device)} is {status.name}"
     :tested(reading) => answer(rig, reading)
   }
@@ -102,9 +102,9 @@ pub table no_question(verdict: Verdict) -> Str {
 
 // Nobody is told that no test would help while there's one that tells two suspects apart.
 pub proof fn no_useful_test_is_denied(call: Call, at: Connection) {
-  claim if advise(call) returns told and told.next is none and is_available(call, at) {
-    if no_question(told.verdict).starts_with("No test that they can make would") {
-      worst_case(call.rig, told.suspects(), at) == told.suspects().size
+  claim if advise(call) returns advice and advice.next is none and is_available(call, at) {
+    if no_question(advice.verdict).starts_with("No test that they can make would") {
+      worst_case(call.rig, advice.suspects(), at) == advice.suspects().size
     }
   }
 

@@ -27,13 +27,13 @@ live traced = Set.of(session.centered.map(id => cables_through(id)) else [])
 // What a pin's flag says.
 type Message = fix | fix_unconfirmed | test
 
-live pins = find_pins(session.outlook)
+live pins = find_pins(session.advice)
 
-fn find_pins(outlook: Advice) -> Map<Connection, Message> {
+fn find_pins(advice: Advice) -> Map<Connection, Message> {
   var found = Map<Connection, Message>()
-  for at in outlook.confirmed { found[at] = :fix }
-  for at in outlook.unconfirmed { found[at] = :fix_unconfirmed }
-  if outlook.next is some(next) { found[next.at] = :test }
+  for at in advice.confirmed { found[at] = :fix }
+  for at in advice.unconfirmed { found[at] = :fix_unconfirmed }
+  if advice.next is some(next) { found[next.at] = :test }
   found
 }
 

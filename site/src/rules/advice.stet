@@ -43,8 +43,8 @@ spec fn awaits_confirming(call: Call, advice: Advice, at: Connection) -> Bool {
 }
 
 // Whether a test can be made, and would come out the same whatever is broken in the other leads.
-spec fn suits_lead(call: Call, found: [Lead], index: Int, at: Connection) -> Bool {
-  is_available(call, at) and every other_index, other in found {
+spec fn suits_lead(call: Call, leads: [Lead], index: Int, at: Connection) -> Bool {
+  is_available(call, at) and every other_index, other in leads {
     other_index == index or not is_dead(call.rig, other.suspects, at)
   }
 }
@@ -75,12 +75,12 @@ spec fn follows_a_lead(call: Call, advice: Advice) -> Bool {
 }
 
 // Whether each test that suits a lead could leave at least this many of its suspects.
-spec fn none_beats(call: Call, found: [Lead], index: Int, left: Int) -> Bool {
-  require 0 <= index < found.size
+spec fn none_beats(call: Call, leads: [Lead], index: Int, left: Int) -> Bool {
+  require 0 <= index < leads.size
 
   every at: Connection {
-    if suits_lead(call, found, index, at) {
-      left <= worst_case(call.rig, found[index].candidates(), at)
+    if suits_lead(call, leads, index, at) {
+      left <= worst_case(call.rig, leads[index].candidates(), at)
     }
   }
 }
@@ -167,12 +167,12 @@ fn conclude(call: Call, take advice: Advice) -> Advice {
   advice
 }
 
-fn first_waiting(found: [Lead], waiting: [Connection]) -> Size? {
-  claim every i in 0..(result else found.size) {
-    if found[i].last_suspect() is some(it) { not waiting.has(it) }
+fn first_waiting(leads: [Lead], waiting: [Connection]) -> Size? {
+  claim every i in 0..(result else leads.size) {
+    if leads[i].last_suspect() is some(it) { not waiting.has(it) }
   }
 
-  found.find_where(lead => lead.last_suspect() is some(it) and waiting.has(it))
+  leads.find_where(lead => lead.last_suspect() is some(it) and waiting.has(it))
 }
 
 fn Advice.last_suspects(self) -> List<Connection> {
@@ -199,43 +199,43 @@ fn tests_for(call: Call, suspects: [Connection]) -> List<Connection> {
 }
 
 // Narrows one lead at a time. A test that another lead's fault could spoil is no use to it.
-fn follow_up(call: Call, found: [Lead]) -> Advice {
-  claim result.verdict == :several_faults and result.leads == found
+fn follow_up(call: Call, leads: [Lead]) -> Advice {
+  claim result.verdict == :several_faults and result.leads == leads
   claim follows_a_lead(call, result)
   claim if result.next is some(best) { best.if_dead.size > 0 and best.if_live.size > 0 }
 
-  for index, lead in found {
+  for index, lead in leads {
     // A lead is passed over only if no test would narrow it.
     invariant every passed in 0..index {
-      none_beats(call, found, passed, found[passed].candidates().size)
+      none_beats(call, leads, passed, leads[passed].candidates().size)
     }
 
     if lead.candidates().size <= 1 { continue }
-    usable = tests_for_lead(call, found, index)
+    usable = tests_for_lead(call, leads, index)
     if most_even(call.rig, lead.candidates(), usable) is some(next) {
-      return Advice { verdict: :several_faults, leads: found, next, next_lead: index }
+      return Advice { verdict: :several_faults, leads: leads, next, next_lead: index }
     }
   }
 
-  Advice { verdict: :several_faults, leads: found }
+  Advice { verdict: :several_faults, leads: leads }
 }
 
-fn tests_for_lead(call: Call, found: [Lead], index: Size) -> List<Connection> {
-  require index < found.size
-  claim every at: Connection { result.has(at) == suits_lead(call, found, index, at) }
+fn tests_for_lead(call: Call, leads: [Lead], index: Size) -> List<Connection> {
+  require index < leads.size
+  claim every at: Connection { result.has(at) == suits_lead(call, leads, index, at) }
 
   var others = Set<Connection>()
-  for other_index, other in found {
+  for other_index, other in leads {
     invariant every it: Connection {
       others.has(it)
-        == any done in 0..other_index { done != index and found[done].suspects.has(it) }
+        == any done in 0..other_index { done != index and leads[done].suspects.has(it) }
     }
 
     if other_index == index { continue }
     for suspect in other.suspects { others.add(suspect) }
   }
 
-  tests_for(call, found[index].candidates())
+  tests_for(call, leads[index].candidates())
     .filter(at => not route(call.rig, at).any(step => others.has(step)))
 }
 

@@ -11,29 +11,29 @@ import ./routes { Connection, route }
 // While one fault is enough, Yes or No leaves exactly the suspects that its button counted. They're
 // fewer each time, until only one is left.
 pub proof fn an_answer_leaves_what_it_counted(call: Call, is_live: Bool) {
-  claim if advise(call) returns asked
-      and asked.verdict is :one_fault(suspects)
+  claim if advise(call) returns advice
+      and advice.verdict is :one_fault(suspects)
       and suspects.size > 1
-      and asked.next is some(next) {
+      and advice.next is some(next) {
     if call.answered(Reading { at: next.at, is_live }) returns after
-        and advise(after) returns told {
-      told.verdict is :one_fault(left)
+        and advise(after) returns next_advice {
+      next_advice.verdict is :one_fault(left)
         and are_same(left, next.left_by(is_live))
         and left.size < suspects.size
     }
   }
 
-  if advise(call) returns asked
-      and asked.verdict is :one_fault(suspects)
+  if advise(call) returns advice
+      and advice.verdict is :one_fault(suspects)
       and suspects.size > 1
-      and asked.next is some(next) {
+      and advice.next is some(next) {
     reading = Reading { at: next.at, is_live }
     counted = next.left_by(is_live)
     prove suspects.all_distinct(fault => fault)
     prove next.divides(call.rig, suspects)
     prove counted.all_distinct(fault => fault)
     prove 0 < counted.size < suspects.size
-    if call.answered(reading) returns after and advise(after) returns told {
+    if call.answered(reading) returns after and advise(after) returns next_advice {
       prove every fault: Connection {
         explains_all(call.rig, fault, after.findings) == counted.has(fault)
       } by {
@@ -42,7 +42,7 @@ pub proof fn an_answer_leaves_what_it_counted(call: Call, is_live: Bool) {
 
       an_answer_loses_nothing(call, reading, [counted[0]], [])
       prove explains_all(call.rig, counted[0], after.findings)
-      if told.verdict is :one_fault(left) {
+      if next_advice.verdict is :one_fault(left) {
         pigeonhole(left, fault => fault, counted)
         pigeonhole(counted, fault => fault, left)
       }
@@ -85,17 +85,17 @@ pub proof fn an_answer_loses_nothing(
 // If the caller is right, a confirmed fault really is broken, whatever else is. No other is named
 // while they could test it.
 pub proof fn a_named_fault_is_broken(call: Call, broken: List<Connection>) {
-  claim if advise(call) returns told and fits(call.rig, broken, call.findings) {
-    every culprit in told.confirmed { broken.has(culprit) }
+  claim if advise(call) returns advice and fits(call.rig, broken, call.findings) {
+    every culprit in advice.confirmed { broken.has(culprit) }
   }
 
-  claim if advise(call) returns told and fits(call.rig, broken, call.findings) {
-    every culprit in told.culprits() { broken.has(culprit) or not is_available(call, culprit) }
+  claim if advise(call) returns advice and fits(call.rig, broken, call.findings) {
+    every culprit in advice.culprits() { broken.has(culprit) or not is_available(call, culprit) }
   }
 
-  if advise(call) returns told and fits(call.rig, broken, call.findings) {
+  if advise(call) returns advice and fits(call.rig, broken, call.findings) {
     // It's dead, so something on its route is broken, and that can't have been cleared.
-    prove every culprit in told.confirmed { broken.has(culprit) } by {
+    prove every culprit in advice.confirmed { broken.has(culprit) } by {
       prove is_dead(call.rig, broken, culprit)
       if broken.first_where(it => route(call.rig, culprit).has(it)) is some(fault) {
         all_before_a_last_suspect_is_cleared(call, culprit, fault)
@@ -108,15 +108,15 @@ pub proof fn a_named_fault_is_broken(call: Call, broken: List<Connection>) {
 pub proof fn all_before_a_last_suspect_is_cleared(call: Call, last: Connection, other: Connection) {
   spec is_possible =
     route(call.rig, last).has(other) and not is_cleared(call.rig, call.findings, other)
-  claim if advise(call) returns told and is_last_suspect(told, last) and is_possible {
+  claim if advise(call) returns advice and is_last_suspect(advice, last) and is_possible {
     other == last
   }
 
-  if advise(call) returns told and is_last_suspect(told, last) and is_possible {
+  if advise(call) returns advice and is_last_suspect(advice, last) and is_possible {
     an_earlier_fault_explains_as_much(call.rig, call.findings, other, last)
-    if told.verdict is :one_fault(suspects) {
+    if advice.verdict is :one_fault(suspects) {
       prove suspects.has(last) and suspects.has(other)
-    } else if told.leads.first_where(it => it.suspects == [last]) is some(lead) {
+    } else if advice.leads.first_where(it => it.suspects == [last]) is some(lead) {
       prove leads.holds_up(call.rig, call.findings, lead)
       prove lead.suspects.has(last)
 
@@ -128,11 +128,11 @@ pub proof fn all_before_a_last_suspect_is_cleared(call: Call, last: Connection, 
 
 proof fn an_earlier_fault_explains_as_much(
   rig: Rig,
-  found: [Finding],
+  findings: [Finding],
   earlier: Connection,
   later: Connection,
 ) {
-  claim every finding in found {
+  claim every finding in findings {
     if route(rig, later).has(earlier) and explains(rig, [later], finding) {
       explains(rig, [earlier], finding) or clears(rig, finding, earlier)
     }
@@ -142,11 +142,11 @@ proof fn an_earlier_fault_explains_as_much(
 }
 
 // If a lead has no suspects, there's always a finding to name as the reason.
-pub proof fn a_symptom_without_suspects_is_contradicted(rig: Rig, found: [Finding]) {
-  claim if leads.find(rig, found) returns all {
-    every lead in all {
+pub proof fn a_symptom_without_suspects_is_contradicted(rig: Rig, findings: [Finding]) {
+  claim if leads.find(rig, findings) returns all_leads {
+    every lead in all_leads {
       if lead.suspects.is_empty() {
-        lead.symptoms is [symptom] and leads.contradiction(rig, found, symptom) is not none
+        lead.symptoms is [symptom] and leads.contradiction(rig, findings, symptom) is not none
       }
     }
   }
@@ -159,30 +159,30 @@ pub proof fn nothing_can_replace_a_culprit(
   stand_in: Connection,
   broken: List<Connection>,
 ) {
-  claim if advise(call) returns told and told.verdict is :several_faults {
-    if has_one_stand_in(told.leads, stand_in, broken) and fits(call.rig, broken, call.findings) {
-      every culprit in told.culprits() { broken.has(culprit) }
+  claim if advise(call) returns advice and advice.verdict is :several_faults {
+    if has_one_stand_in(advice.leads, stand_in, broken) and fits(call.rig, broken, call.findings) {
+      every culprit in advice.culprits() { broken.has(culprit) }
     }
   }
 
-  if advise(call) returns told
-      and told.verdict is :several_faults
+  if advise(call) returns advice
+      and advice.verdict is :several_faults
       and fits(call.rig, broken, call.findings)
-      and has_one_stand_in(told.leads, stand_in, broken) {
-    prove every lead in told.leads {
+      and has_one_stand_in(advice.leads, stand_in, broken) {
+    prove every lead in advice.leads {
       if lead.suspects is [only] and lead.rivals.is_empty() { broken.has(only) }
     } by {
-      leads.a_lone_suspect_is_needed(call.rig, call.findings, told.leads, lead, stand_in, broken)
+      leads.a_lone_suspect_is_needed(call.rig, call.findings, advice.leads, lead, stand_in, broken)
     }
   }
 }
 
-spec fn has_one_stand_in(found: [Lead], stand_in: Connection, broken: [Connection]) -> Bool {
+spec fn has_one_stand_in(leads: [Lead], stand_in: Connection, broken: [Connection]) -> Bool {
   every fault in broken {
-    fault == stand_in or any lead in found { lead.suspects.has(fault) }
+    fault == stand_in or any lead in leads { lead.suspects.has(fault) }
   }
 }
 
-spec fn fits(rig: Rig, broken: [Connection], found: [Finding]) -> Bool {
-  every finding in found { explains(rig, broken, finding) }
+spec fn fits(rig: Rig, broken: [Connection], findings: [Finding]) -> Bool {
+  every finding in findings { explains(rig, broken, finding) }
 }

@@ -16,14 +16,14 @@ pub fn Lead.last_suspect(self) -> Connection? {
   if @suspects is [only] and @rivals.is_empty() { only } else { none }
 }
 
-pub fn find(rig: Rig, found: [Finding]) -> List<Lead> {
-  claim every lead in result { holds_up(rig, found, lead) }
-  claim cover(result, found)
+pub fn find(rig: Rig, findings: [Finding]) -> List<Lead> {
+  claim every lead in result { holds_up(rig, findings, lead) }
+  claim cover(result, findings)
   claim are_separate(result)
   claim every lead in result { lead.suspects.size > 0 or lead.symptoms.size == 1 }
-  claim every lead in result { has_its_rivals(rig, found, result, lead) }
+  claim every lead in result { has_its_rivals(rig, findings, result, lead) }
 
-  (leads, sound, all) = (group(rig, found), known_sound(rig, found), connections(rig))
+  (leads, sound, all) = (group(rig, findings), known_sound(rig, findings), connections(rig))
   completed = leads.map(lead => Lead {
     ..lead,
     suspects: in_order(all, lead.suspects),
@@ -57,20 +57,20 @@ fn in_order(all: [Connection], listed: List<Connection>) -> List<Connection> {
 // Sorts the symptoms into groups that could each have one cause. The narrowest go first, so that a
 // vague symptom joins a lead where it might have started another. That keeps the leads few, though
 // it doesn't promise the fewest.
-fn group(rig: Rig, found: [Finding]) -> List<Lead> {
-  claim every lead in result { holds_up(rig, found, lead) }
-  claim cover(result, found)
+fn group(rig: Rig, findings: [Finding]) -> List<Lead> {
+  claim every lead in result { holds_up(rig, findings, lead) }
+  claim cover(result, findings)
   claim are_separate(result)
   claim every lead in result { lead.suspects.size > 0 or lead.symptoms.size == 1 }
 
   var leads = List<Lead>()
-  narrowest_first = for_each_symptom(rig, found).sorted_by(lead => lead.suspects.size)
+  narrowest_first = for_each_symptom(rig, findings).sorted_by(lead => lead.suspects.size)
   for done, next in narrowest_first {
     invariant every placed in narrowest_first[..done] {
       every symptom in placed.symptoms { has_lead(leads, symptom) }
     }
 
-    prove holds_up(rig, found, next)
+    prove holds_up(rig, findings, next)
     if lead_to_join(leads, next) is some(index) {
       leads[index] = leads[index].joined(next)
     } else {
@@ -83,11 +83,11 @@ fn group(rig: Rig, found: [Finding]) -> List<Lead> {
 
 // Its symptoms were all reported. Its suspects are just those that would explain them all and that
 // no finding clears, each listed once.
-pub spec fn holds_up(rig: Rig, found: [Finding], lead: Lead) -> Bool {
-  are_reported = every symptom in lead.symptoms { found.has(symptom) and symptom.is_trouble() }
+pub spec fn holds_up(rig: Rig, findings: [Finding], lead: Lead) -> Bool {
+  are_reported = every symptom in lead.symptoms { findings.has(symptom) and symptom.is_trouble() }
   are_exact = every it: Connection {
     lead.suspects.has(it)
-      == (not is_cleared(rig, found, it)
+      == (not is_cleared(rig, findings, it)
         and every symptom in lead.symptoms { explains(rig, [it], symptom) })
   }
 
@@ -95,9 +95,10 @@ pub spec fn holds_up(rig: Rig, found: [Finding], lead: Lead) -> Bool {
 }
 
 // They're just the stand-ins that no finding clears, each listed once.
-pub spec fn has_its_rivals(rig: Rig, found: [Finding], leads: [Lead], lead: Lead) -> Bool {
+pub spec fn has_its_rivals(rig: Rig, findings: [Finding], leads: [Lead], lead: Lead) -> Bool {
   lead.rivals.all_distinct(it => it) and every it: Connection {
-    lead.rivals.has(it) == (can_stand_in(rig, leads, lead, it) and not is_cleared(rig, found, it))
+    lead.rivals.has(it)
+      == (can_stand_in(rig, leads, lead, it) and not is_cleared(rig, findings, it))
   }
 }
 
@@ -115,13 +116,13 @@ spec fn is_shared(rig: Rig, leads: [Lead], lead: Lead, symptom: Finding) -> Bool
   }
 }
 
-pub spec fn is_cleared(rig: Rig, found: [Finding], fault: Connection) -> Bool {
-  any finding in found { clears(rig, finding, fault) }
+pub spec fn is_cleared(rig: Rig, findings: [Finding], fault: Connection) -> Bool {
+  any finding in findings { clears(rig, finding, fault) }
 }
 
 // No symptom is left without a lead.
-pub spec fn cover(leads: [Lead], found: [Finding]) -> Bool {
-  every finding in found {
+pub spec fn cover(leads: [Lead], findings: [Finding]) -> Bool {
+  every finding in findings {
     if finding.is_trouble() { has_lead(leads, finding) }
   }
 }
@@ -140,8 +141,12 @@ pub spec fn are_separate(leads: [Lead]) -> Bool {
 }
 
 // Whichever suspect is the true one in each lead, together they explain every finding.
-pub proof fn a_fault_in_each_lead_explains_all(rig: Rig, found: [Finding], broken: [Connection]) {
-  claim if find(rig, found) returns leads {
+pub proof fn a_fault_in_each_lead_explains_all(
+  rig: Rig,
+  findings: [Finding],
+  broken: [Connection],
+) {
+  claim if find(rig, findings) returns leads {
     is_one_in_each = every lead in leads {
       any fault in broken { lead.suspects.has(fault) }
     }
@@ -151,12 +156,12 @@ pub proof fn a_fault_in_each_lead_explains_all(rig: Rig, found: [Finding], broke
     }
 
     if is_one_in_each and are_all_suspects {
-      every finding in found { explains(rig, broken, finding) }
+      every finding in findings { explains(rig, broken, finding) }
     }
   }
 
   // Faults that a finding doesn't clear explain it together, if any one of them does alone.
-  prove every finding in found {
+  prove every finding in findings {
     are_uncleared = every fault in broken { not clears(rig, finding, fault) }
     has_cause = any fault in broken { explains(rig, [fault], finding) }
     if are_uncleared and (has_cause or not finding.is_trouble()) { explains(rig, broken, finding) }
@@ -166,14 +171,14 @@ pub proof fn a_fault_in_each_lead_explains_all(rig: Rig, found: [Finding], broke
 // If the findings could be explained without a lead's only suspect, that would have a rival.
 pub proof fn a_lone_suspect_is_needed(
   rig: Rig,
-  found: [Finding],
+  findings: [Finding],
   leads: [Lead],
   lead: Lead,
   stand_in: Connection,
   broken: [Connection],
 ) {
-  require holds_up(rig, found, lead) and has_its_rivals(rig, found, leads, lead)
-  require every finding in found { explains(rig, broken, finding) }
+  require holds_up(rig, findings, lead) and has_its_rivals(rig, findings, leads, lead)
+  require every finding in findings { explains(rig, broken, finding) }
   require every fault in broken {
     fault == stand_in or any other in leads { other.suspects.has(fault) }
   }
@@ -181,7 +186,7 @@ pub proof fn a_lone_suspect_is_needed(
   claim if lead.suspects is [only] and lead.rivals.is_empty() { broken.has(only) }
 
   if lead.suspects is [only] and lead.rivals.is_empty() and not broken.has(only) {
-    prove every fault in broken { not is_cleared(rig, found, fault) }
+    prove every fault in broken { not is_cleared(rig, findings, fault) }
     prove every fault in broken { not can_stand_in(rig, leads, lead, fault) }
     prove every symptom in lead.symptoms {
       any fault in broken { explains(rig, [fault], symptom) }
@@ -277,14 +282,14 @@ fn causes_of(rig: Rig, symptom: Finding) -> List<Connection> {
   blamed.filter(it => not evidence.sound.has(it))
 }
 
-fn for_each_symptom(rig: Rig, found: [Finding]) -> List<Lead> {
-  claim every lead in result { holds_up(rig, found, lead) }
-  claim cover(result, found)
+fn for_each_symptom(rig: Rig, findings: [Finding]) -> List<Lead> {
+  claim every lead in result { holds_up(rig, findings, lead) }
+  claim cover(result, findings)
   claim every lead in result { lead.symptoms.size == 1 }
 
-  sound = known_sound(rig, found)
+  sound = known_sound(rig, findings)
   var leads = List<Lead>()
-  for symptom in found {
+  for symptom in findings {
     // Most findings aren't symptoms, and routes are slow to work out.
     if not symptom.is_trouble() { continue }
     suspects = causes_of(rig, symptom).filter(suspect => not sound.has(suspect))
@@ -296,11 +301,11 @@ fn for_each_symptom(rig: Rig, found: [Finding]) -> List<Lead> {
 }
 
 // Returns the connections that something live depends on.
-pub fn known_sound(rig: Rig, found: [Finding]) -> Set<Connection> {
-  claim every it: Connection { result.has(it) == is_cleared(rig, found, it) }
+pub fn known_sound(rig: Rig, findings: [Finding]) -> Set<Connection> {
+  claim every it: Connection { result.has(it) == is_cleared(rig, findings, it) }
 
   var sound = Set<Connection>()
-  for finding in found {
+  for finding in findings {
     for connection in finding.evidence(rig).sound { sound.add(connection) }
   }
 
@@ -308,18 +313,18 @@ pub fn known_sound(rig: Rig, found: [Finding]) -> Set<Connection> {
 }
 
 // Returns the newest finding that shows live the very connection that this symptom says is dead.
-pub fn contradiction(rig: Rig, found: [Finding], symptom: Finding) -> Finding? {
+pub fn contradiction(rig: Rig, findings: [Finding], symptom: Finding) -> Finding? {
   claim if symptom.found_dead() is some(dead) {
     match result {
-      none => not is_cleared(rig, found, dead)
-      some(newest) => any i in 0..found.size {
-        found[i] == newest
+      none => not is_cleared(rig, findings, dead)
+      some(newest) => any i in 0..findings.size {
+        findings[i] == newest
           and clears(rig, newest, dead)
-          and every later in i + 1..found.size { not clears(rig, found[later], dead) }
+          and every later in i + 1..findings.size { not clears(rig, findings[later], dead) }
       }
     }
   }
 
   dead = try symptom.found_dead()
-  found[try found.find_last_where(finding => finding.evidence(rig).sound.has(dead))]
+  findings[try findings.find_last_where(finding => finding.evidence(rig).sound.has(dead))]
 }

@@ -27,11 +27,11 @@ spec fn is_dark_receiver(call: Call, at: Connection) -> Bool {
 // A question is about one of the rig's connections that isn't settled. Either answer settles it,
 // and unsettles no other, so they run out.
 pub proof fn each_answer_settles_another_question(call: Call, is_live: Bool) {
-  claim if advise(call) returns asked and asked.next is some(next) {
+  claim if advise(call) returns advice and advice.next is some(next) {
     exists(call.rig, next.at) and not is_settled(call, next.at)
   }
 
-  claim if advise(call) returns asked and asked.next is some(next) {
+  claim if advise(call) returns advice and advice.next is some(next) {
     if call.answered(Reading { at: next.at, is_live }) returns after {
       identical(after.rig, call.rig) and every it: Connection {
         if it == next.at or is_settled(call, it) { is_settled(after, it) }
@@ -39,7 +39,7 @@ pub proof fn each_answer_settles_another_question(call: Call, is_live: Bool) {
     }
   }
 
-  if advise(call) returns asked and asked.next is some(next) {
+  if advise(call) returns advice and advice.next is some(next) {
     nothing_settled_is_asked(call)
     an_answer_unsettles_nothing(call, Reading { at: next.at, is_live })
   }

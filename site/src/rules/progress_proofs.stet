@@ -2,23 +2,25 @@
 part of progress
 
 proof fn nothing_settled_is_asked(call: Call) {
-  claim if advise(call) returns asked and asked.next is some(next) { not is_settled(call, next.at) }
+  claim if advise(call) returns advice and advice.next is some(next) {
+    not is_settled(call, next.at)
+  }
 
-  if advise(call) returns asked and asked.next is some(next) {
-    (rig, found, fuse) = (call.rig, call.findings, inside(next.at.device, :power))
+  if advise(call) returns advice and advice.next is some(next) {
+    (rig, findings, fuse) = (call.rig, call.findings, inside(next.at.device, :power))
     prove if is_dark_receiver(call, next.at) { route(rig, next.at).has(fuse) }
     if next.is_confirming() {
       answers.all_before_a_last_suspect_is_cleared(call, next.at, fuse)
-      prove not is_cleared(rig, found, next.at)
+      prove not is_cleared(rig, findings, next.at)
     } else {
       // No would leave this suspect, so the connection isn't known to be live.
       cause = next.if_dead[0]
       prove next.if_dead.has(cause)
-      prove route(rig, next.at).has(cause) and not is_cleared(rig, found, cause)
-      clearing_goes_back(rig, found, cause, next.at)
+      prove route(rig, next.at).has(cause) and not is_cleared(rig, findings, cause)
+      clearing_goes_back(rig, findings, cause, next.at)
 
       // And Yes would leave another, so it isn't known to be dead.
-      prove every symptom in found { symptom.found_dead() != next.at } by {
+      prove every symptom in findings { symptom.found_dead() != next.at } by {
         no_symptom_gives_the_answer(call, symptom, cause)
       }
 
@@ -27,9 +29,9 @@ proof fn nothing_settled_is_asked(call: Call) {
   }
 }
 
-proof fn clearing_goes_back(rig: Rig, found: [Finding], earlier: Connection, later: Connection) {
+proof fn clearing_goes_back(rig: Rig, findings: [Finding], earlier: Connection, later: Connection) {
   require route(rig, later).has(earlier)
-  claim every finding in found {
+  claim every finding in findings {
     if clears(rig, finding, later) { clears(rig, finding, earlier) }
   } by {
     match finding {
@@ -49,16 +51,16 @@ proof fn no_symptom_gives_the_answer(call: Call, symptom: Finding, cause: Connec
   spec is_credible = call.findings.has(symptom)
     and explains(call.rig, [cause], symptom)
     and not is_cleared(call.rig, call.findings, cause)
-  claim if is_credible and symptom.found_dead() is some(dead) and advise(call) returns asked {
-    if asked.next is some(next) {
+  claim if is_credible and symptom.found_dead() is some(dead) and advise(call) returns advice {
+    if advice.next is some(next) {
       next.is_confirming() or not route(call.rig, next.at).has(dead)
     }
   }
 
   if is_credible
       and symptom.found_dead() is some(dead)
-      and advise(call) returns asked
-      and asked.next is some(next)
+      and advise(call) returns advice
+      and advice.next is some(next)
       and not next.is_confirming()
       and route(call.rig, next.at).has(dead) {
     rig = call.rig
@@ -67,13 +69,13 @@ proof fn no_symptom_gives_the_answer(call: Call, symptom: Finding, cause: Connec
       if explains(rig, [it], symptom) { is_dead(rig, [it], next.at) }
     }
 
-    if asked.verdict is :one_fault(suspects) {
+    if advice.verdict is :one_fault(suspects) {
       prove every it in suspects { is_dead(rig, [it], next.at) }
       yes_leaves_nothing(rig, suspects, next)
-    } else if asked.next_lead is some(index) {
-      prove next.divides(rig, asked.leads[index].candidates())
-      it_is_that_leads_symptom(call, asked.leads, index, next.at, symptom, cause)
-      yes_leaves_nothing(rig, asked.leads[index].candidates(), next)
+    } else if advice.next_lead is some(index) {
+      prove next.divides(rig, advice.leads[index].candidates())
+      it_is_that_leads_symptom(call, advice.leads, index, next.at, symptom, cause)
+      yes_leaves_nothing(rig, advice.leads[index].candidates(), next)
     }
   }
 }
@@ -87,33 +89,34 @@ proof fn yes_leaves_nothing(rig: Rig, suspects: [Connection], split: Split) {
 // it.
 proof fn it_is_that_leads_symptom(
   call: Call,
-  all: [Lead],
+  all_leads: [Lead],
   index: Size,
   at: Connection,
   symptom: Finding,
   cause: Connection,
 ) {
-  require index < all.size and leads.has_its_rivals(call.rig, call.findings, all, all[index])
-  require every lead in all { leads.holds_up(call.rig, call.findings, lead) }
-  require every lead in all { lead.suspects.size > 0 or lead.symptoms.size == 1 }
-  require every i, other in all { i == index or not is_dead(call.rig, other.suspects, at) }
-  require any lead in all { lead.symptoms.has(symptom) }
+  require index < all_leads.size
+    and leads.has_its_rivals(call.rig, call.findings, all_leads, all_leads[index])
+  require every lead in all_leads { leads.holds_up(call.rig, call.findings, lead) }
+  require every lead in all_leads { lead.suspects.size > 0 or lead.symptoms.size == 1 }
+  require every i, other in all_leads { i == index or not is_dead(call.rig, other.suspects, at) }
+  require any lead in all_leads { lead.symptoms.has(symptom) }
   require explains(call.rig, [cause], symptom) and not is_cleared(call.rig, call.findings, cause)
   require every it: Connection {
     if explains(call.rig, [it], symptom) { is_dead(call.rig, [it], at) }
   }
 
-  claim every it in all[index].candidates() { is_dead(call.rig, [it], at) }
+  claim every it in all_leads[index].candidates() { is_dead(call.rig, [it], at) }
 
-  if all.find_where(it => it.symptoms.has(symptom)) is some(own) {
-    lead = all[own]
+  if all_leads.find_where(it => it.symptoms.has(symptom)) is some(own) {
+    lead = all_leads[own]
 
     // Its lead has a suspect: either it has gathered several symptoms, or `cause` is one.
     prove if lead.symptoms.size == 1 { lead.suspects.has(cause) }
     prove lead.suspects.has(lead.suspects[0])
     prove own == index
     prove every it in lead.suspects { explains(call.rig, [it], symptom) }
-    prove every other in all {
+    prove every other in all_leads {
       every it in other.suspects {
         lead.suspects.has(it) or not explains(call.rig, [it], symptom)
       }

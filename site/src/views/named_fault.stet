@@ -10,7 +10,7 @@ pub view NamedFault(at: Connection) {
 
   <div class="named-fault">
     <strong>{name}</strong>
-    if session.outlook.unconfirmed.has(at) { <span class="doubt">{wording.not_confirmed}</span> }
+    if session.advice.unconfirmed.has(at) { <span class="doubt">{wording.not_confirmed}</span> }
     <p>{wording.remedy(session.rig, at)}</p>
     <div class="row">
       <button

@@ -5,15 +5,15 @@ import ../wording
 import ./clicks
 
 pub view Suggestion() {
-  are_all_named = session.outlook.culprits().size == session.outlook.suspects().size
+  are_all_named = session.advice.culprits().size == session.advice.suspects().size
 
-  if are_all_named and session.outlook.unconfirmed.is_empty() { return }
+  if are_all_named and session.advice.unconfirmed.is_empty() { return }
 
   <section class="suggestion" aria-label="Next test">
-    if session.outlook.next is some(next) {
+    if session.advice.next is some(next) {
       <h3>
         if next.is_confirming() { "Confirm it" } else { "Test next" }
-        if session.outlook.next_lead is some(index) { ", for lead {index + 1}" }
+        if session.advice.next_lead is some(index) { ", for lead {index + 1}" }
       </h3>
       <p class="question" aria-live="polite">{wording.question(session.rig, next.at)}</p>
       <div class="answers">
@@ -35,7 +35,7 @@ pub view Suggestion() {
       <p>"They can't make the test that would settle this."</p>
     } else {
       <h3>"Test next"</h3>
-      <p>{wording.no_question(session.outlook.verdict)}</p>
+      <p>{wording.no_question(session.advice.verdict)}</p>
     }
     <label>
       <input
@@ -51,8 +51,8 @@ pub view Suggestion() {
 
 // There's a dot for each suspect, which is lit if this answer would leave it.
 view Answer(is_live: Bool) {
-  next = session.outlook.next else return
-  left = session.outlook.counted(session.call, is_live)
+  next = session.advice.next else return
+  left = session.advice.counted(session.call, is_live)
   word = if is_live { "Yes" } else { "No" }
 
   <button class="answer" on.click={if clicks.is_first(event) { session.answer_test(is_live) }}>

@@ -12,11 +12,11 @@ pub view VerdictPanel() {
   <aside aria-label="Diagnosis" tabindex="-1">
     <div class="foremost" tabindex="-1"><Foremost/></div>
     <div class="particulars" tabindex="-1">
-      if session.outlook.verdict is :one_fault(suspects) and session.outlook.culprits().is_empty() {
+      if session.advice.verdict is :one_fault(suspects) and session.advice.culprits().is_empty() {
         <h3>"Suspects"</h3>
         <Suspects suspects={suspects}/>
       }
-      for index, lead in session.outlook.leads key index {
+      for index, lead in session.advice.leads key index {
         <LeadSection number={index + 1} lead={lead}/>
       }
       <LooseEnds/>
@@ -28,7 +28,7 @@ pub view VerdictPanel() {
 
 // The headline, and what to ask or do next.
 view Foremost() {
-  verdict = session.outlook.verdict
+  verdict = session.advice.verdict
 
   if session.is_unreadable {
     <p class="alert danger" role="alert">
@@ -49,7 +49,7 @@ view Foremost() {
         }
       </p>
       <Suggestion/>
-      if session.outlook.culprits() is [culprit] { <NamedFault at={culprit}/> }
+      if session.advice.culprits() is [culprit] { <NamedFault at={culprit}/> }
     }
     :several_faults => {
       <p class="summary">
@@ -93,7 +93,7 @@ view LeadSection(number: Int, lead: Lead) {
       {wording.contradiction(session.call, lead.symptoms[0])}
       " Either a fault comes and goes, or a finding or a cable was entered wrongly."
     </p>
-    [only] if session.outlook.culprits().has(only) => <NamedFault at={only}/>
+    [only] if session.advice.culprits().has(only) => <NamedFault at={only}/>
     else => <Suspects suspects={lead.suspects}/>
   }
   if not lead.rivals.is_empty() {

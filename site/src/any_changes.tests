@@ -38,15 +38,15 @@ fn take_step(edit call: Call, step: Step, new_name: Str) {
     :test_cable(choice, is_live) => if cables.size > 0 {
       call.record(:tested(Reading { at: pick(cables, choice), is_live }))
     }
-    :answer(is_live) => if advise(call).next is some(next) {
-      call = call.answered(Reading { at: next.at, is_live })
-      expect advise(call).next?.at != next.at
+    :answer(is_live) => if advise(call).asked() is some(at) {
+      call = call.answered(Reading { at, is_live })
+      expect advise(call).asked() != at
     }
-    :set_aside => if advise(call).next is some(next) { call.set_reachable(next.at, false) }
+    :set_aside => if advise(call).asked() is some(at) { call.set_reachable(at, false) }
     :switch_tester => call.has_tester = not call.has_tester
     :take_back(choice) => if call.findings.size > 0 { call.forget(pick(call.findings, choice)) }
     :mend(choice) => {
-      named = advise(call).culprits()
+      named = advise(call).named.keys()
       if named.is_empty() { return }
       fault = pick(named, choice)
       call.mend(fault)
@@ -82,7 +82,7 @@ test "after any changes, a call can be reloaded and written up, and its question
     advice = advise(call)
     suspects = advice.suspects()
     for it in suspects {
-      caveat = if advice.unconfirmed.has(it) { " (Not confirmed)" } else { "" }
+      caveat = if advice.named.get(it) == :unconfirmed { " (Not confirmed)" } else { "" }
       expect notes.contains("- {wording.connection(call.rig, it)}{caveat}\n")
     }
 
@@ -96,9 +96,9 @@ test "after any changes, a call can be reloaded and written up, and its question
   }
 
   var asked = List<routes.Connection>()
-  while advise(call).next is some(next) {
-    expect not asked.has(next.at)
-    call = call.answered(Reading { at: next.at, is_live: ((answers >> (asked.size % 8)) & 1) == 1 })
-    asked.push(next.at)
+  while advise(call).asked() is some(at) {
+    expect not asked.has(at)
+    call = call.answered(Reading { at, is_live: ((answers >> (asked.size % 8)) & 1) == 1 })
+    asked.push(at)
   }
 }

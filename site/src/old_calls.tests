@@ -21,7 +21,7 @@ test "a call that was saved before circuits and links has the same suspects and 
     // The leads' suspects were recorded in the order of the alphabet.
     listed = if advice.leads.is_empty() { names } else { names.sorted() }
     expect listed.join(", ") == line[1]
-    expect advice.next.map(next => wording.question(call.rig, next.at)) == line[2]
+    expect advice.asked().map(at => wording.question(call.rig, at)) == line[2]
   }
 }
 

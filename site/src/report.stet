@@ -28,9 +28,7 @@ pub fn write(call: Call) -> Text {
     text.add(section("Or, if another lead is behind some of lead {index + 1}", rivals))
   }
 
-  if advice.next is some(next) {
-    text.add(section("Test next", [wording.question(rig, next.at)]))
-  }
+  if advice.asked() is some(at) { text.add(section("Test next", [wording.question(rig, at)])) }
 
   text.add(section("Findings", call.findings.map(it => wording.finding(rig, it))))
   if not call.has_tester { text.add("\nThe caller has no cable tester.\n") }
@@ -41,7 +39,8 @@ pub fn write(call: Call) -> Text {
 
 fn suspect(rig: Rig, advice: Advice, at: Connection) -> Text {
   name = wording.connection(rig, at)
-  if advice.unconfirmed.has(at) { "{name} ({wording.not_confirmed})" } else { name }
+  certainty = advice.named.get(at) else return name
+  if wording.doubt(certainty) is some(doubt) { "{name} ({doubt})" } else { name }
 }
 
 fn section(title: Str, items: [Text]) -> Text {

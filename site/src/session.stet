@@ -119,6 +119,6 @@ pub fn mark(device: DeviceId, status: Status) {
 
 // Records the result of the suggested test.
 pub fn answer_test(is_live: Bool) {
-  at = @advice.next?.at else return
+  at = @advice.asked() else return
   change(it => it = it.answered(Reading { at, is_live }))
 }

@@ -1,16 +1,19 @@
 // The words that support staff read, and say to a caller.
-import ./rules/advice { advise, is_available }
+import ./rules/advice { Certainty, Impasse }
 import ./rules/batches { Source, TooFewOutlets }
 import ./rules/calls { Call }
 import ./rules/devices { Kind, Line, Outlet }
 import ./rules/diagnosis { Verdict }
 import ./rules/findings { Finding, Reading }
 import ./rules/leads
-import ./rules/next_test { worst_case }
 import ./rules/rig { Refusal, Rig, max_name_length }
 import ./rules/routes { Connection }
 
-pub const not_confirmed = "Not confirmed"
+// What goes beside a named fault, wherever it's shown.
+pub table doubt(certainty: Certainty) -> Str? {
+  :confirmed   => none
+  :unconfirmed => "Not confirmed"
+}
 
 pub fn connection(rig: Rig, at: Connection) -> Text {
   name = rig.name(at.device)
@@ -93,23 +96,10 @@ pub fn question(rig: Rig, at: Connection) -> Text {
   }
 }
 
-// What to say when there are suspects to choose among, and no question to ask.
-// With several faults, a test that another lead could spoil isn't asked, though it might help.
-pub table no_question(verdict: Verdict) -> Str {
-  :several_faults => "No test that they can make is sure to split a lead. Marking more lamps may still narrow this down. Or try swapping the suspects one at a time."
-  else            => "No test that they can make would narrow this down. Mark more lamps, or try swapping the suspects one at a time."
-}
-
-// Nobody is told that no test would help while there's one that tells two suspects apart.
-pub proof fn no_useful_test_is_denied(call: Call, at: Connection) {
-  claim if advise(call) returns advice and advice.next is none and is_available(call, at) {
-    if no_question(advice.verdict).starts_with("No test that they can make would") {
-      worst_case(call.rig, advice.suspects(), at) == advice.suspects().size
-    }
-  }
-
-  // That leaves the case of one fault, where `advise` weighs every available test.
-  prove not no_question(:several_faults).starts_with("No test that they can make would")
+pub table no_question(reason: Impasse) -> Str {
+  :cannot_confirm     => "They can't make the test that would settle this."
+  :no_test_would_help => "No test that they can make would narrow this down. Mark more lamps, or try swapping the suspects one at a time."
+  :no_test_is_sure    => "No test that they can make is sure to split a lead. Marking more lamps may still narrow this down. Or try swapping the suspects one at a time."
 }
 
 // What the caller saw. It doesn't name the connection, which may be dead without being broken.

@@ -2,7 +2,7 @@
 import page
 import unicode
 import extra/zoomable { Zoom, Zoomable }
-import ../rules/advice { Advice }
+import ../rules/advice { Advice, Certainty }
 import ../rules/routes { Connection, Part, cable, inside }
 import ../rules/devices { DeviceId, Inlet, Kind, Line }
 import ../session
@@ -25,15 +25,15 @@ live laid = wires.lay(session.rig, @plan)
 live traced = Set.of(session.centered.map(id => cables_through(id)) else [])
 
 // What a pin's flag says.
-type Message = fix | fix_unconfirmed | test
+type Message = fix(Certainty) | test
 
 live pins = find_pins(session.advice)
 
+// They're in the order that they're drawn: confirmed faults, unconfirmed ones, and the test on top.
 fn find_pins(advice: Advice) -> Map<Connection, Message> {
-  var found = Map<Connection, Message>()
-  for at in advice.confirmed { found[at] = :fix }
-  for at in advice.unconfirmed { found[at] = :fix_unconfirmed }
-  if advice.next is some(next) { found[next.at] = :test }
+  faults = advice.named.keys().sorted_by(at => advice.named[at] == :unconfirmed)
+  var found = Map.of(faults, at => (at, Message.fix(advice.named[at])))
+  if advice.asked() is some(at) { found[at] = :test }
   found
 }
 
@@ -240,15 +240,15 @@ view Pin(at: Connection, message: Message) {
 view CircuitPin(distro: DeviceId, number: Int, message: Message) {
   place = @plan.places.get(distro) else return
   x = layout.breaker_x(session.rig.circuits(distro), number)
-  sharing =
-    Message.all.map(kind => @pins.count((at, it) => at.is_circuit_of(distro) and it == kind))
-  (before, shown) = (sharing[..Int(message)].count(it => it > 0), sharing.count(it => it > 0))
-  alike = sharing[Int(message)]
+  messages = @pins.keys().filter(at => at.is_circuit_of(distro)).map(at => @pins[at])
+  flags = Set.of(messages).keys()
+  before = flags.find(message) else return
+  (shown, alike) = (flags.size, messages.count(it => it == message))
 
   <Flag
     point={Point { x: place.x + x, y: place.y + 2 }}
-    top={if message == :fix_unconfirmed { -57 } else { -45 }}
-    across={if sharing.sum() == 1 { 0 } else { 42 + 37 * (2 * before + 1 - shown) - x }}
+    top={if message == :fix(:unconfirmed) { -57 } else { -45 }}
+    across={if messages.size == 1 { 0 } else { 42 + 37 * (2 * before + 1 - shown) - x }}
     message={message}
     subject={if alike == 1 { "Circuit {number}" } else { "{alike} circuits" }}
   />
@@ -256,7 +256,7 @@ view CircuitPin(distro: DeviceId, number: Int, message: Message) {
 
 // `top` and `across` place the flag, from the point that it stands on.
 view Flag(point: Point, top: Int, message: Message, across: Int = 0, subject: Text? = none) {
-  doubt: Text? = if message == :fix_unconfirmed { wording.not_confirmed } else { none }
+  doubt: Text? = if message is :fix(certainty) { wording.doubt(certainty) } else { none }
   notes = [subject, doubt].filter_map(it => it)
   height = 21 + 12 * notes.size
 

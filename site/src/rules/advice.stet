@@ -3,19 +3,40 @@ import ./calls { Call }
 import ./diagnosis { Verdict, diagnose }
 import ./findings { Reading, dead_at, is_dead }
 import ./leads { Lead }
-import ./next_test { Split, most_even, worst_case }
+import ./next_test { Question, Split, most_even, worst_case }
 import ./routes { Connection, connections, exists, route }
 
-// There are leads only if several faults are needed, and then `next_lead` is the index of the one
-// that the next test is for. The faults to fix are `confirmed` by a finding, or else `unconfirmed`
-// because the caller can't test them.
+// There are leads only if several faults are needed. `named` has the faults for someone to fix.
 pub data Advice {
   verdict: Verdict,
-  leads: List<Lead> = [],
-  next: Split? = none,
-  next_lead: Size? = none,
-  confirmed: List<Connection> = [],
-  unconfirmed: List<Connection> = [],
+  leads: List<Lead>,
+  named: Map<Connection, Certainty>,
+  next: Next,
+}
+
+// A named fault is `confirmed` by a finding, or else `unconfirmed` because the caller can't test
+// it.
+pub type Certainty = confirmed | unconfirmed
+
+pub type Next =
+  // With several faults, `lead` is the index of the one that the question is for.
+  | ask(question: Question, lead: Size?)
+  | stuck(Impasse)
+  // There's no suspect, or each one is a confirmed fault.
+  | nothing_to_ask
+
+// Why there's no question, though some suspect is still in doubt.
+pub type Impasse =
+  // Every suspect is named, but not all are confirmed.
+  | cannot_confirm
+  // One fault is enough, and no available test tells its suspects apart.
+  | no_test_would_help
+  // A test that another lead's fault could spoil isn't asked, though it might help.
+  | no_test_is_sure
+
+// Returns the connection that the question is about, if there is one.
+pub fn Advice.asked(self) -> Connection? {
+  if @next is :ask(question, _) { question.at() } else { none }
 }
 
 pub spec fn is_available(call: Call, connection: Connection) -> Bool {
@@ -56,22 +77,25 @@ spec fn follows_a_lead(call: Call, advice: Advice) -> Bool {
     none_beats(call, advice.leads, i, advice.leads[i].candidates().size)
   }
 
-  best = advice.next else return advice.next_lead is none and none_can_be_split
-  index = advice.next_lead else return false
+  :ask(question, some(index)) = advice.next else return advice.asked() is none and none_can_be_split
   lead = advice.leads.get(index) else return false
-  if best.is_confirming() {
-    return none_can_be_split and lead.last_suspect() == best.at and every i in 0..index {
+  match question {
+    :confirm(at) => none_can_be_split and lead.last_suspect() == at and every i in 0..index {
       if advice.leads[i].last_suspect() is some(earlier) {
         not awaits_confirming(call, advice, earlier)
       }
     }
+    :split(best) => is_best_for_lead(call, advice.leads, index, best)
   }
+}
 
+spec fn is_best_for_lead(call: Call, leads: [Lead], index: Int, best: Split) -> Bool {
+  lead = leads.get(index) else return false
   left = worst_case(call.rig, lead.candidates(), best.at)
-  suits_lead(call, advice.leads, index, best.at)
+  suits_lead(call, leads, index, best.at)
     and best.divides(call.rig, lead.candidates())
     and left < lead.candidates().size
-    and none_beats(call, advice.leads, index, left)
+    and none_beats(call, leads, index, left)
 }
 
 // Whether each test that suits a lead could leave at least this many of its suspects.
@@ -89,13 +113,13 @@ pub fn advise(call: Call) -> Advice {
   claim result.verdict == diagnose(call.rig, call.findings)
 
   // The suggested test can be made, and is as even as any other in the rig that can.
-  claim if result.verdict is :one_fault(suspects) and result.next is some(best) {
+  claim if result.verdict is :one_fault(suspects) and result.next is :ask(:split(best), _) {
     is_available(call, best.at) and best.divides(call.rig, suspects)
   }
 
   claim if result.verdict is :one_fault(suspects) {
-    left = if result.next is some(best) {
-      worst_case(call.rig, suspects, best.at)
+    left = if result.asked() is some(at) {
+      worst_case(call.rig, suspects, at)
     } else {
       suspects.size
     }
@@ -106,83 +130,97 @@ pub fn advise(call: Call) -> Advice {
   }
 
   // Either answer rules something out, unless the test is to confirm a last suspect.
-  claim if result.next is some(best) {
-    best.if_dead.size > 0 and (best.if_live.size > 0 or awaits_confirming(call, result, best.at))
+  claim if result.next is :ask(question, _) {
+    match question {
+      :split(best) => best.if_dead.size > 0 and best.if_live.size > 0
+      :confirm(at) => awaits_confirming(call, result, at)
+    }
   }
 
   // Only a last suspect is named, and each is named or else there's still a question to ask.
   claim every it: Connection {
-    result.confirmed.has(it) == (is_last_suspect(result, it) and was_found_dead(call, it))
+    (result.named.get(it) == :confirmed)
+      == (is_last_suspect(result, it) and was_found_dead(call, it))
   }
 
   claim every it: Connection {
-    result.unconfirmed.has(it)
+    (result.named.get(it) == :unconfirmed)
       == (is_last_suspect(result, it)
         and not was_found_dead(call, it)
         and not is_available(call, it))
   }
 
-  claim if result.next is none {
+  claim if result.asked() is none {
     every it: Connection { not awaits_confirming(call, result, it) }
   }
 
   // There's no test until something is wrong, and with several faults it's for one lead.
-  claim if result.verdict is :no_fault { result.next is none }
+  claim if result.verdict is :no_fault { result.next is :nothing_to_ask }
   claim if result.verdict is :several_faults {
     result.leads == leads.find(call.rig, call.findings) and follows_a_lead(call, result)
   } else {
-    result.leads.is_empty() and result.next_lead is none
+    result.leads.is_empty() and result.next is not :ask(_, some(_))
   }
 
   verdict = diagnose(call.rig, call.findings)
-  narrowed = match verdict {
-    :no_fault => Advice { verdict }
-    :one_fault(suspects) => Advice {
-      verdict,
-      next: most_even(call.rig, suspects, tests_for(call, suspects)),
+  match verdict {
+    :no_fault => Advice { verdict, leads: [], named: Map(), next: :nothing_to_ask }
+    :one_fault(suspects) => {
+      named = name_faults(call, if suspects.size == 1 { suspects } else { [] })
+      Advice { verdict, leads: [], named, next: next_for_one_fault(call, suspects, named) }
     }
-    :several_faults => follow_up(call, leads.find(call.rig, call.findings))
+    :several_faults => {
+      all_leads = leads.find(call.rig, call.findings)
+      named = name_faults(call, all_leads.filter_map(lead => lead.last_suspect()))
+      Advice { verdict, leads: all_leads, named, next: next_for_leads(call, all_leads, named) }
+    }
   }
-
-  conclude(call, narrowed)
 }
 
-// Names each last suspect that needs no test or can have none. The others are tested one at a time,
-// once there's nothing left to split.
-fn conclude(call: Call, take advice: Advice) -> Advice {
-  last = advice.last_suspects()
+// Names each last suspect that needs no test, or can have none.
+fn name_faults(call: Call, last_suspects: [Connection]) -> Map<Connection, Certainty> {
   found_dead = call.findings.filter_map(finding => finding.found_dead())
-  prove every it: Connection { found_dead.has(it) == was_found_dead(call, it) }
-  doubtful = last.filter(it => not found_dead.has(it))
-  advice.confirmed = last.filter(it => found_dead.has(it))
-  advice.unconfirmed = doubtful.filter(it => not can_test(call, it))
-  waiting = doubtful.filter(it => can_test(call, it))
-  prove every it: Connection { waiting.has(it) == awaits_confirming(call, advice, it) }
-  if advice.next is not none or waiting.is_empty() { return advice }
-
-  // While one fault is enough there are no leads, and just one suspect is waiting.
-  advice.next_lead = first_waiting(advice.leads, waiting)
-  at = if advice.next_lead is some(index) { advice.leads[index].suspects[0] } else { waiting[0] }
-  advice.next = Split { at, if_dead: [at], if_live: [] }
-  advice
-}
-
-fn first_waiting(leads: [Lead], waiting: [Connection]) -> Size? {
-  claim every i in 0..(result else leads.size) {
-    if leads[i].last_suspect() is some(it) { not waiting.has(it) }
+  var named = Map<Connection, Certainty>()
+  for suspect in last_suspects {
+    if found_dead.has(suspect) {
+      named[suspect] = :confirmed
+    } else if not can_test(call, suspect) {
+      named[suspect] = :unconfirmed
+    }
   }
 
-  leads.find_where(lead => lead.last_suspect() is some(it) and waiting.has(it))
+  named
 }
 
-fn Advice.last_suspects(self) -> List<Connection> {
-  claim every it: Connection { result.has(it) == is_last_suspect(self, it) }
-
-  if @verdict is :one_fault(suspects) {
-    return if suspects.size == 1 { suspects } else { [] }
+fn next_for_one_fault(
+  call: Call,
+  suspects: [Connection],
+  named: Map<Connection, Certainty>,
+) -> Next {
+  if most_even(call.rig, suspects, tests_for(call, suspects)) is some(best) {
+    return :ask(:split(best), none)
   }
 
-  @leads.filter_map(lead => lead.last_suspect())
+  [last] = suspects else return :stuck(:no_test_would_help)
+  if named.has(last) { once_all_are_named(named) } else { :ask(:confirm(last), none) }
+}
+
+// Last suspects are confirmed one at a time, once there's nothing left to split.
+fn next_for_leads(call: Call, leads: [Lead], named: Map<Connection, Certainty>) -> Next {
+  if split_a_lead(call, leads) is some((index, best)) { return :ask(:split(best), index) }
+  for index, lead in leads {
+    if lead.last_suspect() is some(last) and not named.has(last) {
+      return :ask(:confirm(last), index)
+    }
+  }
+
+  are_all_named = leads.all(lead => lead.candidates().all(it => named.has(it)))
+  if are_all_named { once_all_are_named(named) } else { :stuck(:no_test_is_sure) }
+}
+
+fn once_all_are_named(named: Map<Connection, Certainty>) -> Next {
+  are_confirmed = named.all((_, certainty) => certainty == :confirmed)
+  if are_confirmed { :nothing_to_ask } else { :stuck(:cannot_confirm) }
 }
 
 fn can_test(call: Call, at: Connection) -> Bool {
@@ -198,11 +236,14 @@ fn tests_for(call: Call, suspects: [Connection]) -> List<Connection> {
   possible.sorted_by(it => (not suspects.has(it), it.part != :cable))
 }
 
-// Narrows one lead at a time. A test that another lead's fault could spoil is no use to it.
-fn follow_up(call: Call, leads: [Lead]) -> Advice {
-  claim result.verdict == :several_faults and result.leads == leads
-  claim follows_a_lead(call, result)
-  claim if result.next is some(best) { best.if_dead.size > 0 and best.if_live.size > 0 }
+// Returns the index of the first lead that can be split, and its test. A test that another lead's
+// fault could spoil is no use to it.
+fn split_a_lead(call: Call, leads: [Lead]) -> (Size, Split)? {
+  claim match result {
+    some((index, best)) =>
+      is_best_for_lead(call, leads, index, best) and best.if_dead.size > 0 and best.if_live.size > 0
+    none => every i in 0..leads.size { none_beats(call, leads, i, leads[i].candidates().size) }
+  }
 
   for index, lead in leads {
     // A lead is passed over only if no test would narrow it.
@@ -212,12 +253,10 @@ fn follow_up(call: Call, leads: [Lead]) -> Advice {
 
     if lead.candidates().size <= 1 { continue }
     usable = tests_for_lead(call, leads, index)
-    if most_even(call.rig, lead.candidates(), usable) is some(next) {
-      return Advice { verdict: :several_faults, leads: leads, next, next_lead: index }
-    }
+    if most_even(call.rig, lead.candidates(), usable) is some(best) { return (index, best) }
   }
 
-  Advice { verdict: :several_faults, leads: leads }
+  none
 }
 
 fn tests_for_lead(call: Call, leads: [Lead], index: Size) -> List<Connection> {
@@ -242,17 +281,20 @@ fn tests_for_lead(call: Call, leads: [Lead], index: Size) -> List<Connection> {
 // Returns the suspects for an answer's button to count. It's none if the answer would regroup the
 // leads, so that those aren't what is left. That can happen when a symptom could be from two leads.
 pub fn Advice.counted(self, call: Call, is_live: Bool) -> List<Connection>? {
-  claim if result is not none or @verdict is :one_fault(_) { result == @next?.left_by(is_live) }
-  claim if @verdict is :several_faults and @next is some(asked) and result is some(kept) {
-    any lead in leads_after(call, Reading { at: asked.at, is_live }) {
+  claim if result is not none or @verdict is :one_fault(_) {
+    if @next is :ask(question, _) { result == question.left_by(is_live) } else { result is none }
+  }
+
+  claim if @verdict is :several_faults and @asked() is some(at) and result is some(kept) {
+    any lead in leads_after(call, Reading { at, is_live }) {
       every it: Connection { lead.candidates().has(it) == kept.has(it) }
     }
   }
 
-  next = try @next
-  left = next.left_by(is_live)
+  :ask(question, _) = @next else return none
+  left = question.left_by(is_live)
   if @verdict is not :several_faults { return left }
-  for lead in leads_after(call, Reading { at: next.at, is_live }) {
+  for lead in leads_after(call, Reading { at: question.at(), is_live }) {
     listed = lead.candidates()
     if left.all(it => listed.has(it)) and listed.all(it => left.has(it)) { return left }
   }
@@ -270,13 +312,4 @@ pub fn Advice.suspects(self) -> List<Connection> {
   } else {
     @leads.flat_map(lead => lead.candidates())
   }
-}
-
-// Returns the faults that are named, for someone to fix.
-pub fn Advice.culprits(self) -> List<Connection> {
-  claim every it: Connection {
-    result.has(it) == (@confirmed.has(it) or @unconfirmed.has(it))
-  }
-
-  @confirmed + @unconfirmed
 }

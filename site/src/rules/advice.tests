@@ -66,20 +66,25 @@ fn fits(call: Call, broken: [Connection]) -> Bool {
   })
 }
 
+fn confirmed(advice: Advice) -> List<Connection> {
+  advice.named.keys().filter(fault => advice.named[fault] == :confirmed)
+}
+
 // Answers each suggested test truthfully, until there are no more.
 fn follow_advice(edit call: Call, on: Set<Connection>) -> Advice {
   var advice = advise(call)
-  while advice.next is some(next) {
-    expect call.was_live(next.at) is none
-    is_live = on.has(next.at)
+  while advice.next is :ask(question, _) {
+    at = question.at()
+    expect call.was_live(at) is none
+    is_live = on.has(at)
     counted = advice.counted(call, is_live)
-    call = call.answered(Reading { at: next.at, is_live })
+    call = call.answered(Reading { at, is_live })
     after = advise(call)
-    if next.is_confirming() {
-      expect if is_live { not after.suspects().has(next.at) } else { after.confirmed.has(next.at) }
+    if question is :confirm(_) {
+      expect if is_live { not after.suspects().has(at) } else { confirmed(after).has(at) }
       expect after.verdict == if is_live { :several_faults } else { advice.verdict }
     } else if advice.verdict is :one_fault(_) {
-      expect after.verdict == :one_fault(next.left_by(is_live))
+      expect after.verdict == :one_fault(question.left_by(is_live))
       expect counted == after.suspects()
     } else {
       expect after.verdict == :several_faults
@@ -108,7 +113,7 @@ test "the suspects and the test are those that trying everything finds" (
   advice = advise(call)
   suspects = all.filter(fault => fits(call, [fault]))
   if fits(call, []) {
-    expect advice == Advice { verdict: :no_fault }
+    expect advice == Advice { verdict: :no_fault, leads: [], named: Map(), next: :nothing_to_ask }
   } else if suspects.is_empty() {
     expect advice.verdict == :several_faults
   } else {
@@ -118,10 +123,13 @@ test "the suspects and the test are those that trying everything finds" (
     gaps = testable
       .filter(at => not call.out_of_reach.has(at))
       .map(at => (2 * worlds.count(on => on.has(at)) - suspects.size).abs())
-    gap = advice.next.map(next => (next.if_live.size - next.if_dead.size).abs()) else suspects.size
-    expect gap == (gaps.min() else suspects.size)
-    if advice.next is some(next) {
-      expect next.if_live == suspects.filter(fault => switch_on(call.rig, [fault]).has(next.at))
+    best_gap = gaps.min() else suspects.size
+    if advice.next is :ask(question, _) {
+      (if_live, if_dead) = (question.left_by(true), question.left_by(false))
+      expect (if_live.size - if_dead.size).abs() == best_gap
+      expect if_live == suspects.filter(fault => switch_on(call.rig, [fault]).has(question.at()))
+    } else {
+      expect best_gap == suspects.size
     }
   }
 }
@@ -149,7 +157,7 @@ test "whichever socket is dead, the advice ends at a remedy that names it" (
   on = switch_on(call.rig, [cable(plug.device, plug.line)])
   noticed = fixtures(call.rig).last_where(id => look_at(on, id) != :working) else return
   call.record(:mark(noticed, look_at(on, noticed)))
-  remedies = follow_advice(edit call, on).culprits().map(it => wording.remedy(call.rig, it))
+  remedies = follow_advice(edit call, on).named.keys().map(it => wording.remedy(call.rig, it))
 
   (source, fed) = (call.rig.devices[socket.device], call.rig.devices[plug.device])
   label: Text = match (source.kind, plug.line) {
@@ -189,7 +197,7 @@ test "with only some lamps marked, and with or without a tester, the advice expl
   }
 
   advice = follow_advice(edit call, on)
-  if has_tester { expect fits(call, advice.culprits()) }
+  if has_tester { expect fits(call, advice.named.keys()) }
 
   // Without one, a lead may keep several suspects, and any of them will do.
   if advice.verdict is :several_faults {
@@ -209,7 +217,7 @@ test "however many things are broken, the questions end at faults that really ar
     call.record(:mark(id, look_at(on, id)))
   }
 
-  named = follow_advice(edit call, on).culprits()
+  named = follow_advice(edit call, on).named.keys()
   expect named.all(fault => broken.has(fault)) and fits(call, named)
 }
 
@@ -222,13 +230,13 @@ test "as faults are mended in turn, the rest stay confirmed, and every finding s
   var broken = choices.map(choice => pick(connections(call.rig), choice))
   on = switch_on(call.rig, broken)
   for id in fixtures(call.rig) { call.record(:mark(id, look_at(on, id))) }
-  var waiting = follow_advice(edit call, on).confirmed
+  var waiting = confirmed(follow_advice(edit call, on))
   while not waiting.is_empty() {
     fault = pick(waiting, first)
     call.mend(fault)
     broken.retain(it => it != fault)
     waiting.retain(it => it != fault)
-    expect Set.of(advise(call).confirmed) == Set.of(waiting) and fits(call, broken)
+    expect Set.of(confirmed(advise(call))) == Set.of(waiting) and fits(call, broken)
   }
 }
 
@@ -239,7 +247,7 @@ test "a symptom that another lead could explain doesn't get a suspect named as t
     :mark(far, :unresponsive),
     :mark(a, :unpowered),
   ]
-  expect advise(Call { rig: small_rig.with_near_and_far(), findings: found }).culprits() == []
+  expect advise(Call { rig: small_rig.with_near_and_far(), findings: found }).named.keys() == []
 }
 
 test "the questions don't stop at a suspect that only a shared symptom favors" {
@@ -252,5 +260,5 @@ test "the questions don't stop at a suspect that only a shared symptom favors" {
   broken = [inside(a, :power), inside(desk, :control)]
   on = switch_on(call.rig, broken)
   for id in seen { call.record(:mark(id, look_at(on, id))) }
-  expect Set.of(follow_advice(edit call, on).culprits()) == Set.of(broken)
+  expect Set.of(follow_advice(edit call, on).named.keys()) == Set.of(broken)
 }

@@ -5,6 +5,7 @@ import ./calls { Call, looks_again }
 import ./diagnosis { explains_all }
 import ./findings { Finding, Reading, clears, explains, is_dead }
 import ./leads { Lead, is_cleared }
+import ./next_test { worst_case }
 import ./rig { Rig }
 import ./routes { Connection, route }
 
@@ -14,11 +15,11 @@ pub proof fn an_answer_leaves_what_it_counted(call: Call, is_live: Bool) {
   claim if advise(call) returns advice
       and advice.verdict is :one_fault(suspects)
       and suspects.size > 1
-      and advice.next is some(next) {
-    if call.answered(Reading { at: next.at, is_live }) returns after
+      and advice.next is :ask(question, _) {
+    if call.answered(Reading { at: question.at(), is_live }) returns after
         and advise(after) returns next_advice {
       next_advice.verdict is :one_fault(left)
-        and are_same(left, next.left_by(is_live))
+        and are_same(left, question.left_by(is_live))
         and left.size < suspects.size
     }
   }
@@ -26,11 +27,11 @@ pub proof fn an_answer_leaves_what_it_counted(call: Call, is_live: Bool) {
   if advise(call) returns advice
       and advice.verdict is :one_fault(suspects)
       and suspects.size > 1
-      and advice.next is some(next) {
-    reading = Reading { at: next.at, is_live }
-    counted = next.left_by(is_live)
+      and advice.next is :ask(question, _) {
+    reading = Reading { at: question.at(), is_live }
+    counted = question.left_by(is_live)
     prove suspects.all_distinct(fault => fault)
-    prove next.divides(call.rig, suspects)
+    prove question is :split(best) and best.divides(call.rig, suspects)
     prove counted.all_distinct(fault => fault)
     prove 0 < counted.size < suspects.size
     if call.answered(reading) returns after and advise(after) returns next_advice {
@@ -86,19 +87,23 @@ pub proof fn an_answer_loses_nothing(
 // while they could test it.
 pub proof fn a_named_fault_is_broken(call: Call, broken: List<Connection>) {
   claim if advise(call) returns advice and fits(call.rig, broken, call.findings) {
-    every culprit in advice.confirmed { broken.has(culprit) }
+    every fault, certainty in advice.named {
+      if certainty == :confirmed { broken.has(fault) }
+    }
   }
 
   claim if advise(call) returns advice and fits(call.rig, broken, call.findings) {
-    every culprit in advice.culprits() { broken.has(culprit) or not is_available(call, culprit) }
+    every fault, _ in advice.named { broken.has(fault) or not is_available(call, fault) }
   }
 
   if advise(call) returns advice and fits(call.rig, broken, call.findings) {
     // It's dead, so something on its route is broken, and that can't have been cleared.
-    prove every culprit in advice.confirmed { broken.has(culprit) } by {
-      prove is_dead(call.rig, broken, culprit)
-      if broken.first_where(it => route(call.rig, culprit).has(it)) is some(fault) {
-        all_before_a_last_suspect_is_cleared(call, culprit, fault)
+    prove every fault, certainty in advice.named {
+      if certainty == :confirmed { broken.has(fault) }
+    } by {
+      prove if certainty == :confirmed { is_dead(call.rig, broken, fault) }
+      if broken.first_where(it => route(call.rig, fault).has(it)) is some(cause) {
+        all_before_a_last_suspect_is_cleared(call, fault, cause)
       }
     }
   }
@@ -141,6 +146,15 @@ proof fn an_earlier_fault_explains_as_much(
   }
 }
 
+// Nobody is told that no test would help while there's one that tells two suspects apart.
+pub proof fn no_useful_test_is_denied(call: Call, at: Connection) {
+  claim if advise(call) returns advice and advice.next == :stuck(:no_test_would_help) {
+    if is_available(call, at) {
+      worst_case(call.rig, advice.suspects(), at) == advice.suspects().size
+    }
+  }
+}
+
 // If a lead has no suspects, there's always a finding to name as the reason.
 pub proof fn a_symptom_without_suspects_is_contradicted(rig: Rig, findings: [Finding]) {
   claim if leads.find(rig, findings) returns all_leads {
@@ -161,7 +175,7 @@ pub proof fn nothing_can_replace_a_culprit(
 ) {
   claim if advise(call) returns advice and advice.verdict is :several_faults {
     if has_one_stand_in(advice.leads, stand_in, broken) and fits(call.rig, broken, call.findings) {
-      every culprit in advice.culprits() { broken.has(culprit) }
+      every fault, _ in advice.named { broken.has(fault) }
     }
   }
 

@@ -6,6 +6,28 @@ import ./routes { Connection, route }
 // A connection to test, with the suspects that each answer would leave.
 pub data Split { at: Connection, if_dead: List<Connection>, if_live: List<Connection> }
 
+pub type Question =
+  // Either answer leaves some of the suspects, and rules out the others.
+  | split(Split)
+  // A test of a last suspect, which No confirms and Yes rules out.
+  | confirm(Connection)
+
+// Returns the connection to test.
+pub fn Question.at(self) -> Connection {
+  match self {
+    :split(test) => test.at
+    :confirm(suspect) => suspect
+  }
+}
+
+// Returns the suspects that this answer would leave.
+pub fn Question.left_by(self, is_live: Bool) -> List<Connection> {
+  match self {
+    :split(test) => if is_live { test.if_live } else { test.if_dead }
+    :confirm(suspect) => if is_live { [] } else { [suspect] }
+  }
+}
+
 // How many suspects a test leaves, if its answer is the unlucky one. The fewer, the more even.
 pub spec fn worst_case(rig: Rig, suspects: [Connection], at: Connection) -> Int {
   upstream = suspects.count(suspect => route(rig, at).has(suspect))
@@ -30,14 +52,6 @@ fn split(rig: Rig, suspects: [Connection], at: Connection) -> Split {
     if_live: suspects.filter(suspect => not upstream.has(suspect)),
   }
 }
-
-// Returns the suspects that this answer would leave.
-pub fn Split.left_by(self, is_live: Bool) -> List<Connection> {
-  if is_live { @if_live } else { @if_dead }
-}
-
-// Whether it's a test of the last suspect, which No confirms and Yes rules out.
-pub fn Split.is_confirming(self) -> Bool { @if_live.is_empty() }
 
 fn Split.larger_side(self) -> Int { max(@if_dead.size, @if_live.size) }
 

@@ -27,20 +27,20 @@ spec fn is_dark_receiver(call: Call, at: Connection) -> Bool {
 // A question is about one of the rig's connections that isn't settled. Either answer settles it,
 // and unsettles no other, so they run out.
 pub proof fn each_answer_settles_another_question(call: Call, is_live: Bool) {
-  claim if advise(call) returns advice and advice.next is some(next) {
-    exists(call.rig, next.at) and not is_settled(call, next.at)
+  claim if advise(call) returns advice and advice.asked() is some(at) {
+    exists(call.rig, at) and not is_settled(call, at)
   }
 
-  claim if advise(call) returns advice and advice.next is some(next) {
-    if call.answered(Reading { at: next.at, is_live }) returns after {
+  claim if advise(call) returns advice and advice.asked() is some(at) {
+    if call.answered(Reading { at, is_live }) returns after {
       identical(after.rig, call.rig) and every it: Connection {
-        if it == next.at or is_settled(call, it) { is_settled(after, it) }
+        if it == at or is_settled(call, it) { is_settled(after, it) }
       }
     }
   }
 
-  if advise(call) returns advice and advice.next is some(next) {
+  if advise(call) returns advice and advice.asked() is some(at) {
     nothing_settled_is_asked(call)
-    an_answer_unsettles_nothing(call, Reading { at: next.at, is_live })
+    an_answer_unsettles_nothing(call, Reading { at, is_live })
   }
 }

@@ -2,29 +2,31 @@
 part of progress
 
 proof fn nothing_settled_is_asked(call: Call) {
-  claim if advise(call) returns advice and advice.next is some(next) {
-    not is_settled(call, next.at)
-  }
+  claim if advise(call) returns advice and advice.asked() is some(at) { not is_settled(call, at) }
 
-  if advise(call) returns advice and advice.next is some(next) {
-    (rig, findings, fuse) = (call.rig, call.findings, inside(next.at.device, :power))
-    prove if is_dark_receiver(call, next.at) { route(rig, next.at).has(fuse) }
-    if next.is_confirming() {
-      answers.all_before_a_last_suspect_is_cleared(call, next.at, fuse)
-      prove not is_cleared(rig, findings, next.at)
-    } else {
-      // No would leave this suspect, so the connection isn't known to be live.
-      cause = next.if_dead[0]
-      prove next.if_dead.has(cause)
-      prove route(rig, next.at).has(cause) and not is_cleared(rig, findings, cause)
-      clearing_goes_back(rig, findings, cause, next.at)
-
-      // And Yes would leave another, so it isn't known to be dead.
-      prove every symptom in findings { symptom.found_dead() != next.at } by {
-        no_symptom_gives_the_answer(call, symptom, cause)
+  if advise(call) returns advice and advice.next is :ask(question, _) {
+    (rig, findings, at) = (call.rig, call.findings, question.at())
+    fuse = inside(at.device, :power)
+    prove if is_dark_receiver(call, at) { route(rig, at).has(fuse) }
+    match question {
+      :confirm(_) => {
+        answers.all_before_a_last_suspect_is_cleared(call, at, fuse)
+        prove not is_cleared(rig, findings, at)
       }
+      :split(best) => {
+        // No would leave this suspect, so the connection isn't known to be live.
+        cause = best.if_dead[0]
+        prove best.if_dead.has(cause)
+        prove route(rig, at).has(cause) and not is_cleared(rig, findings, cause)
+        clearing_goes_back(rig, findings, cause, at)
 
-      no_symptom_gives_the_answer(call, :mark(next.at.device, :unpowered), fuse)
+        // And Yes would leave another, so it isn't known to be dead.
+        prove every symptom in findings { symptom.found_dead() != at } by {
+          no_symptom_gives_the_answer(call, symptom, cause)
+        }
+
+        no_symptom_gives_the_answer(call, :mark(at.device, :unpowered), fuse)
+      }
     }
   }
 }
@@ -52,30 +54,27 @@ proof fn no_symptom_gives_the_answer(call: Call, symptom: Finding, cause: Connec
     and explains(call.rig, [cause], symptom)
     and not is_cleared(call.rig, call.findings, cause)
   claim if is_credible and symptom.found_dead() is some(dead) and advise(call) returns advice {
-    if advice.next is some(next) {
-      next.is_confirming() or not route(call.rig, next.at).has(dead)
-    }
+    if advice.next is :ask(:split(best), _) { not route(call.rig, best.at).has(dead) }
   }
 
   if is_credible
       and symptom.found_dead() is some(dead)
       and advise(call) returns advice
-      and advice.next is some(next)
-      and not next.is_confirming()
-      and route(call.rig, next.at).has(dead) {
+      and advice.next is :ask(:split(best), for_lead)
+      and route(call.rig, best.at).has(dead) {
     rig = call.rig
-    a_fault_reaches_all_after_it(rig, dead, next.at)
+    a_fault_reaches_all_after_it(rig, dead, best.at)
     prove every it: Connection {
-      if explains(rig, [it], symptom) { is_dead(rig, [it], next.at) }
+      if explains(rig, [it], symptom) { is_dead(rig, [it], best.at) }
     }
 
     if advice.verdict is :one_fault(suspects) {
-      prove every it in suspects { is_dead(rig, [it], next.at) }
-      yes_leaves_nothing(rig, suspects, next)
-    } else if advice.next_lead is some(index) {
-      prove next.divides(rig, advice.leads[index].candidates())
-      it_is_that_leads_symptom(call, advice.leads, index, next.at, symptom, cause)
-      yes_leaves_nothing(rig, advice.leads[index].candidates(), next)
+      prove every it in suspects { is_dead(rig, [it], best.at) }
+      yes_leaves_nothing(rig, suspects, best)
+    } else if for_lead is some(index) {
+      prove best.divides(rig, advice.leads[index].candidates())
+      it_is_that_leads_symptom(call, advice.leads, index, best.at, symptom, cause)
+      yes_leaves_nothing(rig, advice.leads[index].candidates(), best)
     }
   }
 }

@@ -21,7 +21,7 @@ fn call_commands() -> List<Command<Step>> {
     Command { id: :redo, label: "Redo", keys: "mod+shift+z" },
   ]
 
-  if session.advice.next is not none {
+  if session.advice.asked() is not none {
     found.push(Command { id: :answer(true), label: "Answer yes", keys: "y" })
     found.push(Command { id: :answer(false), label: "Answer no", keys: "n" })
   }

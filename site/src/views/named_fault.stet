@@ -1,16 +1,17 @@
 // A fault that's named, with what to do about it.
 import icons { Icon }
+import ../rules/advice { Certainty }
 import ../rules/routes { Connection }
 import ../session
 import ../wording
 import ./clicks
 
-pub view NamedFault(at: Connection) {
+pub view NamedFault(at: Connection, certainty: Certainty) {
   name = wording.connection(session.rig, at)
 
   <div class="named-fault">
     <strong>{name}</strong>
-    if session.advice.unconfirmed.has(at) { <span class="doubt">{wording.not_confirmed}</span> }
+    if wording.doubt(certainty) is some(doubt) { <span class="doubt">{doubt}</span> }
     <p>{wording.remedy(session.rig, at)}</p>
     <div class="row">
       <button

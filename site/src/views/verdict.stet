@@ -12,7 +12,7 @@ pub view VerdictPanel() {
   <aside aria-label="Diagnosis" tabindex="-1">
     <div class="foremost" tabindex="-1"><Foremost/></div>
     <div class="particulars" tabindex="-1">
-      if session.advice.verdict is :one_fault(suspects) and session.advice.culprits().is_empty() {
+      if session.advice.verdict is :one_fault(suspects) and session.advice.named.is_empty() {
         <h3>"Suspects"</h3>
         <Suspects suspects={suspects}/>
       }
@@ -49,7 +49,9 @@ view Foremost() {
         }
       </p>
       <Suggestion/>
-      if session.advice.culprits() is [culprit] { <NamedFault at={culprit}/> }
+      if suspects is [only] and session.advice.named.get(only) is some(certainty) {
+        <NamedFault at={only} certainty={certainty}/>
+      }
     }
     :several_faults => {
       <p class="summary">
@@ -93,7 +95,10 @@ view LeadSection(number: Int, lead: Lead) {
       {wording.contradiction(session.call, lead.symptoms[0])}
       " Either a fault comes and goes, or a finding or a cable was entered wrongly."
     </p>
-    [only] if session.advice.culprits().has(only) => <NamedFault at={only}/>
+    [only] if session.advice.named.get(only) is some(certainty) => <NamedFault
+      at={only}
+      certainty={certainty}
+    />
     else => <Suspects suspects={lead.suspects}/>
   }
   if not lead.rivals.is_empty() {

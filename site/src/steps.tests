@@ -1,5 +1,5 @@
 // Steps and questions that the page tests share.
-import test_tabs { BrowserTab, css, open_tab }
+import test_tabs { BoundingBox, BrowserTab, css, open_tab }
 import ./rules/call_file
 import ./rules/calls { Call }
 
@@ -138,4 +138,9 @@ pub fn open_tripped() -> BrowserTab {
   tab = open_tab("/")
   open_sample(tab, "A circuit has tripped")
   tab
+}
+
+pub fn is_within(inner: BoundingBox, outer: BoundingBox) -> Bool {
+  outer.x <= inner.x <= outer.x + outer.width - inner.width
+    and outer.y <= inner.y <= outer.y + outer.height - inner.height
 }

@@ -22,11 +22,13 @@ live saved = storage.slot(
 var history = undo.History<Call>.new(max_steps: max_undo_steps)
 var chosen: DeviceId? = none
 
-// How often a device has been centered, counting one that already was.
-pub var centerings = 0
+// What asked for a device to be centered. The plot responds differently to each.
+pub type Cause = click_on_plot | opening_a_call | other
 
-// How often another call has been opened.
-pub var openings = 0
+// They're numbered, so that centering the same device again is a change too.
+pub data Centering { number: Int, cause: Cause }
+
+pub var last_centering = Centering { number: 0, cause: :opening_a_call }
 
 pub live can_undo = @history.can_undo()
 pub live can_redo = @history.can_redo()
@@ -46,9 +48,9 @@ pub live centered: DeviceId? = if @chosen is some(id) and @rig.devices.has(id) {
 }
 
 // With none, it's as if nobody had chosen.
-pub fn center(device: DeviceId?) {
+pub fn center(device: DeviceId?, cause: Cause = :other) {
   @chosen = device
-  @centerings += 1
+  @last_centering = Centering { number: @last_centering.number + 1, cause }
 }
 
 // If the change fails, the call stays as it was. Returns false if another tab changed it first.
@@ -103,8 +105,7 @@ pub action open(next: Call) {
   }
 
   change(it => it = copy next)
-  center(none)
-  @openings += 1
+  center(none, cause: :opening_a_call)
 }
 
 // If the device has this mark already, nothing is saved, since that would replace a call that

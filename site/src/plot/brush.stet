@@ -2,12 +2,12 @@
 // can list it.
 import ../rules/devices { DeviceId }
 import ../rules/findings { Status }
-import ../session
+import ../session { Cause }
 
 var held: Status? = none
 
-pub fn apply(device: DeviceId) {
-  session.center(device)
+pub fn apply(device: DeviceId, cause: Cause = :other) {
+  session.center(device, cause: cause)
   if @held is some(status) and session.rig.kind(device).takes(:control) {
     session.mark(device, status)
   }

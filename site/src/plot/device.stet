@@ -20,12 +20,8 @@ pub view Device(id: DeviceId, place: Point) {
     role="button"
     tabindex="0"
     aria-label="{device.name} on the plot"
-    // A click gives it the focus too, but not visibly.
-    on.focus={viewport.pan_to(".device:focus-visible")}
-    on.click={
-      viewport.note_click()
-      brush.apply(id)
-    }
+    on.focus={viewport.follow_the_focus()}
+    on.click={brush.apply(id, cause: :click_on_plot)}
     on.keydown.enter={brush.apply(id)}
     on.keydown.space.prevent={brush.apply(id)}
   >

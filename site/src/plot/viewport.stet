@@ -1,52 +1,77 @@
 // The frame that the plot is seen through, which follows the centered device.
 import page
 import extra/zoomable { Zoom, Zoomable }
-import ../session
+import ../rules/devices { DeviceId }
+import ../session { Centering }
 import ./panning
 import ./plan
 
-var zoom = Zoom()
+// All that decides where the viewport looks. The center can also change with no new centering, as
+// when its device is removed.
+data Scene { centered: DeviceId?, centering: Centering, is_large: Bool }
 
-// Whether the latest centering was by a click on the plot, which mustn't move under the pointer.
-var was_clicked = false
-var was_large = false
+type Move = stay | pan_to_center | zoom_in_on_center | show_whole
 
-live is_large = panning.is_large(plan.current)
+fn choose_move(before: Scene, now: Scene) -> Move {
+  cause = if now.centering == before.centering { none } else { some(now.centering.cause) }
 
-pub fn note_click() { @was_clicked = true }
-
-task follow_the_center {
-  restart on session.centered, session.centerings
-
-  if @was_clicked {
-    @was_clicked = false
-    return
+  // A large rig opens zoomed in. That zoom would suit no small one that takes its place.
+  if now.is_large and (not before.is_large or cause == :opening_a_call) {
+    return :zoom_in_on_center
   }
 
-  await next_draw()
-  pan_to(".device.centered")
+  if before.is_large and not now.is_large { return :show_whole }
+
+  // The plot mustn't move under the pointer.
+  if cause == :click_on_plot { return :stay }
+  if cause is not none or now.centered != before.centered { :pan_to_center } else { :stay }
 }
 
-// A large rig opens zoomed in. That zoom would suit no small one that takes its place.
-task frame_a_large_rig {
-  restart on session.openings, @is_large
+var zoom = Zoom()
 
-  if @was_large and not @is_large { @zoom = Zoom() }
-  @was_large = @is_large
-  if not @is_large { return }
-
-  await next_draw()
-  frame = page.rect(".zoomable-frame") else return
-  picture = page.rect("#rig") else return
-  target = page.rect(".device.centered .target") else return
-  @zoom = panning.around(panning.full_size(plan.current, frame), picture, target)
+live scene = Scene {
+  centered: session.centered,
+  centering: session.last_centering,
+  is_large: panning.is_large(plan.current),
 }
 
-pub fn pan_to(device: Str) {
+// The scene that it last moved for. It starts out showing the plot whole, as it would a small rig.
+var followed = Scene { ..@scene, is_large: false }
+
+task follow_the_center {
+  restart on @scene
+
+  move = choose_move(@followed, @scene)
+  @followed = @scene
+  match move {
+    :stay => {}
+    :show_whole => @zoom = Zoom()
+    :pan_to_center => {
+      await next_draw()
+      pan_to(".device.centered")
+    }
+    :zoom_in_on_center => {
+      await next_draw()
+      zoom_in_on(".device.centered")
+    }
+  }
+}
+
+// A click gives a device the focus too, but not visibly.
+pub fn follow_the_focus() { pan_to(".device:focus-visible") }
+
+fn pan_to(device: Str) {
   if @zoom.scale <= 1.0 { return }
   picture = page.rect("#rig") else return
   target = page.rect("{device} .target") else return
   @zoom = panning.showing(@zoom, picture, target)
+}
+
+fn zoom_in_on(device: Str) {
+  frame = page.rect(".zoomable-frame") else return
+  picture = page.rect("#rig") else return
+  target = page.rect("{device} .target") else return
+  @zoom = panning.around(panning.full_size(plan.current, frame), picture, target)
 }
 
 pub view Viewport(children: view()) {

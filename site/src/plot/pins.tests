@@ -57,3 +57,11 @@ test "pins on several circuits of a distro don't hide each other's flags" {
   steps.answer(tab, "No")
   expect tab.texts(css(".pin .note")) == ["2 circuits", "2 circuits", "Circuit 2", "Not confirmed"]
 }
+
+test flag_x {
+  1, 0 => 42
+  2, 0 => 5
+  2, 1 => 79
+  3, 0 => -32
+  3, 2 => 116
+}

@@ -8,7 +8,7 @@ var held: Status? = none
 
 pub fn apply(device: DeviceId, cause: Cause = :other) {
   session.center(device, cause: cause)
-  if @held is some(status) and session.rig.kind(device).takes(:control) {
+  if @held is some(status) and session.rig.kind(device).can_be_marked() {
     session.mark(device, status)
   }
 }

@@ -55,7 +55,7 @@ spec fn looked_at(finding: Finding) -> [Connection] {
   }
 }
 
-fn corrects(newer: Finding, earlier: Finding) -> Bool {
+pub fn corrects(newer: Finding, earlier: Finding) -> Bool {
   claim result == looks_again(newer, earlier)
 
   match (newer, earlier) {

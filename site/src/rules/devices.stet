@@ -35,6 +35,9 @@ pub fn Kind.takes(self, line: Line) -> Bool {
   }
 }
 
+// Whether it can be working, unresponsive or unpowered. The others don't follow the desk.
+pub fn Kind.can_be_marked(self) -> Bool { self is :lamp | :splitter }
+
 pub type DeviceId = Int
 
 // These are the numbers of circuits that can share a distro's sockets evenly.

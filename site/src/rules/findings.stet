@@ -109,7 +109,7 @@ pub fn Reading.as_finding(self, rig: Rig) -> Finding {
   }
 
   device = @at.device
-  if rig.kind(device).takes(:control) {
+  if rig.kind(device).can_be_marked() {
     if @is_live and @at == inside(device, :control) { return :mark(device, :working) }
     if not @is_live and @at == inside(device, :power) { return :mark(device, :unpowered) }
   }

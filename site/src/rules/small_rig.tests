@@ -57,7 +57,7 @@ pub fn pick<T: Copy>(items: [T], choice: u8) -> T { items[Int(choice) % items.si
 
 // Returns the devices that can be marked.
 pub fn fixtures(rig: Rig) -> List<DeviceId> {
-  rig.devices.keys().filter(id => rig.kind(id).takes(:control))
+  rig.devices.keys().filter(id => rig.kind(id).can_be_marked())
 }
 
 // A device to add, and which of the free outlets feed it. One choice leaves an inlet empty.

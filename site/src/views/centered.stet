@@ -19,7 +19,7 @@ pub view CenteredPanel() {
     if session.centered is some(device) {
       <header>
         <h2>{session.rig.name(device)}</h2>
-        if session.rig.kind(device).takes(:control) { <Marks device={device}/> }
+        if session.rig.kind(device).can_be_marked() { <Marks device={device}/> }
         <tabs.Tabs
           id="sides"
           class="sides"

@@ -31,7 +31,7 @@ fn call_commands() -> List<Command<Step>> {
 
 fn device_commands(device: DeviceId) -> List<Command<Step>> {
   var found = List<Command<Step>>()
-  if session.rig.kind(device).takes(:control) {
+  if session.rig.kind(device).can_be_marked() {
     for index, status in Status.all {
       found.push(Command {
         id: :mark(device, status),

@@ -1,5 +1,5 @@
 // Calls to try the page on. All but the last are from one small theater.
-import ./rules/batches { Batch }
+import ./rules/batches { Batch, Source }
 import ./rules/calls { Call }
 import ./rules/devices { DeviceId }
 import ./rules/findings { Status }
@@ -53,8 +53,8 @@ fn theater() -> Rig {
   splitter = add(edit rig, Batch {
     kind: :splitter,
     name: "Splitter",
-    control_from: desk,
-    power_from: mains,
+    control_from: Source(desk),
+    power_from: Source(mains),
   })
 
   add_truss(edit rig, "Wash", 6, splitter, mains)
@@ -66,13 +66,14 @@ fn pars() -> Rig {
   var rig = Rig()
   desk = add(edit rig, Batch { kind: :desk, name: "Desk" })
   mains = add(edit rig, Batch { kind: :mains, name: "Mains" })
-  distro = add(edit rig, Batch { kind: :distro, name: "Distro", circuits: 4, power_from: mains })
+  distro =
+    add(edit rig, Batch { kind: :distro, name: "Distro", circuits: 4, power_from: Source(mains) })
   add(edit rig, Batch {
     kind: :lamp,
     name: "Par",
     count: 9,
-    control_from: desk,
-    power_from: distro,
+    control_from: Source(desk),
+    power_from: Source(distro),
   })
 
   rig
@@ -82,11 +83,17 @@ fn add_truss(
   edit rig: Rig,
   name: Str,
   count: batches.Count,
-  control_from: DeviceId,
+  controller: DeviceId,
   mains: DeviceId,
 ) {
-  distro = add(edit rig, Batch { kind: :distro, name: "{name} distro", power_from: mains })
-  add(edit rig, Batch { kind: :lamp, name, count, control_from, power_from: distro })
+  distro = add(edit rig, Batch { kind: :distro, name: "{name} distro", power_from: Source(mains) })
+  add(edit rig, Batch {
+    kind: :lamp,
+    name,
+    count,
+    control_from: Source(controller),
+    power_from: Source(distro),
+  })
 }
 
 fn add(edit rig: Rig, batch: Batch) -> ignorable DeviceId {

@@ -1,4 +1,4 @@
-import ../rules/batches { Batch, Count }
+import ../rules/batches { Batch, Count, Source }
 import ../rules/small_rig { Additions, c, grow, pick }
 import ./wires { Wire }
 
@@ -110,7 +110,8 @@ test "a link stays clear of every name and control cable" (
 
 test "a chain of more than sixteen lamps goes on in the next row" {
   var rig = small_rig.build()
-  last = batches.add(edit rig, Batch { kind: :lamp, name: "Cyc", count: 14, control_from: c })
+  last =
+    batches.add(edit rig, Batch { kind: :lamp, name: "Cyc", count: 14, control_from: Source(c) })
   layout = arrange(rig)
   expect layout.places[last] == Point { x: 356, y: 356 }
   expect layout.places[small_rig.a] == Point { x: 356, y: 130 }

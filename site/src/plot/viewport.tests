@@ -1,5 +1,5 @@
 import test_tabs { BoundingBox, BrowserTab, css, open_tab, wait }
-import ../rules/batches { Batch, add }
+import ../rules/batches { Batch, Source, add }
 import ../rules/call_file
 import ../samples
 import ../steps { is_within }
@@ -143,15 +143,15 @@ fn large_call(dead: Str) -> Text {
   splitters = ["Left", "Right"].map(name => add(edit call.rig, Batch {
     kind: :splitter,
     name,
-    control_from: desk,
-    power_from: mains,
+    control_from: Source(desk),
+    power_from: Source(mains),
   }))
 
   distros = [1, 2, 3, 4].map(it => add(edit call.rig, Batch {
     kind: :distro,
     name: "Distro {it}",
     circuits: 4,
-    power_from: mains,
+    power_from: Source(mains),
   }))
 
   for run in 0..16 {
@@ -160,8 +160,8 @@ fn large_call(dead: Str) -> Text {
       name: "Bar {run + 1} lamp",
       count: 12,
       per_feed: 4,
-      control_from: splitters[run / 8],
-      power_from: distros[run / 4],
+      control_from: Source(splitters[run / 8]),
+      power_from: Source(distros[run / 4]),
     })
   }
 

@@ -1,7 +1,7 @@
 // These tests play whole calls on generated rigs. The caller is a model of its own, which pushes
 // power and signal forward from the sources, and shares no code with routes.stet.
 import ../wording
-import ./batches { Batch }
+import ./batches { Batch, Source }
 import ./devices { DeviceId, Inlet, Kind, Line, Outlet }
 import ./findings { Finding, Reading, Status }
 import ./rig { Rig }
@@ -254,7 +254,12 @@ test "the questions don't stop at a suspect that only a shared symptom favors" {
   var call = Call { rig: small_rig.with_near_and_far() }
   var seen: List<DeviceId> = [a, far]
   for name in ["Left", "Right"] {
-    seen.push(batches.add(edit call.rig, Batch { kind: :lamp, name, count: 8, control_from: desk }))
+    seen.push(batches.add(edit call.rig, Batch {
+      kind: :lamp,
+      name,
+      count: 8,
+      control_from: Source(desk),
+    }))
   }
 
   broken = [inside(a, :power), inside(desk, :control)]

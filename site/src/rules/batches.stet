@@ -8,21 +8,22 @@ import ./rig { Refusal, Rig }
 pub type Count = Int where 1 <= it <= 32, "Enter a number from 1 to 32."
 
 // Lamps are chained one after another from `control_from`, and in groups of `per_feed` for power.
-// The first of each group takes a socket of `power_from`, on `power_circuit` if that's given.
-// `circuits` is how many a new distro has.
+// The first of each group takes a socket of `power_from`. `circuits` is how many a new distro has.
 pub data Batch {
   kind: Kind,
   name: Text,
   count: Count = 1,
   per_feed: Count = 1,
   circuits: CircuitCount = 1,
-  control_from: DeviceId? = none,
-  power_from: DeviceId? = none,
-  power_circuit: Int? = none,
+  control_from: Source? = none,
+  power_from: Source? = none,
 }
 
 // A device to feed others from, or one of its circuits.
 pub data Source { device: DeviceId, circuit: Int? = none }
+
+// Any socket of this device will do.
+pub fn Source.new(device: DeviceId) -> Source { Source { device } }
 
 pub data TooFewOutlets { source: Source, free: Int }
 
@@ -42,7 +43,7 @@ fn Source.outlets(self, rig: Rig, line: Line) -> List<Outlet> {
 pub fn sources(rig: Rig, line: Line) -> List<Source> {
   rig.devices.keys().sorted_by(id => rig.kind(id).gives != line).flat_map(device => {
     free = rig.free_outlets(device, line)
-    var found: List<Source> = if free.is_empty() { [] } else { [Source { device }] }
+    var found: List<Source> = if free.is_empty() { [] } else { [Source(device)] }
     for circuit in Set.of(free.filter_map(it => rig.circuit_of(it))) {
       found.push(Source { device, circuit })
     }
@@ -84,12 +85,12 @@ pub fn add(edit rig: Rig, batch: Batch) -> DeviceId {
 
 // Returns what feeds the next device, after those that have been `added`.
 fn Batch.source(self, line: Line, added: [DeviceId]) -> Source? {
-  if line == :control {
-    return Source { device: try (added.last() else @control_from) }
+  (first_source, starts_a_chain) = match line {
+    :control => (@control_from, added.is_empty())
+    :power => (@power_from, added.size % @per_feed == 0)
   }
 
-  if added.size % @per_feed != 0 { return Source { device: added[added.size - 1] } }
-  Source { device: try @power_from, circuit: @power_circuit }
+  if starts_a_chain { first_source } else { Source(added[added.size - 1]) }
 }
 
 // Several devices are numbered, skipping any number that's in use.

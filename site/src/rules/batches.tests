@@ -4,9 +4,14 @@ import ./small_rig { c, d, distro, mains, pick }
 
 test "lamps are chained for control, and fed separately for power" {
   var rig = small_rig.build()
-  second = add(edit rig, Batch { kind: :lamp, name: "Cyc", count: 2, control_from: c })
-  third =
-    add(edit rig, Batch { kind: :lamp, name: "Cyc ", control_from: second, power_from: distro })
+  second = add(edit rig, Batch { kind: :lamp, name: "Cyc", count: 2, control_from: Source(c) })
+  third = add(edit rig, Batch {
+    kind: :lamp,
+    name: "Cyc ",
+    control_from: Source(second),
+    power_from: Source(distro),
+  })
+
   expect chain(rig, third, :control).map(inlet => rig.name(inlet.device))
     == ["Splitter", "A", "B", "C", "Cyc 1", "Cyc 2", "Cyc 3"]
   expect chain(rig, third, :power).map(inlet => rig.name(inlet.device)) == ["Distro", "Cyc 3"]
@@ -18,7 +23,7 @@ test "a batch that runs out of outlets adds nothing" {
     kind: :lamp,
     name: "Cyc",
     count: 5,
-    power_from: mains,
+    power_from: Source(mains),
   }) fails TooFewOutlets { source: Source { device: mains, circuit: none }, free: 4 }
 
   expect add(edit rig, Batch { kind: :lamp, name: " ", count: 2 }) fails Refusal.blank_name
@@ -31,7 +36,7 @@ test "a source that's gone isn't taken for the new device that gets its id" {
   expect add(edit rig, Batch {
     kind: :lamp,
     name: "Cyc",
-    control_from: d,
+    control_from: Source(d),
   }) fails Refusal.no_such_socket
 }
 
@@ -40,7 +45,12 @@ test "whichever device has gone, a batch that's fed from it is refused for that"
   gone = each(0..8)
   rig.remove(gone)
   var batch = Batch { kind: each(Kind.lamp, :splitter), name: "New", count }
-  if each(true, false) { batch.control_from = gone } else { batch.power_from = gone }
+  if each(true, false) {
+    batch.control_from = Source(gone)
+  } else {
+    batch.power_from = Source(gone)
+  }
+
   expect add(edit rig, batch) fails Refusal.no_such_socket
 }
 
@@ -62,13 +72,10 @@ test "the first lamp of each group takes a socket, and the others the Link befor
   free = List
     .filled_by(8, i => i + 5)
     .filter(it => chosen == 0 or (chosen - 1) * share < it <= chosen * share)
-  power_circuit: Int? = if chosen == 0 { none } else { chosen }
-  batch = Batch { kind: :lamp, name: "Cyc", count, per_feed, power_from: distro, power_circuit }
+  source = Source { device: distro, circuit: if chosen == 0 { none } else { chosen } }
+  batch = Batch { kind: :lamp, name: "Cyc", count, per_feed, power_from: source }
   if free.size * per_feed < count {
-    expect add(edit rig, batch) fails TooFewOutlets {
-      source: Source { device: distro, circuit: power_circuit },
-      free: free.size,
-    }
+    expect add(edit rig, batch) fails TooFewOutlets { source, free: free.size }
 
     return
   }
@@ -86,7 +93,7 @@ test "the first lamp of each group takes a socket, and the others the Link befor
 
 test "a Link takes one group, and a circuit that's gone takes none" {
   var rig = small_rig.build()
-  batch = Batch { kind: :lamp, name: "Cyc", count: 3, per_feed: 3, power_from: d }
+  batch = Batch { kind: :lamp, name: "Cyc", count: 3, per_feed: 3, power_from: Source(d) }
   expect add(edit rig, Batch { ..batch, count: 4 }) fails TooFewOutlets {
     source: Source { device: d, circuit: none },
     free: 1,
@@ -94,8 +101,7 @@ test "a Link takes one group, and a circuit that's gone takes none" {
 
   expect add(edit rig, Batch {
     ..batch,
-    power_from: distro,
-    power_circuit: 2,
+    power_from: Source { device: distro, circuit: 2 },
   }) fails Refusal.no_such_socket
 
   last = add(edit rig, batch)

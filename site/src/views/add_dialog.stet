@@ -26,9 +26,8 @@ pub view AddDialog(on.close) {
       count: how_many,
       per_feed: per_group,
       circuits: @circuits,
-      control_from: @control_from?.device,
-      power_from: @power_from?.device,
-      power_circuit: @power_from?.circuit,
+      control_from: @control_from,
+      power_from: @power_from,
     })
 
     if @problem is none { on.close() }

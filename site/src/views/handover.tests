@@ -1,6 +1,6 @@
 // Saving a call as a file, and opening one.
 import test_tabs { css, open_tab }
-import ../rules/batches { Batch, add }
+import ../rules/batches { Batch, Source, add }
 import ../rules/calls { Call }
 import ../rules/findings { dead_at, live_at }
 import ../rules/routes { cable, inside }
@@ -29,13 +29,13 @@ const par_1 = 3
 
 fn two_pars() -> Call {
   var call = samples.blank()
-  _ = add(edit call.rig, Batch { kind: :distro, name: "Distro", power_from: mains })
+  _ = add(edit call.rig, Batch { kind: :distro, name: "Distro", power_from: Source(mains) })
   _ = add(edit call.rig, Batch {
     kind: :lamp,
     name: "Par",
     count: 2,
-    control_from: desk,
-    power_from: distro,
+    control_from: Source(desk),
+    power_from: Source(distro),
   })
 
   call

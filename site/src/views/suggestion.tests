@@ -1,6 +1,6 @@
 // Which question is asked, what its buttons say and do, and what's said when there's none.
 import test_tabs { BrowserTab, css, open_tab }
-import ../rules/batches { Batch, add }
+import ../rules/batches { Batch, Source, add }
 import ../rules/calls { Call }
 import ../rules/small_rig { desk, far, mains }
 import ../steps { answer, findings, headline, mark, named, notes, open_pars, question, suspects }
@@ -83,15 +83,20 @@ test "a button doesn't count suspects if its answer would regroup the leads" {
   second_splitter = add(edit rig, Batch {
     kind: :splitter,
     name: "Splitter 2",
-    control_from: second_desk,
-    power_from: mains,
+    control_from: Source(second_desk),
+    power_from: Source(mains),
   })
 
   silent = [
     far,
-    add(edit rig, Batch { kind: :lamp, name: "Other", control_from: second_splitter }),
-    add(edit rig, Batch { kind: :lamp, name: "Left", count: 8, control_from: desk }),
-    add(edit rig, Batch { kind: :lamp, name: "Right", count: 8, control_from: second_desk }),
+    add(edit rig, Batch { kind: :lamp, name: "Other", control_from: Source(second_splitter) }),
+    add(edit rig, Batch { kind: :lamp, name: "Left", count: 8, control_from: Source(desk) }),
+    add(edit rig, Batch {
+      kind: :lamp,
+      name: "Right",
+      count: 8,
+      control_from: Source(second_desk),
+    }),
   ]
 
   tab = open_tab("/")

@@ -30,7 +30,7 @@ pub view Device(id: DeviceId, place: Point) {
       <Lamp name={device.name} state={status?.label else "Not marked"}/>
     } else {
       <Rack name={device.name} state={status?.label else device.kind.label}>
-        if device.circuits == 1 { <SocketDots line={device.kind.gives}/> }
+        if device.circuits == 1 { <SocketDots line={device.kind.carries(1)}/> }
         for circuit in routes.circuits(session.rig, id) key circuit {
           <Breaker at={circuit} count={device.circuits}/>
         }
@@ -63,6 +63,7 @@ view Rack(name: Str, state: Str, children: view()) {
   </foreignObject>
 }
 
+// These only hint at a box's sockets, which all carry one line.
 view SocketDots(line: Line) {
   for index in 0..5 {
     <circle class="socket {line.name}" cx={24 + index * 14} cy="16" r="3.5"/>

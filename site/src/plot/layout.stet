@@ -110,7 +110,7 @@ fn columns(cells: Map<DeviceId, Cell>) -> Int {
 fn control_grid(rig: Rig) -> Grid {
   var grid = Grid {}
   roots = rig.devices.keys().filter(
-    device => rig.kind(device).gives == :control
+    device => rig.kind(device).gives(:control)
       and not rig.cables.has(Inlet { device, line: :control })
   )
 
@@ -146,7 +146,7 @@ fn Grid.hang_lamps(edit self, rig: Rig, first: DeviceId) -> DeviceId? {
 
 // Orders the mains and the distros by how far down their lamps are, so that few cables cross.
 fn power_column(rig: Rig, places: Map<DeviceId, Point>) -> List<DeviceId> {
-  rig.devices.keys().filter(id => rig.kind(id).gives == :power).sorted_by(id => {
+  rig.devices.keys().filter(id => rig.kind(id) is :mains | :distro).sorted_by(id => {
     heights = fed_devices(rig, id).filter_map(fed => places.get(fed)?.y)
     if heights.is_empty() { 0 } else { heights.sum() / heights.size }
   })

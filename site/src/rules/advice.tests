@@ -40,7 +40,7 @@ fn switch_on(rig: Rig, broken: [Connection]) -> Set<Connection> {
         continue
       }
 
-      sockets = rig.outlets(id).chunks(device.kind.outlets / device.circuits)
+      sockets = rig.outlets(id).chunks(device.kind.outlets() / device.circuits)
       for index, shared in sockets {
         breaker = circuit(id, index + 1)
         if not has_needs or broken.has(breaker) { continue }

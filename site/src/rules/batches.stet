@@ -41,7 +41,7 @@ fn Source.outlets(self, rig: Rig, line: Line) -> List<Outlet> {
 // Returns the sources that have a free socket for this line. Links come last, since there are so
 // many.
 pub fn sources(rig: Rig, line: Line) -> List<Source> {
-  rig.devices.keys().sorted_by(id => rig.kind(id).gives != line).flat_map(device => {
+  rig.devices.keys().sorted_by(id => line == :power and rig.kind(id) == :lamp).flat_map(device => {
     free = rig.free_outlets(device, line)
     var found: List<Source> = if free.is_empty() { [] } else { [Source(device)] }
     for circuit in Set.of(free.filter_map(it => rig.circuit_of(it))) {

@@ -5,26 +5,34 @@ pub table Line | label: Str {
   power        | "Power"
 }
 
-// A device has `outlets` output sockets, which carry the line that it `gives`, except for a
-// lamp's Link.
-pub table Kind | label: Str | gives: Line | outlets: Int {
-  lamp         | "Lamp"     | :control    | 2
-  splitter     | "Splitter" | :control    | 8
-  desk         | "Desk"     | :control    | 4
-  distro       | "Distro"   | :power      | 12
-  mains        | "Mains"    | :power      | 6
+// A device's output sockets are numbered from 1, with those for control first. So a lamp's Thru is
+// 1, and its Link is 2.
+pub table Kind | label: Str | control_outlets: Int | power_outlets: Int {
+  lamp         | "Lamp"     | 1                    | 1
+  splitter     | "Splitter" | 8                    | 0
+  desk         | "Desk"     | 4                    | 0
+  distro       | "Distro"   | 0                    | 12
+  mains        | "Mains"    | 0                    | 6
 }
 
-// Returns the number of a lamp's output for this line. Those are its Thru and its Link.
-pub table lamp_socket(line: Line) -> Int {
-  :control => 1
-  :power   => 2
+pub fn Kind.outlets(self) -> Int { @control_outlets + @power_outlets }
+
+pub fn Kind.outlets_for(self, line: Line) -> Int {
+  if line == :control { @control_outlets } else { @power_outlets }
+}
+
+// Returns the number of its first output socket for this line.
+pub fn Kind.first_outlet(self, line: Line) -> Int {
+  if line == :control { 1 } else { @control_outlets + 1 }
 }
 
 // Returns the line that one of its output sockets carries.
 pub fn Kind.carries(self, socket: Int) -> Line {
-  if self == :lamp and socket == lamp_socket(:power) { :power } else { @gives }
+  if socket <= @control_outlets { :control } else { :power }
 }
+
+// Whether it has an output socket for this line.
+pub fn Kind.gives(self, line: Line) -> Bool { @outlets_for(line) > 0 }
 
 // Whether it has an input socket for this line. No device has two.
 pub fn Kind.takes(self, line: Line) -> Bool {
@@ -53,7 +61,7 @@ pub fn Device.has_circuit(self, number: Int) -> Bool { @circuits > 1 and 1 <= nu
 
 // Returns the number of the circuit that an output socket is on.
 pub fn Device.circuit_of(self, socket: Int) -> Int? {
-  if @circuits == 1 { none } else { (socket - 1) / (@kind.outlets / @circuits) + 1 }
+  if @circuits == 1 { none } else { (socket - 1) / (@kind.power_outlets / @circuits) + 1 }
 }
 
 // An input socket.

@@ -64,7 +64,7 @@ pub proof fn cables_lead_down(rig: Rig) {
 fn can_join(devices: Map<DeviceId, Device>, outlet: Outlet, inlet: Inlet) -> Bool {
   from = devices.get(outlet.device) else return false
   to = devices.get(inlet.device) else return false
-  1 <= outlet.number <= from.kind.outlets
+  1 <= outlet.number <= from.kind.outlets()
     and from.kind.carries(outlet.number) == inlet.line
     and to.kind.takes(inlet.line)
 }
@@ -205,7 +205,7 @@ fn Rig.first_fed(self, device: DeviceId, line: Line) -> Inlet? {
     }
   }
 
-  for number in 1..=@kind(device).outlets {
+  for number in 1..=@kind(device).outlets() {
     invariant every to, from in @cables {
       from.device != device or to.line != line or from.number >= number
     }
@@ -307,7 +307,7 @@ pub fn Rig.inlets(self, device: DeviceId) -> List<Inlet> {
 }
 
 pub fn Rig.outlets(self, device: DeviceId) -> List<Outlet> {
-  List.filled_by(@kind(device).outlets, index => Outlet { device, number: index + 1 })
+  List.filled_by(@kind(device).outlets(), index => Outlet { device, number: index + 1 })
 }
 
 pub fn Rig.free_outlets(self, device: DeviceId, line: Line) -> List<Outlet> {

@@ -45,8 +45,8 @@ test "what a removed lamp fed takes its socket" {
 }
 
 test "of several things that a removed box fed, only the one in its lowest socket is joined" {
-  (top_kind, box_kind) = each((Kind.desk, Kind.splitter), (Kind.mains, Kind.distro))
-  line = box_kind.gives
+  (top_kind, box_kind, line) =
+    each((Kind.desk, Kind.splitter, Line.control), (Kind.mains, Kind.distro, Line.power))
   var rig = Rig()
   (top, box) = (rig.add(top_kind, "Top"), rig.add(box_kind, "Box"))
   rig.plug(out(top, 2), Inlet { device: box, line })

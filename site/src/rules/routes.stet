@@ -1,5 +1,5 @@
 // How power and control travel through a rig, and so what goes dead when something breaks.
-import ./devices { DeviceId, Inlet, Line, Outlet, lamp_socket }
+import ./devices { DeviceId, Inlet, Kind, Line, Outlet }
 import ./loops { above }
 import ./rig { Rig, cables_lead_down }
 
@@ -35,8 +35,13 @@ pub fn circuits(rig: Rig, device: DeviceId) -> List<Connection> {
 }
 
 // Returns the circuit that an outlet is on.
-pub fn circuit_behind(rig: Rig, outlet: Outlet) -> Connection? {
+fn circuit_behind(rig: Rig, outlet: Outlet) -> Connection? {
   circuit(outlet.device, try rig.circuit_of(outlet))
+}
+
+// Returns the circuit that an inlet's cable is plugged into.
+pub fn circuit_before(rig: Rig, inlet: Inlet) -> Connection? {
+  circuit_behind(rig, try rig.cables.get(inlet))
 }
 
 pub fn Connection.is_circuit_of(self, distro: DeviceId) -> Bool {
@@ -65,7 +70,7 @@ pub fn exists(rig: Rig, connection: Connection) -> Bool {
     return connection.line == :power and device.has_circuit(number)
   }
 
-  is_source = connection.part == :inside and device.kind.gives == connection.line
+  is_source = connection.part == :inside and device.kind.gives(connection.line)
   is_source or device.kind.takes(connection.line)
 }
 
@@ -265,5 +270,23 @@ pub fn onward(rig: Rig, from: Inlet) -> Inlet? {
   }
 
   if rig.kind(from.device) != :lamp { return none }
-  rig.fed_by(Outlet { device: from.device, number: lamp_socket(from.line) })
+  rig.fed_by(Outlet { device: from.device, number: Kind.lamp.first_outlet(from.line) })
+}
+
+// Inlets that one device feeds, all on one of its circuits if it has any.
+pub data Branches { circuit: Connection?, inlets: List<Inlet> }
+
+// Returns the ways that a line goes on from a device where its chain ends, since it has several
+// sockets for that line. Each circuit is listed, even if it feeds nothing.
+pub fn branches(rig: Rig, device: DeviceId, line: Line) -> List<Branches> {
+  if rig.kind(device).outlets_for(line) <= 1 { return [] }
+  (fed, breakers) = (rig.fed_inlets(device), circuits(rig, device))
+  if breakers.is_empty() {
+    return if fed.is_empty() { [] } else { [Branches { circuit: none, inlets: fed }] }
+  }
+
+  breakers.map(breaker => Branches {
+    circuit: breaker,
+    inlets: fed.filter(inlet => circuit_before(rig, inlet) == breaker),
+  })
 }

@@ -1,4 +1,4 @@
-import ./small_rig { a, b, c, desk, distro, join, link, mains, splitter }
+import ./small_rig { a, b, c, d, desk, distro, join, link, mains, splitter }
 
 test "a signal depends on the splitter's power, but not on that of the lamps before it" {
   expect route(small_rig.build(), cable(b, :control)) == [
@@ -65,6 +65,17 @@ test "linked power comes through the lamps' cables, and not their fuses" {
     inside(distro, :power),
   ]
   expect chain(rig, b, :power).map(inlet => inlet.device) == [distro, c, b, a, splitter]
+}
+
+test "a box's outputs are listed by circuit, and a lamp has none beyond its chains" {
+  var rig = small_rig.build()
+  expect branches(rig, a, :control) == [] and branches(rig, splitter, :power) == []
+  fed = [a, b, c, d].map(device => Inlet { device, line: :power })
+  expect branches(rig, distro, :power) == [Branches { circuit: none, inlets: fed }]
+  rig.set_circuits(distro, 4)
+  expect branches(rig, distro, :power).map(it => it.inlets.size) == [3, 1, 0, 0]
+  spare = rig.add(:splitter, "Spare")
+  expect branches(rig, spare, :control) == []
 }
 
 test "a route stops at a cable whose source isn't known" {

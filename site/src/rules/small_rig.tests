@@ -40,9 +40,9 @@ pub fn with_near_and_far() -> Rig {
   rig
 }
 
-// Runs a cable from the first free outlet of `from`.
+// Runs a cable from the first free outlet of `from`. From a lamp, that's its Thru.
 pub fn join(edit rig: Rig, from: DeviceId, to: DeviceId) {
-  line = rig.kind(from).gives
+  line = rig.kind(from).carries(1)
   rig.plug(rig.free_outlets(from, line)[0], Inlet { device: to, line })
 }
 

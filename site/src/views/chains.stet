@@ -35,32 +35,25 @@ pub view Chains(device: DeviceId) {
 }
 
 view Chain(device: DeviceId, line: Line) {
-  kind = session.rig.kind(device)
-  branches = if kind != :lamp and kind.gives == line { session.rig.fed_inlets(device) } else { [] }
-
   <section class="chain {line.name}" aria-label="{line.label} chain">
     <h3>
       <Icon name={if line == :power { icons.zap } else { icons.activity }}/>{line.label}
     </h3>
     <ol>
-      if kind.takes(line) {
+      if session.rig.kind(device).takes(line) {
         <Stretch device={device} line={line}/>
       } else {
         <li><Stop device={device} line={line}/></li>
       }
     </ol>
-    for circuit in routes.circuits(session.rig, device) key circuit {
-      <div class="onward-circuit"><Circuit at={circuit}/></div>
+    for branches in routes.branches(session.rig, device, line) key branches.circuit {
+      if branches.circuit is some(circuit) {
+        <div class="onward-circuit"><Circuit at={circuit}/></div>
+      } else {
+        <h3 class="onward">"Out to"</h3>
+      }
       <ul>
-        for inlet in branches.filter(it => circuit_before(it) == circuit) key inlet {
-          <Hop inlet={inlet}/>
-        }
-      </ul>
-    }
-    if not branches.is_empty() and session.rig.circuits(device) == 1 {
-      <h3 class="onward">"Out to"</h3>
-      <ul>
-        for inlet in branches key inlet { <Hop inlet={inlet}/> }
+        for inlet in branches.inlets key inlet { <Hop inlet={inlet}/> }
       </ul>
     }
   </section>
@@ -82,7 +75,9 @@ view Stretch(device: DeviceId, line: Line) {
     }
   </li>
   for inlet in inlets[start..end] key inlet {
-    if circuit_before(inlet) is some(circuit) { <li><Circuit at={circuit}/></li> }
+    if routes.circuit_before(session.rig, inlet) is some(circuit) {
+      <li><Circuit at={circuit}/></li>
+    }
     <Hop inlet={inlet}/>
   }
   if end < inlets.size {
@@ -115,10 +110,6 @@ view Hop(inlet: Inlet) {
     </menus.Menu>
     <Stop device={inlet.device} line={inlet.line}/>
   </li>
-}
-
-fn circuit_before(inlet: Inlet) -> Connection? {
-  routes.circuit_behind(session.rig, try session.rig.cables.get(inlet))
 }
 
 view Circuit(at: Connection) {

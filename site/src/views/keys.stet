@@ -50,7 +50,7 @@ fn device_commands(device: DeviceId) -> List<Command<Step>> {
   }
 
   // From a lamp it's the control chain, since its Link may lead back the way that this came.
-  line = session.rig.kind(device).gives
+  line: Line = if session.rig.kind(device).gives(:control) { :control } else { :power }
   if session.rig.fed_inlets(device).first_where(inlet => inlet.line == line) is some(next) {
     found.push(Command { id: :center(next.device), label: "Go down the chain", keys: "]" })
   }

@@ -85,7 +85,7 @@ pub proof fn an_answer_loses_nothing(
 
 // If the caller is right, a confirmed fault really is broken, whatever else is. No other is named
 // while they could test it.
-pub proof fn a_named_fault_is_broken(call: Call, broken: List<Connection>) {
+pub proof fn a_confirmed_fault_is_broken(call: Call, broken: List<Connection>) {
   claim if advise(call) returns advice and fits(call.rig, broken, call.findings) {
     every fault, certainty in advice.named {
       if certainty == :confirmed { broken.has(fault) }
@@ -168,7 +168,7 @@ pub proof fn a_symptom_without_suspects_is_contradicted(rig: Rig, findings: [Fin
 
 // With several faults, nobody is told to fix something if another connection could take its place,
 // even with the help of every suspect in the other leads.
-pub proof fn nothing_can_replace_a_culprit(
+pub proof fn no_one_connection_replaces_a_named_fault(
   call: Call,
   stand_in: Connection,
   broken: List<Connection>,

@@ -13,7 +13,7 @@ test "a call reads back as it was written" (additions: Additions) {
 fn by_hand(cables: [(Int, Int)], found: Str = "", last_name: Str = "C") -> Text {
   names = ["A", "B", last_name]
   lamps = List.filled_by(3, i => json.fill(`[?, {"name": ?, "kind": "lamp"}]`, i + 1, names[i]))
-  links = cables.map(
+  entries = cables.map(
     ((from, to)) => json.fill(
       `[{"device": ?, "line": "control"}, {"device": ?, "number": 1}]`,
       to,
@@ -23,7 +23,7 @@ fn by_hand(cables: [(Int, Int)], found: Str = "", last_name: Str = "C") -> Text 
   `{"rig": {"devices": [`
     + lamps.join(",")
     + `], "cables": [`
-    + links.join(",")
+    + entries.join(",")
     + `]}, "findings": [`
     + found
     + "]}"
@@ -98,12 +98,12 @@ test "a call reads back when mending leaves a display both lit and dark" {
 }
 
 test "two tests of one connection are refused, unless they're of a display, lit and then dark" {
-  (display, lead) = (routes.inside(a, :power), routes.cable(a, :power))
+  (display, incoming) = (routes.inside(a, :power), routes.cable(a, :power))
   breaker = routes.inside(small_rig.distro, :power)
   found: List<Finding> = each(
     [dead_at(display), live_at(display)],
     [dead_at(display), dead_at(display)],
-    [live_at(lead), dead_at(lead)],
+    [live_at(incoming), dead_at(incoming)],
     [live_at(breaker), dead_at(breaker)],
   )
 

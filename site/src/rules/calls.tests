@@ -9,17 +9,17 @@ fn call_with(found: [Finding]) -> Call {
 }
 
 test "a second look at the same thing replaces the first" {
-  lead = cable(a, :control)
+  incoming = cable(a, :control)
   call = call_with([
     :mark(a, :unpowered),
-    dead_at(lead),
+    dead_at(incoming),
     dead_at(inside(a, :power)),
-    live_at(lead),
+    live_at(incoming),
     :mark(a, :working),
   ])
-  expect call.findings == [live_at(lead), :mark(a, :working)]
+  expect call.findings == [live_at(incoming), :mark(a, :working)]
   expect call.status(a) == :working and call.status(b) is none
-  expect call.was_live(lead) == true and call.was_live(cable(a, :power)) is none
+  expect call.was_live(incoming) == true and call.was_live(cable(a, :power)) is none
 }
 
 test "mending a fault forgets only the trouble that it caused" {

@@ -3,7 +3,7 @@ import ./devices { DeviceId, Inlet, Kind, Line, Outlet }
 import ./loops { above }
 import ./rig { Rig, cables_lead_down }
 
-// `cable` is the lead that comes to a device, with both its plugs. `inside` is what's behind the
+// `cable` is the one that comes to a device, with both its plugs. `inside` is what's behind the
 // socket, such as a fuse or a receiver. `circuit` is the breaker of one of a distro's circuits.
 pub type Part = cable | inside | circuit(number: Int)
 

@@ -91,14 +91,14 @@ view More(count: Int, device: DeviceId) {
 
 // A cable with the socket at each of its ends, and then the device that it goes to.
 view Hop(inlet: Inlet) {
-  link = cable(inlet.device, inlet.line)
-  state = standing(link)
+  at = cable(inlet.device, inlet.line)
+  state = standing(at)
   outlet = session.rig.cables.get(inlet).map(source => wording.outlet(session.rig, source)) else "?"
 
   <li>
     <menus.Menu
       class="plain cable {state.name}"
-      aria-label="Record a test: {wording.connection(session.rig, link)}"
+      aria-label="Record a test: {wording.connection(session.rig, at)}"
     >
       view label() {
         <span class="plug">{outlet}</span>
@@ -106,7 +106,7 @@ view Hop(inlet: Inlet) {
         <span class="cord"></span>
         <span class="standing">{state.label}</span>
       }
-      <Results at={link} if_live="Tested live at the far end" if_dead="Tested dead at the far end"/>
+      <Results at={at} if_live="Tested live at the far end" if_dead="Tested dead at the far end"/>
     </menus.Menu>
     <Stop device={inlet.device} line={inlet.line}/>
   </li>

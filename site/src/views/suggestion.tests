@@ -236,18 +236,12 @@ test "leads are confirmed in their order, passing over one that can't be tested"
   expect tab.is_visible("The caller has a cable tester")
 }
 
-test "the page says so when no test that can be made would help" {
-  tab = open_tab("/")
-  for _ in 0..2 { answer(tab, "Yes") }
-  for _ in 0..2 { tab.click("They can't test that") }
-  expect headline(tab) == "2 suspects"
-  expect tab.has_text(css(".suggestion"), "No test that they can make")
-}
-
 test "with one fault and no question left, the page says that no test would narrow it down" {
   tab = open_tab("/")
-  tab.click("The caller has a cable tester")
+  has_tester = each(false, true)
+  if not has_tester { tab.click("The caller has a cable tester") }
   for _ in 0..2 { answer(tab, "Yes") }
+  if has_tester { tab.click("They can't test that") }
   expect question(tab) == "Does Wash 3 follow the desk?"
   tab.click("They can't test that")
   expect headline(tab) == "2 suspects"

@@ -179,9 +179,18 @@ pub fn advise(call: Call) -> Advice {
 
 // Names each last suspect that needs no test, or can have none.
 fn name_faults(call: Call, last_suspects: [Connection]) -> Map<Connection, Certainty> {
+  claim every it: Connection {
+    result.get(it) == if last_suspects.has(it) { certainty_of(call, it) } else { none }
+  }
+
   found_dead = call.findings.filter_map(finding => finding.found_dead())
+  prove every it: Connection { found_dead.has(it) == was_found_dead(call, it) }
   var named = Map<Connection, Certainty>()
-  for suspect in last_suspects {
+  for done, suspect in last_suspects {
+    invariant every it: Connection {
+      named.get(it) == if last_suspects[..done].has(it) { certainty_of(call, it) } else { none }
+    }
+
     if found_dead.has(suspect) {
       named[suspect] = :confirmed
     } else if not can_test(call, suspect) {
@@ -190,6 +199,11 @@ fn name_faults(call: Call, last_suspects: [Connection]) -> Map<Connection, Certa
   }
 
   named
+}
+
+spec fn certainty_of(call: Call, last_suspect: Connection) -> Certainty? {
+  if was_found_dead(call, last_suspect) { return :confirmed }
+  if is_available(call, last_suspect) { none } else { :unconfirmed }
 }
 
 fn next_for_one_fault(

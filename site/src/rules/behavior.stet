@@ -83,7 +83,11 @@ pub proof fn control_faults_cut_no_power(rig: Rig, broken: [Connection], device:
 
 // A lamp's blown fuse, or its own receiver, never silences the next lamp or anything else. Nor does
 // its power cable, while its Link is empty.
-pub proof fn a_lamp_fault_spreads_only_by_thru_or_link(rig: Rig, fault: Connection, other: Connection) {
+pub proof fn a_lamp_fault_spreads_only_by_thru_or_link(
+  rig: Rig,
+  fault: Connection,
+  other: Connection,
+) {
   require rig.devices.get(fault.device)?.kind == :lamp and fault != cable(fault.device, :control)
   require fault != cable(fault.device, :power)
     or every to, from in rig.cables { to.line != :power or from.device != fault.device }

@@ -7,6 +7,28 @@ import ./steps
 
 with test_tabs
 
+test "the call in README.md goes as it's shown there" {
+  tab = open_tab("/")
+  expect steps.headline(tab) == "8 suspects"
+  for (question, word, headline) in [
+    ("Is the signal light on Splitter lit?", "Yes", "4 suspects"),
+    ("Put a tester on the control plug going into Wash 2. Is there a signal?", "Yes", "2 suspects"),
+    (
+      "Put a tester on the control plug going into Wash 3. Is there a signal?",
+      "No",
+      "One suspect left",
+    ),
+  ] {
+    expect steps.question(tab) == question
+    steps.answer(tab, word)
+    expect steps.headline(tab) == headline
+  }
+
+  expect steps.remedy(tab).starts_with("Push both plugs home.")
+  tab.click("Mended: Control cable from Wash 2 to Wash 3")
+  expect steps.headline(tab) == "Nothing is reported dead"
+}
+
 test "the page fits a phone" {
   tab = open_tab("/")
   tab.resize(390, 800)

@@ -101,7 +101,6 @@ pub proof fn a_confirmed_fault_is_broken(call: Call, broken: List<Connection>) {
     prove every fault, certainty in advice.named {
       if certainty == :confirmed { broken.has(fault) }
     } by {
-      prove if certainty == :confirmed { is_dead(call.rig, broken, fault) }
       if broken.first_where(it => route(call.rig, fault).has(it)) is some(cause) {
         all_before_a_last_suspect_is_cleared(call, fault, cause)
       }
